@@ -1,0 +1,66 @@
+// These tests run the real main on a simulated network, disk and clock.
+import tasks
+import server/scenarios {
+  checkpoint, power_loss, send_sigterm, set_disk_fault, start, udp_connect_to, wait, write_bytes,
+}
+
+with scenarios
+
+fn with_server(scenario: fn()) {
+  scenarios.run(main, settings: ["--listen", "127.0.0.1:8090", "--data", "data"], scenario)
+}
+
+// Returns the reply, which is empty if there wasn't one.
+fn send_datagram(handheld: Str, bytes: [u8]) -> Text {
+  udp_connect_to(handheld, 8090)
+  write_bytes(handheld, bytes, 10s).bytes().utf8_lossy()
+}
+
+fn send(command: Str, handheld: Str = "ann") -> Text { send_datagram(handheld, "q {command}") }
+
+const morning = "from=2030-05-01T08:00:00Z to=2030-05-01T12:00:00Z"
+const welding = "kind=welding deck=main at=20,20"
+const pipe_opening = "kind=pipe-opening deck=main at=25,20"
+
+test "confirmed work survives a power failure, and can be sent again" {
+  with_server(() => {
+    expect send("OPEN id=W-1 {welding} {morning}") == "RECORDED q W-1\nEND\n"
+    power_loss()
+    start([])
+    expect send("OPEN id=W-1 {pipe_opening} {morning}") == "ERROR q id-in-use\nEND\n"
+    expect send("OPEN id=W-1 {welding} {morning}") == "RECORDED q W-1\nEND\n"
+  })
+}
+
+test "a request that's wrong is refused, and one with no tag gets no reply" {
+  with_server(() => {
+    expect send("OPEN id=W-1 {welding}") == "ERROR q missing from\nEND\n"
+    expect send("OPEN id=W-1 {welding} {morning} colour=red") == "ERROR q bad-request\nEND\n"
+    expect send_datagram("ann", [0, 1, 0xff]) == ""
+  })
+}
+
+test "work that can't be saved isn't confirmed" {
+  with_server(() => {
+    set_disk_fault(:full)
+    expect send("OPEN id=W-1 {welding} {morning}") == "ERROR q not-saved\nEND\n"
+    set_disk_fault(:ok)
+    expect send("OPEN id=W-1 {pipe_opening} {morning}") == "RECORDED q W-1\nEND\n"
+  })
+}
+
+test "a shutdown waits for a write that has begun" {
+  with_server(() => {
+    since = checkpoint()
+    set_disk_fault(:slow(1s))
+    (reply, _) = tasks.all(
+      () => send("OPEN id=W-1 {welding} {morning}"),
+      () => {
+        wait(100ms)
+        send_sigterm()
+      },
+    )
+    expect reply == "RECORDED q W-1\nEND\n"
+    expect since.exit_codes() == [0]
+  })
+}

@@ -1,0 +1,23 @@
+// Why a request was refused. None of these changes anything, except that `unsure` may have.
+import ./names { Name }
+
+pub type Refusal =
+  | bad_request  // It isn't a command, or a field is unknown, repeated or has no value.
+  | missing(field: Name)
+  | bad_value(field: Name)
+  | id_in_use  // Different work is open under that id.
+  | full       // Too much work is open.
+  | not_saved  // The change couldn't be saved.
+  | unsure     // The change may or may not have been saved.
+
+pub fn Refusal.words(self) -> Text {
+  match self {
+    :bad_request => "bad-request"
+    :missing(field) => "missing {field}"
+    :bad_value(field) => "bad-value {field}"
+    :id_in_use => "id-in-use"
+    :full => "full"
+    :not_saved => "not-saved"
+    :unsure => "unsure"
+  }
+}

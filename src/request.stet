@@ -1,0 +1,67 @@
+// Reads a command, such as `OPEN id=W-1 kind=welding deck=main at=10,12.5 from=… to=…`.
+import time
+import ./geometry { Point, read_metres }
+import ./hours { Hours, Time }
+import ./names { Name }
+import ./refusal { Refusal }
+import ./work { Job, Work }
+
+pub type Command = open(id: Name, work: Work)
+
+pub fn parse(words: [Str]) -> Command fails Refusal {
+  verb = words.first() else fail :bad_request
+  var fields = Fields.parse(words[1..])
+  command: Command = match verb {
+    "OPEN" => :open(fields.required("id", read_name), fields.work())
+    else => fail :bad_request
+  }
+
+  // Ignoring a misspelled field could hide a conflict.
+  if not fields.unread.is_empty() { fail :bad_request }
+  command
+}
+
+type Fields { unread: Map<Text, Text> }
+
+fn Fields.parse(words: [Str]) -> Fields fails Refusal {
+  var unread = Map<Text, Text>()
+  for word in words {
+    (name, value) = word.cut('=')
+    if unread.has(name) { fail :bad_request }
+    unread[name] = value else fail :bad_request
+  }
+
+  Fields { unread }
+}
+
+fn Fields.required<T: Owned>(edit self, field: Name, parse_value: fn(Str) -> T?) -> T
+    fails Refusal {
+  text = @unread.swap_remove(field) else fail :missing(field)
+  parse_value(text) else fail :bad_value(field)
+}
+
+fn Fields.work(edit self) -> Work fails Refusal { Work { job: @job(), hours: @hours() } }
+
+fn Fields.job(edit self) -> Job fails Refusal {
+  Job {
+    kind: @required("kind", read_name),
+    deck: @required("deck", read_name),
+    at: @required("at", read_point),
+  }
+}
+
+fn Fields.hours(edit self) -> Hours fails Refusal {
+  start = @required("from", read_time)
+  end = @required("to", read_time)
+  if end <= start { fail :bad_value("to") }
+  Hours { start, end }
+}
+
+fn read_name(text: Str) -> Name? { Name.of(text) }
+
+fn read_time(text: Str) -> Time? { Time.of(try time.parse(text)) }
+
+fn read_point(text: Str) -> Point? {
+  (x, y) = text.cut(',')
+  Point { x: try read_metres(x), y: try read_metres(try y) }
+}
