@@ -29,5 +29,13 @@ fn run(tag: Name, command: Command) -> Text {
       database.change(rules.no_caller(), (state, _) => state.record(id, work))
       "RECORDED {tag} {id}\nEND\n"
     }
+    :close(id) => {
+      database.change(rules.no_caller(), (state, tx) => {
+        tx.allow_when_full()
+        state.close(id, tx.now)
+      })
+
+      "CLOSED {tag} {id}\nEND\n"
+    }
   }
 }

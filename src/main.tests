@@ -64,3 +64,27 @@ test "a shutdown waits for a write that has begun" {
     expect since.exit_codes() == [0]
   })
 }
+
+test "late and repeated datagrams neither reopen work nor close the wrong work" {
+  with_server(() => {
+    expect send("CLOSE id=W-1") == "ERROR q unknown-id\nEND\n"
+    expect send("OPEN id=W-1 {welding} {morning}") == "RECORDED q W-1\nEND\n"
+    for _ in 0..2 { expect send("CLOSE id=W-1") == "CLOSED q W-1\nEND\n" }
+
+    power_loss()
+    start([])
+    expect send("OPEN id=W-1 {welding} {morning}") == "ERROR q id-closed\nEND\n"
+    expect send("OPEN id=W-1 {pipe_opening} {morning}") == "ERROR q id-closed\nEND\n"
+  })
+}
+
+test "when two handhelds use one id at once, only one gets it" {
+  with_server(() => {
+    replies = simulate(only: [], () => {
+      tasks.map([welding, pipe_opening], job => send("OPEN id=W-1 {job} {morning}", handheld: job))
+    })
+
+    expect replies.count(reply => reply == "ERROR q id-in-use\nEND\n") == 1
+    expect replies.count(reply => reply.contains("RECORDED")) == 1
+  })
+}

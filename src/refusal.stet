@@ -5,10 +5,12 @@ pub type Refusal =
   | bad_request  // It isn't a command, or a field is unknown, repeated or has no value.
   | missing(field: Name)
   | bad_value(field: Name)
-  | id_in_use  // Different work is open under that id.
-  | full       // Too much work is open.
-  | not_saved  // The change couldn't be saved.
-  | unsure     // The change may or may not have been saved.
+  | id_in_use   // Different work is open under that id.
+  | id_closed   // That id belonged to work that has been closed.
+  | unknown_id  // Nothing was ever recorded under that id.
+  | full        // Too much work is open.
+  | not_saved   // The change couldn't be saved.
+  | unsure      // The change may or may not have been saved.
 
 pub fn Refusal.words(self) -> Text {
   match self {
@@ -16,6 +18,8 @@ pub fn Refusal.words(self) -> Text {
     :missing(field) => "missing {field}"
     :bad_value(field) => "bad-value {field}"
     :id_in_use => "id-in-use"
+    :id_closed => "id-closed"
+    :unknown_id => "unknown-id"
     :full => "full"
     :not_saved => "not-saved"
     :unsure => "unsure"

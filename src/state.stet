@@ -8,7 +8,14 @@ import ./work { Work }
 // A busy platform has a few hundred permits open.
 pub const max_open = 2_000
 
-pub type State { open: store.Table<Name, Work> = store.Table() }
+data Closed { work: Work, closed_at: Moment }
+
+// Closed work is kept, so that a late copy of its OPEN can't bring it back, and a late copy of its
+// CLOSE can't close newer work.
+pub type State {
+  open: store.Table<Name, Work> = store.Table(),
+  closed: store.Table<Name, Closed> = store.Table(),
+}
 
 pub State is store.Tables
 
@@ -16,12 +23,21 @@ pub const database = saved_state.Database<State>.new()
 
 pub State is saved_state.Stored {
   fn rules(before: State, after: State, edit tx: saved_state.Tx) {
-    tx.guard_rule("open work never changes", after.open.all_old_rows(before.open, _ => false))
+    stays_until_closed = after.open.all_changes(before.open, (id, was, is_now) => {
+      was is none or (is_now is none and after.closed.has(id))
+    })
+
+    tx.guard_rule("open work stays as it is until it's closed", stays_until_closed)
+
+    stays_closed = after.closed.all_old_rows(before.closed, _ => false)
+      and after.open.all_changes(before.open, (id, _, _) => not before.closed.has(id))
+    tx.guard_rule("closed work stays closed", stays_closed)
   }
 }
 
 // A datagram may arrive twice, so recording the same work again succeeds, and changes nothing.
 pub fn State.record(edit self, id: Name, work: Work) fails Refusal {
+  if @closed.has(id) { fail :id_closed }
   if @open.get(id) is some(recorded) {
     if recorded != work { fail :id_in_use }
     return
@@ -29,4 +45,12 @@ pub fn State.record(edit self, id: Name, work: Work) fails Refusal {
 
   if @open.size() >= max_open { fail :full }
   @open.insert(id, work)
+}
+
+// Closing the same work again succeeds too.
+pub fn State.close(edit self, id: Name, now: Moment) fails Refusal {
+  if @closed.has(id) { return }
+  work = @open.get(id) else fail :unknown_id
+  @open.remove(id)
+  @closed.insert(id, Closed { work, closed_at: now })
 }
