@@ -1,16 +1,21 @@
-// Answers one datagram, which holds a tag of the handheld's choosing and then a command.
+// Answers one datagram, which holds a supervisor's token, a tag for the reply to repeat, and then a
+// command.
 import error
+import server/auth
+import server/config
 import server/rules
 import ./names { Name }
 import ./refusal { Refusal }
 import ./request { Command }
-import ./state { database }
+import ./state { Stamp, database }
 
-// Returns none if the datagram gets no reply.
-pub fn answer(datagram: [u8]) -> Text? {
+// A stranger gets no reply at all. A sender's address can be forged, so replies could otherwise be
+// used to flood someone else.
+pub fn answer(tokens: config.Tokens, datagram: [u8]) -> Text? {
   words = (try datagram.utf8()).words().list()
-  tag = try Name.of(try words.first())
-  run(tag, request.parse(words[1..])) catch e {
+  proof = try auth.verify_token_text(try words.get(0), tokens)
+  tag = try Name.of(try words.get(1))
+  run(proof.id, tag, request.parse(words[2..])) catch e {
     refusal = match e {
       Refusal(refusal) => refusal
       error.Error(failure) => {
@@ -23,16 +28,19 @@ pub fn answer(datagram: [u8]) -> Text? {
   }
 }
 
-fn run(tag: Name, command: Command) -> Text {
+fn run(supervisor: Str, tag: Name, command: Command) -> Text {
   match command {
     :open(id, work) => {
-      database.change(rules.no_caller(), (state, _) => state.record(id, work))
+      database.change(rules.no_caller(), (state, tx) => {
+        state.record(id, work, Stamp { by: supervisor, at: tx.now })
+      })
+
       "RECORDED {tag} {id}\nEND\n"
     }
     :close(id) => {
       database.change(rules.no_caller(), (state, tx) => {
         tx.allow_when_full()
-        state.close(id, tx.now)
+        state.close(id, Stamp { by: supervisor, at: tx.now })
       })
 
       "CLOSED {tag} {id}\nEND\n"

@@ -1,4 +1,4 @@
-// permits --listen HOST:PORT --data FOLDER
+// TOKENS=NAME:TOKEN,… permits --listen HOST:PORT --data FOLDER
 //
 // A UDP server that checks a proposed offshore job against the work that's already open. README.md
 // describes the protocol.
@@ -7,6 +7,7 @@ import net
 import serving
 import system
 import tasks
+import server/config
 import server/saved_state
 import ./commands
 import ./state { database }
@@ -34,29 +35,30 @@ fn next_datagram(socket: net.Socket) -> tasks.Next<Datagram> {
   }
 }
 
-fn handle(socket: net.Socket, datagram: Datagram) {
-  reply = commands.answer(datagram.bytes) else return
+fn handle(socket: net.Socket, tokens: config.Tokens, datagram: Datagram) {
+  reply = commands.answer(tokens, datagram.bytes) else return
 
   // If the reply is lost, the handheld asks again.
   _ = Udp.reply(socket, datagram.sender, reply)
 }
 
 // Returns true if it was canceled, and false if the socket failed.
-fn serve(socket: net.Socket) -> Bool {
+fn serve(socket: net.Socket, tokens: config.Tokens) -> Bool {
   tasks.workers<Datagram>(
     max_tasks: max_requests_at_once,
     limits: tasks.request_limits,
     () => next_datagram(socket),
-    datagram => tasks.uncanceled(request_timeout, () => handle(socket, datagram)),
+    datagram => tasks.uncanceled(request_timeout, () => handle(socket, tokens, datagram)),
   )
   tasks.is_canceled()
 }
 
-fn serve_until_stopped(address: net.Address) {
+fn serve_until_stopped(address: net.Address, tokens: config.Tokens) {
   _serving = serving.begin()
   socket = net.listen_udp(address.host, address.port)
   Console.line("listening on {address}")
-  was_told_to_stop = tasks.cancel_when(() => serve(socket), () => { _ = Signal.wait_for_term() })
+  was_told_to_stop =
+    tasks.cancel_when(() => serve(socket, tokens), () => { _ = Signal.wait_for_term() })
   if not was_told_to_stop {
     Log.line("the socket failed")
     tasks.quit(1)
@@ -68,7 +70,8 @@ fn serve_until_stopped(address: net.Address) {
 fn main() {
   system.private_file_modes()
   options = cli.read<Options>("permits")
+  tokens = config.tokens_from_env("TOKENS")
   with saved_state.Store = database.open_in(options.data.path()) {
-    database.upkeep().run(() => serve_until_stopped(options.listen))
+    database.upkeep().run(() => serve_until_stopped(options.listen, tokens))
   }
 }

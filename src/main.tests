@@ -6,8 +6,14 @@ import server/scenarios {
 
 with scenarios
 
+const token = "0123456789abcdef0123456789abcdef"
+
 fn with_server(scenario: fn()) {
-  scenarios.run(main, settings: ["--listen", "127.0.0.1:8090", "--data", "data"], scenario)
+  scenarios.run(
+    main,
+    settings: ["--listen", "127.0.0.1:8090", "--data", "data", "TOKENS=ann:{token}"],
+    scenario,
+  )
 }
 
 // Returns the reply, which is empty if there wasn't one.
@@ -16,7 +22,9 @@ fn send_datagram(handheld: Str, bytes: [u8]) -> Text {
   write_bytes(handheld, bytes, 10s).bytes().utf8_lossy()
 }
 
-fn send(command: Str, handheld: Str = "ann") -> Text { send_datagram(handheld, "q {command}") }
+fn send(command: Str, handheld: Str = "ann") -> Text {
+  send_datagram(handheld, "{token} q {command}")
+}
 
 const morning = "from=2030-05-01T08:00:00Z to=2030-05-01T12:00:00Z"
 const welding = "kind=welding deck=main at=20,20"
@@ -36,7 +44,7 @@ test "a request that's wrong is refused, and one with no tag gets no reply" {
   with_server(() => {
     expect send("OPEN id=W-1 {welding}") == "ERROR q missing from\nEND\n"
     expect send("OPEN id=W-1 {welding} {morning} colour=red") == "ERROR q bad-request\nEND\n"
-    expect send_datagram("ann", [0, 1, 0xff]) == ""
+    expect send_datagram("ann", token) == ""
   })
 }
 
@@ -86,5 +94,15 @@ test "when two handhelds use one id at once, only one gets it" {
 
     expect replies.count(reply => reply == "ERROR q id-in-use\nEND\n") == 1
     expect replies.count(reply => reply.contains("RECORDED")) == 1
+  })
+}
+
+test "a stranger gets no reply, and can't close work" {
+  with_server(() => {
+    _ = send("OPEN id=W-1 {welding} {morning}")
+    expect send_datagram("eve", "{token}0 q CLOSE id=W-1") == ""
+    expect send_datagram("eve", "q CLOSE id=W-1") == ""
+    expect send_datagram("eve", [0, 1, 0xff]) == ""
+    expect send("OPEN id=W-1 {pipe_opening} {morning}") == "ERROR q id-in-use\nEND\n"
   })
 }

@@ -8,12 +8,16 @@ import ./work { Work }
 // A busy platform has a few hundred permits open.
 pub const max_open = 2_000
 
-data Closed { work: Work, closed_at: Moment }
+// Who made an entry in the register, and when.
+pub data Stamp { by: Text, at: Moment }
+
+data Open { work: Work, opened: Stamp }
+data Closed { work: Work, opened: Stamp, closed: Stamp }
 
 // Closed work is kept, so that a late copy of its OPEN can't bring it back, and a late copy of its
 // CLOSE can't close newer work.
 pub type State {
-  open: store.Table<Name, Work> = store.Table(),
+  open: store.Table<Name, Open> = store.Table(),
   closed: store.Table<Name, Closed> = store.Table(),
 }
 
@@ -36,21 +40,21 @@ pub State is saved_state.Stored {
 }
 
 // A datagram may arrive twice, so recording the same work again succeeds, and changes nothing.
-pub fn State.record(edit self, id: Name, work: Work) fails Refusal {
+pub fn State.record(edit self, id: Name, work: Work, stamp: Stamp) fails Refusal {
   if @closed.has(id) { fail :id_closed }
   if @open.get(id) is some(recorded) {
-    if recorded != work { fail :id_in_use }
+    if recorded.work != work { fail :id_in_use }
     return
   }
 
   if @open.size() >= max_open { fail :full }
-  @open.insert(id, work)
+  @open.insert(id, Open { work, opened: stamp })
 }
 
 // Closing the same work again succeeds too.
-pub fn State.close(edit self, id: Name, now: Moment) fails Refusal {
+pub fn State.close(edit self, id: Name, stamp: Stamp) fails Refusal {
   if @closed.has(id) { return }
-  work = @open.get(id) else fail :unknown_id
+  Open { work, opened } = @open.get(id) else fail :unknown_id
   @open.remove(id)
-  @closed.insert(id, Closed { work, closed_at: now })
+  @closed.insert(id, Closed { work, opened, closed: stamp })
 }
