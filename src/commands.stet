@@ -7,15 +7,18 @@ import server/rules
 import ./names { Name }
 import ./refusal { Refusal }
 import ./request { Command }
+import ./site { Site }
 import ./state { Stamp, database }
+
+pub data Setup { site: Site, tokens: config.Tokens }
 
 // A stranger gets no reply at all. A sender's address can be forged, so replies could otherwise be
 // used to flood someone else.
-pub fn answer(tokens: config.Tokens, datagram: [u8]) -> Text? {
+pub fn answer(setup: Setup, datagram: [u8]) -> Text? {
   words = (try datagram.utf8()).words().list()
-  proof = try auth.verify_token_text(try words.get(0), tokens)
+  proof = try auth.verify_token_text(try words.get(0), setup.tokens)
   tag = try Name.of(try words.get(1))
-  run(proof.id, tag, request.parse(words[2..])) catch e {
+  run(setup.site, proof.id, tag, request.parse(words[2..])) catch e {
     refusal = match e {
       Refusal(refusal) => refusal
       error.Error(failure) => {
@@ -28,9 +31,10 @@ pub fn answer(tokens: config.Tokens, datagram: [u8]) -> Text? {
   }
 }
 
-fn run(supervisor: Str, tag: Name, command: Command) -> Text {
+fn run(site: Site, supervisor: Str, tag: Name, command: Command) -> Text {
   match command {
     :open(id, work) => {
+      if site.refusal(work) is some(refusal) { fail refusal }
       database.change(rules.no_caller(), (state, tx) => {
         state.record(id, work, Stamp { by: supervisor, at: tx.now })
       })

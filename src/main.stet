@@ -1,15 +1,17 @@
-// TOKENS=NAME:TOKEN,… permits --listen HOST:PORT --data FOLDER
+// TOKENS=NAME:TOKEN,… permits --listen HOST:PORT --site FILE --data FOLDER
 //
 // A UDP server that checks a proposed offshore job against the work that's already open. README.md
 // describes the protocol.
 import cli
 import net
 import serving
+import settings
 import system
 import tasks
 import server/config
 import server/saved_state
-import ./commands
+import ./commands { Setup }
+import ./site { Site }
 import ./state { database }
 
 // This is UDP's own limit, so no request is dropped for its size.
@@ -21,6 +23,7 @@ const request_timeout = 4s
 
 data Options is cli.Cli {
   listen: net.Address,  // where handhelds send their requests
+  site: cli.File,       // the platform's layout and the operator's rules, in JSON
   data: cli.File,       // the folder that holds the register of work
 }
 
@@ -35,33 +38,48 @@ fn next_datagram(socket: net.Socket) -> tasks.Next<Datagram> {
   }
 }
 
-fn handle(socket: net.Socket, tokens: config.Tokens, datagram: Datagram) {
-  reply = commands.answer(tokens, datagram.bytes) else return
+fn handle(socket: net.Socket, setup: Setup, datagram: Datagram) {
+  reply = commands.answer(setup, datagram.bytes) else return
 
   // If the reply is lost, the handheld asks again.
   _ = Udp.reply(socket, datagram.sender, reply)
 }
 
 // Returns true if it was canceled, and false if the socket failed.
-fn serve(socket: net.Socket, tokens: config.Tokens) -> Bool {
+fn serve(socket: net.Socket, setup: Setup) -> Bool {
   tasks.workers<Datagram>(
     max_tasks: max_requests_at_once,
     limits: tasks.request_limits,
     () => next_datagram(socket),
-    datagram => tasks.uncanceled(request_timeout, () => handle(socket, tokens, datagram)),
+    datagram => tasks.uncanceled(request_timeout, () => handle(socket, setup, datagram)),
   )
   tasks.is_canceled()
 }
 
-fn serve_until_stopped(address: net.Address, tokens: config.Tokens) {
+fn serve_until_stopped(address: net.Address, setup: Setup) {
   _serving = serving.begin()
   socket = net.listen_udp(address.host, address.port)
   Console.line("listening on {address}")
   was_told_to_stop =
-    tasks.cancel_when(() => serve(socket, tokens), () => { _ = Signal.wait_for_term() })
+    tasks.cancel_when(() => serve(socket, setup), () => { _ = Signal.wait_for_term() })
   if not was_told_to_stop {
     Log.line("the socket failed")
     tasks.quit(1)
+  }
+}
+
+fn read_site(file: Path) -> Site {
+  site = settings.json_file<Site>(file)
+  if site.mistake() is some(mistake) { fail settings.invalid("--site", "{mistake}") }
+  site
+}
+
+// The site may have been edited since the work was recorded.
+fn check_open_work(site: Site) {
+  for permit in database.state().open_permits() {
+    if site.refusal(permit.work) is some(refusal) {
+      fail settings.invalid("--site", "doesn't fit the open work {permit.id}: {refusal.words()}")
+    }
   }
 }
 
@@ -70,8 +88,9 @@ fn serve_until_stopped(address: net.Address, tokens: config.Tokens) {
 fn main() {
   system.private_file_modes()
   options = cli.read<Options>("permits")
-  tokens = config.tokens_from_env("TOKENS")
+  setup = Setup { site: read_site(options.site.path()), tokens: config.tokens_from_env("TOKENS") }
   with saved_state.Store = database.open_in(options.data.path()) {
-    database.upkeep().run(() => serve_until_stopped(options.listen, tokens))
+    check_open_work(setup.site)
+    database.upkeep().run(() => serve_until_stopped(options.listen, setup))
   }
 }

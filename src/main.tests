@@ -2,7 +2,9 @@
 import tasks
 import server/scenarios {
   checkpoint, power_loss, send_sigterm, set_disk_fault, start, udp_connect_to, wait, write_bytes,
+  write_file,
 }
+import ./samples { site_file }
 
 with scenarios
 
@@ -11,7 +13,16 @@ const token = "0123456789abcdef0123456789abcdef"
 fn with_server(scenario: fn()) {
   scenarios.run(
     main,
-    settings: ["--listen", "127.0.0.1:8090", "--data", "data", "TOKENS=ann:{token}"],
+    settings: [
+      "--listen",
+      "127.0.0.1:8090",
+      "--data",
+      "data",
+      "--site",
+      "site.json",
+      "TOKENS=ann:{token}",
+    ],
+    files: [("site.json", site_file)],
     scenario,
   )
 }
@@ -44,6 +55,8 @@ test "a request that's wrong is refused, and one with no tag gets no reply" {
   with_server(() => {
     expect send("OPEN id=W-1 {welding}") == "ERROR q missing from\nEND\n"
     expect send("OPEN id=W-1 {welding} {morning} colour=red") == "ERROR q bad-request\nEND\n"
+    expect send("OPEN id=W-1 kind=weldin deck=main at=20,20 {morning}")
+      == "ERROR q unknown-kind\nEND\n"
     expect send_datagram("ann", token) == ""
   })
 }
@@ -104,5 +117,17 @@ test "a stranger gets no reply, and can't close work" {
     expect send_datagram("eve", "q CLOSE id=W-1") == ""
     expect send_datagram("eve", [0, 1, 0xff]) == ""
     expect send("OPEN id=W-1 {pipe_opening} {morning}") == "ERROR q id-in-use\nEND\n"
+  })
+}
+
+test "the server won't start on a site that would hide open work" {
+  with_server(() => {
+    _ = send("OPEN id=W-1 {welding} {morning}")
+    send_sigterm()
+    write_file("site.json", site_file.replace(`"main"`, `"upper"`))
+    since = checkpoint()
+    start([])
+    expect since.exit_codes() == [2]
+    expect since.was_logged("W-1")
   })
 }

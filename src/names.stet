@@ -9,3 +9,12 @@ fn is_name(text: Str) -> Bool {
   1 <= text.size <= max_name_size
     and text.bytes.all(byte => byte.is_letter() or byte.is_digit() or byte is '.' | '/' | '-' | '_')
 }
+
+pub fn first_repeat(names: [Name]) -> Name? {
+  var seen = Set<Name>()
+  for name in names {
+    if not seen.add(name) { return name }
+  }
+
+  none
+}

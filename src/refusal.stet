@@ -5,6 +5,9 @@ pub type Refusal =
   | bad_request  // It isn't a command, or a field is unknown, repeated or has no value.
   | missing(field: Name)
   | bad_value(field: Name)
+  | unknown_kind
+  | unknown_deck
+  | off_deck    // The place isn't on that deck.
   | id_in_use   // Different work is open under that id.
   | id_closed   // That id belonged to work that has been closed.
   | unknown_id  // Nothing was ever recorded under that id.
@@ -17,6 +20,9 @@ pub fn Refusal.words(self) -> Text {
     :bad_request => "bad-request"
     :missing(field) => "missing {field}"
     :bad_value(field) => "bad-value {field}"
+    :unknown_kind => "unknown-kind"
+    :unknown_deck => "unknown-deck"
+    :off_deck => "off-deck"
     :id_in_use => "id-in-use"
     :id_closed => "id-closed"
     :unknown_id => "unknown-id"

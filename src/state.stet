@@ -3,7 +3,7 @@ import server/saved_state
 import server/store
 import ./names { Name }
 import ./refusal { Refusal }
-import ./work { Work }
+import ./work { Permit, Work }
 
 // A busy platform has a few hundred permits open.
 pub const max_open = 2_000
@@ -37,6 +37,16 @@ pub State is saved_state.Stored {
       and after.open.all_changes(before.open, (id, _, _) => not before.closed.has(id))
     tx.guard_rule("closed work stays closed", stays_closed)
   }
+}
+
+// In the order of their ids.
+pub fn State.open_permits(self) -> List<Permit> {
+  var permits = List<Permit>()
+  for row in @open.all() {
+    permits.push(Permit { id: row.key(), work: row.value().work })
+  }
+
+  permits
 }
 
 // A datagram may arrive twice, so recording the same work again succeeds, and changes nothing.
