@@ -11,5 +11,12 @@
       "elevation": 22,
       "area": { "west": 0, "east": 100, "south": 0, "north": 60 }
     }
+  ],
+  "clash_rules": [
+    {
+      "name": "sparks",
+      "between": ["welding", "pipe-opening"],
+      "distance": 15
+    }
   ]
 }

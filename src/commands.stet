@@ -4,8 +4,10 @@ import error
 import server/auth
 import server/config
 import server/rules
+import ./advice { advise }
 import ./names { Name }
 import ./refusal { Refusal }
+import ./reply
 import ./request { Command }
 import ./site { Site }
 import ./state { Stamp, database }
@@ -27,19 +29,28 @@ pub fn answer(setup: Setup, datagram: [u8]) -> Text? {
       }
     }
 
-    "ERROR {tag} {refusal.words()}\nEND\n"
+    reply.refused(tag, refusal)
   }
 }
 
 fn run(site: Site, supervisor: Str, tag: Name, command: Command) -> Text {
   match command {
+    :check(work) => {
+      now = Clock.now()
+      if site.refusal(work) is some(refusal) { fail refusal }
+      if work.hours.have_ended(now) { fail Refusal.hours_over }
+      reply.advised(tag, advise(site, database.state().open_permits(), work, now), recorded: none)
+    }
     :open(id, work) => {
       if site.refusal(work) is some(refusal) { fail refusal }
       database.change(rules.no_caller(), (state, tx) => {
         state.record(id, work, Stamp { by: supervisor, at: tx.now })
       })
 
-      "RECORDED {tag} {id}\nEND\n"
+      // This reads after the write, so that if two jobs are opened at once, the later sees the
+      // other.
+      others = database.state().open_permits().filter(permit => permit.id != id)
+      reply.advised(tag, advise(site, others, work, Clock.now()), recorded: id)
     }
     :close(id) => {
       database.change(rules.no_caller(), (state, tx) => {
@@ -47,7 +58,7 @@ fn run(site: Site, supervisor: Str, tag: Name, command: Command) -> Text {
         state.close(id, Stamp { by: supervisor, at: tx.now })
       })
 
-      "CLOSED {tag} {id}\nEND\n"
+      reply.closed(tag, id)
     }
   }
 }

@@ -5,3 +5,26 @@ pub type Time = Moment where 0 <= it.micros() < 253_402_300_800_000_000
 
 // The end isn't included, so one job can start at the moment that another ends.
 pub data Hours { start: Time, end: Time } where start < end
+
+// The time for which work counts as active. With no `until`, there's no known end.
+pub data Span { from: Moment, until: Moment? }
+
+pub fn Hours.have_ended(self, now: Moment) -> Bool { @end <= now }
+
+pub fn Hours.span(self, now: Moment) -> Span {
+  // **Overdue work.** Open work is active during its hours, and for good once they've ended.
+  claim every moment: Moment {
+    result.covers(moment) == (@start <= moment and (moment < @end or @end <= now))
+  }
+
+  Span { from: @start, until: if @have_ended(now) { none } else { @end } }
+}
+
+pub fn Span.covers(self, moment: Moment) -> Bool { @from <= moment and @lasts_past(moment) }
+
+pub fn Span.lasts_past(self, moment: Moment) -> Bool { @until is not some(end) or moment < end }
+
+pub fn Span.overlaps(self, other: Span) -> Bool {
+  first_shared = max(@from, other.from)
+  @covers(first_shared) and other.covers(first_shared)
+}

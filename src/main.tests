@@ -1,8 +1,9 @@
 // These tests run the real main on a simulated network, disk and clock.
 import tasks
+import time
 import server/scenarios {
-  checkpoint, power_loss, send_sigterm, set_disk_fault, start, udp_connect_to, wait, write_bytes,
-  write_file,
+  checkpoint, move_clock, power_loss, send_sigterm, set_disk_fault, start, udp_connect_to, wait,
+  write_bytes, write_file,
 }
 import ./samples { site_file }
 
@@ -37,17 +38,28 @@ fn send(command: Str, handheld: Str = "ann") -> Text {
   send_datagram(handheld, "{token} q {command}")
 }
 
+// Leaves out the line that gives the server's time.
+fn ask(command: Str) -> List<Text> {
+  send(command).lines().filter(line => not line.starts_with("AS-OF ")).map(line => "{line}")
+}
+
+fn set_clock(text: Str) {
+  // The clock moves by whole milliseconds, and mustn't stop just short.
+  move_clock((time.parse(text) else panic("that's a time")) - Clock.now().round_down(1ms))
+}
+
+const afternoon = "from=2030-05-01T13:00:00Z to=2030-05-01T17:00:00Z"
 const morning = "from=2030-05-01T08:00:00Z to=2030-05-01T12:00:00Z"
 const welding = "kind=welding deck=main at=20,20"
 const pipe_opening = "kind=pipe-opening deck=main at=25,20"
 
 test "confirmed work survives a power failure, and can be sent again" {
   with_server(() => {
-    expect send("OPEN id=W-1 {welding} {morning}") == "RECORDED q W-1\nEND\n"
+    expect send("OPEN id=W-1 {welding} {morning}").starts_with("CLEAR q\nRECORDED W-1\n")
     power_loss()
     start([])
     expect send("OPEN id=W-1 {pipe_opening} {morning}") == "ERROR q id-in-use\nEND\n"
-    expect send("OPEN id=W-1 {welding} {morning}") == "RECORDED q W-1\nEND\n"
+    expect send("OPEN id=W-1 {welding} {morning}").starts_with("CLEAR q\nRECORDED W-1\n")
   })
 }
 
@@ -66,7 +78,7 @@ test "work that can't be saved isn't confirmed" {
     set_disk_fault(:full)
     expect send("OPEN id=W-1 {welding} {morning}") == "ERROR q not-saved\nEND\n"
     set_disk_fault(:ok)
-    expect send("OPEN id=W-1 {pipe_opening} {morning}") == "RECORDED q W-1\nEND\n"
+    expect send("OPEN id=W-1 {pipe_opening} {morning}").starts_with("CLEAR q\nRECORDED W-1\n")
   })
 }
 
@@ -81,7 +93,7 @@ test "a shutdown waits for a write that has begun" {
         send_sigterm()
       },
     )
-    expect reply == "RECORDED q W-1\nEND\n"
+    expect reply.starts_with("CLEAR q\nRECORDED W-1\n")
     expect since.exit_codes() == [0]
   })
 }
@@ -89,7 +101,7 @@ test "a shutdown waits for a write that has begun" {
 test "late and repeated datagrams neither reopen work nor close the wrong work" {
   with_server(() => {
     expect send("CLOSE id=W-1") == "ERROR q unknown-id\nEND\n"
-    expect send("OPEN id=W-1 {welding} {morning}") == "RECORDED q W-1\nEND\n"
+    expect send("OPEN id=W-1 {welding} {morning}").starts_with("CLEAR q\nRECORDED W-1\n")
     for _ in 0..2 { expect send("CLOSE id=W-1") == "CLOSED q W-1\nEND\n" }
 
     power_loss()
@@ -129,5 +141,63 @@ test "the server won't start on a site that would hide open work" {
     start([])
     expect since.exit_codes() == [2]
     expect since.was_logged("W-1")
+  })
+}
+
+test "a clash is reported, and the work can still be recorded" {
+  with_server(() => {
+    set_clock("2030-05-01T07:00:00Z")
+    expect send("CHECK {welding} {morning}") == "CLEAR q\nAS-OF 2030-05-01T07:00:00Z\nEND\n"
+    _ = send("OPEN id=W-1 {welding} {morning}")
+
+    clash = "CLASH W-1 rule=sparks kind=welding deck=main at=20.00,20.00 {morning}"
+    expect ask("CHECK {pipe_opening} {morning}") == ["CONFLICTS q 1", clash, "END"]
+    expect ask("OPEN id=P-1 {pipe_opening} {morning}")
+      == ["CONFLICTS q 1", "RECORDED P-1", clash, "END"]
+  })
+}
+
+test "overdue work counts as active until it's closed, even after a restart" {
+  with_server(() => {
+    _ = send("OPEN id=W-1 {welding} {morning}")
+    expect send("CHECK {pipe_opening} {afternoon}").starts_with("CLEAR q\n")
+
+    set_clock("2030-05-01T12:00:00Z")
+    power_loss()
+    start([])
+    clash = "CLASH W-1 rule=sparks kind=welding deck=main at=20.00,20.00 {morning} overdue"
+    expect ask("CHECK {pipe_opening} {afternoon}") == ["CONFLICTS q 1", clash, "END"]
+    expect send("CHECK {pipe_opening} {morning}") == "ERROR q hours-over\nEND\n"
+
+    _ = send("CLOSE id=W-1")
+    expect send("CHECK {pipe_opening} {afternoon}").starts_with("CLEAR q\n")
+  })
+}
+
+test "when two jobs that clash are opened at once, they aren't both told that it's clear" {
+  with_server(() => {
+    replies = simulate(
+      only: [],
+      () => tasks.map([("W-1", welding), ("P-1", pipe_opening)], ((id, job)) => {
+        send("OPEN id={id} {job} {morning}", handheld: id)
+      }),
+    )
+    expect replies.all(reply => reply.contains("RECORDED"))
+    expect replies.any(reply => reply.starts_with("CONFLICTS q 1\n"))
+  })
+}
+
+// This runs many times, with a crash, a power loss or a bad disk at each step in turn.
+test "whatever fails, confirmed work is kept, and asking again is safe" {
+  with_server(() => {
+    reply = simulate(() => send("OPEN id=W-1 {welding} {morning}"))
+    is_on_record =
+      send("CHECK {pipe_opening} {morning}", handheld: "bo").starts_with("CONFLICTS q 1\n")
+    if reply.contains("RECORDED") { expect is_on_record }
+
+    expect send("OPEN id=W-1 {welding} {morning}", handheld: "cy").contains("RECORDED W-1")
+    power_loss()
+    start([])
+    expect send("CHECK {pipe_opening} {morning}", handheld: "bo").starts_with("CONFLICTS q 1\n")
   })
 }

@@ -8,6 +8,7 @@ pub type Refusal =
   | unknown_kind
   | unknown_deck
   | off_deck    // The place isn't on that deck.
+  | hours_over  // The proposed hours have already ended.
   | id_in_use   // Different work is open under that id.
   | id_closed   // That id belonged to work that has been closed.
   | unknown_id  // Nothing was ever recorded under that id.
@@ -23,6 +24,7 @@ pub fn Refusal.words(self) -> Text {
     :unknown_kind => "unknown-kind"
     :unknown_deck => "unknown-deck"
     :off_deck => "off-deck"
+    :hours_over => "hours-over"
     :id_in_use => "id-in-use"
     :id_closed => "id-closed"
     :unknown_id => "unknown-id"

@@ -6,12 +6,13 @@ import ./names { Name }
 import ./refusal { Refusal }
 import ./work { Job, Work }
 
-pub type Command = open(id: Name, work: Work) | close(id: Name)
+pub type Command = check(work: Work) | open(id: Name, work: Work) | close(id: Name)
 
 pub fn parse(words: [Str]) -> Command fails Refusal {
   verb = words.first() else fail :bad_request
   var fields = Fields.parse(words[1..])
   command: Command = match verb {
+    "CHECK" => :check(fields.work())
     "OPEN" => :open(fields.required("id", read_name), fields.work())
     "CLOSE" => :close(fields.required("id", read_name))
     else => fail :bad_request

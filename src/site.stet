@@ -1,18 +1,31 @@
-// The operator's description of the platform, which is read from a JSON file.
+// The operator's description of the platform and its rules, which is read from a JSON file.
 import json { Json }
-import ./geometry { Area, Metres }
+import ./geometry { Area, Distance, Metres }
 import ./names { Name, first_repeat }
 import ./refusal { Refusal }
 import ./work { Work }
 
 pub data Deck { name: Name, elevation: Metres, area: Area }
 
-pub data Site is Json { kinds: List<Name>, decks: List<Deck> }
+// Two kinds of job that mustn't run together. The distance is measured on the plan.
+pub data ClashRule { name: Name, between: [Name; 2], distance: Distance }
+
+pub data Site is Json { kinds: List<Name>, decks: List<Deck>, clash_rules: List<ClashRule> }
+
+pub fn ClashRule.is_between(self, a: Name, b: Name) -> Bool {
+  (@between[0] == a and @between[1] == b) or (@between[0] == b and @between[1] == a)
+}
 
 // Describes the first mistake that the file's types can't catch.
 pub fn Site.mistake(self) -> Text? {
   if first_repeat(@decks.map(deck => deck.name)) is some(name) {
     return "two decks are named {name}"
+  }
+
+  for rule in @clash_rules {
+    if rule.between.first_where(kind => not @kinds.has(kind)) is some(kind) {
+      return "the rule {rule.name} names the unknown kind {kind}"
+    }
   }
 
   none

@@ -17,3 +17,9 @@ test "two decks can't share a name" {
   site.decks[1].name = "main"
   expect site.mistake() == "two decks are named main"
 }
+
+test "a rule with a misspelled kind is a mistake" {
+  var site = example_site()
+  site.clash_rules[0].between[1] = "pipe-openin"
+  expect site.mistake() == "the rule sparks names the unknown kind pipe-openin"
+}
