@@ -1,16 +1,50 @@
 // When two jobs endanger each other.
-import ./geometry { is_within }
-import ./site { ClashRule, Site }
+import ./geometry { Distance, Point, Wall, is_within }
+import ./site { ClashRule, Deck, Site }
 import ./work { Job, Work }
 
 // Returns the first rule that forbids these two from running together.
 pub fn broken_rule(site: Site, a: Work, b: Work, now: Moment) -> read ClashRule? {
   if not a.hours.span(now).overlaps(b.hours.span(now)) { return none }
-  site.clash_rules.first_where(rule => forbids(rule, a.job, b.job))
+  site.clash_rules.first_where(rule => forbids(site, rule, a.job, b.job))
 }
 
-fn forbids(rule: ClashRule, a: Job, b: Job) -> Bool {
-  rule.is_between(a.kind, b.kind) and is_within(a.at, b.at, rule.distance)
+fn forbids(site: Site, rule: ClashRule, a: Job, b: Job) -> Bool {
+  rule.is_between(a.kind, b.kind)
+    and is_within(a.at, b.at, rule.distance)
+    and can_reach(site, rule, a, b)
+}
+
+// Whether the hazard gets past all that's between two jobs that are close on the plan.
+fn can_reach(site: Site, rule: ClashRule, a: Job, b: Job) -> Bool {
+  if a.deck == b.deck {
+    return not rule.stopped_by.has(:walls)
+      or not site.deck_of(a).walls.any(wall => wall_shields(wall, a.at, b.at, rule.distance))
+  }
+
+  // Walls don't count from one deck to another, since the hazard could pass over or under them.
+  low = min(site.deck_of(a).elevation, site.deck_of(b).elevation)
+  high = max(site.deck_of(a).elevation, site.deck_of(b).elevation)
+  if rule.height is some(height) and high - low > height { return false }
+  not rule.stopped_by.has(:floors) or not site.decks.any(deck => {
+    low < deck.elevation <= high and floor_shields(deck, a.at, b.at, rule.distance)
+  })
+}
+
+// A hazard gets around an end that's within reach of both jobs.
+fn wall_shields(wall: Wall, a: Point, b: Point, reach: Distance) -> Bool {
+  is_start_in_reach = is_within(a, wall.from, reach) and is_within(b, wall.from, reach)
+  is_end_in_reach = is_within(a, wall.to, reach) and is_within(b, wall.to, reach)
+  wall.separates(a, b) and not is_start_in_reach and not is_end_in_reach
+}
+
+// A hazard gets through a grating, or past the deck's edge, if that's within reach of both jobs.
+fn floor_shields(deck: Deck, a: Point, b: Point, reach: Distance) -> Bool {
+  is_edge_in_reach = deck.area.is_outside_within(a, reach) and deck.area.is_outside_within(b, reach)
+  not is_edge_in_reach
+    and not deck.gratings.any(
+      grating => grating.is_within(a, reach) and grating.is_within(b, reach)
+    )
 }
 
 // **Either order.** A clash between two jobs is found whichever one is proposed first.

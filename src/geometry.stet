@@ -10,6 +10,9 @@ pub data Point { x: Metres, y: Metres }
 pub data Area { west: Metres, east: Metres, south: Metres, north: Metres }
   where west < east and south < north
 
+// A straight, solid wall from the floor to the deck above.
+pub data Wall { from: Point, to: Point }
+
 pub fn read_metres(text: Str) -> Metres? { Metres.of(try Hundredths.read(text)) }
 
 pub fn Area.contains(self, point: Point) -> Bool {
@@ -21,3 +24,27 @@ pub fn is_within(a: Point, b: Point, distance: Distance) -> Bool {
   north = a.y.units - b.y.units
   east * east + north * north <= distance.units * distance.units
 }
+
+pub fn Area.is_within(self, point: Point, distance: Distance) -> Bool {
+  nearest = Point { x: min(max(point.x, @west), @east), y: min(max(point.y, @south), @north) }
+  is_within(point, nearest, distance)
+}
+
+// The point may be inside the area or outside it.
+pub fn Area.is_outside_within(self, point: Point, distance: Distance) -> Bool {
+  min(min(point.x - @west, @east - point.x), min(point.y - @south, @north - point.y)) <= distance
+}
+
+// Whether the straight line from a to b passes through the wall. Just touching it doesn't count.
+pub fn Wall.separates(self, a: Point, b: Point) -> Bool {
+  are_opposite(side(@from, @to, a), side(@from, @to, b))
+    and are_opposite(side(a, b, @from), side(a, b, @to))
+}
+
+// Positive if the point is to the left of the line, negative to its right, and 0 on it.
+fn side(from: Point, to: Point, point: Point) -> Int {
+  (to.x - from.x).units * (point.y - from.y).units
+    - (to.y - from.y).units * (point.x - from.x).units
+}
+
+fn are_opposite(a: Int, b: Int) -> Bool { (a < 0 and b > 0) or (a > 0 and b < 0) }

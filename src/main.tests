@@ -51,7 +51,7 @@ fn set_clock(text: Str) {
 const afternoon = "from=2030-05-01T13:00:00Z to=2030-05-01T17:00:00Z"
 const morning = "from=2030-05-01T08:00:00Z to=2030-05-01T12:00:00Z"
 const welding = "kind=welding deck=main at=20,20"
-const pipe_opening = "kind=pipe-opening deck=main at=25,20"
+const pipe_opening = "kind=pipe-opening deck=cellar at=25,20"
 
 test "confirmed work survives a power failure, and can be sent again" {
   with_server(() => {

@@ -1,19 +1,39 @@
 // The operator's description of the platform and its rules, which is read from a JSON file.
 import json { Json }
-import ./geometry { Area, Distance, Metres }
+import ./geometry { Area, Distance, Metres, Wall }
 import ./names { Name, first_repeat }
 import ./refusal { Refusal }
-import ./work { Work }
+import ./work { Job, Work }
 
-pub data Deck { name: Name, elevation: Metres, area: Area }
+// A deck's floor is solid, apart from its gratings.
+pub data Deck {
+  name: Name,
+  elevation: Metres,
+  area: Area,
+  gratings: List<Area>,
+  walls: List<Wall> = [],
+}
 
-// Two kinds of job that mustn't run together. The distance is measured on the plan.
-pub data ClashRule { name: Name, between: [Name; 2], distance: Distance }
+pub type Barrier = walls | floors
+
+// Two kinds of job that mustn't run together. What a rule leaves out, it isn't limited by.
+pub data ClashRule {
+  name: Name,
+  between: [Name; 2],
+  distance: Distance,        // on the plan
+  height: Distance? = none,  // between the two decks
+  stopped_by: List<Barrier> = [],
+}
 
 pub data Site is Json { kinds: List<Name>, decks: List<Deck>, clash_rules: List<ClashRule> }
 
 pub fn ClashRule.is_between(self, a: Name, b: Name) -> Bool {
   (@between[0] == a and @between[1] == b) or (@between[0] == b and @between[1] == a)
+}
+
+pub fn Site.deck_of(self, job: Job) -> read Deck {
+  @decks.first_where(deck => deck.name == job.deck)
+    else panic("all work is checked against the site")
 }
 
 // Describes the first mistake that the file's types can't catch.
