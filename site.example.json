@@ -40,5 +40,9 @@
       "distance": 10,
       "stopped_by": ["floors"]
     }
+  ],
+  "equipment_rules": [
+    { "name": "fire-pumps", "units": ["FP-A", "FP-B", "FP-C"], "min_available": 2 },
+    { "name": "gas-detection", "units": ["GD-1", "GD-2"], "min_available": 1, "during": ["welding"] }
   ]
 }

@@ -6,7 +6,9 @@ import ./work { Job, Work }
 // Returns the first rule that forbids these two from running together.
 pub fn broken_rule(site: Site, a: Work, b: Work, now: Moment) -> read ClashRule? {
   if not a.hours.span(now).overlaps(b.hours.span(now)) { return none }
-  site.clash_rules.first_where(rule => forbids(site, rule, a.job, b.job))
+  job_a = try a.job
+  job_b = try b.job
+  site.clash_rules.first_where(rule => forbids(site, rule, job_a, job_b))
 }
 
 fn forbids(site: Site, rule: ClashRule, a: Job, b: Job) -> Bool {

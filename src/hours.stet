@@ -9,6 +9,8 @@ pub data Hours { start: Time, end: Time } where start < end
 // The time for which work counts as active. With no `until`, there's no known end.
 pub data Span { from: Moment, until: Moment? }
 
+pub const always = Span { from: Moment.epoch(), until: none }
+
 pub fn Hours.have_ended(self, now: Moment) -> Bool { @end <= now }
 
 pub fn Hours.span(self, now: Moment) -> Span {

@@ -201,3 +201,15 @@ test "whatever fails, confirmed work is kept, and asking again is safe" {
     expect send("CHECK {pipe_opening} {morning}", handheld: "bo").starts_with("CONFLICTS q 1\n")
   })
 }
+
+test "a pump that's out of service holds up work on another, until it's back" {
+  with_server(() => {
+    expect send("OUT id=X-1 disables=FP-A {morning}").starts_with("CLEAR q\nRECORDED X-1\n")
+    service = "CHECK kind=maintenance deck=cellar at=90,50 disables=FP-B {morning}"
+    shortage = "SHORT fire-pumps available=1 required=2 from=2030-05-01T08:00:00Z with=X-1"
+    expect ask(service) == ["CONFLICTS q 1", shortage, "END"]
+
+    _ = send("CLOSE id=X-1")
+    expect send(service).starts_with("CLEAR q\n")
+  })
+}

@@ -7,6 +7,7 @@ pub type Refusal =
   | bad_value(field: Name)
   | unknown_kind
   | unknown_deck
+  | unknown_equipment(unit: Name)
   | off_deck    // The place isn't on that deck.
   | hours_over  // The proposed hours have already ended.
   | id_in_use   // Different work is open under that id.
@@ -23,6 +24,7 @@ pub fn Refusal.words(self) -> Text {
     :bad_value(field) => "bad-value {field}"
     :unknown_kind => "unknown-kind"
     :unknown_deck => "unknown-deck"
+    :unknown_equipment(unit) => "unknown-equipment {unit}"
     :off_deck => "off-deck"
     :hours_over => "hours-over"
     :id_in_use => "id-in-use"

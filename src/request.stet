@@ -6,6 +6,8 @@ import ./names { Name }
 import ./refusal { Refusal }
 import ./work { Job, Work }
 
+const max_disabled_units = 32
+
 pub type Command = check(work: Work) | open(id: Name, work: Work) | close(id: Name)
 
 pub fn parse(words: [Str]) -> Command fails Refusal {
@@ -14,6 +16,7 @@ pub fn parse(words: [Str]) -> Command fails Refusal {
   command: Command = match verb {
     "CHECK" => :check(fields.work())
     "OPEN" => :open(fields.required("id", read_name), fields.work())
+    "OUT" => :open(fields.required("id", read_name), fields.outage())
     "CLOSE" => :close(fields.required("id", read_name))
     else => fail :bad_request
   }
@@ -42,7 +45,14 @@ fn Fields.required<T: Owned>(edit self, field: Name, parse_value: fn(Str) -> T?)
   parse_value(text) else fail :bad_value(field)
 }
 
-fn Fields.work(edit self) -> Work fails Refusal { Work { job: @job(), hours: @hours() } }
+fn Fields.work(edit self) -> Work fails Refusal {
+  disables = if @unread.has("disables") { @required("disables", read_units) } else { [] }
+  Work { job: @job(), hours: @hours(), disables }
+}
+
+fn Fields.outage(edit self) -> Work fails Refusal {
+  Work { job: none, hours: @hours(), disables: @required("disables", read_units) }
+}
 
 fn Fields.job(edit self) -> Job fails Refusal {
   Job {
@@ -60,6 +70,13 @@ fn Fields.hours(edit self) -> Hours fails Refusal {
 }
 
 fn read_name(text: Str) -> Name? { Name.of(text) }
+
+fn read_units(text: Str) -> List<Name>? {
+  var units = List<Name>()
+  for unit in text.split(',') { units.push(try read_name(unit)) }
+
+  if units.size <= max_disabled_units { units } else { none }
+}
 
 fn read_time(text: Str) -> Time? { Time.of(try time.parse(text)) }
 

@@ -4,7 +4,7 @@ import ./geometry { Metres, Point }
 import ./hours { Hours, Time }
 import ./names { Name }
 import ./site { Site }
-import ./work { Job, Work }
+import ./work { Job, Permit, Work }
 
 pub const site_file: [u8] = embed "../site.example.json"
 
@@ -21,4 +21,17 @@ pub fn job_at(kind: Name, deck: Name, x: Metres, y: Metres) -> Job {
 
 pub fn welding(start: Int, end: Int) -> Work {
   Work { job: job_at("welding", "main", 20, 20), hours: during(start, end) }
+}
+
+pub fn maintenance(start: Int, end: Int, disables: List<Name>) -> Work {
+  Work { job: job_at("maintenance", "cellar", 90, 50), hours: during(start, end), disables }
+}
+
+pub fn outage(start: Int, end: Int, disables: List<Name>) -> Work {
+  Work { job: none, hours: during(start, end), disables }
+}
+
+// Gives them the ids W-0, W-1 and so on.
+pub fn permits(open: [Work]) -> List<Permit> {
+  List.filled_by(open.size, index => Permit { id: "W-{index}", work: open[index] })
 }

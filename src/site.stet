@@ -25,10 +25,31 @@ pub data ClashRule {
   stopped_by: List<Barrier> = [],
 }
 
-pub data Site is Json { kinds: List<Name>, decks: List<Deck>, clash_rules: List<ClashRule> }
+// How many of some units, such as the fire pumps, have to stay available.
+pub data EquipmentRule {
+  name: Name,
+  units: List<Name>,
+  min_available: Size,
+  during: List<Name>? = none,  // the kinds of job that need them, if they aren't always needed
+}
+
+pub data Site is Json {
+  kinds: List<Name>,
+  decks: List<Deck>,
+  clash_rules: List<ClashRule>,
+  equipment_rules: List<EquipmentRule>,
+}
 
 pub fn ClashRule.is_between(self, a: Name, b: Name) -> Bool {
   (@between[0] == a and @between[1] == b) or (@between[0] == b and @between[1] == a)
+}
+
+pub fn EquipmentRule.protects(self, work: Work) -> Bool {
+  @during is not some(kinds) or (work.job is some(job) and kinds.has(job.kind))
+}
+
+pub fn EquipmentRule.is_affected_by(self, work: Work) -> Bool {
+  work.disables.any(unit => @units.has(unit))
 }
 
 pub fn Site.deck_of(self, job: Job) -> read Deck {
@@ -43,17 +64,35 @@ pub fn Site.mistake(self) -> Text? {
   }
 
   for rule in @clash_rules {
-    if rule.between.first_where(kind => not @kinds.has(kind)) is some(kind) {
+    if @unknown_kind(rule.between) is some(kind) {
       return "the rule {rule.name} names the unknown kind {kind}"
     }
+  }
+
+  for rule in @equipment_rules {
+    if rule.during is some(kinds) and @unknown_kind(kinds) is some(kind) {
+      return "the rule {rule.name} names the unknown kind {kind}"
+    }
+
+    if rule.during is some([]) { return "the rule {rule.name} would never apply" }
+    if first_repeat(rule.units) is some(unit) { return "the rule {rule.name} counts {unit} twice" }
+    if rule.min_available > rule.units.size { return "the rule {rule.name} can never be met" }
   }
 
   none
 }
 
+fn Site.unknown_kind(self, kinds: [Name]) -> Name? {
+  kinds.first_where(kind => not @kinds.has(kind))
+}
+
 // No rule would match work that the site doesn't know, so it would look clear.
 pub fn Site.refusal(self, work: Work) -> Refusal? {
-  job = work.job
+  for unit in work.disables {
+    if not @equipment_rules.any(rule => rule.units.has(unit)) { return :unknown_equipment(unit) }
+  }
+
+  job = try work.job
   if not @kinds.has(job.kind) { return :unknown_kind }
   deck = @decks.first_where(deck => deck.name == job.deck) else return :unknown_deck
   if not deck.area.contains(job.at) { return :off_deck }

@@ -23,3 +23,24 @@ test "a rule with a misspelled kind is a mistake" {
   site.clash_rules[0].between[1] = "pipe-openin"
   expect site.mistake() == "the rule sparks names the unknown kind pipe-openin"
 }
+
+test "equipment has to be known" {
+  work = Work { ..welding(8, 12), disables: ["FP-A", "FP-Z"] }
+  expect example_site().refusal(work) == :unknown_equipment("FP-Z")
+}
+
+test "an equipment rule that can't do its job is a mistake" {
+  rule = example_site().equipment_rules[0]
+  mistakes = [
+    EquipmentRule { ..rule, units: ["FP-A", "FP-A"] },
+    EquipmentRule { ..rule, min_available: 4 },
+    EquipmentRule { ..rule, during: ["weld"] },
+    EquipmentRule { ..rule, during: [] },
+  ].filter_map(changed => Site { ..example_site(), equipment_rules: [changed] }.mistake())
+  expect mistakes == [
+    "the rule fire-pumps counts FP-A twice",
+    "the rule fire-pumps can never be met",
+    "the rule fire-pumps names the unknown kind weld",
+    "the rule fire-pumps would never apply",
+  ]
+}
