@@ -1,4 +1,4 @@
-import ./samples { example_site, hour, maintenance, outage, permits, welding }
+import ./samples { during, example_site, hour, maintenance, outage, permits, pipe_opening, welding }
 
 fn advice_on(proposal: Work, open: [Work], now: Int = 0) -> Advice {
   advise(example_site(), permits(open), proposal, hour(now))
@@ -48,4 +48,37 @@ test "a rule for welding is found in either order, and leaves other jobs alone" 
   expect short_rules(detectors_off, [welding(11, 14)]) == ["gas-detection"]
   expect short_rules(welding(11, 14), [detectors_off]) == ["gas-detection"]
   expect short_rules(maintenance(8, 12, []), [detectors_off, welding(11, 14)]) == []
+}
+
+test "a job that's clear is offered its own hours" {
+  expect advice_on(welding(8, 12), [pipe_opening(12, 14)], now: 9).window == during(8, 12)
+}
+
+test "the window is the first gap that's long enough, among jobs and outages in any order" {
+  open = [
+    pipe_opening(24, 30),
+    outage(14, 20, ["FP-A", "FP-B"]),
+    pipe_opening(6, 11),
+    pipe_opening(7, 9),
+  ]
+  expect advice_on(welding(8, 11), open).window == during(11, 14)
+  expect advice_on(welding(8, 12), open).window == during(20, 24)
+  expect advice_on(welding(8, 13), open).window == during(30, 35)
+}
+
+test "there's no window behind overdue work, or for a job that breaks a rule by itself" {
+  expect advice_on(welding(8, 12), [pipe_opening(1, 2)], now: 2).window is none
+  expect advice_on(maintenance(8, 12, ["FP-A", "FP-B"]), []).window is none
+}
+
+test "work that's recorded after its hours is offered a window from now" {
+  advice = advice_on(welding(1, 3), [pipe_opening(6, 9)], now: 5)
+  expect advice.conflicts.size == 1 and advice.window == during(9, 11)
+}
+
+test "a window can't go past the year 9999" {
+  last_hour = 70_389_527
+  expect advice_on(welding(8, 12), [pipe_opening(0, last_hour - 4)]).window
+    == during(last_hour - 4, last_hour)
+  expect advice_on(welding(8, 12), [pipe_opening(0, last_hour - 3)]).window is none
 }

@@ -1,14 +1,11 @@
 // When two jobs endanger each other.
 import ./geometry { Distance, Point, Wall, is_within }
 import ./site { ClashRule, Deck, Site }
-import ./work { Job, Work }
+import ./work { Job }
 
-// Returns the first rule that forbids these two from running together.
-pub fn broken_rule(site: Site, a: Work, b: Work, now: Moment) -> read ClashRule? {
-  if not a.hours.span(now).overlaps(b.hours.span(now)) { return none }
-  job_a = try a.job
-  job_b = try b.job
-  site.clash_rules.first_where(rule => forbids(site, rule, job_a, job_b))
+// Returns the first rule that forbids these two from running at the same time.
+pub fn rule_against(site: Site, a: Job, b: Job) -> read ClashRule? {
+  site.clash_rules.first_where(rule => forbids(site, rule, a, b))
 }
 
 fn forbids(site: Site, rule: ClashRule, a: Job, b: Job) -> Bool {
@@ -50,6 +47,6 @@ fn floor_shields(deck: Deck, a: Point, b: Point, reach: Distance) -> Bool {
 }
 
 // **Either order.** A clash between two jobs is found whichever one is proposed first.
-pub proof fn order_is_ignored(site: Site, a: Work, b: Work, now: Moment) {
-  claim (broken_rule(site, a, b, now) is none) == (broken_rule(site, b, a, now) is none)
+pub proof fn order_is_ignored(site: Site, a: Job, b: Job) {
+  claim (rule_against(site, a, b) is none) == (rule_against(site, b, a) is none)
 }

@@ -1,18 +1,16 @@
+import ./advice { advise }
 import ./geometry { Area }
-import ./samples { during, example_site, hour, job_at, welding }
+import ./samples { example_site, hour, job_at, permits, pipe_opening, welding }
+import ./work { Work }
 
 // Checks both orders.
 fn clash(a: Work, b: Work, now: Int = 0, site: Site = example_site()) -> Bool {
-  rule = broken_rule(site, a, b, hour(now))
-  expect rule == broken_rule(site, b, a, hour(now))
-  rule is not none
+  count = advise(site, permits([a]), b, hour(now)).conflicts.size
+  expect count == advise(site, permits([b]), a, hour(now)).conflicts.size
+  count > 0
 }
 
 fn in_the_morning(job: Job) -> Work { Work { ..welding(8, 12), job } }
-
-fn pipe_opening(start: Int, end: Int) -> Work {
-  Work { ..in_the_morning(job_at("pipe-opening", "main", 25, 20)), hours: during(start, end) }
-}
 
 test "a rule reaches exactly as far as its distance" {
   expect clash(welding(8, 12), in_the_morning(job_at("pipe-opening", "main", 29, 32)))

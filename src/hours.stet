@@ -30,3 +30,23 @@ pub fn Span.overlaps(self, other: Span) -> Bool {
   first_shared = max(@from, other.from)
   @covers(first_shared) and other.covers(first_shared)
 }
+
+// Returns the first period of the same length, from `wanted` on, that meets none of the busy spans.
+pub fn first_gap(take busy: List<Span>, wanted: Hours) -> Hours? {
+  length = wanted.end - wanted.start
+  busy.sort_by(span => span.from)
+  var start: Moment = wanted.start
+  for span in busy {
+    if span.from >= start + length { break }
+    start = max(start, try span.until)
+  }
+
+  Hours.starting_at(start, length)
+}
+
+// Returns none if they would go past the year 9999.
+pub fn Hours.starting_at(start: Moment, length: Duration) -> Hours? {
+  require length > 0s
+
+  Hours { start: try Time.of(start), end: try Time.of(start + length) }
+}

@@ -50,6 +50,7 @@ fn set_clock(text: Str) {
 
 const afternoon = "from=2030-05-01T13:00:00Z to=2030-05-01T17:00:00Z"
 const morning = "from=2030-05-01T08:00:00Z to=2030-05-01T12:00:00Z"
+const window_at_noon = "WINDOW from=2030-05-01T12:00:00Z to=2030-05-01T16:00:00Z"
 const welding = "kind=welding deck=main at=20,20"
 const pipe_opening = "kind=pipe-opening deck=cellar at=25,20"
 
@@ -147,13 +148,14 @@ test "the server won't start on a site that would hide open work" {
 test "a clash is reported, and the work can still be recorded" {
   with_server(() => {
     set_clock("2030-05-01T07:00:00Z")
-    expect send("CHECK {welding} {morning}") == "CLEAR q\nAS-OF 2030-05-01T07:00:00Z\nEND\n"
+    expect send("CHECK {welding} {morning}")
+      == "CLEAR q\nAS-OF 2030-05-01T07:00:00Z\nWINDOW {morning}\nEND\n"
     _ = send("OPEN id=W-1 {welding} {morning}")
 
     clash = "CLASH W-1 rule=sparks kind=welding deck=main at=20.00,20.00 {morning}"
-    expect ask("CHECK {pipe_opening} {morning}") == ["CONFLICTS q 1", clash, "END"]
+    expect ask("CHECK {pipe_opening} {morning}") == ["CONFLICTS q 1", window_at_noon, clash, "END"]
     expect ask("OPEN id=P-1 {pipe_opening} {morning}")
-      == ["CONFLICTS q 1", "RECORDED P-1", clash, "END"]
+      == ["CONFLICTS q 1", "RECORDED P-1", window_at_noon, clash, "END"]
   })
 }
 
@@ -166,7 +168,7 @@ test "overdue work counts as active until it's closed, even after a restart" {
     power_loss()
     start([])
     clash = "CLASH W-1 rule=sparks kind=welding deck=main at=20.00,20.00 {morning} overdue"
-    expect ask("CHECK {pipe_opening} {afternoon}") == ["CONFLICTS q 1", clash, "END"]
+    expect ask("CHECK {pipe_opening} {afternoon}") == ["CONFLICTS q 1", "WINDOW none", clash, "END"]
     expect send("CHECK {pipe_opening} {morning}") == "ERROR q hours-over\nEND\n"
 
     _ = send("CLOSE id=W-1")
@@ -207,7 +209,7 @@ test "a pump that's out of service holds up work on another, until it's back" {
     expect send("OUT id=X-1 disables=FP-A {morning}").starts_with("CLEAR q\nRECORDED X-1\n")
     service = "CHECK kind=maintenance deck=cellar at=90,50 disables=FP-B {morning}"
     shortage = "SHORT fire-pumps available=1 required=2 from=2030-05-01T08:00:00Z with=X-1"
-    expect ask(service) == ["CONFLICTS q 1", shortage, "END"]
+    expect ask(service) == ["CONFLICTS q 1", window_at_noon, shortage, "END"]
 
     _ = send("CLOSE id=X-1")
     expect send(service).starts_with("CLEAR q\n")

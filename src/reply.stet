@@ -1,6 +1,7 @@
 // Writes replies. Each begins with its verdict and the request's tag, and ends with an END line.
 import time
 import ./advice { Advice, Clash, Conflict, Shortage }
+import ./hours { Hours }
 import ./names { Name }
 import ./refusal { Refusal }
 
@@ -16,6 +17,7 @@ pub fn advised(tag: Name, advice: Advice, recorded: Name?) -> Text {
   var text = if count == 0 { "CLEAR {tag}\n" } else { "CONFLICTS {tag} {count}\n" }
   if recorded is some(id) { text += "RECORDED {id}\n" }
   text += "AS-OF {timestamp(advice.as_of.round_down(1s))}\n"
+  text += if advice.window is some(window) { "WINDOW {period(window)}\n" } else { "WINDOW none\n" }
   for conflict in advice.conflicts { text += conflict_line(conflict, advice.as_of) }
 
   text + "END\n"
@@ -42,9 +44,10 @@ fn shortage_line(shortage: Shortage) -> Text {
 fn clash_line(clash: Clash, now: Moment) -> Text {
   Clash { id, rule, job, hours } = clash
   place = "deck={job.deck} at={job.at.x},{job.at.y}"
-  period = "from={timestamp(hours.start)} to={timestamp(hours.end)}"
   mark = if hours.have_ended(now) { " overdue" } else { "" }
-  "CLASH {id} rule={rule} kind={job.kind} {place} {period}{mark}\n"
+  "CLASH {id} rule={rule} kind={job.kind} {place} {period(hours)}{mark}\n"
 }
+
+fn period(hours: Hours) -> Text { "from={timestamp(hours.start)} to={timestamp(hours.end)}" }
 
 fn timestamp(moment: Moment) -> Text { "{time.Timestamp.of(moment)}" }

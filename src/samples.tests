@@ -23,6 +23,10 @@ pub fn welding(start: Int, end: Int) -> Work {
   Work { job: job_at("welding", "main", 20, 20), hours: during(start, end) }
 }
 
+pub fn pipe_opening(start: Int, end: Int) -> Work {
+  Work { job: job_at("pipe-opening", "main", 25, 20), hours: during(start, end) }
+}
+
 pub fn maintenance(start: Int, end: Int, disables: List<Name>) -> Work {
   Work { job: job_at("maintenance", "cellar", 90, 50), hours: during(start, end), disables }
 }
