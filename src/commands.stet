@@ -35,13 +35,18 @@ pub fn answer(setup: Setup, datagram: [u8]) -> Text? {
 
 fn run(site: Site, supervisor: Str, tag: Name, command: Command) -> Text {
   match command {
-    :check(work) => {
+    :check(work, skip) => {
       now = Clock.now()
       if site.refusal(work) is some(refusal) { fail refusal }
       if work.hours.have_ended(now) { fail Refusal.hours_over }
-      reply.advised(tag, advise(site, database.state().open_permits(), work, now), recorded: none)
+      reply.advised(
+        tag,
+        advise(site, database.state().open_permits(), work, now),
+        recorded: none,
+        skip: skip,
+      )
     }
-    :open(id, work) => {
+    :open(id, work, skip) => {
       if site.refusal(work) is some(refusal) { fail refusal }
       database.change(rules.no_caller(), (state, tx) => {
         state.record(id, work, Stamp { by: supervisor, at: tx.now })
@@ -50,7 +55,7 @@ fn run(site: Site, supervisor: Str, tag: Name, command: Command) -> Text {
       // This reads after the write, so that if two jobs are opened at once, the later sees the
       // other.
       others = database.state().open_permits().filter(permit => permit.id != id)
-      reply.advised(tag, advise(site, others, work, Clock.now()), recorded: id)
+      reply.advised(tag, advise(site, others, work, Clock.now()), recorded: id, skip: skip)
     }
     :close(id) => {
       database.change(rules.no_caller(), (state, tx) => {

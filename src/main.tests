@@ -215,3 +215,14 @@ test "a pump that's out of service holds up work on another, until it's back" {
     expect send(service).starts_with("CLEAR q\n")
   })
 }
+
+test "a long reply is shortened, and the rest can be asked for" {
+  with_server(() => {
+    for number in 10..22 { _ = send("OPEN id=W-{number} {welding} {morning}") }
+
+    first = ask("CHECK {pipe_opening} {morning}")
+    expect first[0] == "CONFLICTS q 12" and first.last_items(2) == ["MORE 3 skip=9", "END"]
+    rest = ask("CHECK {pipe_opening} {morning} skip=9")
+    expect rest[0] == "CONFLICTS q 12" and rest[2].starts_with("CLASH W-19 ") and rest.size == 6
+  })
+}

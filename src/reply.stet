@@ -5,22 +5,46 @@ import ./hours { Hours }
 import ./names { Name }
 import ./refusal { Refusal }
 
+// A datagram of this size crosses any ordinary network in one piece.
+const max_reply_size = 1_200
+
+// Enough for a MORE line and the END line.
+const max_ending_size = 64
+
 const max_causes_shown = 5
 
 pub fn refused(tag: Name, refusal: Refusal) -> Text { "ERROR {tag} {refusal.words()}\nEND\n" }
 
 pub fn closed(tag: Name, id: Name) -> Text { "CLOSED {tag} {id}\nEND\n" }
 
-// `recorded` is the id that the work was saved under, if it was.
-pub fn advised(tag: Name, advice: Advice, recorded: Name?) -> Text {
+// `recorded` is the id that the work was saved under, if it was. The first `skip` conflicts aren't
+// listed. The count comes first, so that it survives even a handheld's small buffer.
+pub fn advised(tag: Name, advice: Advice, recorded: Name?, skip: Size) -> Text {
   count = advice.conflicts.size
-  var text = if count == 0 { "CLEAR {tag}\n" } else { "CONFLICTS {tag} {count}\n" }
-  if recorded is some(id) { text += "RECORDED {id}\n" }
-  text += "AS-OF {timestamp(advice.as_of.round_down(1s))}\n"
-  text += if advice.window is some(window) { "WINDOW {period(window)}\n" } else { "WINDOW none\n" }
-  for conflict in advice.conflicts { text += conflict_line(conflict, advice.as_of) }
+  verdict = if count == 0 { "CLEAR {tag}\n" } else { "CONFLICTS {tag} {count}\n" }
+  head = verdict + summary(advice, recorded)
+  head + listing(advice, skip, room: max_reply_size - head.size - max_ending_size) + "END\n"
+}
 
-  text + "END\n"
+fn summary(advice: Advice, recorded: Name?) -> Text {
+  receipt = if recorded is some(id) { "RECORDED {id}\n" } else { "" }
+  window = if advice.window is some(hours) { period(hours) } else { "none" }
+  "{receipt}AS-OF {timestamp(advice.as_of.round_down(1s))}\nWINDOW {window}\n"
+}
+
+// Lists the conflicts that fit in `room` bytes, and then says how to ask for the rest.
+fn listing(advice: Advice, skip: Size, room: Int) -> Text {
+  var text = ""
+  for index in skip..advice.conflicts.size {
+    line = conflict_line(advice.conflicts[index], advice.as_of)
+    if text.size + line.size > room {
+      return text + "MORE {advice.conflicts.size - index} skip={index}\n"
+    }
+
+    text += line
+  }
+
+  text
 }
 
 fn conflict_line(conflict: Conflict, now: Moment) -> Text {

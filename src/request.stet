@@ -8,15 +8,18 @@ import ./work { Job, Work }
 
 const max_disabled_units = 32
 
-pub type Command = check(work: Work) | open(id: Name, work: Work) | close(id: Name)
+pub type Command =
+  | check(work: Work, skip: Size)
+  | open(id: Name, work: Work, skip: Size)
+  | close(id: Name)
 
 pub fn parse(words: [Str]) -> Command fails Refusal {
   verb = words.first() else fail :bad_request
   var fields = Fields.parse(words[1..])
   command: Command = match verb {
-    "CHECK" => :check(fields.work())
-    "OPEN" => :open(fields.required("id", read_name), fields.work())
-    "OUT" => :open(fields.required("id", read_name), fields.outage())
+    "CHECK" => :check(fields.work(), fields.skip())
+    "OPEN" => :open(fields.required("id", read_name), fields.work(), fields.skip())
+    "OUT" => :open(fields.required("id", read_name), fields.outage(), fields.skip())
     "CLOSE" => :close(fields.required("id", read_name))
     else => fail :bad_request
   }
@@ -68,6 +71,12 @@ fn Fields.hours(edit self) -> Hours fails Refusal {
   if end <= start { fail :bad_value("to") }
   Hours { start, end }
 }
+
+fn Fields.skip(edit self) -> Size fails Refusal {
+  if @unread.has("skip") { @required("skip", read_count) } else { 0 }
+}
+
+fn read_count(text: Str) -> Size? { Size.of(try text.parse_digits(10)) }
 
 fn read_name(text: Str) -> Name? { Name.of(text) }
 

@@ -4,7 +4,7 @@ const job = "OPEN id=W-1 kind=welding deck=main"
 const morning = "from=2030-05-01T08:00:00Z to=2030-05-01T12:00:00Z"
 
 test "a place is in metres, and hours may have any offset" {
-  :open(_, work) = parse_line(
+  :open(_, work, _) = parse_line(
     "{job} at=-1.25,30 from=2030-05-01T10:00:00+02:00 to=2030-05-01T12:00:00Z"
   ) else panic("that's an OPEN")
   expect work.job?.at == Point { x: -1.25, y: 30 }
@@ -27,7 +27,7 @@ test "a field that's unknown, repeated or has no value is refused" {
 }
 
 test "a list of equipment has 1 to 32 names, and an outage needs one" {
-  expect parse_line("OUT id=X {morning} disables=A{",A".repeat(31)}") is :open(_, _)
+  expect parse_line("OUT id=X {morning} disables=A{",A".repeat(31)}") is :open(_, _, _)
   units = each("", "A,", "A{",A".repeat(32)}")
   expect parse_line("OUT id=X {morning} disables={units}") fails :bad_value("disables")
   expect parse_line("OUT id=X {morning}") fails :missing("disables")

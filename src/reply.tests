@@ -1,0 +1,61 @@
+import ./samples { job_at }
+
+// Every name and number is as long as it can be.
+const long_name: Name = "CLEAR".repeat(6) + "ok"
+const long_hours = Hours { start: Moment.epoch() + 1us, end: Moment.epoch() + 2us }
+
+fn longest_advice(count: Size) -> Advice {
+  job = job_at(long_name, long_name, -10_000, -10_000)
+  causes = List.filled(2_000, long_name)
+  conflicts = List.filled_by(count, index => {
+    id: Name = index.zero_pad(32)
+    if index % 3 == 0 {
+      Conflict.shortage(Shortage {
+        rule: id,
+        required: Int.max_value(),
+        available: Int.max_value() - 1,
+        at: long_hours.start,
+        causes,
+      })
+    } else {
+      Conflict.clash(Clash { id, rule: long_name, job, hours: long_hours })
+    }
+  })
+
+  Advice { as_of: long_hours.end, conflicts, window: long_hours }
+}
+
+test "each page fits, has the exact count, and leads on until every conflict has been listed once" {
+  count = each(1, 2, 3, 4, 5, 100)
+  advice = longest_advice(count)
+  var listed = List<Int>()
+  while listed.size < count {
+    skip = listed.size
+    page = advised(long_name, advice, long_name, skip)
+    expect page.size <= 1_200
+    expect page.starts_with("CONFLICTS {long_name} {count}\n")
+    for line in page.lines() {
+      if line.words().list() is ["CLASH" | "SHORT", name, ..] {
+        listed.push(name.to_int() else panic("each name is a number"))
+      }
+    }
+
+    expect listed.size > skip
+    expect page.ends_with("\nMORE {count - listed.size} skip={listed.size}\nEND\n")
+      == (listed.size < count)
+    expect page.contains("MORE") == (listed.size < count)
+  }
+
+  expect listed == List.filled_by(count, index => index)
+}
+
+test "skipping every conflict doesn't make a clearance" {
+  page = advised("CLEAR", longest_advice(3), none, skip: each(3, 4, 1 << 56))
+  expect page.starts_with("CONFLICTS CLEAR 3\n") and page.lines().size == 4
+}
+
+test "a shortage with many causes names five, and counts the rest" {
+  causes: List<Name> = ["a", "b", "c", "d", "e", "f", "g"]
+  shortage = Shortage { rule: "pumps", required: 2, available: 0, at: Moment.epoch(), causes }
+  expect shortage_line(shortage).ends_with(" with=a,b,c,d,e,+2\n")
+}
