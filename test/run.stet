@@ -1,0 +1,97 @@
+// Runs the built server over a real socket, with the register full of the costliest work: every
+// permit clashes with the proposal, has hours of its own, and disables as many units as it may.
+import exec
+import io
+import json
+import net
+import settings
+import tasks
+import time
+
+const token = "0123456789abcdef0123456789abcdef"
+const max_open = 2_000
+const units = List.filled_by(32, number => "pump-{number.zero_pad(27)}")
+const place = "deck=main at=5,5"
+
+fn site() -> Text {
+  """
+    \{
+      "kinds": ["welding", "pipe-opening"],
+      "decks": [\{
+        "name": "main", "elevation": 0, "gratings": [],
+        "area": \{ "west": 0, "east": 10, "south": 0, "north": 10 }
+      }],
+      "clash_rules": [\{ "name": "sparks", "between": ["welding", "pipe-opening"], "distance": 15 }],
+      "equipment_rules": [\{ "name": "pumps", "units": {json.encode(units)}, "min_available": 2 }]
+    }
+    """
+}
+
+// The times are in hours from the start of the year 2100.
+fn hours(start: Int, end: Int) -> Text {
+  origin = Moment.from_seconds(4_102_444_800)
+  "from={time.Timestamp.of(origin + 1h * start)} to={time.Timestamp.of(origin + 1h * end)}"
+}
+
+fn start_server(port: net.Port) -> exec.Child {
+  program = Env.get("PROGRAM") else panic("PROGRAM isn't set")
+  arguments: List<Text> = [
+    "TOKENS=ann:{token}",
+    copy Str(program),
+    "--listen",
+    "127.0.0.1:{port}",
+    "--site",
+    "site.json",
+    "--data",
+    "data",
+  ]
+  :started(server) = exec.start(exec.any_program("env", arguments), exec.Start {
+    output: :pipe,
+    error: :inherit,
+  }) else panic("the server didn't start")
+
+  if Exec.stream(server, :output)?.next() is none { panic("the server didn't start") }
+  server
+}
+
+fn ask(socket: net.Socket, command: Str) -> Text {
+  if Udp.write(socket, "{token} q {command}") is not :sent { panic("can't send a request") }
+  var reply = List<u8>()
+  if tasks.limit_waits(20s, () => Udp.receive(socket, edit reply, 1_200)) is not :ok(_, _) {
+    panic("no reply of up to 1,200 bytes came")
+  }
+
+  reply.utf8_lossy()
+}
+
+fn check_has(reply: Str, wanted: Str) {
+  if not reply.contains(wanted) { panic("{reply} doesn't have {wanted}") }
+}
+
+fn main() {
+  port = settings.port("PORT") else panic("PORT isn't set")
+  io.save("site.json", site())
+  first_server = start_server(port)
+  :ok(socket) = Udp.connect("127.0.0.1", port) else panic("can't open a socket")
+
+  for number in 0..=max_open {
+    work = "kind=welding {place} {hours(2 * number, 2 * number + 1)} disables={units.join(",")}"
+    reply = ask(socket, "OPEN id=W-{number} {work}")
+    check_has(reply, if number < max_open { "RECORDED W-{number}\n" } else { "ERROR q full\n" })
+  }
+
+  _ = exec.stop(first_server, :kill, 10s)
+  server = start_server(port)
+
+  began = Clock.monotonic()
+  reply = ask(socket, "CHECK kind=pipe-opening {place} {hours(0, 4_000)}")
+  Console.print("the costliest check took {Clock.monotonic() - began}")
+  check_has(reply, "CONFLICTS q 2001\n")
+  check_has(reply, "WINDOW {hours(3_999, 7_999)}\n")
+  check_has(reply, "\nMORE ")
+
+  check_has(ask(socket, "CHECK kind={"x".repeat(65_000)}"), "ERROR q bad-value kind\n")
+  check_has(ask(socket, "CLOSE id=W-0"), "CLOSED q W-0\n")
+  check_has(ask(socket, "CHECK kind=pipe-opening {place} {hours(0, 2)}"), "CLEAR q\n")
+  if exec.stop(server, :term, 10s) is not :exited(0) { panic("the server didn't stop cleanly") }
+}
