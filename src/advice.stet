@@ -1,7 +1,9 @@
 // Checks a proposal against all the work that's open.
+part advice_terms
+
 import ./clashes { rule_against }
-import ./equipment { Supply }
-import ./hours { Hours, Span, first_gap }
+import ./equipment { Supply, breaks_rule }
+import ./hours { Hours, Span, always, first_gap }
 import ./names { Name }
 import ./site { EquipmentRule, Site }
 import ./work { Job, Permit, Work }
@@ -21,7 +23,6 @@ pub type Conflict = shortage(Shortage) | clash(Clash)
 
 pub data Advice {
   as_of: Moment,
-  // one for each equipment rule that's broken, and each job that clashes
   conflicts: List<Conflict>,
   window: Hours?,  // the first clear period that's as long as the proposal
 }
@@ -30,9 +31,48 @@ pub data Advice {
 type Obstacles { conflicts: List<Conflict> = [], busy: List<Span> = [] }
 
 pub fn advise(site: Site, open: [Permit], proposal: Work, now: Moment) -> Advice {
+  // **No false clearance.** There's one conflict for each equipment rule that would be broken at
+  // any moment of the proposal, and one for each open job that clashes with it.
+  claim result.conflicts.size
+    == site.equipment_rules.count(rule => runs_short(rule, open, proposal, now))
+      + open.count(permit => clashes_with(site, proposal, permit.work, now))
+
+  // **The window.** It's clear, and if any hours are, it starts no later than they do.
+  claim if result.window is some(window) { is_window(site, open, proposal, now, window) }
+  claim every hours: Hours {
+    if is_window(site, open, proposal, now, hours) {
+      result.window is some(window) and window.start <= hours.start
+    }
+  }
+
   var obstacles = Obstacles {}
-  for rule in site.equipment_rules { obstacles.add_shortage(rule, open, proposal, now) }
-  for permit in open { obstacles.add_clash(site, permit, proposal, now) }
+  for done, rule in site.equipment_rules {
+    invariant obstacles.conflicts.size
+      == site.equipment_rules[..done].count(each_rule => runs_short(each_rule, open, proposal, now))
+    invariant every moment: Moment {
+      if always.covers(moment) {
+        is_busy(obstacles.busy, moment)
+          == breaks_any(site.equipment_rules[..done], open, proposal, now, moment)
+      }
+    }
+
+    obstacles.add_shortage(rule, open, proposal, now)
+  }
+
+  spec shortages = obstacles.conflicts.size
+  for done, permit in open {
+    invariant obstacles.conflicts.size
+      == shortages + open[..done].count(other => clashes_with(site, proposal, other.work, now))
+    invariant every moment: Moment {
+      if always.covers(moment) {
+        is_busy(obstacles.busy, moment)
+          == (breaks_any(site.equipment_rules, open, proposal, now, moment)
+            or open[..done].any(other => stands_in_way(site, proposal, other.work, now, moment)))
+      }
+    }
+
+    obstacles.add_clash(site, permit, proposal, now)
+  }
 
   Obstacles { conflicts, busy } = take obstacles
   Advice { as_of: now, conflicts, window: first_window(busy, proposal.hours, now) }
@@ -40,11 +80,35 @@ pub fn advise(site: Site, open: [Permit], proposal: Work, now: Moment) -> Advice
 
 // Work can be recorded after its hours have ended, but it can't be done then.
 fn first_window(take busy: List<Span>, hours: Hours, now: Moment) -> Hours? {
+  claim if result is some(window) {
+    is_postponement(hours, window, now) and is_free(old busy, window)
+  }
+
+  claim every other: Hours {
+    if is_postponement(hours, other, now) and is_free(old busy, other) {
+      result is some(window) and window.start <= other.start
+    }
+  }
+
+  prove every other: Hours {
+    if is_free(busy, other) {
+      every span in busy {
+        not span.covers(max(span.from, other.start)) or span.from >= other.end
+      }
+    }
+  }
+
   if not hours.have_ended(now) { return first_gap(busy, hours) }
   first_gap(busy, try Hours.starting_at(now, hours.end - hours.start))
 }
 
 fn Obstacles.add_clash(edit self, site: Site, permit: Permit, proposal: Work, now: Moment) {
+  claim @conflicts.size == old @conflicts.size + Int(clashes_with(site, proposal, permit.work, now))
+  claim every moment: Moment {
+    is_busy(@busy, moment)
+      == (is_busy(old @busy, moment) or stands_in_way(site, proposal, permit.work, now, moment))
+  }
+
   job = permit.work.job else return
   rule = rule_against(site, proposal.job else return, job) else return
   span = permit.work.hours.span(now)
@@ -61,6 +125,14 @@ fn Obstacles.add_shortage(
   proposal: Work,
   now: Moment,
 ) {
+  claim @conflicts.size == old @conflicts.size + Int(runs_short(rule, open, proposal, now))
+  claim every moment: Moment {
+    if always.covers(moment) {
+      is_busy(@busy, moment)
+        == (is_busy(old @busy, moment) or breaks_rule(rule, open, proposal, now, moment))
+    }
+  }
+
   supply = Supply(rule, open, proposal, now)
   short_spans = supply.short_spans()
   @busy.extend(short_spans)
@@ -68,6 +140,7 @@ fn Obstacles.add_shortage(
   wanted = proposal.hours.span(now)
   first = short_spans.first_where(span => span.overlaps(wanted)) else return
   at = max(first.from, wanted.from)
+  prove wanted.covers(at) and breaks_rule(rule, open, proposal, now, at)
   @conflicts.push(:shortage(Shortage {
     rule: rule.name,
     required: rule.min_available,

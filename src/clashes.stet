@@ -39,6 +39,11 @@ fn wall_shields(wall: Wall, a: Point, b: Point, reach: Distance) -> Bool {
 
 // A hazard gets through a grating, or past the deck's edge, if that's within reach of both jobs.
 fn floor_shields(deck: Deck, a: Point, b: Point, reach: Distance) -> Bool {
+  // Sparks from a job that stands on a grating always reach the crew below.
+  claim if deck.gratings.any(grating => grating.contains(a)) and is_within(a, b, reach) {
+    not result
+  }
+
   is_edge_in_reach = deck.area.is_outside_within(a, reach) and deck.area.is_outside_within(b, reach)
   not is_edge_in_reach
     and not deck.gratings.any(
@@ -46,7 +51,28 @@ fn floor_shields(deck: Deck, a: Point, b: Point, reach: Distance) -> Bool {
     )
 }
 
-// **Either order.** A clash between two jobs is found whichever one is proposed first.
 pub proof fn order_is_ignored(site: Site, a: Job, b: Job) {
-  claim (rule_against(site, a, b) is none) == (rule_against(site, b, a) is none)
+  claim if rule_against(site, a, b) returns forward and rule_against(site, b, a) returns backward {
+    (forward is none) == (backward is none)
+  }
+
+  prove every rule in site.clash_rules {
+    forbids(site, rule, a, b) == forbids(site, rule, b, a)
+  } by {
+    rule_ignores_order(site, rule, a, b)
+  }
+}
+
+proof fn rule_ignores_order(site: Site, rule: ClashRule, a: Job, b: Job) {
+  claim forbids(site, rule, a, b) == forbids(site, rule, b, a)
+  prove is_within(a.at, b.at, rule.distance) == is_within(b.at, a.at, rule.distance)
+  prove every wall: Wall {
+    wall_shields(wall, a.at, b.at, rule.distance) == wall_shields(wall, b.at, a.at, rule.distance)
+  } by {
+    geometry.wall_ignores_order(wall, a.at, b.at)
+  }
+
+  prove every deck in site.decks {
+    floor_shields(deck, a.at, b.at, rule.distance) == floor_shields(deck, b.at, a.at, rule.distance)
+  }
 }

@@ -11,7 +11,36 @@ pub type Supply {
   demand: List<Span>,         // when the proposal has to meet the rule
 }
 
+// Whether the rule would be broken at that moment, if the proposal were under way then.
+pub spec fn breaks_rule(
+  rule: EquipmentRule,
+  open: [Permit],
+  proposal: Work,
+  now: Moment,
+  moment: Moment,
+) -> Bool {
+  is_needed = rule.protects(proposal)
+    or (rule.is_affected_by(proposal) and any permit in open {
+      permit.work.hours.span(now).covers(moment) and rule.protects(permit.work)
+    })
+
+  is_needed
+    and rule.units.count(unit => not is_out(unit, open, proposal, now, moment)) < rule.min_available
+}
+
+spec fn is_out(unit: Name, open: [Permit], proposal: Work, now: Moment, moment: Moment) -> Bool {
+  proposal.disables.has(unit) or any permit in open {
+    permit.work.hours.span(now).covers(moment) and permit.work.disables.has(unit)
+  }
+}
+
 pub fn Supply.new(rule: EquipmentRule, open: [Permit], proposal: Work, now: Moment) -> Supply {
+  claim every moment: Moment {
+    if always.covers(moment) {
+      result.is_short(moment) == breaks_rule(rule, open, proposal, now, moment)
+    }
+  }
+
   Supply {
     required: rule.min_available,
     outages: rule.units.map(unit => outages_of(unit, open, proposal, now)),
@@ -20,6 +49,12 @@ pub fn Supply.new(rule: EquipmentRule, open: [Permit], proposal: Work, now: Mome
 }
 
 fn outages_of(unit: Name, open: [Permit], proposal: Work, now: Moment) -> List<Span> {
+  claim every moment: Moment {
+    if always.covers(moment) {
+      result.any(span => span.covers(moment)) == is_out(unit, open, proposal, now, moment)
+    }
+  }
+
   if proposal.disables.has(unit) { return [always] }
   spans_where(open, now, work => work.disables.has(unit))
 }
@@ -32,12 +67,7 @@ fn demand_for(rule: EquipmentRule, open: [Permit], proposal: Work, now: Moment) 
 }
 
 fn spans_where(open: [Permit], now: Moment, is_wanted: fn(Work) -> Bool) -> List<Span> {
-  var spans = List<Span>()
-  for permit in open {
-    if is_wanted(permit.work) { spans.push(permit.work.hours.span(now)) }
-  }
-
-  spans
+  open.filter_map(permit => if is_wanted(permit.work) { permit.work.hours.span(now) } else { none })
 }
 
 // A unit that several jobs disable is missing only once.
@@ -51,9 +81,28 @@ fn Supply.is_short(self, moment: Moment) -> Bool {
 
 // When too few units are available, in order.
 pub fn Supply.short_spans(self) -> List<Span> {
+  claim every moment: Moment { result.any(span => span.covers(moment)) == @is_short(moment) }
+
   changes = @changes()
   var spans = List<Span>()
+  prove every moment: Moment {
+    if @is_short(moment) { changes.size > 0 and changes[0] <= moment }
+  }
+
   for index, change in changes {
+    invariant every moment: Moment {
+      spans.any(span => span.covers(moment))
+        == (@is_short(moment) and (index == changes.size or moment < changes[index]))
+    }
+
+    spec stretch = Span { from: change, until: changes.get(index + 1) }
+    prove every other in changes { other <= change or not stretch.covers(other) }
+    prove every moment: Moment {
+      if stretch.covers(moment) { @is_short(moment) == @is_short(change) }
+    } by {
+      stays_the_same(self, changes, change, moment)
+    }
+
     if @is_short(change) {
       spans.push(Span { from: change, until: changes.get(index + 1) })
     }
@@ -64,6 +113,12 @@ pub fn Supply.short_spans(self) -> List<Span> {
 
 // Every moment at which an outage or a demand begins or ends, in order.
 fn Supply.changes(self) -> List<Moment> {
+  claim every i in 0..result.size {
+    every j in 0..i { result[j] < result[i] }
+  }
+
+  claim has_ends(result, @demand) and every spans in @outages { has_ends(result, spans) }
+
   var moments = List<Moment>()
   add_ends(edit moments, @demand)
   for spans in @outages { add_ends(edit moments, spans) }
@@ -73,9 +128,31 @@ fn Supply.changes(self) -> List<Moment> {
   moments
 }
 
+spec fn has_ends(moments: [Moment], spans: [Span]) -> Bool {
+  every span in spans {
+    moments.has(span.from) and (span.until is not some(end) or moments.has(end))
+  }
+}
+
 fn add_ends(edit moments: List<Moment>, spans: [Span]) {
+  claim has_ends(moments, spans) and every moment in old moments { moments.has(moment) }
+
   for span in spans {
     moments.push(span.from)
     if span.until is some(end) { moments.push(end) }
   }
+}
+
+// From one change until the next, the supply is either short throughout or not at all.
+proof fn stays_the_same(supply: Supply, changes: [Moment], from: Moment, to: Moment) {
+  require has_ends(changes, supply.demand),
+    every spans in supply.outages { has_ends(changes, spans) }
+  require from <= to, every change in changes { change <= from or change > to }
+
+  claim supply.is_short(from) == supply.is_short(to)
+  prove every spans in supply.outages {
+    spans.any(span => span.covers(from)) == spans.any(span => span.covers(to))
+  }
+
+  prove supply.available(from) == supply.available(to)
 }

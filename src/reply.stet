@@ -20,6 +20,13 @@ pub fn closed(tag: Name, id: Name) -> Text { "CLOSED {tag} {id}\nEND\n" }
 // `recorded` is the id that the work was saved under, if it was. The first `skip` conflicts aren't
 // listed. The count comes first, so that it survives even a handheld's small buffer.
 pub fn advised(tag: Name, advice: Advice, recorded: Name?, skip: Size) -> Text {
+  // **Shortening.** Whatever is left out, a reply begins with the right verdict and the exact
+  // count.
+  claim result.starts_with("CLEAR") == advice.conflicts.is_empty()
+  claim if not advice.conflicts.is_empty() {
+    result.starts_with("CONFLICTS {tag} {advice.conflicts.size}\n")
+  }
+
   count = advice.conflicts.size
   verdict = if count == 0 { "CLEAR {tag}\n" } else { "CONFLICTS {tag} {count}\n" }
   head = verdict + summary(advice, recorded)
