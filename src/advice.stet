@@ -90,14 +90,6 @@ fn first_window(take busy: List<Span>, hours: Hours, now: Moment) -> Hours? {
     }
   }
 
-  prove every other: Hours {
-    if is_free(busy, other) {
-      every span in busy {
-        not span.covers(max(span.from, other.start)) or span.from >= other.end
-      }
-    }
-  }
-
   if not hours.have_ended(now) { return first_gap(busy, hours) }
   first_gap(busy, try Hours.starting_at(now, hours.end - hours.start))
 }
@@ -140,7 +132,6 @@ fn Obstacles.add_shortage(
   wanted = proposal.hours.span(now)
   first = short_spans.first_where(span => span.overlaps(wanted)) else return
   at = max(first.from, wanted.from)
-  prove wanted.covers(at) and breaks_rule(rule, open, proposal, now, at)
   @conflicts.push(:shortage(Shortage {
     rule: rule.name,
     required: rule.min_available,

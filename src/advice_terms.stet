@@ -25,9 +25,6 @@ pub proof fn clash_is_mutual(site: Site, a: Work, b: Work, now: Moment) {
     }
   }
 
-  prove a.hours.span(now).overlaps(b.hours.span(now))
-    == b.hours.span(now).overlaps(a.hours.span(now))
-
   if a.job is some(job_a) and b.job is some(job_b) { clashes.order_is_ignored(site, job_a, job_b) }
 }
 

@@ -65,14 +65,4 @@ pub proof fn order_is_ignored(site: Site, a: Job, b: Job) {
 
 proof fn rule_ignores_order(site: Site, rule: ClashRule, a: Job, b: Job) {
   claim forbids(site, rule, a, b) == forbids(site, rule, b, a)
-  prove is_within(a.at, b.at, rule.distance) == is_within(b.at, a.at, rule.distance)
-  prove every wall: Wall {
-    wall_shields(wall, a.at, b.at, rule.distance) == wall_shields(wall, b.at, a.at, rule.distance)
-  } by {
-    geometry.wall_ignores_order(wall, a.at, b.at)
-  }
-
-  prove every deck in site.decks {
-    floor_shields(deck, a.at, b.at, rule.distance) == floor_shields(deck, b.at, a.at, rule.distance)
-  }
 }

@@ -85,9 +85,6 @@ pub fn Supply.short_spans(self) -> List<Span> {
 
   changes = @changes()
   var spans = List<Span>()
-  prove every moment: Moment {
-    if @is_short(moment) { changes.size > 0 and changes[0] <= moment }
-  }
 
   for index, change in changes {
     invariant every moment: Moment {
@@ -96,7 +93,6 @@ pub fn Supply.short_spans(self) -> List<Span> {
     }
 
     spec stretch = Span { from: change, until: changes.get(index + 1) }
-    prove every other in changes { other <= change or not stretch.covers(other) }
     prove every moment: Moment {
       if stretch.covers(moment) { @is_short(moment) == @is_short(change) }
     } by {
@@ -150,9 +146,4 @@ proof fn stays_the_same(supply: Supply, changes: [Moment], from: Moment, to: Mom
   require from <= to, every change in changes { change <= from or change > to }
 
   claim supply.is_short(from) == supply.is_short(to)
-  prove every spans in supply.outages {
-    spans.any(span => span.covers(from)) == spans.any(span => span.covers(to))
-  }
-
-  prove supply.available(from) == supply.available(to)
 }

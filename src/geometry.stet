@@ -48,9 +48,3 @@ fn side(from: Point, to: Point, point: Point) -> Int {
 }
 
 fn are_opposite(a: Int, b: Int) -> Bool { (a < 0 and b > 0) or (a > 0 and b < 0) }
-
-pub proof fn wall_ignores_order(wall: Wall, a: Point, b: Point) {
-  claim wall.separates(a, b) == wall.separates(b, a)
-  prove side(a, b, wall.from) == -side(b, a, wall.from)
-  prove side(a, b, wall.to) == -side(b, a, wall.to)
-}
