@@ -15,3 +15,17 @@ SPEC.md is a brief, so these were decided here. Where there was a choice, it err
 5. The period that I'm offered is clear, and no earlier one is.
 6. A shortened reply keeps the exact number of conflicts and never looks like a clearance.
 7. Work that the server has confirmed stays on record until someone closes it, whatever crashes, and however datagrams are repeated or delayed.
+
+## Other rules
+- While a rule with no `during` is short of equipment, all work conflicts with it, even the repair.
+- A unit that several jobs disable is missing once. An outage is overdue, and goes on, just as a job does.
+- A job exactly at a rule's distance or height clashes. A job that stands on a wall's line isn't shielded by it.
+- Each wall counts alone, so the corner of a room is an end that a hazard can get around. Walls don't shield from one deck to another.
+- An open job that breaks several clash rules is one conflict, under the first of them in the site file.
+- Shortages are listed first, and then clashes by id. Each page is worked out afresh, so start again if work may have been opened or closed between pages.
+- A CHECK of hours that have ended is refused. An OPEN or an OUT of them is recorded as overdue, and its window is sought from now.
+- A CHECK has no id, so it counts the job itself if that's already open. To ask again about open work, repeat its OPEN.
+- An id is never used again, and open work can't be edited. To extend or move a job, open it under a new id, and then close the old one.
+- At most 2,000 jobs and outages can be open. Closed ones are kept, with who opened and closed them.
+- The server won't start if the site file no longer has the kind, place or equipment of some open work. Close that work under the old file first.
+- Being overdue goes by the server's clock, so setting that back puts overdue work on time again.

@@ -1,3 +1,92 @@
 # Can These Jobs Run Together
 
-A UDP server that checks a proposed offshore job against the work that's already open. So far it only records work.
+A UDP server that checks a proposed offshore job against open work nearby, above and below, and against safety equipment that's out of service. It returns the conflicts and the first clear period. That's advice for the person who signs the permit, and the server never refuses to record work because it conflicts.
+
+## Running it
+In bash, this builds the server, starts it, records some welding, and asks about opening a pipe on the deck beneath:
+
+    stet build
+    token=$(od -An -N16 -tx1 /dev/urandom | tr -d ' ')
+    TOKENS=ann:$token tmp/main --listen 127.0.0.1:7400 --site site.example.json --data data &
+    sleep 1
+    exec 3<> /dev/udp/127.0.0.1/7400
+    ask() { echo "$token $*" >&3; timeout 2 dd bs=1200 count=1 status=none <&3; }
+    morning='from=2030-05-01T08:00:00Z to=2030-05-01T12:00:00Z'
+    ask q1 OPEN id=W-1 kind=welding deck=main at=20,20 $morning
+    ask q2 CHECK kind=pipe-opening deck=cellar at=25,20 $morning
+    kill $!
+
+The second reply is this, with the server's own time:
+
+    CONFLICTS q2 1
+    AS-OF 2030-05-01T07:00:00Z
+    WINDOW from=2030-05-01T12:00:00Z to=2030-05-01T16:00:00Z
+    CLASH W-1 rule=sparks kind=welding deck=main at=20.00,20.00 from=2030-05-01T08:00:00Z to=2030-05-01T12:00:00Z
+    END
+
+TOKENS has a `name:token` pair for each supervisor, with commas between. Make each token from 16 random bytes, since guesses aren't slowed down. Nothing is encrypted or signed, so run the server on a private network or a VPN.
+
+## Requests
+A request is one datagram of text: a token, a tag, a command, and fields in any order.
+
+| Command | Fields | What it does |
+|-|-|-|
+| `CHECK` | `kind deck at from to [disables] [skip]` | Gives advice, and records nothing |
+| `OPEN` | `id`, and the same | Records a job, and gives advice on it |
+| `OUT` | `id disables from to [skip]` | Records equipment that's out of service, and gives advice on it |
+| `CLOSE` | `id` | Ends a job or an outage |
+
+- `at` is `x,y` in metres, with up to two decimals. `from` and `to` are RFC 3339 times, and `to` isn't included. `disables` is up to 32 units, as in `FP-A,GD-1`.
+- A tag, an id or a name is 1 to 32 letters, digits or `./-_`, and case matters.
+- Give each question a new tag, and ignore a reply with any other, since it may be an old one.
+- No reply is never a clearance. Send the request again, which is always safe. A request with a wrong token or no valid tag gets none.
+
+## Replies
+A reply is one datagram of at most 1,200 bytes. Its first line is one of these, and its last is `END`.
+
+| First line | Meaning |
+|-|-|
+| `CLEAR tag` | There are no conflicts. Nothing else is a clearance |
+| `CONFLICTS tag N` | There are exactly N, however many are listed |
+| `CLOSED tag id` | The work is closed, and that's on disk |
+| `ERROR tag reason` | It was refused. src/refusal.stet explains each reason. After `unsure` or `not-saved`, send it again |
+
+Advice has these lines in between:
+
+| Line | Meaning |
+|-|-|
+| `RECORDED id` | The work is on disk |
+| `AS-OF time` | When the advice was true. Work may be opened or overrun later, so ask again before starting |
+| `WINDOW from=… to=…` | The first clear period of the same length, from the proposed start on |
+| `WINDOW none` | Waiting won't help. Usually overdue work has to be closed, or the job disables too much by itself |
+| `SHORT rule available=… required=… from=… with=ids` | An equipment rule that's broken, as at the first moment that it is. Up to five permits that have a part are named, and the rest counted, as in `+2` |
+| `CLASH id rule=… kind=… deck=… at=… from=… to=…` | An open job that clashes. The line ends with `overdue` if it is |
+| `MORE n skip=k` | n more conflicts didn't fit. Repeat the request with `skip=k` to list them |
+
+## The site file
+site.example.json shows every field. Lengths are in metres, and all decks share one plan. The file is read at startup.
+- A **deck** has an `elevation`, a rectangular `area`, open `gratings` and solid `walls`.
+- A **clash rule** keeps two kinds of job more than `distance` apart on the plan, whichever is on top. With `height`, it doesn't apply to decks further apart than that. It passes through everything but what's in `stopped_by`:
+  - `walls`: a wall between two jobs on one deck shields them, unless one of its ends is within the distance of both.
+  - `floors`: any floor between two jobs shields them, unless one of its gratings, or the open air past its edge, is within the distance of both.
+- An **equipment rule** keeps `min_available` of its `units` in service. It binds all work, or with `during`, the jobs of those kinds and any work that disables a unit while one is active.
+
+## What's proved
+These are about the functions that work out and write the advice, given the open work and the time. They cover the calls that return. A deck that the site doesn't have would panic, and is refused before that.
+- A clash between two jobs is found whichever one is proposed first.
+- Open work counts as active during its hours, and from then on for good once they've ended.
+- The number of conflicts is exact: one for each open job that a clash rule keeps from the proposal and that's active at the same time, and one for each equipment rule that would be broken at any moment of it.
+- The window has no conflict at any moment, and no earlier period from the proposed start on is free of them. If there's any such period before the year 10000, one is offered.
+- A reply with advice begins with `CLEAR` exactly when there are no conflicts, and otherwise with `CONFLICTS` and their exact number, whatever is left out.
+- A floor never shields a job that stands on one of its gratings from a job within the rule's distance.
+
+## What's checked at run time
+Nothing is saved if it would change open work, remove it without closing it, or reopen closed work.
+
+## What's only tested
+- Which pairs of jobs a clash rule covers, by kind, distance, height, walls and floors, and which work an equipment rule binds. These are compared with a plain model, which also tries both orders where equipment is involved.
+- What the CLASH, SHORT and MORE lines say, that a reply fits in 1,200 bytes, and that a window after a conflict isn't in the past.
+- Reading requests and the site file, tokens, and that each command is given all the open work.
+- That confirmed work survives crashes, power failures and repeated datagrams, and that two clashing jobs opened at once aren't both cleared.
+
+With the register full at 2,000 permits, a check took under 1 ms. It took 0.35 s when every one of them disabled 32 units.
