@@ -76,7 +76,7 @@ These are about the functions that work out and write the advice, given the open
 - A clash between two jobs is found whichever one is proposed first.
 - Open work counts as active during its hours, and from then on for good once they've ended.
 - The number of conflicts is exact: one for each open job that a clash rule keeps from the proposal and that's active at the same time, and one for each equipment rule that would be broken at any moment of it.
-- The window has no conflict at any moment, and no earlier period from the proposed start on is free of them. If there's any such period before the year 10000, one is offered.
+- The window has no conflict at any moment, and no earlier period is free of them, counting from the proposed start, or from now if the proposed hours have ended. If there's any such period before the year 10000, one is offered.
 - A reply with advice begins with `CLEAR` exactly when there are no conflicts, and otherwise with `CONFLICTS` and their exact number, whatever is left out.
 - A floor never shields a job that stands on one of its gratings from a job within the rule's distance.
 
