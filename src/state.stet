@@ -14,6 +14,8 @@ pub data Stamp { by: Text, at: Moment }
 data Open { work: Work, opened: Stamp }
 data Closed { work: Work, opened: Stamp, closed: Stamp }
 
+fn Closed.came_from(self, open: Open) -> Bool { @work == open.work and @opened == open.opened }
+
 // Closed work is kept, so that a late copy of its OPEN can't bring it back, and a late copy of its
 // CLOSE can't close newer work.
 pub type State {
@@ -28,14 +30,17 @@ pub const database = saved_state.Database<State>.new()
 pub State is saved_state.Stored {
   fn rules(before: State, after: State, edit tx: saved_state.Tx) {
     stays_until_closed = after.open.all_changes(before.open, (id, was, is_now) => {
-      was is none or (is_now is none and after.closed.has(id))
+      was is not some(open)
+        or (is_now is none and after.closed.get(id) is some(closed) and closed.came_from(open))
     })
 
-    tx.guard_rule("open work stays as it is until it's closed", stays_until_closed)
+    kept_open = tx.keeps_rule("open work stays as it is until it's closed", stays_until_closed)
+    proved require kept_open
 
     stays_closed = after.closed.all_old_rows(before.closed, _ => false)
       and after.open.all_changes(before.open, (id, _, _) => not before.closed.has(id))
-    tx.guard_rule("closed work stays closed", stays_closed)
+    kept_closed = tx.keeps_rule("closed work stays closed", stays_closed)
+    proved require kept_closed
   }
 }
 
@@ -51,6 +56,22 @@ pub fn State.open_permits(self) -> List<Permit> {
 
 // A datagram may arrive twice, so recording the same work again succeeds, and changes nothing.
 pub fn State.record(edit self, id: Name, work: Work, stamp: Stamp) fails Refusal {
+  // **Recording.** It takes a repeat, and any new id while there's room.
+  claim succeeds
+    == (@closed.row(id) is none and match (old @open).row(id) {
+      some(earlier) => earlier.work == work
+      none => (old @open).size() < max_open
+    })
+
+  // The work is then open under the stamp of whoever sent it first, and nothing else has changed.
+  claim if succeeds {
+    @open.row(id) is some(row)
+      and row.work == work
+      and row.opened == ((old @open).row(id)?.opened else stamp)
+  }
+
+  claim @open.differs_only_at(old @open, id) and identical(@closed, old @closed)
+
   if @closed.has(id) { fail :id_closed }
   if @open.get(id) is some(recorded) {
     if recorded.work != work { fail :id_in_use }
@@ -63,6 +84,18 @@ pub fn State.record(edit self, id: Name, work: Work, stamp: Stamp) fails Refusal
 
 // Closing the same work again succeeds too.
 pub fn State.close(edit self, id: Name, stamp: Stamp) fails Refusal {
+  // **Closing.** Any work that was ever recorded can be closed, and no other work changes.
+  claim succeeds == ((old @open).row(id) is not none or (old @closed).row(id) is not none)
+  claim @open.differs_only_at(old @open, id) and @closed.differs_only_at(old @closed, id)
+
+  // The record keeps the work, who opened it, and who closed it first.
+  claim if (old @closed).row(id) is not none {
+    identical(self, old self)
+  } else if (old @open).row(id) is some(was) {
+    @open.row(id) is none
+      and @closed.row(id) == Closed { work: was.work, opened: was.opened, closed: stamp }
+  }
+
   if @closed.has(id) { return }
   Open { work, opened } = @open.get(id) else fail :unknown_id
   @open.remove(id)

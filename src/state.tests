@@ -11,3 +11,58 @@ test "a full register refuses new work, until some is closed" {
   state.close("W-0", stamp)
   state.record("extra", welding(8, 12), stamp)
 }
+
+test "the register keeps who first opened work and who first closed it" {
+  var state = State {}
+  closing = Stamp { by: "bo", at: hour(2) }
+  state.record("W-1", welding(8, 12), stamp)
+  state.record("W-1", welding(8, 12), Stamp { by: "cy", at: hour(1) })
+  state.close("W-1", closing)
+  state.close("W-1", Stamp { by: "cy", at: hour(3) })
+  expect state.closed.get("W-1") == Closed { work: welding(8, 12), opened: stamp, closed: closing }
+}
+
+// No command breaks the rules, so only the tests below would notice if one were weakened.
+// They start with W-1 open and W-2 closed.
+fn is_allowed(make_edit: fn(edit State)) -> Bool {
+  var before = State {}
+  before.open.put("W-1", open_row)
+  before.closed.put("W-2", closed_row)
+  var after = copy before, tx = saved_state.fake_tx("", hour(0))
+  make_edit(edit after)
+  saved_state.run_rules(before, after, edit tx)
+  tx.broken_rule is none
+}
+
+const open_row = Open { work: welding(8, 12), opened: stamp }
+const closed_row = Closed { work: welding(8, 12), opened: stamp, closed: stamp }
+const other_stamp = Stamp { by: "bo", at: hour(0) }
+
+fn is_closing_allowed(id: Name, row: Closed) -> Bool {
+  is_allowed(state => {
+    state.open.remove("W-1")
+    state.closed.put(id, row)
+  })
+}
+
+test "open work can't be edited or removed, except by closing it as it is" {
+  expect is_allowed(state => state.open.put("W-3", open_row))
+  expect not is_allowed(state => state.open.remove("W-1"))
+  expect not is_allowed(state => state.open.put("W-1", Open { ..open_row, work: welding(8, 9) }))
+  expect not is_allowed(state => state.open.put("W-1", Open { ..open_row, opened: other_stamp }))
+
+  expect is_closing_allowed("W-1", closed_row)
+  expect not is_closing_allowed("W-3", closed_row)
+  expect not is_closing_allowed("W-1", Closed { ..closed_row, work: welding(8, 9) })
+  expect not is_closing_allowed("W-1", Closed { ..closed_row, opened: other_stamp })
+}
+
+test "closed work can't be edited, removed or opened again" {
+  expect not is_allowed(state => state.closed.remove("W-2"))
+  expect not is_allowed(state => state.closed.put("W-2", Closed {
+    ..closed_row,
+    closed: other_stamp,
+  }))
+
+  expect not is_allowed(state => state.open.put("W-2", open_row))
+}
