@@ -1,4 +1,5 @@
 // Shapes on the platform's plan, which all decks share. The arithmetic is exact, in centimetres.
+part geometry_terms
 
 pub type Hundredths = Decimal(2)
 pub type Metres = Hundredths where -10_000 <= it <= 10_000
@@ -16,27 +17,47 @@ pub data Wall { from: Point, to: Point }
 pub fn read_metres(text: Str) -> Metres? { Metres.of(try Hundredths.read(text)) }
 
 pub fn Area.contains(self, point: Point) -> Bool {
+  claim result == @includes(point)
+
   @west <= point.x <= @east and @south <= point.y <= @north
 }
 
 pub fn is_within(a: Point, b: Point, distance: Distance) -> Bool {
+  claim result == is_near(a, b, distance)
+
   east = a.x.units - b.x.units
   north = a.y.units - b.y.units
   east * east + north * north <= distance.units * distance.units
 }
 
 pub fn Area.is_within(self, point: Point, distance: Distance) -> Bool {
+  claim result == @comes_near(point, distance)
+
   nearest = Point { x: min(max(point.x, @west), @east), y: min(max(point.y, @south), @north) }
+  prove every spot: Point {
+    if @includes(spot) and is_near(point, spot, distance) { is_near(point, nearest, distance) }
+  } by {
+    square_grows(point.x.units - nearest.x.units, point.x.units - spot.x.units)
+    square_grows(point.y.units - nearest.y.units, point.y.units - spot.y.units)
+  }
+
   is_within(point, nearest, distance)
 }
 
 // The point may be inside the area or outside it.
 pub fn Area.is_outside_within(self, point: Point, distance: Distance) -> Bool {
+  claim result == @outside_comes_near(point, distance)
+
+  proof nearest_edge_is_straight_across(self, point, distance)
   min(min(point.x - @west, @east - point.x), min(point.y - @south, @north - point.y)) <= distance
 }
 
 // Whether the straight line from a to b passes through the wall. Just touching it doesn't count.
 pub fn Wall.separates(self, a: Point, b: Point) -> Bool {
+  claim result == @is_crossed(a, b)
+
+  proof opposite_sides_cross(self, a, b)
+  proof crossing_has_opposite_sides(self, a, b)
   are_opposite(side(@from, @to, a), side(@from, @to, b))
     and are_opposite(side(a, b, @from), side(a, b, @to))
 }
