@@ -1,7 +1,7 @@
 // Checks a proposal against all the work that's open.
 part advice_terms
 
-import ./clashes { rule_against }
+import ./clashes { broken_rule, rule_against }
 import ./equipment { Supply, breaks_rule }
 import ./hours { Hours, Span, always, first_gap }
 import ./names { Name }

@@ -4,7 +4,7 @@ part of advice
 // ## Conflicts
 
 spec fn is_forbidden(site: Site, proposal: Work, other: Work) -> Bool {
-  proposal.job is some(a) and other.job is some(b) and rule_against(site, a, b) is not none
+  proposal.job is some(a) and other.job is some(b) and broken_rule(site, a, b) is not none
 }
 
 spec fn clashes_with(site: Site, proposal: Work, other: Work, now: Moment) -> Bool {
@@ -19,11 +19,7 @@ spec fn runs_short(rule: EquipmentRule, open: [Permit], proposal: Work, now: Mom
 
 // **Either order.** A clash between two jobs is found whichever one is proposed first.
 pub proof fn clash_is_mutual(site: Site, a: Work, b: Work, now: Moment) {
-  claim if a.job is some(job_a) and b.job is some(job_b) {
-    if rule_against(site, job_a, job_b) returns _ and rule_against(site, job_b, job_a) returns _ {
-      clashes_with(site, a, b, now) == clashes_with(site, b, a, now)
-    }
-  }
+  claim clashes_with(site, a, b, now) == clashes_with(site, b, a, now)
 
   if a.job is some(job_a) and b.job is some(job_b) { clashes.order_is_ignored(site, job_a, job_b) }
 }

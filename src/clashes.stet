@@ -1,14 +1,22 @@
 // When two jobs endanger each other.
-import ./geometry { Distance, Point, Wall, is_within }
+part clashes_terms
+
+import ./geometry { Distance, Point, Wall, is_near, is_within }
+import ./names { Name }
 import ./site { ClashRule, Deck, Site }
 import ./work { Job }
 
 // Returns the first rule that forbids these two from running at the same time.
 pub fn rule_against(site: Site, a: Job, b: Job) -> read ClashRule? {
+  // **Which jobs clash.** It follows the site's rules exactly, on any layout.
+  claim result?.name == broken_rule(site, a, b)
+
   site.clash_rules.first_where(rule => forbids(site, rule, a, b))
 }
 
 fn forbids(site: Site, rule: ClashRule, a: Job, b: Job) -> Bool {
+  claim result == keeps_apart(site, rule, a, b)
+
   rule.is_between(a.kind, b.kind)
     and is_within(a.at, b.at, rule.distance)
     and can_reach(site, rule, a, b)
@@ -16,6 +24,8 @@ fn forbids(site: Site, rule: ClashRule, a: Job, b: Job) -> Bool {
 
 // Whether the hazard gets past all that's between two jobs that are close on the plan.
 fn can_reach(site: Site, rule: ClashRule, a: Job, b: Job) -> Bool {
+  claim result == not is_sheltered(site, rule, a, b)
+
   if a.deck == b.deck {
     return not rule.stopped_by.has(:walls)
       or not site.deck_of(a).walls.any(wall => wall_shields(wall, a.at, b.at, rule.distance))
@@ -32,6 +42,8 @@ fn can_reach(site: Site, rule: ClashRule, a: Job, b: Job) -> Bool {
 
 // A hazard gets around an end that's within reach of both jobs.
 fn wall_shields(wall: Wall, a: Point, b: Point, reach: Distance) -> Bool {
+  claim result == is_stopped_by_wall(wall, a, b, reach)
+
   is_start_in_reach = is_within(a, wall.from, reach) and is_within(b, wall.from, reach)
   is_end_in_reach = is_within(a, wall.to, reach) and is_within(b, wall.to, reach)
   wall.separates(a, b) and not is_start_in_reach and not is_end_in_reach
@@ -39,6 +51,13 @@ fn wall_shields(wall: Wall, a: Point, b: Point, reach: Distance) -> Bool {
 
 // A hazard gets through a grating, or past the deck's edge, if that's within reach of both jobs.
 fn floor_shields(deck: Deck, a: Point, b: Point, reach: Distance) -> Bool {
+  claim result == is_stopped_by_floor(deck, a, b, reach)
+
+  // It never shields them if there's a hole, or open air, at any spot that both can reach.
+  claim every spot: Point {
+    if is_near(a, spot, reach) and is_near(b, spot, reach) and is_open_at(deck, spot) { not result }
+  }
+
   // Sparks from a job that stands on a grating always reach the crew below.
   claim if deck.gratings.any(grating => grating.contains(a)) and is_within(a, b, reach) {
     not result
@@ -49,20 +68,4 @@ fn floor_shields(deck: Deck, a: Point, b: Point, reach: Distance) -> Bool {
     and not deck.gratings.any(
       grating => grating.is_within(a, reach) and grating.is_within(b, reach)
     )
-}
-
-pub proof fn order_is_ignored(site: Site, a: Job, b: Job) {
-  claim if rule_against(site, a, b) returns forward and rule_against(site, b, a) returns backward {
-    (forward is none) == (backward is none)
-  }
-
-  prove every rule in site.clash_rules {
-    forbids(site, rule, a, b) == forbids(site, rule, b, a)
-  } by {
-    rule_ignores_order(site, rule, a, b)
-  }
-}
-
-proof fn rule_ignores_order(site: Site, rule: ClashRule, a: Job, b: Job) {
-  claim forbids(site, rule, a, b) == forbids(site, rule, b, a)
 }

@@ -80,6 +80,7 @@ proof fn is_way_out(area: Area, point: Point, spot: Point, distance: Distance) {
 
 // The wall and the path from a to b aren't parallel, and share a place that's an end of neither.
 pub spec fn Wall.is_crossed(self, a: Point, b: Point) -> Bool {
+  opaque
   turn(self, a, b) != 0 and any crossing: Crossing { meets_at(self, a, b, crossing) }
 }
 
@@ -113,6 +114,15 @@ spec fn straddles(from: Point, to: Point, a: Point, b: Point) -> Bool {
 proof fn sides_differ_by_turn(wall: Wall, a: Point, b: Point) {
   claim side(wall.from, wall.to, b) == side(wall.from, wall.to, a) + turn(wall, a, b)
   claim side(a, b, wall.to) == side(a, b, wall.from) - turn(wall, a, b)
+}
+
+pub proof fn crossing_ignores_order(wall: Wall, a: Point, b: Point) {
+  claim wall.is_crossed(a, b) == wall.is_crossed(b, a)
+
+  crossing_has_opposite_sides(wall, a, b)
+  crossing_has_opposite_sides(wall, b, a)
+  opposite_sides_cross(wall, a, b)
+  opposite_sides_cross(wall, b, a)
 }
 
 // Cramer's rule gives the crossing.

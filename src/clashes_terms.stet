@@ -1,0 +1,67 @@
+// The clash rules as README.md gives them, for the claims to use. They call none of the code.
+part of clashes
+
+// The name of the first rule that these two would break by running at the same time.
+pub spec fn broken_rule(site: Site, a: Job, b: Job) -> Name? {
+  site.clash_rules.first_where(rule => keeps_apart(site, rule, a, b))?.name
+}
+
+spec fn keeps_apart(site: Site, rule: ClashRule, a: Job, b: Job) -> Bool {
+  (any i in 0..2 { rule.between[i] == a.kind and rule.between[1 - i] == b.kind })
+    and is_near(a.at, b.at, rule.distance)
+    and not is_sheltered(site, rule, a, b)
+}
+
+spec fn is_sheltered(site: Site, rule: ClashRule, a: Job, b: Job) -> Bool {
+  deck_a = site.decks.first_where(deck => deck.name == a.deck) else return false
+  deck_b = site.decks.first_where(deck => deck.name == b.deck) else return false
+  if a.deck == b.deck {
+    return rule.stopped_by.has(:walls)
+      and any wall in deck_a.walls { is_stopped_by_wall(wall, a.at, b.at, rule.distance) }
+  }
+
+  rise = deck_a.elevation.units - deck_b.elevation.units
+  if rule.height is some(height) and rise.abs() > height.units { return true }
+  rule.stopped_by.has(:floors) and any deck in site.decks {
+    is_under(deck_a, deck) != is_under(deck_b, deck)
+      and is_stopped_by_floor(deck, a.at, b.at, rule.distance)
+  }
+}
+
+// A job stands on top of its own deck's floor.
+spec fn is_under(deck: Deck, floor: Deck) -> Bool { deck.elevation < floor.elevation }
+
+spec fn is_stopped_by_wall(wall: Wall, a: Point, b: Point, reach: Distance) -> Bool {
+  wall.is_crossed(a, b)
+    and not (is_near(a, wall.from, reach) and is_near(b, wall.from, reach))
+    and not (is_near(a, wall.to, reach) and is_near(b, wall.to, reach))
+}
+
+spec fn is_stopped_by_floor(deck: Deck, a: Point, b: Point, reach: Distance) -> Bool {
+  not (deck.area.outside_comes_near(a, reach) and deck.area.outside_comes_near(b, reach))
+    and every grating in deck.gratings {
+      not (grating.comes_near(a, reach) and grating.comes_near(b, reach))
+    }
+}
+
+spec fn is_open_at(deck: Deck, spot: Point) -> Bool {
+  not deck.area.surrounds(spot) or any grating in deck.gratings { grating.includes(spot) }
+}
+
+pub proof fn order_is_ignored(site: Site, a: Job, b: Job) {
+  claim broken_rule(site, a, b) == broken_rule(site, b, a)
+
+  prove every rule in site.clash_rules {
+    keeps_apart(site, rule, a, b) == keeps_apart(site, rule, b, a)
+  } by {
+    rule_ignores_order(site, rule, a, b)
+  }
+}
+
+proof fn rule_ignores_order(site: Site, rule: ClashRule, a: Job, b: Job) {
+  claim keeps_apart(site, rule, a, b) == keeps_apart(site, rule, b, a)
+
+  prove every wall: Wall { wall.is_crossed(a.at, b.at) == wall.is_crossed(b.at, a.at) } by {
+    geometry.crossing_ignores_order(wall, a.at, b.at)
+  }
+}
