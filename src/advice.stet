@@ -2,7 +2,7 @@
 part advice_terms
 
 import ./clashes { broken_rule, rule_against }
-import ./equipment { Supply, breaks_rule }
+import ./equipment { Supply, breaks_rule, in_service }
 import ./hours { Hours, Span, always, first_gap }
 import ./names { Name }
 import ./site { EquipmentRule, Site }
@@ -37,6 +37,12 @@ pub fn advise(site: Site, open: [Permit], proposal: Work, now: Moment) -> Advice
     == site.equipment_rules.count(rule => runs_short(rule, open, proposal, now))
       + open.count(permit => clashes_with(site, proposal, permit.work, now))
 
+  // **What they say.** The shortages come first, in the site's order, and then the clashes.
+  spec shortages = site.equipment_rules.count(rule => runs_short(rule, open, proposal, now))
+  claim lists_shortages(result.conflicts[..shortages], site.equipment_rules, open, proposal, now)
+  claim lists_clashes(result.conflicts[shortages..], site, open, proposal, now)
+  claim result.as_of == now
+
   // **The window.** It's clear, and if any hours are, it starts no later than they do.
   claim if result.window is some(window) { is_window(site, open, proposal, now, window) }
   claim every hours: Hours {
@@ -49,6 +55,13 @@ pub fn advise(site: Site, open: [Permit], proposal: Work, now: Moment) -> Advice
   for done, rule in site.equipment_rules {
     invariant obstacles.conflicts.size
       == site.equipment_rules[..done].count(each_rule => runs_short(each_rule, open, proposal, now))
+    invariant lists_shortages(
+      obstacles.conflicts,
+      site.equipment_rules[..done],
+      open,
+      proposal,
+      now,
+    )
     invariant every moment: Moment {
       if always.covers(moment) {
         is_busy(obstacles.busy, moment)
@@ -59,10 +72,17 @@ pub fn advise(site: Site, open: [Permit], proposal: Work, now: Moment) -> Advice
     obstacles.add_shortage(rule, open, proposal, now)
   }
 
-  spec shortages = obstacles.conflicts.size
   for done, permit in open {
     invariant obstacles.conflicts.size
       == shortages + open[..done].count(other => clashes_with(site, proposal, other.work, now))
+    invariant lists_shortages(
+      obstacles.conflicts[..shortages],
+      site.equipment_rules,
+      open,
+      proposal,
+      now,
+    )
+    invariant lists_clashes(obstacles.conflicts[shortages..], site, open[..done], proposal, now)
     invariant every moment: Moment {
       if always.covers(moment) {
         is_busy(obstacles.busy, moment)
@@ -96,6 +116,11 @@ fn first_window(take busy: List<Span>, hours: Hours, now: Moment) -> Hours? {
 
 fn Obstacles.add_clash(edit self, site: Site, permit: Permit, proposal: Work, now: Moment) {
   claim @conflicts.size == old @conflicts.size + Int(clashes_with(site, proposal, permit.work, now))
+  claim (old @conflicts).is_prefix_of(@conflicts)
+  claim if @conflicts.get((old @conflicts).size) is some(added) {
+    tells_clash(added, site, permit, proposal)
+  }
+
   claim every moment: Moment {
     is_busy(@busy, moment)
       == (is_busy(old @busy, moment) or stands_in_way(site, proposal, permit.work, now, moment))
@@ -118,6 +143,11 @@ fn Obstacles.add_shortage(
   now: Moment,
 ) {
   claim @conflicts.size == old @conflicts.size + Int(runs_short(rule, open, proposal, now))
+  claim (old @conflicts).is_prefix_of(@conflicts)
+  claim if @conflicts.get((old @conflicts).size) is some(added) {
+    tells_shortage(added, rule, open, proposal, now)
+  }
+
   claim every moment: Moment {
     if always.covers(moment) {
       is_busy(@busy, moment)
@@ -149,6 +179,8 @@ fn causes_at(
   proposal: Work,
   now: Moment,
 ) -> List<Name> {
+  claim result == ids_with_a_part(rule, open, proposal, now, moment)
+
   open.filter_map(permit => {
     work = permit.work
     has_part = rule.is_affected_by(work) or (rule.protects(work) and not rule.protects(proposal))

@@ -24,6 +24,90 @@ pub proof fn clash_is_mutual(site: Site, a: Work, b: Work, now: Moment) {
   if a.job is some(job_a) and b.job is some(job_b) { clashes.order_is_ignored(site, job_a, job_b) }
 }
 
+// ## What a conflict says
+
+spec fn lists_clashes(
+  listed: [Conflict],
+  site: Site,
+  open: [Permit],
+  proposal: Work,
+  now: Moment,
+) -> Bool {
+  clashing = open.filter(permit => clashes_with(site, proposal, permit.work, now))
+  listed.size == clashing.size
+    and every i in 0..listed.size { tells_clash(listed[i], site, clashing[i], proposal) }
+}
+
+spec fn tells_clash(conflict: Conflict, site: Site, permit: Permit, proposal: Work) -> Bool {
+  conflict is :clash(clash)
+    and clash.id == permit.id
+    and permit.work.job == clash.job
+    and clash.hours == permit.work.hours
+    and proposal.job is some(job)
+    and broken_rule(site, job, clash.job) == clash.rule
+}
+
+spec fn lists_shortages(
+  listed: [Conflict],
+  rules: [EquipmentRule],
+  open: [Permit],
+  proposal: Work,
+  now: Moment,
+) -> Bool {
+  broken = rules.filter(rule => runs_short(rule, open, proposal, now))
+  listed.size == broken.size
+    and every i in 0..listed.size { tells_shortage(listed[i], broken[i], open, proposal, now) }
+}
+
+spec fn tells_shortage(
+  conflict: Conflict,
+  rule: EquipmentRule,
+  open: [Permit],
+  proposal: Work,
+  now: Moment,
+) -> Bool {
+  conflict is :shortage(shortage)
+    and shortage.rule == rule.name
+    and shortage.required == rule.min_available
+    and is_first_short(rule, open, proposal, now, shortage.at)
+    and shortage.available == in_service(rule, open, proposal, now, shortage.at)
+    and shortage.causes == ids_with_a_part(rule, open, proposal, now, shortage.at)
+}
+
+spec fn is_first_short(
+  rule: EquipmentRule,
+  open: [Permit],
+  proposal: Work,
+  now: Moment,
+  first: Moment,
+) -> Bool {
+  proposal.hours.span(now).covers(first)
+    and breaks_rule(rule, open, proposal, now, first)
+    and every moment: Moment {
+      if proposal.hours.start <= moment < first {
+        not breaks_rule(rule, open, proposal, now, moment)
+      }
+    }
+}
+
+// The work that's active then, and either disables one of the units, or needs them when the
+// proposal itself doesn't.
+spec fn ids_with_a_part(
+  rule: EquipmentRule,
+  open: [Permit],
+  proposal: Work,
+  now: Moment,
+  moment: Moment,
+) -> [Name] {
+  open
+    .filter(permit => {
+      permit.work.hours.span(now).covers(moment)
+        and (rule.is_affected_by(permit.work)
+          or (rule.protects(permit.work) and not rule.protects(proposal)))
+    })
+    .map(permit => permit.id)
+}
+
 // ## Windows
 
 spec fn stands_in_way(

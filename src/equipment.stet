@@ -24,8 +24,18 @@ pub spec fn breaks_rule(
       permit.work.hours.span(now).covers(moment) and rule.protects(permit.work)
     })
 
-  is_needed
-    and rule.units.count(unit => not is_out(unit, open, proposal, now, moment)) < rule.min_available
+  is_needed and in_service(rule, open, proposal, now, moment) < rule.min_available
+}
+
+// How many of the rule's units would be available then.
+pub spec fn in_service(
+  rule: EquipmentRule,
+  open: [Permit],
+  proposal: Work,
+  now: Moment,
+  moment: Moment,
+) -> Int {
+  rule.units.count(unit => not is_out(unit, open, proposal, now, moment))
 }
 
 spec fn is_out(unit: Name, open: [Permit], proposal: Work, now: Moment, moment: Moment) -> Bool {
@@ -38,6 +48,7 @@ pub fn Supply.new(rule: EquipmentRule, open: [Permit], proposal: Work, now: Mome
   claim every moment: Moment {
     if always.covers(moment) {
       result.is_short(moment) == breaks_rule(rule, open, proposal, now, moment)
+        and result.available(moment) == in_service(rule, open, proposal, now, moment)
     }
   }
 
@@ -82,11 +93,14 @@ fn Supply.is_short(self, moment: Moment) -> Bool {
 // When too few units are available, in order.
 pub fn Supply.short_spans(self) -> List<Span> {
   claim every moment: Moment { result.any(span => span.covers(moment)) == @is_short(moment) }
+  claim is_in_order(result)
 
   changes = @changes()
   var spans = List<Span>()
 
   for index, change in changes {
+    invariant is_in_order(spans)
+    invariant index == changes.size or every span in spans { span.from < changes[index] }
     invariant every moment: Moment {
       spans.any(span => span.covers(moment))
         == (@is_short(moment) and (index == changes.size or moment < changes[index]))
@@ -105,6 +119,12 @@ pub fn Supply.short_spans(self) -> List<Span> {
   }
 
   spans
+}
+
+pub spec fn is_in_order(spans: [Span]) -> Bool {
+  every i in 0..spans.size {
+    every j in 0..i { spans[j].from < spans[i].from }
+  }
 }
 
 // Every moment at which an outage or a demand begins or ends, in order.

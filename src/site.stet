@@ -45,10 +45,17 @@ pub fn ClashRule.is_between(self, a: Name, b: Name) -> Bool {
 }
 
 pub fn EquipmentRule.protects(self, work: Work) -> Bool {
+  claim result == match @during {
+    none => true
+    some(kinds) => any kind in kinds { work.job?.kind == kind }
+  }
+
   @during is not some(kinds) or (work.job is some(job) and kinds.has(job.kind))
 }
 
 pub fn EquipmentRule.is_affected_by(self, work: Work) -> Bool {
+  claim result == any unit in @units { work.disables.has(unit) }
+
   work.disables.any(unit => @units.has(unit))
 }
 
