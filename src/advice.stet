@@ -1,5 +1,5 @@
 // Checks a proposal against all the work that's open.
-part advice_terms
+part advice_terms, advice_order
 
 import ./clashes { broken_rule, rule_against }
 import ./equipment { Supply, breaks_rule, in_service }

@@ -17,13 +17,6 @@ spec fn runs_short(rule: EquipmentRule, open: [Permit], proposal: Work, now: Mom
   }
 }
 
-// **Either order.** A clash between two jobs is found whichever one is proposed first.
-pub proof fn clash_is_mutual(site: Site, a: Work, b: Work, now: Moment) {
-  claim clashes_with(site, a, b, now) == clashes_with(site, b, a, now)
-
-  if a.job is some(job_a) and b.job is some(job_b) { clashes.order_is_ignored(site, job_a, job_b) }
-}
-
 // ## What a conflict says
 
 spec fn lists_clashes(
