@@ -4,19 +4,33 @@ import error
 import server/auth
 import server/config
 import server/rules
+import server/saved_state { Database }
 import ./advice { advise }
 import ./names { Name }
 import ./refusal { Refusal }
 import ./reply
 import ./request { Command }
 import ./site { Site }
-import ./state { Stamp, database }
+import ./state { Stamp, State, database }
 
 pub data Setup { site: Site, tokens: config.Tokens }
 
 // A stranger gets no reply at all. A sender's address can be forged, so replies could otherwise be
 // used to flood someone else.
 pub fn answer(setup: Setup, datagram: [u8]) -> Text? {
+  // **Strangers.** Nothing is done, and nothing is said, unless the token was recognized.
+  claim if result is not none { auth.verify_token_text returned some(_) }
+  claim before auth.verify_token_text(_, tokens) { identical(tokens, setup.tokens) }
+  claim before run(site, supervisor, _, command) {
+    last auth.verify_token_text returned some(proof)
+      and proof.id == supervisor
+      and site == setup.site
+      and last request.parse returned command
+  }
+
+  // The reply is the command's, or else an ERROR.
+  claim if result is some(text) { last run returned text or text.starts_with("ERROR ") }
+
   words = (try datagram.utf8()).words().list()
   proof = try auth.verify_token_text(try words.get(0), setup.tokens)
   tag = try Name.of(try words.get(1))
@@ -34,6 +48,49 @@ pub fn answer(setup: Setup, datagram: [u8]) -> Text? {
 }
 
 fn run(site: Site, supervisor: Str, tag: Name, command: Command) -> Text {
+  // **All the open work.** Advice is on the work that was asked about, against everything else
+  // that's on disk.
+  claim before advise(used_site, _, work, _) {
+    used_site == site and command.work() == work and site.refusal(work) is none
+  }
+
+  claim before advise(_, open, _, _) {
+    last Database<State>.state returned register
+      and open == register.permits().filter(permit => command.opens() != permit.id)
+  }
+
+  // Work is saved before the register is read, so of two jobs opened at once, one sees the other.
+  claim before Database<State>.state(_) {
+    command is :check(_, _) or Database<State>.change returned _
+  }
+
+  // **Confirmation.** The reply is that advice, and only confirms a change that has been saved.
+  claim before reply.advised(used_tag, advice, recorded, _) {
+    used_tag == tag and last advise returned advice and recorded == command.opens()
+  }
+
+  claim before reply.advised(_, _, recorded, _) {
+    recorded is none or (Database<State>.change returned _ and State.record returned _)
+  }
+
+  claim before reply.closed(used_tag, id) {
+    used_tag == tag
+      and command == :close(id)
+      and Database<State>.change returned _
+      and State.close returned _
+  }
+
+  claim if succeeds {
+    last reply.advised returned result or last reply.closed returned result
+  }
+
+  // **Entries.** Only what was asked for is entered, under the name of the supervisor who asked.
+  claim before State.record(_, id, work, stamp) {
+    command.opens() == id and command.work() == work and stamp.by == supervisor
+  }
+
+  claim before State.close(_, id, stamp) { command == :close(id) and stamp.by == supervisor }
+
   match command {
     :check(work, skip) => {
       now = Clock.now()

@@ -14,6 +14,11 @@ import ./commands { Setup }
 import ./site { Site }
 import ./state { database }
 
+// There's no way to change the register or to reply that goes round the claims on these.
+claim never uses saved_state.Database.change except [commands.run]
+claim never uses commands.run except [commands.answer]
+claim never uses Udp.reply except [handle]
+
 // This is UDP's own limit, so no request is dropped for its size.
 const max_request_size = 65_535
 const max_requests_at_once = 64
@@ -39,6 +44,12 @@ fn next_datagram(socket: net.Socket) -> tasks.Next<Datagram> {
 }
 
 fn handle(socket: net.Socket, setup: Setup, datagram: Datagram) {
+  // Only the sender is answered, and with just what `answer` returned for its request.
+  claim before commands.answer(_, request) { request == datagram.bytes }
+  claim before Udp.reply(_, peer, bytes) {
+    peer == datagram.sender and last commands.answer returned some(text) and bytes == text.bytes
+  }
+
   reply = commands.answer(setup, datagram.bytes) else return
 
   // If the reply is lost, the handheld asks again.

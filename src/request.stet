@@ -13,6 +13,15 @@ pub type Command =
   | open(id: Name, work: Work, skip: Size)
   | close(id: Name)
 
+pub spec fn Command.work(self) -> Work? {
+  if self is :check(work, _) | :open(_, work, _) { work } else { none }
+}
+
+// The id that it records work under.
+pub spec fn Command.opens(self) -> Name? {
+  if self is :open(id, _, _) { id } else { none }
+}
+
 pub fn parse(words: [Str]) -> Command fails Refusal {
   verb = words.first() else fail :bad_request
   var fields = Fields.parse(words[1..])

@@ -95,6 +95,9 @@ fn Site.unknown_kind(self, kinds: [Name]) -> Name? {
 
 // No rule would match work that the site doesn't know, so it would look clear.
 pub fn Site.refusal(self, work: Work) -> Refusal? {
+  claim (result is none)
+    == (@knows_units(work.disables) and (work.job is not some(job) or @knows_job(job)))
+
   for unit in work.disables {
     if not @equipment_rules.any(rule => rule.units.has(unit)) { return :unknown_equipment(unit) }
   }
@@ -104,4 +107,16 @@ pub fn Site.refusal(self, work: Work) -> Refusal? {
   deck = @decks.first_where(deck => deck.name == job.deck) else return :unknown_deck
   if not deck.area.contains(job.at) { return :off_deck }
   none
+}
+
+spec fn Site.knows_units(self, units: [Name]) -> Bool {
+  every unit in units {
+    any rule in @equipment_rules { rule.units.has(unit) }
+  }
+}
+
+spec fn Site.knows_job(self, job: Job) -> Bool {
+  @kinds.has(job.kind)
+    and @decks.first_where(deck => deck.name == job.deck) is some(deck)
+    and deck.area.includes(job.at)
 }

@@ -44,12 +44,16 @@ pub State is saved_state.Stored {
   }
 }
 
+pub spec fn State.permits(self) -> [Permit] {
+  @open.entries().map(((id, open)) => Permit { id, work: open.work })
+}
+
 // In the order of their ids.
 pub fn State.open_permits(self) -> List<Permit> {
+  claim result == @permits()
+
   var permits = List<Permit>()
-  for row in @open.all() {
-    permits.push(Permit { id: row.key(), work: row.value().work })
-  }
+  for (id, open) in take @open.all().to_list() { permits.push(Permit { id, work: take open.work }) }
 
   permits
 }
