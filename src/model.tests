@@ -8,15 +8,23 @@ import ./samples { during, example_site, hour, job_at, permits }
 import ./work { Work }
 
 // Nothing starts or ends after this hour.
-const horizon = 24
+pub const horizon = 24
 
 // An outage has no kind.
-data Plan { kind: Name?, level: Int, x: Int, y: Int, start: Int, end: Int, disables: List<Name> }
+pub data Plan {
+  kind: Name?,
+  level: Int,
+  x: Int,
+  y: Int,
+  start: Int,
+  end: Int,
+  disables: List<Name>,
+}
 
-const decks: List<Name> = ["cellar", "mezzanine", "main"]
+pub const decks: List<Name> = ["cellar", "mezzanine", "main"]
 const kinds: List<Name> = ["welding", "pipe-opening", "radiography", "lifting", "maintenance"]
-const pumps: List<Name> = ["FP-A", "FP-B", "FP-C"]
-const detectors: List<Name> = ["GD-1", "GD-2"]
+pub const pumps: List<Name> = ["FP-A", "FP-B", "FP-C"]
+pub const detectors: List<Name> = ["GD-1", "GD-2"]
 
 fn is_near(plan: Plan, x: Int, y: Int, reach: Int) -> Bool {
   (plan.x - x).pow(2) + (plan.y - y).pow(2) <= reach.pow(2)
@@ -58,7 +66,7 @@ fn passes_wall(a: Plan, b: Plan) -> Bool {
   not 0.0 < y_at_wall < 50.0 or [0, 50].any(y => is_near(a, 60, y, 15) and is_near(b, 60, y, 15))
 }
 
-fn endangers(a: Plan, b: Plan) -> Bool {
+pub fn endangers(a: Plan, b: Plan) -> Bool {
   match (a.kind, b.kind) {
     (some("welding"), some("pipe-opening")) =>
       is_near(a, b.x, b.y, 15) and passes_floors(a, b, 15) and passes_wall(a, b)
@@ -69,8 +77,25 @@ fn endangers(a: Plan, b: Plan) -> Bool {
   }
 }
 
-fn is_active(plan: Plan, at: Int, now: Int) -> Bool {
+pub fn is_active(plan: Plan, at: Int, now: Int) -> Bool {
   plan.start <= at and (at < plan.end or now >= plan.end)
+}
+
+// The equipment rules that the proposal would break while these others are active.
+pub fn broken_rules(proposal: Plan, others: List<Plan>) -> List<Text> {
+  var names = List<Text>()
+  active = others + [proposal]
+  out = active.flat_map(plan => plan.disables)
+  if pumps.count(pump => out.has(pump)) >= 2 { names.push("fire-pumps") }
+
+  has_part = proposal.kind == "welding" or detectors.any(unit => proposal.disables.has(unit))
+  if has_part
+      and active.any(plan => plan.kind == "welding")
+      and detectors.all(unit => out.has(unit)) {
+    names.push("gas-detection")
+  }
+
+  names
 }
 
 // The names of the broken equipment rules and the clashing permits, sorted.
@@ -84,23 +109,14 @@ fn conflicts_of(proposal: Plan, open: [Plan], now: Int) -> List<Text> {
       }
     }
 
-    active = open.filter(plan => is_active(plan, at, now)) + [proposal]
-    out = active.flat_map(plan => plan.disables)
-    if pumps.count(pump => out.has(pump)) >= 2 { names.add("fire-pumps") }
-
-    has_part = proposal.kind == "welding" or detectors.any(unit => proposal.disables.has(unit))
-    if has_part
-        and active.any(plan => plan.kind == "welding")
-        and detectors.all(unit => out.has(unit)) {
-      names.add("gas-detection")
-    }
+    names.extend(broken_rules(proposal, open.filter(plan => is_active(plan, at, now))))
   }
 
   names.keys().sorted()
 }
 
 // Unless the proposal is clear as it stands, its window mustn't begin in the past.
-fn first_clear_start(proposal: Plan, open: [Plan], now: Int) -> Int? {
+pub fn first_clear_start(proposal: Plan, open: [Plan], now: Int) -> Int? {
   if now < proposal.end and conflicts_of(proposal, open, now).is_empty() { return proposal.start }
   for start in max(proposal.start, now)..=horizon {
     moved = Plan { ..proposal, start, end: start + proposal.end - proposal.start }
@@ -111,7 +127,7 @@ fn first_clear_start(proposal: Plan, open: [Plan], now: Int) -> Int? {
 }
 
 // The plans crowd around one spot, which is by the grating, the wall, its end or an edge.
-fn random_plans(edit rng: random.Rng, count: Int) -> List<Plan> {
+pub fn random_plans(edit rng: random.Rng, count: Int) -> List<Plan> {
   (center_x, center_y) = [(30, 25), (60, 30), (60, 42), (85, 12)][rng.below(4)]
   var plans = List<Plan>()
   for _ in 0..count {

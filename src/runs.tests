@@ -1,0 +1,254 @@
+// Sends whole runs of requests to the real main, while time passes and the server restarts, and
+// compares every line of every reply with what a plain model says that it should be.
+//
+// Work starts and ends on even hours, and the clock stays in odd ones, so the moments that a
+// request takes make no difference.
+import json { Json }
+import random
+import time
+import server/scenarios {
+  kill, move_clock, power_loss, send_sigterm, start, stored_rows, udp_connect_to, write_bytes,
+}
+import ./main
+import ./model {
+  Plan, broken_rules, decks, detectors, endangers, first_clear_start, horizon, is_active, pumps,
+  random_plans,
+}
+import ./names { Name }
+import ./samples { site_file }
+
+with scenarios
+
+// ## The model
+
+table Supervisor | token: Str {
+  ann            | "0123456789abcdef0123456789abcdef"
+  bo             | "fedcba9876543210fedcba9876543210"
+}
+
+data Stamp { by: Text, hour: Int }
+data Entry { id: Text, plan: Plan, opened: Stamp, closed: Stamp? = none }
+
+// The entries are in the order of their ids.
+type Register { entries: List<Entry> = [], now: Int = 1 }
+
+const midnight = Moment.from_seconds(1_903_824_000)
+
+fn timestamp(hour: Int) -> Text { "{time.Timestamp.of(midnight + 1h * hour)}" }
+
+fn period(start: Int, end: Int) -> Text { "from={timestamp(start)} to={timestamp(end)}" }
+
+fn Register.check(self, plan: Plan) -> List<Text> {
+  if plan.end <= @now { ["ERROR q hours-over"] } else { @advice(plan, id: none) }
+}
+
+fn Register.open(edit self, id: Text, plan: Plan, by: Supervisor) -> List<Text> {
+  if @entries.first_where(entry => entry.id == id) is some(entry) {
+    if entry.closed is not none { return ["ERROR q id-closed"] }
+    if fields(entry.plan) != fields(plan) { return ["ERROR q id-in-use"] }
+  } else {
+    @entries.push(Entry { id, plan, opened: Stamp { by: by.name, hour: @now } })
+    @entries.sort_by(entry => entry.id[..])
+  }
+
+  @advice(plan, id)
+}
+
+fn Register.close(edit self, id: Text, by: Supervisor) -> List<Text> {
+  stamp = Stamp { by: by.name, hour: @now }
+  edit entry = @entries.first_where(entry => entry.id == id) else return ["ERROR q unknown-id"]
+  entry.closed = entry.closed else stamp
+  ["CLOSED q {id}"]
+}
+
+fn Register.advice(self, plan: Plan, id: Text?) -> List<Text> {
+  open = @entries.filter(entry => entry.closed is none and id != entry.id)
+  hours = List.filled_by(horizon + 1, hour => hour).filter(hour => is_active(plan, hour, @now))
+  conflicts = [
+    shortage_line("fire-pumps", pumps, 2, plan, open, hours, @now),
+    shortage_line("gas-detection", detectors, 1, plan, open, hours, @now),
+  ].filter_map(line => line) + open.filter_map(entry => clash_line(plan, entry, hours, @now))
+
+  var lines: List<Text> = [
+    if conflicts.is_empty() { "CLEAR q" } else { "CONFLICTS q {conflicts.size}" },
+  ]
+  if id is some(recorded) { lines.push("RECORDED {recorded}") }
+  window = first_clear_start(plan, open.map(entry => entry.plan), @now)
+    .map(start => period(start, start + plan.end - plan.start))
+  lines + ["AS-OF {timestamp(@now)}", "WINDOW {window else "none"}"] + conflicts
+}
+
+fn shortage_line(
+  rule: Text,
+  units: [Name],
+  required: Int,
+  plan: Plan,
+  open: [Entry],
+  hours: [Int],
+  now: Int,
+) -> Text? {
+  for hour in hours {
+    active = open.filter(entry => is_active(entry.plan, hour, now))
+    if not broken_rules(plan, active.map(entry => entry.plan)).has(rule) { continue }
+
+    out = active.flat_map(entry => entry.plan.disables) + plan.disables
+    available = units.count(unit => not out.has(unit))
+    blames_welding = rule == "gas-detection" and plan.kind != "welding"
+    causes = active.filter_map(entry => {
+      has_part = units.any(unit => entry.plan.disables.has(unit))
+        or (blames_welding and entry.plan.kind == "welding")
+      if has_part { entry.id } else { none }
+    })
+
+    var line = "SHORT {rule} available={available} required={required} from={timestamp(hour)}"
+    for index, id in causes.first_items(5) {
+      line += if index == 0 { " with={id}" } else { ",{id}" }
+    }
+
+    return if causes.size > 5 { "{line},+{causes.size - 5}" } else { line }
+  }
+
+  none
+}
+
+fn clash_line(plan: Plan, entry: Entry, hours: [Int], now: Int) -> Text? {
+  other = entry.plan
+  if not endangers(plan, other) and not endangers(other, plan) { return none }
+  if not hours.any(hour => is_active(other, hour, now)) { return none }
+  kinds = [try plan.kind, try other.kind]
+  rule = if kinds.has("welding") {
+    "sparks"
+  } else if kinds.has("lifting") {
+    "dropped-objects"
+  } else {
+    "radiation"
+  }
+
+  job = "kind={kinds[1]} deck={decks[other.level]} at={other.x}.00,{other.y}.00"
+  mark = if other.end <= now { " overdue" } else { "" }
+  "CLASH {entry.id} rule={rule} {job} {period(other.start, other.end)}{mark}"
+}
+
+// ## The server
+
+fn fields(plan: Plan) -> Text {
+  var text = period(plan.start, plan.end)
+  if plan.kind is some(kind) {
+    text += " kind={kind} deck={decks[plan.level]} at={plan.x},{plan.y}"
+  }
+
+  if not plan.disables.is_empty() { text += " disables={plan.disables.join(",")}" }
+  text
+}
+
+fn opening(id: Str, plan: Plan) -> Text {
+  "{if plan.kind is none { "OUT" } else { "OPEN" }} id={id} {fields(plan)}"
+}
+
+// Returns the reply's lines before END, with those of any later pages.
+fn ask(by: Supervisor, command: Str, skip: Str = "") -> List<Text> {
+  udp_connect_to(by.name, 8090)
+  reply = write_bytes(by.name, "{by.token} q {command} {skip}", 10s).bytes().utf8_lossy()
+  expect reply.size <= 1_200 and reply.ends_with("\nEND\n")
+  var lines = reply.lines().map(line => line.words().map(word => to_the_hour(word)).join(" "))
+  _ = lines.pop()
+  last = copy lines[lines.size - 1]
+  ["MORE", _, next] = last.words().list() else return lines
+  _ = lines.pop()
+  lines
+    + ask(by, command, next).filter(line => line.starts_with("SHORT") or line.starts_with("CLASH"))
+}
+
+// A time in an odd hour came from the clock, so this leaves out its minutes and seconds.
+fn to_the_hour(word: Str) -> Text {
+  text = word.cut('=').1 else word
+  hour = ((time.parse(text) else return word) - midnight).seconds() / 3_600
+  if hour % 2 == 1 { word.replace(text, timestamp(hour)) } else { word }
+}
+
+// The clock is set in the middle of the hour.
+fn set_clock(hour: Int) { move_clock(midnight + 1h * hour + 30m - Clock.now()) }
+
+data SavedStamp { by: Text, at: Int }  // The time is in microseconds.
+data SavedRow is Json { opened: SavedStamp, closed: SavedStamp? = none }
+
+fn SavedStamp.stamp(self) -> Stamp {
+  Stamp { by: @by, hour: (Moment.from_ms(@at / 1_000) - midnight).seconds() / 3_600 }
+}
+
+// Each id, with who opened and closed it and when.
+fn stamps_on_disk() -> List<(Text, Stamp, Stamp?)> {
+  (stored_rows("open") + stored_rows("closed")).sorted_by(row => row.key[..]).map(row => {
+    saved = json.decode<SavedRow>(row.value)
+    (row.key, saved.opened.stamp(), saved.closed?.stamp())
+  })
+}
+
+// ## Runs
+
+// Outages are added, since they're rare among the model's plans.
+fn plans_for_run(edit rng: random.Rng) -> List<Plan> {
+  var plans = random_plans(edit rng, 16)
+  units = pumps + detectors
+  for index, edit plan in plans {
+    plan.start = plan.start / 2 * 2
+    plan.end = plan.end.round_up(2)
+    if index % 5 == 0 { plan.kind = none }
+    if plan.kind is none { plan.disables.push(units[rng.below(units.size)]) }
+  }
+
+  plans
+}
+
+fn take_step(edit register: Register, edit rng: random.Rng, plans: [Plan]) {
+  by = Supervisor.all[rng.below(2)]
+  number = rng.below(plans.size)
+  id = "W-{number}"
+  plan = plans[if rng.below(6) == 0 { rng.below(plans.size) } else { number }]
+  match rng.below(20) {
+    0..=8 => expect ask(by, opening(id, plan)) == register.open(id, plan, by)
+    9..=12 => if plan.kind is not none {
+      expect ask(by, "CHECK {fields(plan)}") == register.check(plan)
+    }
+    13..=16 => expect ask(by, "CLOSE id={id}") == register.close(id, by)
+    17 | 18 => {
+      // Now and then, someone sets the clock back.
+      register.now = (register.now + if rng.below(6) == 0 { -2 } else { 2 }).clamp(1, horizon - 1)
+      set_clock(register.now)
+    }
+    else => {
+      match rng.below(3) {
+        0 => kill()
+        1 => power_loss()
+        else => send_sigterm()
+      }
+
+      start([])
+    }
+  }
+}
+
+test "every reply in a run of requests is the model's, and so is what's on disk" (seed: u32) {
+  scenarios.run(
+    main.main,
+    settings: [
+      "--listen",
+      "127.0.0.1:8090",
+      "--data",
+      "data",
+      "--site",
+      "site.json",
+      "TOKENS={Supervisor.all.map(it => "{it.name}:{it.token}").join(",")}",
+    ],
+    files: [("site.json", site_file)],
+    () => {
+      var rng = random.new(seed), register = Register {}
+      plans = plans_for_run(edit rng)
+      set_clock(register.now)
+      for _ in 0..50 { take_step(edit register, edit rng, plans) }
+
+      power_loss()
+      expect stamps_on_disk() == register.entries.map(it => (it.id, it.opened, it.closed))
+    },
+  )
+}
