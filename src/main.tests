@@ -2,8 +2,8 @@
 import tasks
 import time
 import server/scenarios {
-  checkpoint, move_clock, power_loss, send_sigterm, set_disk_fault, start, udp_connect_to, wait,
-  write_bytes, write_file,
+  checkpoint, move_clock, power_loss, send_sigterm, set_disk_fault, start, stored_rows,
+  udp_connect_to, wait, write_bytes, write_file,
 }
 import ./samples { site_file }
 
@@ -224,5 +224,89 @@ test "a long reply is shortened, and the rest can be asked for" {
     expect first[0] == "CONFLICTS q 12" and first.last_items(2) == ["MORE 3 skip=9", "END"]
     rest = ask("CHECK {pipe_opening} {morning} skip=9")
     expect rest[0] == "CONFLICTS q 12" and rest[2].starts_with("CLASH W-19 ") and rest.size == 6
+  })
+}
+
+// The crash may come between saving and replying, so only `not-saved` rules the work out.
+test "whatever fails, a reply doesn't misreport whether work was saved" {
+  with_server(() => {
+    reply = simulate(() => send("OPEN id=W-1 {welding} {morning}"))
+    power_loss()
+    start([])
+    verdict = send("CHECK {pipe_opening} {morning}", handheld: "bo")
+    if reply.contains("RECORDED") { expect verdict.starts_with("CONFLICTS q 1\n") }
+    if reply.contains("not-saved") { expect verdict.starts_with("CLEAR q\n") }
+  })
+}
+
+test "a write that may have reached the disk is answered as unsure" {
+  with_server(() => {
+    set_disk_fault(:error)
+    expect send("OPEN id=W-1 {welding} {morning}") == "ERROR q unsure\nEND\n"
+  })
+}
+
+test "whatever fails, a confirmed CLOSE lasts, and other work stays open" {
+  with_server(() => {
+    for id in ["W-1", "W-2"] { _ = send("OPEN id={id} {welding} {morning}") }
+    reply = simulate(() => send("CLOSE id=W-1"))
+    power_loss()
+    start([])
+    verdict = send("CHECK {pipe_opening} {morning}", handheld: "bo")
+    expect verdict.contains("CLASH W-2 ")
+    if reply.starts_with("CLOSED") { expect not verdict.contains("CLASH W-1 ") }
+    if reply.contains("not-saved") { expect verdict.contains("CLASH W-1 ") }
+
+    expect send("CLOSE id=W-1", handheld: "cy") == "CLOSED q W-1\nEND\n"
+    expect send("OPEN id=W-1 {welding} {morning}", handheld: "cy") == "ERROR q id-closed\nEND\n"
+  })
+}
+
+// The repeat changes nothing, so it has no write of its own to wait for.
+test "a repeat isn't confirmed while the first copy is still on its way to the disk" {
+  (command, table) = each(("OPEN id=W-2 {welding} {morning}", "open"), ("CLOSE id=W-1", "closed"))
+  with_server(() => {
+    _ = send("OPEN id=W-1 {welding} {morning}")
+    rows = stored_rows(table).size
+    set_disk_fault(:slow(1s))
+    (_, reply) = tasks.all(
+      () => send(command),
+      () => {
+        wait(200ms)
+        confirmation = send(command, handheld: "bo")
+        power_loss()
+        confirmation
+      },
+    )
+    expect reply.starts_with("CLEAR q\nRECORDED W-2\n") or reply == "CLOSED q W-1\nEND\n"
+    expect stored_rows(table).size == rows + 1
+  })
+}
+
+test "when an OPEN, its repeat and its CLOSE race, the work is open unless it was closed" {
+  with_server(() => {
+    opening = "OPEN id=W-1 {welding} {morning}"
+    commands: List<Text> = [opening, "CLOSE id=W-1", opening]
+    replies = simulate(
+      only: [],
+      () => tasks.map_index(3, index => send(commands[index], handheld: "{index}")),
+    )
+    is_closed = replies[1] == "CLOSED q W-1\nEND\n"
+    expect is_closed or replies[1] == "ERROR q unknown-id\nEND\n"
+    expect replies.count(reply => reply.contains("RECORDED W-1\n")) >= if is_closed { 1 } else { 2 }
+    expect send("CHECK {pipe_opening} {morning}")
+      .starts_with(if is_closed { "CLEAR q\n" } else { "CONFLICTS q 1\n" })
+  })
+}
+
+test "when all three pumps are taken out at once, at most one crew is told that it's clear" {
+  with_server(() => {
+    replies = simulate(only: [], () => tasks.map(["FP-A", "FP-B", "FP-C"], pump => {
+      send("OUT id={pump} disables={pump} {morning}", handheld: pump)
+    }))
+
+    expect replies.all(reply => reply.contains("RECORDED"))
+    expect replies.count(reply => reply.contains("\nSHORT fire-pumps ")) >= 2
+    expect replies.any(reply => reply.contains(" available=0 "))
   })
 }
