@@ -2,8 +2,8 @@
 import tasks
 import time
 import server/scenarios {
-  checkpoint, move_clock, power_loss, send_sigterm, set_disk_fault, start, stored_rows,
-  udp_connect_to, wait, write_bytes, write_file,
+  checkpoint, count_writes_containing, move_clock, power_loss, send_sigterm, set_disk_fault, start,
+  stored_rows, udp_connect_to, wait, write_bytes, write_file,
 }
 import ./samples { site_file }
 
@@ -308,5 +308,108 @@ test "when all three pumps are taken out at once, at most one crew is told that 
     expect replies.all(reply => reply.contains("RECORDED"))
     expect replies.count(reply => reply.contains("\nSHORT fire-pumps ")) >= 2
     expect replies.any(reply => reply.contains(" available=0 "))
+  })
+}
+
+test "work that the site doesn't know is refused by every command, and never cleared or recorded" {
+  (work, reason) = each(
+    ("kind=weldin deck=main at=20,20", "unknown-kind"),
+    ("kind=welding deck=attic at=20,20", "unknown-deck"),
+    ("kind=welding deck=mezzanine at=20,20", "off-deck"),
+    ("{welding} disables=FP-A,FP-Z", "unknown-equipment FP-Z"),
+    ("kind=welding deck=main at=20", "bad-value at"),
+  )
+  with_server(() => {
+    expect send("CHECK {work} {morning}") == "ERROR q {reason}\nEND\n"
+    expect send("OPEN id=W-1 {work} {morning}") == "ERROR q {reason}\nEND\n"
+    expect send("OUT id=X-1 disables=FP-Z {morning}") == "ERROR q unknown-equipment FP-Z\nEND\n"
+    expect stored_rows("open").is_empty()
+  })
+}
+
+test "a repeated OPEN lists the rest of its conflicts" {
+  with_server(() => {
+    for number in 10..22 { _ = send("OPEN id=W-{number} {welding} {morning}") }
+
+    opening = "OPEN id=P-1 {pipe_opening} {morning}"
+    expect ask(opening).last_items(2) == ["MORE 3 skip=9", "END"]
+    rest = ask("{opening} skip=9")
+    expect rest[0] == "CONFLICTS q 12" and rest[3].starts_with("CLASH W-19 ") and rest.size == 7
+  })
+}
+
+test "the server checks all the open work against a new site, and none of the closed" {
+  with_server(() => {
+    _ = send("OPEN id=W-1 {welding} {morning}")
+    _ = send("OUT id=X-1 disables=GD-2 {morning}")
+    send_sigterm()
+    without_detector = site_file.replace("GD-2", "GD-3")
+    write_file("site.json", without_detector)
+    since = checkpoint()
+    start([])
+    expect since.exit_codes() == [2] and since.was_logged("X-1")
+
+    write_file("site.json", site_file)
+    start([])
+    _ = send("CLOSE id=X-1")
+    send_sigterm()
+    write_file("site.json", without_detector)
+    start([])
+    expect send("CHECK {pipe_opening} {morning}").starts_with("CONFLICTS q 1\n")
+  })
+}
+
+test "the server won't start on a site file with a slip that could switch off a rule" {
+  (right, wrong) = each(
+    (`["welding", "pipe-opening"]`, `["welding", "pipe-openin"]`),
+    (`"distance": 15`, `"distance": -15`),
+    (`"distance": 15`, `"distance": 15, "distance": 1`),
+    (`"height": 4`, `"heigth": 4`),
+    (`"gratings": [{`, `"grating": [{`),
+    (`"west": 18, "east": 24`, `"west": 24, "east": 18`),
+    (`"equipment_rules": [`, `"clash_rules": [], "equipment_rules": [`),
+  )
+  with_server(() => {
+    send_sigterm()
+    write_file("site.json", site_file.replace(right, wrong))
+    since = checkpoint()
+    start([])
+    expect since.exit_codes() == [2]
+  })
+}
+
+test "a token never reaches a reply, the log or the disk" {
+  with_server(() => {
+    since = checkpoint()
+    opening = "OPEN id=W-1 {welding} {morning}"
+    set_disk_fault(:full)
+    var replies: List<Text> = [send(opening), send_datagram("eve", "{token}0 q {opening}")]
+    set_disk_fault(:ok)
+    for command in [
+      opening,
+      "CHECK {pipe_opening} {morning}",
+      "OPEN",
+      "CLOSE id=W-2",
+      "CLOSE id=W-1",
+    ] {
+      replies.push(send(command))
+    }
+
+    send_sigterm()
+    expect since.was_logged("can't save a change") and count_writes_containing("W-1") > 0
+    expect not replies.any(reply => reply.contains(token))
+    expect since.places_reached(token) == [] and not since.output().contains(token)
+    expect count_writes_containing(token) == 0
+  })
+}
+
+test "a CLOSE that can't be saved leaves the work open, until it's sent again" {
+  with_server(() => {
+    _ = send("OPEN id=W-1 {welding} {morning}")
+    set_disk_fault(:full)
+    expect send("CLOSE id=W-1") == "ERROR q not-saved\nEND\n"
+    expect send("CHECK {pipe_opening} {morning}").starts_with("CONFLICTS q 1\n")
+    set_disk_fault(:ok)
+    expect send("CLOSE id=W-1") == "CLOSED q W-1\nEND\n"
   })
 }

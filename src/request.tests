@@ -1,3 +1,5 @@
+import random
+
 fn parse_line(line: Str) -> Command { parse(line.words().list()) }
 
 const job = "OPEN id=W-1 kind=welding deck=main"
@@ -31,4 +33,39 @@ test "a list of equipment has 1 to 32 names, and an outage needs one" {
   units = each("", "A,", "A{",A".repeat(32)}")
   expect parse_line("OUT id=X {morning} disables={units}") fails :bad_value("disables")
   expect parse_line("OUT id=X {morning}") fails :missing("disables")
+}
+
+test "a verb that's missing or unknown is refused" {
+  expect parse_line(each("", "close id=W-1", "REOPEN id=W-1")) fails :bad_request
+}
+
+fn field_words(work: Work) -> List<Text> {
+  var words: List<Text> = [
+    "from={time.Timestamp.of(work.hours.start)}",
+    "to={time.Timestamp.of(work.hours.end)}",
+  ]
+  if work.job is some(Job { kind, deck, at }) {
+    words += ["kind={kind}", "deck={deck}", "at={at.x},{at.y}"]
+  }
+
+  if not work.disables.is_empty() { words.push("disables={work.disables.join(",")}") }
+  words
+}
+
+test "any work is read just as it was written, with its fields in any order" (
+  id: Name,
+  drawn: Work,
+  skip: Size,
+  seed: u32,
+) {
+  // The protocol has no way to write more units than that, or an outage of nothing.
+  var work = Work { ..drawn, disables: drawn.disables.first_items(32) }
+  if work.job is none and work.disables.is_empty() { work.disables.push(id) }
+
+  var words = field_words(work) + ["skip={skip}"], rng = random.new(seed)
+  rng.shuffle(edit words)
+  fields = words.join(" ")
+  verb = if work.job is none { "OUT" } else { "OPEN" }
+  expect parse_line("{verb} {fields} id={id}") == :open(id, work, skip)
+  if work.job is not none { expect parse_line("CHECK {fields}") == :check(work, skip) }
 }
