@@ -138,6 +138,30 @@ spec fn is_postponement(from: Hours, to: Hours, now: Moment) -> Bool {
   to.start >= earliest and to.end - to.start == from.end - from.start
 }
 
+// **Not in the past.** A window that isn't the proposal's own hours doesn't start before now.
+pub proof fn window_is_not_past(site: Site, open: [Permit], proposal: Work, now: Moment) {
+  claim if advise(site, open, proposal, now) returns advice {
+    advice.window is not some(window) or window == proposal.hours or window.start >= now
+  }
+
+  prove every window: Hours {
+    if window.start < now and is_window(site, open, proposal, now, window) {
+      is_window(site, open, proposal, now, proposal.hours)
+    }
+  } by {
+    prove every moment: Moment {
+      if moment <= window.start and breaks_any(site.equipment_rules, open, proposal, now, moment) {
+        breaks_any(site.equipment_rules, open, proposal, now, window.start)
+      }
+    } by {
+      prove every rule in site.equipment_rules {
+        in_service(rule, open, proposal, now, window.start)
+          <= in_service(rule, open, proposal, now, moment)
+      }
+    }
+  }
+}
+
 spec fn is_busy(busy: [Span], moment: Moment) -> Bool { busy.any(span => span.covers(moment)) }
 
 spec fn is_free(busy: [Span], hours: Hours) -> Bool {
