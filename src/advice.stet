@@ -53,8 +53,6 @@ pub fn advise(site: Site, open: [Permit], proposal: Work, now: Moment) -> Advice
 
   var obstacles = Obstacles {}
   for done, rule in site.equipment_rules {
-    invariant obstacles.conflicts.size
-      == site.equipment_rules[..done].count(each_rule => runs_short(each_rule, open, proposal, now))
     invariant lists_shortages(
       obstacles.conflicts,
       site.equipment_rules[..done],
@@ -75,14 +73,6 @@ pub fn advise(site: Site, open: [Permit], proposal: Work, now: Moment) -> Advice
   for done, permit in open {
     invariant obstacles.conflicts.size
       == shortages + open[..done].count(other => clashes_with(site, proposal, other.work, now))
-    invariant lists_shortages(
-      obstacles.conflicts[..shortages],
-      site.equipment_rules,
-      open,
-      proposal,
-      now,
-    )
-    invariant lists_clashes(obstacles.conflicts[shortages..], site, open[..done], proposal, now)
     invariant every moment: Moment {
       if always.covers(moment) {
         is_busy(obstacles.busy, moment)

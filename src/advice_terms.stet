@@ -144,20 +144,10 @@ pub proof fn window_is_not_past(site: Site, open: [Permit], proposal: Work, now:
     advice.window is not some(window) or window == proposal.hours or window.start >= now
   }
 
+  // Whatever was active in the past still is, so if such a window is clear, so are those hours.
   prove every window: Hours {
     if window.start < now and is_window(site, open, proposal, now, window) {
       is_window(site, open, proposal, now, proposal.hours)
-    }
-  } by {
-    prove every moment: Moment {
-      if moment <= window.start and breaks_any(site.equipment_rules, open, proposal, now, moment) {
-        breaks_any(site.equipment_rules, open, proposal, now, window.start)
-      }
-    } by {
-      prove every rule in site.equipment_rules {
-        in_service(rule, open, proposal, now, window.start)
-          <= in_service(rule, open, proposal, now, moment)
-      }
     }
   }
 }

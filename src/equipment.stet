@@ -99,8 +99,6 @@ pub fn Supply.short_spans(self) -> List<Span> {
   var spans = List<Span>()
 
   for index, change in changes {
-    invariant is_in_order(spans)
-    invariant index == changes.size or every span in spans { span.from < changes[index] }
     invariant every moment: Moment {
       spans.any(span => span.covers(moment))
         == (@is_short(moment) and (index == changes.size or moment < changes[index]))

@@ -34,6 +34,8 @@ pub fn Area.is_within(self, point: Point, distance: Distance) -> Bool {
   claim result == @comes_near(point, distance)
 
   nearest = Point { x: min(max(point.x, @west), @east), y: min(max(point.y, @south), @north) }
+
+  // Every other spot is at least as far away, both east to west and north to south.
   prove every spot: Point {
     if @includes(spot) and is_near(point, spot, distance) { is_near(point, nearest, distance) }
   } by {

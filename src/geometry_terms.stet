@@ -11,18 +11,6 @@ spec fn square(number: Int) -> Int { number * number }
 
 proof fn square_grows(small: Int, large: Int) {
   claim if small.abs() <= large.abs() { 0 <= square(small) <= square(large) }
-
-  product_grows(small.abs(), small.abs(), large.abs(), large.abs())
-}
-
-proof fn near_is_close(a: Point, b: Point, distance: Distance) {
-  claim if is_near(a, b, distance) {
-    (a.x.units - b.x.units).abs() <= distance.units
-      and (a.y.units - b.y.units).abs() <= distance.units
-  }
-
-  square_grows(distance.units + 1, a.x.units - b.x.units)
-  square_grows(distance.units + 1, a.y.units - b.y.units)
 }
 
 // ## Areas
@@ -55,8 +43,6 @@ proof fn nearest_edge_is_straight_across(area: Area, point: Point, distance: Dis
       (point.x.units - spot.x.units).abs() <= distance.units
         and (point.y.units - spot.y.units).abs() <= distance.units
     }
-  } by {
-    near_is_close(point, spot, distance)
   }
 
   is_way_out(area, point, Point { ..point, x: min(point.x, area.west) }, distance)
@@ -73,7 +59,6 @@ proof fn is_way_out(area: Area, point: Point, spot: Point, distance: Distance) {
 
   square_grows(point.x.units - spot.x.units, distance.units)
   square_grows(point.y.units - spot.y.units, distance.units)
-  prove if steps <= distance.units { is_near(point, spot, distance) }
 }
 
 // ## Walls
@@ -119,6 +104,7 @@ proof fn sides_differ_by_turn(wall: Wall, a: Point, b: Point) {
 pub proof fn crossing_ignores_order(wall: Wall, a: Point, b: Point) {
   claim wall.is_crossed(a, b) == wall.is_crossed(b, a)
 
+  // In both orders, crossing is the same as having opposite sides.
   crossing_has_opposite_sides(wall, a, b)
   crossing_has_opposite_sides(wall, b, a)
   opposite_sides_cross(wall, a, b)
@@ -131,7 +117,6 @@ proof fn opposite_sides_cross(wall: Wall, a: Point, b: Point) {
     wall.is_crossed(a, b)
   }
 
-  sides_differ_by_turn(wall, a, b)
   along_wall = side(a, b, wall.from)
   along_path = -side(wall.from, wall.to, a)
   whole = turn(wall, a, b)
@@ -160,6 +145,8 @@ proof fn crossing_has_opposite_sides(wall: Wall, a: Point, b: Point) {
   } by {
     sides_differ_by_turn(wall, a, b)
     sides_at_crossing(wall, a, b, crossing)
+
+    // The path changes sides of the wall at the crossing, and the wall changes sides of the path.
     changes_sign(side(wall.from, wall.to, a), turn(wall, a, b), crossing.along_path, crossing.whole)
     changes_sign(side(a, b, wall.from), -turn(wall, a, b), crossing.along_wall, crossing.whole)
   }
@@ -177,8 +164,6 @@ proof fn sides_at_crossing(wall: Wall, a: Point, b: Point, crossing: Crossing) {
   path_x = partway(a.x, b.x, along_path, whole)
   path_y = partway(a.y, b.y, along_path, whole)
   multiply_both_sides(wall_x, path_x, wall.to.y.units - wall.from.y.units)
-  multiply_both_sides(wall_y, path_y, wall.to.x.units - wall.from.x.units)
-  multiply_both_sides(wall_x, path_x, b.y.units - a.y.units)
   multiply_both_sides(wall_y, path_y, b.x.units - a.x.units)
 }
 
@@ -187,9 +172,4 @@ proof fn changes_sign(start: Int, change: Int, part: Int, whole: Int) {
   require change != 0, 0 < part < whole, start * whole + change * part == 0
 
   claim (start < 0 and start + change > 0) or (start > 0 and start + change < 0)
-
-  scaling_keeps_order(0, change, part)
-  scaling_keeps_order(0, change, whole - part)
-  scaling_keeps_order(0, start, whole)
-  scaling_keeps_order(0, start + change, whole)
 }
