@@ -55,8 +55,12 @@ fn run(site: Site, supervisor: Str, tag: Name, command: Command) -> Text {
   }
 
   claim before advise(_, open, _, _) {
-    last Database<State>.state returned register
-      and open == register.permits().filter(permit => command.opens() != permit.id)
+    last State.open_permits returned all
+      and open == all.filter(permit => command.opens() != permit.id)
+  }
+
+  claim before State.open_permits(listed) {
+    last Database<State>.state returned register and identical(listed, register.value)
   }
 
   // Work is saved before the register is read, so of two jobs opened at once, one sees the other.

@@ -44,16 +44,25 @@ pub State is saved_state.Stored {
   }
 }
 
-pub spec fn State.permits(self) -> [Permit] {
-  @open.entries().map(((id, open)) => Permit { id, work: open.work })
-}
-
 // In the order of their ids.
 pub fn State.open_permits(self) -> List<Permit> {
-  claim result == @permits()
+  // It has all the open work, once each, and nothing else.
+  claim result.size == @open.size()
+  claim every permit in result { @open.row(permit.id)?.work == permit.work }
+  claim every id: Name {
+    @open.row(id) is none or result.any(permit => permit.id == id)
+  }
 
   var permits = List<Permit>()
-  for (id, open) in take @open.all().to_list() { permits.push(Permit { id, work: take open.work }) }
+  for row in @open.all() {
+    invariant permits.size + _rest.rows_left().size() == @open.size()
+    invariant every permit in permits { @open.row(permit.id)?.work == permit.work }
+    invariant every id: Name {
+      @open.row(id) is none or _rest.rows_left().has(id) or permits.any(permit => permit.id == id)
+    }
+
+    permits.push(Permit { id: row.key(), work: row.value().work })
+  }
 
   permits
 }
