@@ -72,21 +72,37 @@ site.example.json shows every field. Lengths are in metres, and all decks share 
 - An **equipment rule** keeps `min_available` of its `units` in service. It binds all work, or with `during`, the jobs of those kinds and any work that disables a unit while one is active.
 
 ## What's proved
-These are about the functions that work out and write the advice, given the open work and the time. They cover the calls that return. A deck that the site doesn't have would panic, and is refused before that.
-- A clash between two jobs is found whichever one is proposed first.
-- Open work counts as active during its hours, and from then on for good once they've ended.
-- The number of conflicts is exact: one for each open job that a clash rule keeps from the proposal and that's active at the same time, and one for each equipment rule that would be broken at any moment of it.
-- The window has no conflict at any moment, and no earlier period is free of them, counting from the proposed start, or from now if the proposed hours have ended. If there's any such period before the year 10000, one is offered.
-- A reply with advice begins with `CLEAR` exactly when there are no conflicts, and otherwise with `CONFLICTS` and their exact number, whatever is left out.
-- A floor never shields a job that stands on one of its gratings from a job within the rule's distance.
+The proofs cover the calls that return. They rely on Stet's store, and on its check of a token, working as documented.
 
-## What's checked at run time
-Nothing is saved if it would change open work, remove it without closing it, or reopen closed work.
+**The advice,** for any site, open work and time:
+- Two jobs clash exactly as the site's rules say, by kind, distance, height, walls and floors. That covers walls in any direction, and every centimetre of the plan.
+- A floor never shields two jobs if any spot on a grating, or past its edge, is within the rule's distance of both.
+- Open work counts as active during its hours, and from then on for good once they've ended.
+- The conflicts are exactly these: each equipment rule that would be broken at any moment of the proposal, and then each open job that clashes with it and is active at the same time.
+- A shortage has the first such moment, the numbers available and required then, and just the permits that have a part then. A clash has the open job's id, kind, place and hours, and the first rule that it breaks.
+- A clash between two jobs is found whichever one is proposed first. If an equipment rule is reported for either of two jobs in one order, it is for one of them in the other. So if both are cleared in one order, they are in the other, given the same time and the same other work.
+- The window has no conflict at any moment, and no earlier period is free of them, counting from the proposed start, or from now if the proposed hours have ended. If there's any such period before the year 10000, one is offered. Unless it's the proposed hours, it doesn't start in the past.
+
+**The commands,** from the point where a request has been read:
+- Without a recognized token, nothing is changed and no reply is sent.
+- Advice is only given on work whose kind, place and equipment the site knows.
+- CHECK, OPEN and OUT advise on the work that was sent, against all the other work that's open on disk. OPEN and OUT read that after their own work is saved.
+- A reply with advice begins with `CLEAR` exactly when there are no conflicts, and otherwise with `CONFLICTS` and their exact number, whatever is left out. It's sent unaltered, and only to whoever asked.
+- Work is only confirmed as recorded or closed once the store has said that the change is saved.
+
+**The register:**
+- No change edits open work, or removes it except by moving it, as it is, to the closed work. No change edits, removes or reopens closed work. These two rules are also checked before each save.
+- It takes any new id while there's room, and any repeat of work that's still open. Any work that it has can be closed.
+- It names the supervisor who first opened each permit, and the one who first closed it.
 
 ## What's only tested
-- Which pairs of jobs a clash rule covers, by kind, distance, height, walls and floors, and which work an equipment rule binds. These are compared with a plain model, which also tries both orders where equipment is involved.
-- What the CLASH, SHORT and MORE lines say, that a reply fits in 1,200 bytes, and that a window after a conflict isn't in the past.
-- Reading requests and the site file, tokens, and that each command is given all the open work.
-- That confirmed work survives crashes, power failures and repeated datagrams, and that two clashing jobs opened at once aren't both cleared.
+- Reading requests and the site file, and refusing to start on a site that doesn't fit the open work. Advice that needed a deck that's missing from the site would panic.
+- That the time used for advice and for the register is the server's clock, and that clashes are listed by id.
+- The text of a reply after its first line, which ERROR is given, `skip`, and that a reply fits in 1,200 bytes.
+- That the server does answer a valid request, and that what the store has saved survives crashes, power failures and a full disk.
+- Races: of two clashing jobs or three pump outages sent at once, at most one is cleared, and a repeat isn't confirmed before the first copy is on disk.
+- That a token never appears in a reply, the log or the saved data.
+
+src/runs.tests compares every reply with a plain model, over random runs of requests, passing time and restarts on the example site. src/layouts.tests compares the clash rules with another, on random sites. Neither the proofs nor the models show that the rules match how a real hazard spreads.
 
 With the register full at 2,000 permits, a check took under 1 ms. It took 0.35 s when every one of them disabled 32 units.
