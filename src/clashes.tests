@@ -73,6 +73,21 @@ test "two decks at one level have no floor between them" {
   )
 }
 
+test "a grating is open, even where another deck at its level overlaps it" {
+  var site = example_site()
+  well_bay = Area { west: 30, east: 40, south: 25, north: 35 }
+  site.decks.push(Deck { name: "well-bay", elevation: 30, area: well_bay, gratings: [well_bay] })
+  expect site.mistake() is none
+
+  // The grating on main is out of the crew's reach.
+  crew = job_at("pipe-opening", "cellar", 40, 30)
+  expect jobs_clash(job_at("welding", each("well-bay", "main"), 38, 30), crew, site)
+
+  // Solid floor just under a grating still shields.
+  site.decks[3].elevation = 30.5
+  expect not jobs_clash(job_at("welding", "well-bay", 38, 30), crew, site)
+}
+
 test "a wall shields, unless a job is on it or the hazard can get around it" {
   expect not jobs_clash(job_at("welding", "main", 58, 30), job_at("pipe-opening", "main", 62, 30))
   expect jobs_clash(job_at("welding", "main", 58, 30), job_at("pipe-opening", "main", 59, 30))
