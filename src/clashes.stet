@@ -1,7 +1,7 @@
 // When two jobs endanger each other.
 part clashes_terms
 
-import ./geometry { Distance, Point, Wall, is_near, is_within }
+import ./geometry { Distance, Metres, Point, Wall, is_near, is_within }
 import ./names { Name }
 import ./site { ClashRule, Deck, Site }
 import ./work { Job }
@@ -25,6 +25,10 @@ fn forbids(site: Site, rule: ClashRule, a: Job, b: Job) -> Bool {
 // Whether the hazard gets past all that's between two jobs that are close on the plan.
 fn can_reach(site: Site, rule: ClashRule, a: Job, b: Job) -> Bool {
   claim result == not is_sheltered(site, rule, a, b)
+
+  // **Open floors.** However the decks overlap, a hazard gets from one to another if each level
+  // between them has a grating, or no floor at all, at some spot that both jobs can reach.
+  claim if has_way_through(site, rule, a, b) { result }
 
   if a.deck == b.deck {
     return not rule.stopped_by.has(:walls)

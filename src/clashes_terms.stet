@@ -48,6 +48,28 @@ spec fn is_open_at(deck: Deck, spot: Point) -> Bool {
   not deck.area.surrounds(spot) or any grating in deck.gratings { grating.includes(spot) }
 }
 
+spec fn has_way_through(site: Site, rule: ClashRule, a: Job, b: Job) -> Bool {
+  deck_a = site.decks.first_where(deck => deck.name == a.deck) else return false
+  deck_b = site.decks.first_where(deck => deck.name == b.deck) else return false
+  rise = deck_a.elevation.units - deck_b.elevation.units
+  a.deck != b.deck
+    and (rule.height is not some(height) or rise.abs() <= height.units)
+    and every floor in site.decks {
+      is_under(deck_a, floor) == is_under(deck_b, floor) or any spot: Point {
+        is_near(a.at, spot, rule.distance)
+          and is_near(b.at, spot, rule.distance)
+          and is_level_open_at(site, floor.elevation, spot)
+      }
+    }
+}
+
+spec fn is_level_open_at(site: Site, level: Metres, spot: Point) -> Bool {
+  (every deck in site.decks { deck.elevation != level or not deck.area.surrounds(spot) })
+    or any deck in site.decks {
+      deck.elevation == level and any grating in deck.gratings { grating.includes(spot) }
+    }
+}
+
 pub proof fn order_is_ignored(site: Site, a: Job, b: Job) {
   claim broken_rule(site, a, b) == broken_rule(site, b, a)
 
