@@ -40,7 +40,7 @@ fn can_reach(site: Site, rule: ClashRule, a: Job, b: Job) -> Bool {
   high = max(site.deck_of(a).elevation, site.deck_of(b).elevation)
   if rule.height is some(height) and high - low > height { return false }
   not rule.stopped_by.has(:floors) or not site.decks.any(deck => {
-    low < deck.elevation <= high and floor_shields(deck, a.at, b.at, rule.distance)
+    low < deck.elevation <= high and floor_shields(site, deck, a.at, b.at, rule.distance)
   })
 }
 
@@ -54,22 +54,25 @@ fn wall_shields(wall: Wall, a: Point, b: Point, reach: Distance) -> Bool {
 }
 
 // A hazard gets through a grating, or past the deck's edge, if that's within reach of both jobs.
-fn floor_shields(deck: Deck, a: Point, b: Point, reach: Distance) -> Bool {
-  claim result == is_stopped_by_floor(deck, a, b, reach)
+// Decks at one level may overlap, so a grating in any of them is a hole in this one.
+fn floor_shields(site: Site, deck: Deck, a: Point, b: Point, reach: Distance) -> Bool {
+  claim result == is_stopped_by_floor(site, deck, a, b, reach)
 
   // It never shields them if there's a hole, or open air, at any spot that both can reach.
   claim every spot: Point {
-    if is_near(a, spot, reach) and is_near(b, spot, reach) and is_open_at(deck, spot) { not result }
+    if is_near(a, spot, reach) and is_near(b, spot, reach) and is_open_at(site, deck, spot) {
+      not result
+    }
   }
 
   // Sparks from a job that stands on a grating always reach the crew below.
-  claim if deck.gratings.any(grating => grating.contains(a)) and is_within(a, b, reach) {
-    not result
-  }
+  claim if is_grating_at(site, deck.elevation, a) and is_within(a, b, reach) { not result }
 
   is_edge_in_reach = deck.area.is_outside_within(a, reach) and deck.area.is_outside_within(b, reach)
-  not is_edge_in_reach
-    and not deck.gratings.any(
-      grating => grating.is_within(a, reach) and grating.is_within(b, reach)
-    )
+  is_grating_in_reach = site.decks.any(other => {
+    other.elevation == deck.elevation
+      and other.gratings.any(grating => grating.is_within(a, reach) and grating.is_within(b, reach))
+  })
+
+  not is_edge_in_reach and not is_grating_in_reach
 }

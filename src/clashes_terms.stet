@@ -24,7 +24,7 @@ spec fn is_sheltered(site: Site, rule: ClashRule, a: Job, b: Job) -> Bool {
   if rule.height is some(height) and rise.abs() > height.units { return true }
   rule.stopped_by.has(:floors) and any deck in site.decks {
     is_under(deck_a, deck) != is_under(deck_b, deck)
-      and is_stopped_by_floor(deck, a.at, b.at, rule.distance)
+      and is_stopped_by_floor(site, deck, a.at, b.at, rule.distance)
   }
 }
 
@@ -37,15 +37,23 @@ spec fn is_stopped_by_wall(wall: Wall, a: Point, b: Point, reach: Distance) -> B
     and not (is_near(a, wall.to, reach) and is_near(b, wall.to, reach))
 }
 
-spec fn is_stopped_by_floor(deck: Deck, a: Point, b: Point, reach: Distance) -> Bool {
+spec fn is_stopped_by_floor(site: Site, deck: Deck, a: Point, b: Point, reach: Distance) -> Bool {
   not (deck.area.outside_comes_near(a, reach) and deck.area.outside_comes_near(b, reach))
-    and every grating in deck.gratings {
-      not (grating.comes_near(a, reach) and grating.comes_near(b, reach))
+    and every other in site.decks {
+      other.elevation != deck.elevation or every grating in other.gratings {
+        not (grating.comes_near(a, reach) and grating.comes_near(b, reach))
+      }
     }
 }
 
-spec fn is_open_at(deck: Deck, spot: Point) -> Bool {
-  not deck.area.surrounds(spot) or any grating in deck.gratings { grating.includes(spot) }
+spec fn is_open_at(site: Site, deck: Deck, spot: Point) -> Bool {
+  not deck.area.surrounds(spot) or is_grating_at(site, deck.elevation, spot)
+}
+
+spec fn is_grating_at(site: Site, level: Metres, spot: Point) -> Bool {
+  any deck in site.decks {
+    deck.elevation == level and any grating in deck.gratings { grating.includes(spot) }
+  }
 }
 
 spec fn has_way_through(site: Site, rule: ClashRule, a: Job, b: Job) -> Bool {
@@ -65,9 +73,7 @@ spec fn has_way_through(site: Site, rule: ClashRule, a: Job, b: Job) -> Bool {
 
 spec fn is_level_open_at(site: Site, level: Metres, spot: Point) -> Bool {
   (every deck in site.decks { deck.elevation != level or not deck.area.surrounds(spot) })
-    or any deck in site.decks {
-      deck.elevation == level and any grating in deck.gratings { grating.includes(spot) }
-    }
+    or is_grating_at(site, level, spot)
 }
 
 pub proof fn order_is_ignored(site: Site, a: Job, b: Job) {

@@ -58,11 +58,9 @@ fn Patch.has(self, spot: Spot, margin: Int = 0) -> Bool {
   @low.x + margin <= spot.x <= @high.x - margin and @low.y + margin <= spot.y <= @high.y - margin
 }
 
-fn passes_floor(level: Level, a: Spot, b: Spot, reach: Int) -> Bool {
-  [a, b].all(
-    crew => any_spot(it => is_near(crew, it, reach) and not level.floor.has(it, margin: 1))
-  )
-    or level.holes.any(hole => {
+fn passes_floor(floor: Patch, holes: [Patch], a: Spot, b: Spot, reach: Int) -> Bool {
+  [a, b].all(crew => any_spot(it => is_near(crew, it, reach) and not floor.has(it, margin: 1)))
+    or holes.any(hole => {
       [a, b].all(crew => any_spot(it => is_near(crew, it, reach) and hole.has(it)))
     })
 }
@@ -77,9 +75,12 @@ fn reaches(hazard: Hazard, levels: [Level], a: Crew, b: Crew) -> Bool {
   heights = [levels[a.level].height, levels[b.level].height].sorted()
   if hazard.rise is some(rise) and heights[1] - heights[0] > rise { return false }
   for height in heights[0] + 1..=heights[1] {
+    holes = levels.filter(level => level.height == height).flat_map(level => level.holes)
     for level in levels {
       is_in_way = hazard.is_stopped_by_floors and level.height == height
-      if is_in_way and not passes_floor(level, a.spot, b.spot, hazard.reach) { return false }
+      if is_in_way and not passes_floor(level.floor, holes, a.spot, b.spot, hazard.reach) {
+        return false
+      }
     }
   }
 

@@ -5,7 +5,7 @@ import ./names { Name, first_repeat }
 import ./refusal { Refusal }
 import ./work { Job, Work }
 
-// A deck's floor is solid, apart from its gratings.
+// A deck's floor is solid, apart from its gratings and those of other decks at its elevation.
 pub data Deck {
   name: Name,
   elevation: Metres,
