@@ -112,6 +112,21 @@ test "late and repeated datagrams neither reopen work nor close the wrong work" 
   })
 }
 
+test "a copy of a CLOSE that was refused doesn't close work that's opened later" {
+  with_server(() => {
+    early_close = "{token} early CLOSE id=W-1"
+    expect send_datagram("ann", early_close) == "ERROR early unknown-id\nEND\n"
+    power_loss()
+    start([])
+    expect send("OPEN id=W-1 {welding} {morning}").starts_with("CLEAR q\nRECORDED W-1\n")
+
+    reply = send_datagram("ann", early_close)
+    expect send("CHECK {pipe_opening} {morning}").starts_with("CONFLICTS q 1\n")
+    expect reply.starts_with("ERROR early ")
+    expect send("CLOSE id=W-1") == "CLOSED q W-1\nEND\n"
+  })
+}
+
 test "when two handhelds use one id at once, only one gets it" {
   with_server(() => {
     replies = simulate(only: [], () => {
