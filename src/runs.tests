@@ -146,17 +146,17 @@ fn opening(id: Str, plan: Plan) -> Text {
 }
 
 // Returns the reply's lines before END, with those of any later pages.
-fn ask(by: Supervisor, command: Str, skip: Str = "") -> List<Text> {
+fn ask(by: Supervisor, command: Str, tag: Str = "q", skip: Str = "") -> List<Text> {
   udp_connect_to(by.name, 8090)
-  reply = write_bytes(by.name, "{by.token} q {command} {skip}", 10s).bytes().utf8_lossy()
+  reply = write_bytes(by.name, "{by.token} {tag} {command} {skip}", 10s).bytes().utf8_lossy()
   expect reply.size <= 1_200 and reply.ends_with("\nEND\n")
   var lines = reply.lines().map(line => line.words().map(word => to_the_hour(word)).join(" "))
   _ = lines.pop()
   last = copy lines[lines.size - 1]
   ["MORE", _, next] = last.words().list() else return lines
   _ = lines.pop()
-  lines
-    + ask(by, command, next).filter(line => line.starts_with("SHORT") or line.starts_with("CLASH"))
+  rest = ask(by, command, tag, next)
+  lines + rest.filter(line => line.starts_with("SHORT") or line.starts_with("CLASH"))
 }
 
 // A time in an odd hour came from the clock, so this leaves out its minutes and seconds.
@@ -216,19 +216,21 @@ fn take_step(edit register: Register, edit rng: random.Rng, plans: [Plan]) {
       register.now = (register.now + if rng.below(6) == 0 { -2 } else { 2 }).clamp(1, horizon - 1)
       set_clock(register.now)
     }
-    else => {
-      match rng.below(3) {
-        0 => kill()
-        1 => power_loss()
-        else => send_sigterm()
-      }
-
-      start([])
-    }
+    else => restart(edit rng)
   }
 }
 
-test "every reply in a run of requests is the model's, and so is what's on disk" (seed: u32) {
+fn restart(edit rng: random.Rng) {
+  match rng.below(3) {
+    0 => kill()
+    1 => power_loss()
+    else => send_sigterm()
+  }
+
+  start([])
+}
+
+fn with_server(scenario: fn()) {
   scenarios.run(
     main.main,
     settings: [
@@ -241,14 +243,41 @@ test "every reply in a run of requests is the model's, and so is what's on disk"
       "TOKENS={Supervisor.all.map(it => "{it.name}:{it.token}").join(",")}",
     ],
     files: [("site.json", site_file)],
-    () => {
-      var rng = random.new(seed), register = Register {}
-      plans = plans_for_run(edit rng)
-      set_clock(register.now)
-      for _ in 0..50 { take_step(edit register, edit rng, plans) }
-
-      power_loss()
-      expect stamps_on_disk() == register.entries.map(it => (it.id, it.opened, it.closed))
-    },
+    scenario,
   )
+}
+
+test "every reply in a run of requests is the model's, and so is what's on disk" (seed: u32) {
+  with_server(() => {
+    var rng = random.new(seed), register = Register {}
+    plans = plans_for_run(edit rng)
+    set_clock(register.now)
+    for _ in 0..50 { take_step(edit register, edit rng, plans) }
+
+    power_loss()
+    expect stamps_on_disk() == register.entries.map(it => (it.id, it.opened, it.closed))
+  })
+}
+
+// This looks for the harm itself, and doesn't use the model. The ids are few, so that they meet.
+test "whatever a request's answer was, a late copy of it neither opens nor closes work" (
+  seed: u32,
+) {
+  with_server(() => {
+    var rng = random.new(seed), answered = List<(Supervisor, Text, Text)>()
+    plans = plans_for_run(edit rng)
+    for number in 0..12 {
+      id = "W-{rng.below(3)}"
+      plan = plans[rng.below(3)]
+      command = if rng.below(2) == 0 { opening(id, plan) } else { "CLOSE id={id}" }
+      sender = Supervisor.all[rng.below(2)]
+      _ = ask(sender, command, tag: "q{number}")
+      answered.push((sender, command, "q{number}"))
+      if rng.below(6) == 0 { restart(edit rng) }
+
+      before = stamps_on_disk()
+      for (by, late_command, tag) in answered { _ = ask(by, late_command, tag) }
+      expect stamps_on_disk() == before
+    }
+  })
 }
