@@ -26,6 +26,7 @@ SPEC.md is a brief, so these were decided here. Where there was a choice, it err
 - A CHECK of hours that have ended is refused. An OPEN or an OUT of them is recorded as overdue, and its window is sought from now.
 - A CHECK has no id, so it counts the job itself if that's already open. To ask again about open work, repeat its OPEN.
 - An id is never used again, and open work can't be edited. To extend or move a job, open it under a new id, and then close the old one.
+- A CLOSE that was refused as `unknown-id` is remembered by its supervisor, tag and id. If work is opened under that id later, a copy gets `stale-close`, and closing takes a new tag.
 - At most 2,000 jobs and outages can be open. Closed ones are kept, with who opened and closed them. If a request is repeated, that's whoever sent it first.
 - The server won't start if the site file no longer has the kind, place or equipment of some open work. Close that work under the old file first.
 - Being overdue goes by the server's clock, so setting that back puts overdue work on time again.

@@ -39,7 +39,7 @@ A request is one datagram of text: a token, a tag, a command, and fields in any 
 - `at` is `x,y` in metres, with up to two decimals. `from` and `to` are RFC 3339 times, and `to` isn't included. `disables` is up to 32 units, as in `FP-A,GD-1`.
 - A tag, an id or a name is 1 to 32 letters, digits or `./-_`, and case matters.
 - Give each question a new tag, and ignore a reply with any other, since it may be an old one.
-- No reply is never a clearance. Send the request again, which is always safe. A request with a wrong token or no valid tag gets none.
+- No reply is never a clearance. Send the request again with the same tag, so that the server can tell that it's a copy. A request with a wrong token or no valid tag gets none.
 
 ## Replies
 A reply is one datagram of at most 1,200 bytes. Its first line is one of these, and its last is `END`.
@@ -92,7 +92,7 @@ The proofs cover the calls that return. They rely on Stet's store, and on its ch
 
 **The register:**
 - No change edits open work, or removes it except by moving it, as it is, to the closed work. No change edits, removes or reopens closed work. These two rules are also checked before each save.
-- It takes any new id while there's room, and any repeat of work that's still open. Any work that it has can be closed.
+- It takes any new id while there's room, and any repeat of work that's still open. Any work that it has can be closed, but never by a copy of a CLOSE that it refused.
 - It names the supervisor who first opened each permit, and the one who first closed it.
 
 ## What's only tested

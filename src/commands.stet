@@ -81,7 +81,7 @@ fn run(site: Site, supervisor: Str, tag: Name, command: Command) -> Text {
     used_tag == tag
       and command == :close(id)
       and Database<State>.change returned _
-      and State.close returned _
+      and State.close returned none
   }
 
   claim if succeeds {
@@ -93,7 +93,9 @@ fn run(site: Site, supervisor: Str, tag: Name, command: Command) -> Text {
     command.opens() == id and command.work() == work and stamp.by == supervisor
   }
 
-  claim before State.close(_, id, stamp) { command == :close(id) and stamp.by == supervisor }
+  claim before State.close(_, id, used_tag, stamp) {
+    command == :close(id) and used_tag == tag and stamp.by == supervisor
+  }
 
   match command {
     :check(work, skip) => {
@@ -119,11 +121,13 @@ fn run(site: Site, supervisor: Str, tag: Name, command: Command) -> Text {
       reply.advised(tag, advise(site, others, work, Clock.now()), recorded: id, skip: skip)
     }
     :close(id) => {
-      database.change(rules.no_caller(), (state, tx) => {
-        tx.allow_when_full()
-        state.close(id, Stamp { by: supervisor, at: tx.now })
+      outcome = database.change(rules.no_caller(), (state, tx) => {
+        refusal = state.close(id, tag, Stamp { by: supervisor, at: tx.now })
+        if refusal is none { tx.allow_when_full() }
+        refusal
       })
 
+      if outcome is some(refusal) { fail refusal }
       reply.closed(tag, id)
     }
   }

@@ -101,7 +101,7 @@ test "a shutdown waits for a write that has begun" {
 
 test "late and repeated datagrams neither reopen work nor close the wrong work" {
   with_server(() => {
-    expect send("CLOSE id=W-1") == "ERROR q unknown-id\nEND\n"
+    expect send_datagram("ann", "{token} p CLOSE id=W-1") == "ERROR p unknown-id\nEND\n"
     expect send("OPEN id=W-1 {welding} {morning}").starts_with("CLEAR q\nRECORDED W-1\n")
     for _ in 0..2 { expect send("CLOSE id=W-1") == "CLOSED q W-1\nEND\n" }
 
@@ -122,7 +122,7 @@ test "a copy of a CLOSE that was refused doesn't close work that's opened later"
 
     reply = send_datagram("ann", early_close)
     expect send("CHECK {pipe_opening} {morning}").starts_with("CONFLICTS q 1\n")
-    expect reply.starts_with("ERROR early ")
+    expect reply == "ERROR early stale-close\nEND\n"
     expect send("CLOSE id=W-1") == "CLOSED q W-1\nEND\n"
   })
 }

@@ -30,7 +30,7 @@ data Stamp { by: Text, hour: Int }
 data Entry { id: Text, plan: Plan, opened: Stamp, closed: Stamp? = none }
 
 // The entries are in the order of their ids.
-type Register { entries: List<Entry> = [], now: Int = 1 }
+type Register { entries: List<Entry> = [], refused_closes: Set<Text> = Set(), now: Int = 1 }
 
 const midnight = Moment.from_seconds(1_903_824_000)
 
@@ -54,11 +54,19 @@ fn Register.open(edit self, id: Text, plan: Plan, by: Supervisor) -> List<Text> 
   @advice(plan, id)
 }
 
-fn Register.close(edit self, id: Text, by: Supervisor) -> List<Text> {
-  stamp = Stamp { by: by.name, hour: @now }
-  edit entry = @entries.first_where(entry => entry.id == id) else return ["ERROR q unknown-id"]
-  entry.closed = entry.closed else stamp
-  ["CLOSED q {id}"]
+fn Register.close(edit self, id: Text, by: Supervisor, tag: Str) -> List<Text> {
+  request = "{by.name} {tag} {id}"
+  index = @entries.find_where(entry => entry.id == id) else {
+    @refused_closes.add(request)
+    return ["ERROR {tag} unknown-id"]
+  }
+
+  if @entries[index].closed is none {
+    if @refused_closes.has(request) { return ["ERROR {tag} stale-close"] }
+    @entries[index].closed = Stamp { by: by.name, hour: @now }
+  }
+
+  ["CLOSED {tag} {id}"]
 }
 
 fn Register.advice(self, plan: Plan, id: Text?) -> List<Text> {
@@ -210,7 +218,10 @@ fn take_step(edit register: Register, edit rng: random.Rng, plans: [Plan]) {
     9..=12 => if plan.kind is not none {
       expect ask(by, "CHECK {fields(plan)}") == register.check(plan)
     }
-    13..=16 => expect ask(by, "CLOSE id={id}") == register.close(id, by)
+    13..=16 => {
+      tag = "q{rng.below(2)}"
+      expect ask(by, "CLOSE id={id}", tag) == register.close(id, by, tag)
+    }
     17 | 18 => {
       // Now and then, someone sets the clock back.
       register.now = (register.now + if rng.below(6) == 0 { -2 } else { 2 }).clamp(1, horizon - 1)

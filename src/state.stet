@@ -16,11 +16,15 @@ data Closed { work: Work, opened: Stamp, closed: Stamp }
 
 fn Closed.came_from(self, open: Open) -> Bool { @work == open.work and @opened == open.opened }
 
+// Each question has a new tag, so two requests that agree on all of these are copies.
+data CloseRequest is Ordered { id: Name, by: Text, tag: Name }
+
 // Closed work is kept, so that a late copy of its OPEN can't bring it back, and a late copy of its
-// CLOSE can't close newer work.
+// CLOSE can't close newer work. Nor can a copy of a CLOSE that came before its id was used.
 pub type State {
   open: store.Table<Name, Open> = store.Table(),
   closed: store.Table<Name, Closed> = store.Table(),
+  refused_closes: store.Table<CloseRequest, Moment> = store.Table(),
 }
 
 pub State is store.Tables
@@ -95,22 +99,48 @@ pub fn State.record(edit self, id: Name, work: Work, stamp: Stamp) fails Refusal
   @open.insert(id, Open { work, opened: stamp })
 }
 
-// Closing the same work again succeeds too.
-pub fn State.close(edit self, id: Name, stamp: Stamp) fails Refusal {
-  // **Closing.** Any work that was ever recorded can be closed, and no other work changes.
-  claim succeeds == ((old @open).row(id) is not none or (old @closed).row(id) is not none)
+// Closing the same work again succeeds too. A refusal is returned and isn't a failure, since that
+// would undo the note of it.
+pub fn State.close(edit self, id: Name, tag: Name, stamp: Stamp) -> Refusal? {
+  // **Closing.** Any work that was ever recorded can be closed, except by a copy of a request that
+  // was refused. No other work changes.
+  spec asked = CloseRequest { id, by: stamp.by, tag }
+  claim (result is none)
+    == ((old @closed).row(id) is not none
+      or ((old @open).row(id) is not none and (old @refused_closes).row(asked) is none))
   claim @open.differs_only_at(old @open, id) and @closed.differs_only_at(old @closed, id)
+
+  // **Late copies.** A refusal changes no work, and is remembered. None is ever forgotten.
+  claim if result is not none {
+    identical(@open, old @open)
+      and identical(@closed, old @closed)
+      and @refused_closes.row(asked) is not none
+  }
+
+  claim every other: CloseRequest {
+    (old @refused_closes).row(other) is none or @refused_closes.row(other) is not none
+  }
 
   // The record keeps the work, who opened it, and who closed it first.
   claim if (old @closed).row(id) is not none {
     identical(self, old self)
-  } else if (old @open).row(id) is some(was) {
+  } else if result is none and (old @open).row(id) is some(was) {
     @open.row(id) is none
       and @closed.row(id) == Closed { work: was.work, opened: was.opened, closed: stamp }
   }
 
-  if @closed.has(id) { return }
-  Open { work, opened } = @open.get(id) else fail :unknown_id
+  if @closed.has(id) { return none }
+  request = CloseRequest { id, by: stamp.by, tag }
+  if @refused_closes.has(request) {
+    return if @open.has(id) { :stale_close } else { :unknown_id }
+  }
+
+  Open { work, opened } = @open.get(id) else {
+    @refused_closes.insert(request, stamp.at)
+    return :unknown_id
+  }
+
   @open.remove(id)
   @closed.insert(id, Closed { work, opened, closed: stamp })
+  none
 }

@@ -8,7 +8,7 @@ test "a full register refuses new work, until some is closed" {
 
   expect state.record("extra", welding(8, 12), stamp) fails :full
   state.record("W-0", welding(8, 12), stamp)
-  state.close("W-0", stamp)
+  expect state.close("W-0", "q", stamp) is none
   state.record("extra", welding(8, 12), stamp)
 }
 
@@ -17,8 +17,8 @@ test "the register keeps who first opened work and who first closed it" {
   closing = Stamp { by: "bo", at: hour(2) }
   state.record("W-1", welding(8, 12), stamp)
   state.record("W-1", welding(8, 12), Stamp { by: "cy", at: hour(1) })
-  state.close("W-1", closing)
-  state.close("W-1", Stamp { by: "cy", at: hour(3) })
+  expect state.close("W-1", "q", closing) is none
+  expect state.close("W-1", "q", Stamp { by: "cy", at: hour(3) }) is none
   expect state.closed.get("W-1") == Closed { work: welding(8, 12), opened: stamp, closed: closing }
 }
 
