@@ -261,6 +261,19 @@ test "a write that may have reached the disk is answered as unsure" {
   })
 }
 
+// This waits for as long as a very slow disk could take.
+fn send_patiently(command: Str, handheld: Str = "ann") -> Text {
+  udp_connect_to(handheld, 8090)
+  write_bytes(handheld, "{token} q {command}", 5m).bytes().utf8_lossy()
+}
+
+test "work that takes a long time to save is still confirmed" {
+  with_server(() => {
+    set_disk_fault(:slow(6s))
+    expect send_patiently("OPEN id=W-1 {welding} {morning}").starts_with("CLEAR q\nRECORDED W-1\n")
+  })
+}
+
 test "whatever fails, a confirmed CLOSE lasts, and other work stays open" {
   with_server(() => {
     for id in ["W-1", "W-2"] { _ = send("OPEN id={id} {welding} {morning}") }
