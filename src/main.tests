@@ -274,6 +274,30 @@ test "work that takes a long time to save is still confirmed" {
   })
 }
 
+test "however slow the disk is, a write is answered, even during a shutdown" (tenths: u8) {
+  (command, answer) = each(
+    ("OPEN id=W-2 {welding} {morning}", "CLEAR q\nRECORDED W-2\n"),
+    ("CLOSE id=W-1", "CLOSED q W-1\n"),
+    ("CLOSE id=W-2", "ERROR q unknown-id\n"),
+  )
+  is_stopped = each(false, true)
+  delay = 100ms * (Int(tenths) + 1)
+  with_server(() => {
+    _ = send("OPEN id=W-1 {welding} {morning}")
+    set_disk_fault(:slow(delay))
+    (reply, _) = tasks.all(
+      () => send_patiently(command),
+      () => {
+        wait(50ms)
+        if is_stopped { send_sigterm() }
+      },
+    )
+
+    // A shutdown doesn't wait for a disk that takes 5 s or more.
+    expect reply.starts_with(if is_stopped and delay >= 5s { "ERROR q unsure\n" } else { answer })
+  })
+}
+
 test "whatever fails, a confirmed CLOSE lasts, and other work stays open" {
   with_server(() => {
     for id in ["W-1", "W-2"] { _ = send("OPEN id={id} {welding} {morning}") }
