@@ -23,8 +23,12 @@ claim never uses Udp.reply except [handle]
 const max_request_size = 65_535
 const max_requests_at_once = 64
 
-// How long a request may take, even if a shutdown begins meanwhile.
+// How long a request may wait, even if a shutdown begins meanwhile. A sync that it has begun can
+// take longer.
 const request_timeout = 4s
+
+// A reply has time of its own, so that a request that ran out of time is still answered.
+const reply_timeout = 1s
 
 data Options is cli.Cli {
   listen: net.Address,  // where handhelds send their requests
@@ -50,10 +54,11 @@ fn handle(socket: net.Socket, setup: Setup, datagram: Datagram) {
     peer == datagram.sender and last commands.answer returned some(text) and bytes == text.bytes
   }
 
-  reply = commands.answer(setup, datagram.bytes) else return
+  reply =
+    tasks.uncanceled(request_timeout, () => commands.answer(setup, datagram.bytes)) else return
 
   // If the reply is lost, the handheld asks again.
-  _ = Udp.reply(socket, datagram.sender, reply)
+  _ = tasks.uncanceled(reply_timeout, () => Udp.reply(socket, datagram.sender, reply))
 }
 
 // Returns true if it was canceled, and false if the socket failed.
@@ -62,7 +67,7 @@ fn serve(socket: net.Socket, setup: Setup) -> Bool {
     max_tasks: max_requests_at_once,
     limits: tasks.request_limits,
     () => next_datagram(socket),
-    datagram => tasks.uncanceled(request_timeout, () => handle(socket, setup, datagram)),
+    datagram => handle(socket, setup, datagram),
   )
   tasks.is_canceled()
 }
