@@ -390,6 +390,17 @@ test "a repeated OPEN lists the rest of its conflicts" {
   })
 }
 
+test "work is the same in whatever order its equipment is listed" {
+  with_server(() => {
+    first = ask("OUT id=X-1 disables=FP-A,GD-1 {morning}")
+    expect first[..2] == ["CLEAR q", "RECORDED X-1"]
+    expect ask("OUT id=X-1 disables={each("GD-1,FP-A", "FP-A,GD-1,FP-A")} {morning}") == first
+    for units in ["FP-A", "FP-A,GD-2", "FP-A,GD-1,GD-2"] {
+      expect send("OUT id=X-1 disables={units} {morning}") == "ERROR q id-in-use\nEND\n"
+    }
+  })
+}
+
 test "the server checks all the open work against a new site, and none of the closed" {
   with_server(() => {
     _ = send("OPEN id=W-1 {welding} {morning}")
