@@ -76,14 +76,14 @@ pub fn State.record(edit self, id: Name, work: Work, stamp: Stamp) fails Refusal
   // **Recording.** It takes a repeat, and any new id while there's room.
   claim succeeds
     == (@closed.row(id) is none and match (old @open).row(id) {
-      some(earlier) => earlier.work == work
+      some(earlier) => earlier.work.means_the_same_as(work)
       none => (old @open).size() < max_open
     })
 
-  // The work is then open under the stamp of whoever sent it first, and nothing else has changed.
+  // The work is then open as it was first sent, under that stamp, and nothing else has changed.
   claim if succeeds {
     @open.row(id) is some(row)
-      and row.work == work
+      and row.work == ((old @open).row(id)?.work else work)
       and row.opened == ((old @open).row(id)?.opened else stamp)
   }
 
