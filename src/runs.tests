@@ -45,13 +45,17 @@ fn Register.check(self, plan: Plan) -> List<Text> {
 fn Register.open(edit self, id: Text, plan: Plan, by: Supervisor) -> List<Text> {
   if @entries.first_where(entry => entry.id == id) is some(entry) {
     if entry.closed is not none { return ["ERROR q id-closed"] }
-    if fields(entry.plan) != fields(plan) { return ["ERROR q id-in-use"] }
+    if meaning(entry.plan) != meaning(plan) { return ["ERROR q id-in-use"] }
   } else {
     @entries.push(Entry { id, plan, opened: Stamp { by: by.name, hour: @now } })
     @entries.sort_by(entry => entry.id[..])
   }
 
   @advice(plan, id)
+}
+
+fn meaning(plan: Plan) -> Text {
+  fields(Plan { ..plan, disables: (pumps + detectors).filter(unit => plan.disables.has(unit)) })
 }
 
 fn Register.close(edit self, id: Text, by: Supervisor, tag: Str) -> List<Text> {

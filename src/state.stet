@@ -76,7 +76,7 @@ pub fn State.record(edit self, id: Name, work: Work, stamp: Stamp) fails Refusal
   // **Recording.** It takes a repeat, and any new id while there's room.
   claim succeeds
     == (@closed.row(id) is none and match (old @open).row(id) {
-      some(earlier) => earlier.work.means_the_same_as(work)
+      some(earlier) => earlier.work.is_same_as(work)
       none => (old @open).size() < max_open
     })
 
@@ -91,7 +91,7 @@ pub fn State.record(edit self, id: Name, work: Work, stamp: Stamp) fails Refusal
 
   if @closed.has(id) { fail :id_closed }
   if @open.get(id) is some(recorded) {
-    if recorded.work != work { fail :id_in_use }
+    if not recorded.work.is_same_as(work) { fail :id_in_use }
     return
   }
 

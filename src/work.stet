@@ -8,11 +8,14 @@ pub data Job { kind: Name, deck: Name, at: Point }
 // With no job, it's just equipment that's out of service, as after a breakdown.
 pub data Work { job: Job?, hours: Hours, disables: List<Name> = [] }
 
-// It's the same job in the same hours, and any unit that one takes out of service, the other does.
-pub spec fn Work.means_the_same_as(self, other: Work) -> Bool {
-  @job == other.job
-    and @hours == other.hours
-    and every unit: Name { @disables.has(unit) == other.disables.has(unit) }
+// The units may be listed in another order, or more than once.
+pub fn Work.is_same_as(self, other: Work) -> Bool {
+  claim result
+    == (@job == other.job
+      and @hours == other.hours
+      and every unit: Name { @disables.has(unit) == other.disables.has(unit) })
+
+  @job == other.job and @hours == other.hours and Set.of(@disables) == Set.of(other.disables)
 }
 
 // Work that has been recorded, and not yet closed.
