@@ -4,7 +4,7 @@ import error
 import server/auth
 import server/config
 import server/rules
-import server/saved_state { Database }
+import server/saved_state { Database, Tx }
 import ./advice { advise }
 import ./names { Name }
 import ./refusal { Refusal }
@@ -83,6 +83,12 @@ fn run(site: Site, supervisor: Str, tag: Name, command: Command) -> Text {
       and Database<State>.change returned _
       and State.close returned none
   }
+
+  // The store also reports success for a change that it was told to discard.
+  claim Tx.rollback never called and Tx.dry_run never called
+
+  // Closing may use the room that the store keeps in reserve, so a full server can still do it.
+  claim before reply.closed(_, _) { Tx.allow_when_full called }
 
   claim if succeeds {
     last reply.advised returned result or last reply.closed returned result

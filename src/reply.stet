@@ -15,7 +15,11 @@ const max_causes_shown = 5
 
 pub fn refused(tag: Name, refusal: Refusal) -> Text { "ERROR {tag} {refusal.words()}\nEND\n" }
 
-pub fn closed(tag: Name, id: Name) -> Text { "CLOSED {tag} {id}\nEND\n" }
+pub fn closed(tag: Name, id: Name) -> Text {
+  claim not result.starts_with("CLEAR")
+
+  "CLOSED {tag} {id}\nEND\n"
+}
 
 // `recorded` is the id that the work was saved under, if it was. The first `skip` conflicts aren't
 // listed. The count comes first, so that it survives even a handheld's small buffer.
@@ -23,7 +27,9 @@ pub fn advised(tag: Name, advice: Advice, recorded: Name?, skip: Size) -> Text {
   // **Shortening.** Whatever is left out, a reply begins with the right verdict and the exact
   // count.
   claim result.starts_with("CLEAR") == advice.conflicts.is_empty()
-  claim if not advice.conflicts.is_empty() {
+  claim if advice.conflicts.is_empty() {
+    result.starts_with("CLEAR {tag}\n")
+  } else {
     result.starts_with("CONFLICTS {tag} {advice.conflicts.size}\n")
   }
 
