@@ -1,10 +1,19 @@
 # Notes
 
 ## Open questions
-SPEC.md is a brief, so these were decided here. Where there was a choice, it errs toward reporting a conflict.
+Each of these can still end in a wrong CLEAR or a missed conflict, and needs the owner's decision.
+- **What if the server's clock is set back?** Overdue work is then on time again, against rule 2, and only AS-OF shows it. The server could refuse to advise while its clock is behind the register's last entry, but a clock that had once run fast would then stop it.
+- **Should CLOSE name more than an id?** A mistyped id closes someone else's work. So does a CLOSE whose first copy is held up until other work has taken its id, against rule 7. Having CLOSE repeat the work's hours, or a receipt from its OPEN, would guard against both, but every handheld would have to change.
+- **Does a wall shield where it stands on a grating?** It does now, so welding 2 m from an open pipe is cleared although gas could pass under the wall. The alternative is that a grating within reach of both jobs defeats a wall too.
+- **What if a breakdown can't be recorded?** With the register, disk or memory full, OUT is refused, and CHECK goes on as if the pumps worked. Closed work stays in memory for good, at up to 2 KB each, so it can fill that in time. Room could be kept for outages, and closed work moved to disk.
+- **Should the server start with no register?** Unless DATA_THERE=1 is set, a wrong `--data` folder only logs a warning, and open work is missed. It could insist on a flag for the first start.
+- **Should the site file be checked more strictly?** A grating that's off its deck, or a unit that's misspelled in one of two rules, is accepted, and hides conflicts. Refusing those takes a rule for gratings, and a list of the site's equipment.
+- **Should pages be tied together?** If one job closes and another opens between two pages, the count stays the same, and one conflict may be on neither. Each page could carry a mark of the whole list.
+
+SPEC.md is a brief, so the rest were decided here. Where there was a choice, it errs toward reporting a conflict.
 - **How does the server learn what's active?** Handhelds tell it, by OPEN, OUT and CLOSE. Work that conflicts is still recorded, since the server only advises, and unrecorded work would be invisible to the next supervisor.
 - **When will overdue work end?** Nobody knows, so no clear period is offered that depends on its ending. Work that isn't overdue yet is expected to end on time, with no margin.
-- **How does a hazard get past a floor or a wall?** By a grating, the edge of a deck or the end of a wall that is within the rule's distance of both jobs. Wind and ventilation aren't modelled.
+- **How does a hazard get past a floor or a wall?** Past a floor by a grating or the deck's edge, and past a wall by its end, if that's within the rule's distance of both jobs. Wind and ventilation aren't modelled.
 - **Who may close work?** Any supervisor who has a token, since work outlasts a shift.
 
 ## Rules that must always hold
@@ -22,11 +31,12 @@ SPEC.md is a brief, so these were decided here. Where there was a choice, it err
 - A job exactly at a rule's distance or height clashes. A job that stands on a wall's line isn't shielded by it.
 - Each wall counts alone, so the corner of a room is an end that a hazard can get around. Walls don't shield from one deck to another.
 - An open job that breaks several clash rules is one conflict, under the first of them in the site file.
-- Shortages are listed first, and then clashes by id. Each page is worked out afresh, so start again if work may have been opened or closed between pages.
+- Shortages are listed first, and then clashes by id. Each page is worked out afresh, so start again if work may have been opened or closed, or become overdue, between pages.
 - A CHECK of hours that have ended is refused. An OPEN or an OUT of them is recorded as overdue, and its window is sought from now.
-- A CHECK has no id, so it counts the job itself if that's already open. To ask again about open work, repeat its OPEN.
+- A CHECK has no id, so it counts the job itself if that's already open. To ask again about open work, repeat its OPEN, with its units in any order.
 - An id is never used again, and open work can't be edited. To extend or move a job, open it under a new id, and then close the old one.
 - A CLOSE that was refused as `unknown-id` is remembered by its supervisor, tag and id. If work is opened under that id later, a copy gets `stale-close`, and closing takes a new tag.
 - At most 2,000 jobs and outages can be open. Closed ones are kept, with who opened and closed them. If a request is repeated, that's whoever sent it first.
 - The server won't start if the site file no longer has the kind, place or equipment of some open work. Close that work under the old file first.
-- Being overdue goes by the server's clock, so setting that back puts overdue work on time again.
+- Being overdue goes by the server's clock.
+- `not-saved` is about that one request. An earlier copy of it may be on record.

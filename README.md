@@ -26,6 +26,8 @@ The second reply is this, with the server's own time:
 
 TOKENS has a `name:token` pair for each supervisor, with commas between. Make each token from 16 random bytes, since guesses aren't slowed down. Nothing is encrypted or signed, so run the server on a private network or a VPN.
 
+After the first start, set `DATA_THERE=1`. Otherwise a mistyped `--data`, or a disk that isn't mounted, starts an empty register, which clears jobs that clash. NOTES.md begins with the other known ways to get a wrong answer.
+
 ## Requests
 A request is one datagram of text: a token, a tag, a command, and fields in any order.
 
@@ -56,7 +58,7 @@ Advice has these lines in between:
 | Line | Meaning |
 |-|-|
 | `RECORDED id` | The work is on disk |
-| `AS-OF time` | When the advice was true. Work may be opened or overrun later, so ask again before starting |
+| `AS-OF time` | When the advice was true. Work may be opened or overrun later, so ask again before starting. If this isn't the right time, overdue work may have been missed |
 | `WINDOW from=… to=…` | The first clear period of the same length, from the proposed start on |
 | `WINDOW none` | Waiting won't help. Usually overdue work has to be closed, or the job disables too much by itself |
 | `SHORT rule available=… required=… from=… with=ids` | An equipment rule that's broken, as at the first moment that it is. Up to five permits that have a part are named, and the rest counted, as in `+2` |
@@ -87,8 +89,9 @@ The proofs cover the calls that return. They rely on Stet's store, and on its ch
 - Without a recognized token, nothing is changed and no reply is sent.
 - Advice is only given on work whose kind, place and equipment the site knows.
 - CHECK, OPEN and OUT advise on the work that was sent, against all the other work that's open on disk. OPEN and OUT read that after their own work is saved.
-- A reply with advice begins with `CLEAR` exactly when there are no conflicts, and otherwise with `CONFLICTS` and their exact number, whatever is left out. It's sent unaltered, and only to whoever asked.
+- A reply with advice begins with `CLEAR` exactly when there are no conflicts, and otherwise with `CONFLICTS` and their exact number, whatever is left out. No other reply begins with `CLEAR`. It's sent unaltered, and only to whoever asked.
 - Work is only confirmed as recorded or closed once the store has said that the change is saved.
+- Closing work may use the memory and disk that the store keeps in reserve.
 
 **The register:**
 - No change edits open work, or removes it except by moving it, as it is, to the closed work. No change edits, removes or reopens closed work. These two rules are also checked before each save.
@@ -99,9 +102,11 @@ The proofs cover the calls that return. They rely on Stet's store, and on its ch
 - Reading requests and the site file, and refusing to start on a site that doesn't fit the open work. Advice that needed a deck that's missing from the site would panic.
 - That the time used for advice and for the register is the server's clock, and that clashes are listed by id.
 - The text of a reply after its first line, which ERROR is given, `skip`, and that a reply fits in 1,200 bytes.
-- That the server does answer a valid request, and that what the store has saved survives crashes, power failures and a full disk.
+- That the server does answer a valid request, even on a slow disk, and that what the store has saved survives crashes, power failures and a full disk.
 - Races: of two clashing jobs or three pump outages sent at once, at most one is cleared, and a repeat isn't confirmed before the first copy is on disk.
-- That a token never appears in a reply, the log or the saved data.
+- That a token never appears in a reply, the log or the saved data, unless it's sent as a tag or an id.
+
+CLOSE has been tried by hand with the memory full, but never with a real disk that's full.
 
 src/runs.tests compares every reply with a plain model, over random runs of requests, passing time and restarts on the example site. src/layouts.tests compares the clash rules with another, on random sites. Neither the proofs nor the models show that the rules match how a real hazard spreads.
 
