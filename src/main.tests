@@ -476,3 +476,40 @@ test "a CLOSE that can't be saved leaves the work open, until it's sent again" {
     expect send("CLOSE id=W-1") == "CLOSED q W-1\nEND\n"
   })
 }
+
+// Restarts the server on another site, with the clock before the morning's work.
+fn change_site(site: [u8]) {
+  set_clock("2030-05-01T07:00:00Z")
+  write_file("site.json", site)
+  start([])
+}
+
+fn grating(west: Int, east: Int, south: F64, north: Int) -> Text {
+  "\{ \"west\": {west}, \"east\": {east}, \"south\": {south}, \"north\": {north} }"
+}
+
+const main_grating = grating(18, 24, 18.0, 24)
+
+// The wall on main runs north at x = 60.
+test "a wall doesn't shield jobs that have grating within reach on both sides of it" {
+  (gratings, is_clash) = each(
+    (grating(56, 64, 20.0, 26), true),
+    ("{grating(56, 60, 20.0, 26)}, {grating(60, 64, 20.0, 26)}", true),
+    (grating(56, 60, 20.0, 26), false),
+    (grating(56, 64, 38.0, 44), true),
+    (grating(56, 64, 38.01, 44), false),
+  )
+  weld = "kind=welding deck=main at=59.00,23.00 {morning}"
+  pipe = "kind=pipe-opening deck=main at=61.00,23.00 {morning}"
+  (opened, checked) = each((weld, pipe), (pipe, weld))
+  with_server(() => {
+    change_site(site_file.replace(main_grating, "{main_grating}, {gratings}"))
+    _ = send("OPEN id=W-1 {opened}")
+    expect ask("CHECK {checked}")
+      == if is_clash {
+        ["CONFLICTS q 1", window_at_noon, "CLASH W-1 rule=sparks {opened}", "END"]
+      } else {
+        ["CLEAR q", "WINDOW {morning}", "END"]
+      }
+  })
+}
