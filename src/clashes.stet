@@ -30,6 +30,10 @@ fn can_reach(site: Site, rule: ClashRule, a: Job, b: Job) -> Bool {
   // between them has a grating, or no floor at all, at some spot that both jobs can reach.
   claim if has_way_through(site, rule, a, b) { result }
 
+  // **Walls on gratings.** A hazard gets across a deck if it can go down through a grating and up
+  // through one beyond each wall in its way, at spots that both jobs can reach.
+  claim if has_way_under(site, rule, a, b) { result }
+
   if a.deck == b.deck {
     return not rule.stopped_by.has(:walls)
       or not site.deck_of(a).walls.any(wall => wall_shields(wall, a.at, b.at, rule.distance))

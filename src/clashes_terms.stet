@@ -76,6 +76,34 @@ spec fn is_level_open_at(site: Site, level: Metres, spot: Point) -> Bool {
     or is_grating_at(site, level, spot)
 }
 
+spec fn has_way_under(site: Site, rule: ClashRule, a: Job, b: Job) -> Bool {
+  deck = site.decks.first_where(deck => deck.name == a.deck) else return false
+  a.deck == b.deck and every wall in deck.walls {
+    not wall.is_crossed(a.at, b.at) or is_undercut(site, deck, wall, a.at, b.at, rule.distance)
+  }
+}
+
+spec fn is_undercut(
+  site: Site,
+  deck: Deck,
+  wall: Wall,
+  a: Point,
+  b: Point,
+  reach: Distance,
+) -> Bool {
+  any down: Point {
+    any up: Point {
+      wall.is_crossed(down, up)
+        and is_grating_at(site, deck.elevation, down)
+        and is_grating_at(site, deck.elevation, up)
+        and is_near(a, down, reach)
+        and is_near(b, down, reach)
+        and is_near(a, up, reach)
+        and is_near(b, up, reach)
+    }
+  }
+}
+
 pub proof fn order_is_ignored(site: Site, a: Job, b: Job) {
   claim broken_rule(site, a, b) == broken_rule(site, b, a)
 

@@ -45,13 +45,31 @@ fn fraction_along(line: Line, other: Line) -> F64? {
   if first == last { none } else { F64(c - first) / F64(last - first) }
 }
 
-fn passes_wall(wall: Line, a: Spot, b: Spot, reach: Int) -> Bool {
+fn passes_wall(wall: Line, holes: [Patch], a: Spot, b: Spot, reach: Int) -> Bool {
   path = Line { from: a, to: b }
   is_hit = [fraction_along(wall, path), fraction_along(path, wall)].all(found => {
     found is some(fraction) and 0.0 < fraction < 1.0
   })
 
-  not is_hit or [wall.from, wall.to].any(end => is_near(a, end, reach) and is_near(b, end, reach))
+  not is_hit
+    or [wall.from, wall.to].any(end => is_near(a, end, reach) and is_near(b, end, reach))
+    or [a, b].all(crew => holes.any(hole => {
+      is_in_reach(hole, a, b, reach) and any_spot(it => hole.has(it) and is_beside(wall, crew, it))
+    }))
+}
+
+// Whether one can walk straight from the crew to the spot without touching the wall's line.
+fn is_beside(wall: Line, crew: Spot, spot: Spot) -> Bool {
+  fraction_along(Line { from: crew, to: spot }, wall) is not some(fraction)
+    or not 0.0 <= fraction <= 1.0
+}
+
+fn is_in_reach(hole: Patch, a: Spot, b: Spot, reach: Int) -> Bool {
+  [a, b].all(crew => any_spot(it => is_near(crew, it, reach) and hole.has(it)))
+}
+
+fn holes_at(height: Int, levels: [Level]) -> List<Patch> {
+  levels.filter(level => level.height == height).flat_map(level => level.holes)
 }
 
 fn Patch.has(self, spot: Spot, margin: Int = 0) -> Bool {
@@ -60,22 +78,21 @@ fn Patch.has(self, spot: Spot, margin: Int = 0) -> Bool {
 
 fn passes_floor(floor: Patch, holes: [Patch], a: Spot, b: Spot, reach: Int) -> Bool {
   [a, b].all(crew => any_spot(it => is_near(crew, it, reach) and not floor.has(it, margin: 1)))
-    or holes.any(hole => {
-      [a, b].all(crew => any_spot(it => is_near(crew, it, reach) and hole.has(it)))
-    })
+    or holes.any(hole => is_in_reach(hole, a, b, reach))
 }
 
 fn reaches(hazard: Hazard, levels: [Level], a: Crew, b: Crew) -> Bool {
   if not is_near(a.spot, b.spot, hazard.reach) { return false }
   if a.level == b.level {
+    holes = holes_at(levels[a.level].height, levels)
     return not hazard.is_stopped_by_walls
-      or levels[a.level].walls.all(wall => passes_wall(wall, a.spot, b.spot, hazard.reach))
+      or levels[a.level].walls.all(wall => passes_wall(wall, holes, a.spot, b.spot, hazard.reach))
   }
 
   heights = [levels[a.level].height, levels[b.level].height].sorted()
   if hazard.rise is some(rise) and heights[1] - heights[0] > rise { return false }
   for height in heights[0] + 1..=heights[1] {
-    holes = levels.filter(level => level.height == height).flat_map(level => level.holes)
+    holes = holes_at(height, levels)
     for level in levels {
       is_in_way = hazard.is_stopped_by_floors and level.height == height
       if is_in_way and not passes_floor(level.floor, holes, a.spot, b.spot, hazard.reach) {
@@ -229,5 +246,29 @@ test "walls never hide a crew that a hazard could reach by turning a corner" (se
 
     found = survey.rule_found(site, Crew { level: 0, spot: a }, Crew { level: 0, spot: b })
     expect found is not none or not has_way_round
+  }
+}
+
+// Walls seldom stand on gratings in the sites above. Here there's one long wall, with holes at its
+// own level, in its deck or another, and at the level below.
+test "a wall among gratings shields just when the model says so" (seed: u32) {
+  var rng = random.new(seed)
+  survey = random_survey(edit rng)
+  (from, to) = (rng.below(grid_size + 1), rng.below(grid_size + 1))
+  wall = [
+    Line { from: Spot { x: from, y: 0 }, to: Spot { x: to, y: grid_size } },
+    Line { from: Spot { x: grid_size, y: from }, to: Spot { x: 0, y: from } },
+  ][rng.below(2)]
+  var levels = List<Level>()
+  for height in [1, 1, 0] {
+    levels.push(Level { ..random_level(edit rng), height, walls: [wall] })
+  }
+
+  hazard = Hazard { ..random_hazard(edit rng), reach: 2 + rng.below(4), is_stopped_by_walls: true }
+  site = survey.site(levels, [hazard])
+  for _ in 0..40 {
+    a = Crew { level: 0, spot: random_spot(edit rng) }
+    b = Crew { level: 0, spot: spot_near(edit rng, a.spot) }
+    expect (survey.rule_found(site, a, b) is not none) == reaches(hazard, levels, a, b)
   }
 }
