@@ -4,7 +4,6 @@
 Each of these can still end in a wrong CLEAR or a missed conflict, and needs the owner's decision.
 - **What if the server's clock is set back?** Overdue work is then on time again, against rule 2, and only AS-OF shows it. The server could refuse to advise while its clock is behind the register's last entry, but a clock that had once run fast would then stop it.
 - **Should CLOSE name more than an id?** A mistyped id closes someone else's work. So does a CLOSE whose first copy is held up until other work has taken its id, against rule 7. Having CLOSE repeat the work's hours, or a receipt from its OPEN, would guard against both, but every handheld would have to change.
-- **Does a wall shield where it stands on a grating?** It does now, so welding 2 m from an open pipe is cleared although gas could pass under the wall. The alternative is that a grating within reach of both jobs defeats a wall too.
 - **What if a breakdown can't be recorded?** With the register, disk or memory full, OUT is refused, and CHECK goes on as if the pumps worked. Closed work stays in memory for good, at up to 2 KB each, so it can fill that in time. Room could be kept for outages, and closed work moved to disk.
 - **Should the server start with no register?** Unless DATA_THERE=1 is set, a wrong `--data` folder only logs a warning, and open work is missed. It could insist on a flag for the first start.
 - **Should the site file be checked more strictly?** A grating that's off its deck, or a unit that's misspelled in one of two rules, is accepted, and hides conflicts. Refusing those takes a rule for gratings, and a list of the site's equipment.
@@ -13,7 +12,7 @@ Each of these can still end in a wrong CLEAR or a missed conflict, and needs the
 SPEC.md is a brief, so the rest were decided here. Where there was a choice, it errs toward reporting a conflict.
 - **How does the server learn what's active?** Handhelds tell it, by OPEN, OUT and CLOSE. Work that conflicts is still recorded, since the server only advises, and unrecorded work would be invisible to the next supervisor.
 - **When will overdue work end?** Nobody knows, so no clear period is offered that depends on its ending. Work that isn't overdue yet is expected to end on time, with no margin.
-- **How does a hazard get past a floor or a wall?** Past a floor by a grating or the deck's edge, and past a wall by its end, if that's within the rule's distance of both jobs. Wind and ventilation aren't modelled.
+- **How does a hazard get past a floor or a wall?** Past a floor by a grating or the deck's edge, and past a wall by its end or by a grating on each side, if that's within the rule's distance of both jobs. Wind and ventilation aren't modelled.
 - **Who may close work?** Any supervisor who has a token, since work outlasts a shift.
 
 ## Rules that must always hold
@@ -24,6 +23,7 @@ SPEC.md is a brief, so the rest were decided here. Where there was a choice, it 
 5. The period that I'm offered is clear, and no earlier one is.
 6. A shortened reply keeps the exact number of conflicts and never looks like a clearance.
 7. Work that the server has confirmed stays on record until someone closes it, whatever crashes, and however datagrams are repeated or delayed.
+8. No wall earns me a clearance when there's grating on both sides of it within reach of both jobs, whichever job is proposed first.
 
 ## Other rules
 - While a rule with no `during` is short of equipment, all work conflicts with it, even the repair.

@@ -69,7 +69,7 @@ Advice has these lines in between:
 site.example.json shows every field. Lengths are in metres, and all decks share one plan. The file is read at startup.
 - A **deck** has an `elevation`, a rectangular `area`, open `gratings` and solid `walls`. Decks at one elevation may overlap, and a grating in one is then open in all of them.
 - A **clash rule** keeps two kinds of job more than `distance` apart on the plan, whichever is on top. With `height`, it doesn't apply to decks further apart than that. It passes through everything but what's in `stopped_by`:
-  - `walls`: a wall between two jobs on one deck shields them, unless one of its ends is within the distance of both.
+  - `walls`: a wall between two jobs on one deck shields them, unless one of its ends is within the distance of both, or each side of its line has a grating that is. Any grating at that deck's elevation counts. One that spans the line serves for both sides, and one that only touches it serves for its own.
   - `floors`: any floor between two jobs shields them, unless a grating at its level, or the open air past its edge, is within the distance of both.
 - An **equipment rule** keeps `min_available` of its `units` in service. It binds all work, or with `during`, the jobs of those kinds and any work that disables a unit while one is active.
 
@@ -79,6 +79,7 @@ The proofs cover the calls that return. They rely on Stet's store, and on its ch
 **The advice,** for any site, open work and time:
 - Two jobs clash exactly as the site's rules say, by kind, distance, height, walls and floors. That covers walls in any direction, and every centimetre of the plan.
 - Floors never shield two jobs if each level between them has a spot, on a grating or in open air, that's within the rule's distance of both. That holds however the decks overlap.
+- Walls never shield two jobs if each wall between them has a spot of grating on either side, facing each other across it, with both spots within the rule's distance of both jobs.
 - Open work counts as active during its hours, and from then on for good once they've ended.
 - The conflicts are exactly these: each equipment rule that would be broken at any moment of the proposal, and then each open job that clashes with it and is active at the same time.
 - A shortage has the first such moment, the numbers available and required then, and just the permits that have a part then. A clash has the open job's id, kind, place and hours, and the first rule that it breaks.

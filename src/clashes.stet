@@ -1,7 +1,7 @@
 // When two jobs endanger each other.
 part clashes_terms
 
-import ./geometry { Distance, Metres, Point, Wall, is_near, is_within }
+import ./geometry { Area, Distance, Metres, Point, Side, Wall, is_near, is_within }
 import ./names { Name }
 import ./site { ClashRule, Deck, Site }
 import ./work { Job }
@@ -35,8 +35,9 @@ fn can_reach(site: Site, rule: ClashRule, a: Job, b: Job) -> Bool {
   claim if has_way_under(site, rule, a, b) { result }
 
   if a.deck == b.deck {
-    return not rule.stopped_by.has(:walls)
-      or not site.deck_of(a).walls.any(wall => wall_shields(wall, a.at, b.at, rule.distance))
+    if not rule.stopped_by.has(:walls) { return true }
+    deck = site.deck_of(a)
+    return not deck.walls.any(wall => wall_shields(site, deck, wall, a.at, b.at, rule.distance))
   }
 
   // Walls don't count from one deck to another, since the hazard could pass over or under them.
@@ -48,17 +49,22 @@ fn can_reach(site: Site, rule: ClashRule, a: Job, b: Job) -> Bool {
   })
 }
 
-// A hazard gets around an end that's within reach of both jobs.
-fn wall_shields(wall: Wall, a: Point, b: Point, reach: Distance) -> Bool {
-  claim result == is_stopped_by_wall(wall, a, b, reach)
+// A hazard gets around an end that's within reach of both jobs, and under a wall that has such a
+// grating on each side.
+fn wall_shields(site: Site, deck: Deck, wall: Wall, a: Point, b: Point, reach: Distance) -> Bool {
+  claim result == is_stopped_by_wall(site, deck, wall, a, b, reach)
+  claim if is_undercut(site, deck, wall, a, b, reach) { not result }
 
+  proof geometry.crossing_changes_sides(wall)
   is_start_in_reach = is_within(a, wall.from, reach) and is_within(b, wall.from, reach)
   is_end_in_reach = is_within(a, wall.to, reach) and is_within(b, wall.to, reach)
-  wall.separates(a, b) and not is_start_in_reach and not is_end_in_reach
+  if not wall.separates(a, b) or is_start_in_reach or is_end_in_reach { return false }
+  not Side.all.all(side => {
+    has_grating_in_reach(site, deck, a, b, reach, grating => grating.has_part_on(side, wall))
+  })
 }
 
 // A hazard gets through a grating, or past the deck's edge, if that's within reach of both jobs.
-// Decks at one level may overlap, so a grating in any of them is a hole in this one.
 fn floor_shields(site: Site, deck: Deck, a: Point, b: Point, reach: Distance) -> Bool {
   claim result == is_stopped_by_floor(site, deck, a, b, reach)
 
@@ -73,10 +79,21 @@ fn floor_shields(site: Site, deck: Deck, a: Point, b: Point, reach: Distance) ->
   claim if is_grating_at(site, deck.elevation, a) and is_within(a, b, reach) { not result }
 
   is_edge_in_reach = deck.area.is_outside_within(a, reach) and deck.area.is_outside_within(b, reach)
-  is_grating_in_reach = site.decks.any(other => {
-    other.elevation == deck.elevation
-      and other.gratings.any(grating => grating.is_within(a, reach) and grating.is_within(b, reach))
-  })
+  not is_edge_in_reach and not has_grating_in_reach(site, deck, a, b, reach, _ => true)
+}
 
-  not is_edge_in_reach and not is_grating_in_reach
+// Decks at one level may overlap, so a grating in any of them is a hole in this one.
+fn has_grating_in_reach(
+  site: Site,
+  deck: Deck,
+  a: Point,
+  b: Point,
+  reach: Distance,
+  is_wanted: fn(Area) -> Bool,
+) -> Bool {
+  site.decks.any(other => {
+    other.elevation == deck.elevation and other.gratings.any(grating => {
+      grating.is_within(a, reach) and grating.is_within(b, reach) and is_wanted(grating)
+    })
+  })
 }

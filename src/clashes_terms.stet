@@ -16,8 +16,9 @@ spec fn is_sheltered(site: Site, rule: ClashRule, a: Job, b: Job) -> Bool {
   deck_a = site.decks.first_where(deck => deck.name == a.deck) else return false
   deck_b = site.decks.first_where(deck => deck.name == b.deck) else return false
   if a.deck == b.deck {
-    return rule.stopped_by.has(:walls)
-      and any wall in deck_a.walls { is_stopped_by_wall(wall, a.at, b.at, rule.distance) }
+    return rule.stopped_by.has(:walls) and any wall in deck_a.walls {
+      is_stopped_by_wall(site, deck_a, wall, a.at, b.at, rule.distance)
+    }
   }
 
   rise = deck_a.elevation.units - deck_b.elevation.units
@@ -31,10 +32,26 @@ spec fn is_sheltered(site: Site, rule: ClashRule, a: Job, b: Job) -> Bool {
 // A job stands on top of its own deck's floor.
 spec fn is_under(deck: Deck, floor: Deck) -> Bool { deck.elevation < floor.elevation }
 
-spec fn is_stopped_by_wall(wall: Wall, a: Point, b: Point, reach: Distance) -> Bool {
+spec fn is_stopped_by_wall(
+  site: Site,
+  deck: Deck,
+  wall: Wall,
+  a: Point,
+  b: Point,
+  reach: Distance,
+) -> Bool {
   wall.is_crossed(a, b)
     and not (is_near(a, wall.from, reach) and is_near(b, wall.from, reach))
     and not (is_near(a, wall.to, reach) and is_near(b, wall.to, reach))
+    and not every side: Side {
+      any other in site.decks {
+        other.elevation == deck.elevation and any grating in other.gratings {
+          grating.extends_to(side, wall)
+            and grating.comes_near(a, reach)
+            and grating.comes_near(b, reach)
+        }
+      }
+    }
 }
 
 spec fn is_stopped_by_floor(site: Site, deck: Deck, a: Point, b: Point, reach: Distance) -> Bool {

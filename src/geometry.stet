@@ -14,6 +14,9 @@ pub data Area { west: Metres, east: Metres, south: Metres, north: Metres }
 // A straight, solid wall from the floor to the deck above.
 pub data Wall { from: Point, to: Point }
 
+// A side of a wall's line, looking from its start to its end. The line itself is on neither.
+pub type Side = left | right
+
 pub fn read_metres(text: Str) -> Metres? { Metres.of(try Hundredths.read(text)) }
 
 pub fn Area.contains(self, point: Point) -> Bool {
@@ -62,6 +65,25 @@ pub fn Wall.separates(self, a: Point, b: Point) -> Bool {
   proof crossing_has_opposite_sides(self, a, b)
   are_opposite(side(@from, @to, a), side(@from, @to, b))
     and are_opposite(side(a, b, @from), side(a, b, @to))
+}
+
+pub fn Area.has_part_on(self, wanted: Side, wall: Wall) -> Bool {
+  claim result == @extends_to(wanted, wall)
+
+  proof a_corner_is_furthest(self, wanted, wall)
+  is_on(wanted, wall, Point { x: @west, y: @south })
+    or is_on(wanted, wall, Point { x: @west, y: @north })
+    or is_on(wanted, wall, Point { x: @east, y: @south })
+    or is_on(wanted, wall, Point { x: @east, y: @north })
+}
+
+fn is_on(wanted: Side, wall: Wall, point: Point) -> Bool {
+  claim result == wall.has_on(wanted, point)
+
+  match wanted {
+    :left => side(wall.from, wall.to, point) > 0
+    :right => side(wall.from, wall.to, point) < 0
+  }
 }
 
 // Positive if the point is to the left of the line, negative to its right, and 0 on it.

@@ -173,3 +173,37 @@ proof fn changes_sign(start: Int, change: Int, part: Int, whole: Int) {
 
   claim (start < 0 and start + change > 0) or (start > 0 and start + change < 0)
 }
+
+// ## The sides of a wall
+
+pub spec fn Wall.has_on(self, wanted: Side, spot: Point) -> Bool {
+  if wanted is :left { turn(self, @from, spot) > 0 } else { turn(self, @from, spot) < 0 }
+}
+
+pub spec fn Area.extends_to(self, wanted: Side, wall: Wall) -> Bool {
+  any spot: Point { @includes(spot) and wall.has_on(wanted, spot) }
+}
+
+proof fn a_corner_is_furthest(area: Area, wanted: Side, wall: Wall) {
+  claim every spot: Point {
+    if area.includes(spot) and wall.has_on(wanted, spot) {
+      wall.has_on(wanted, Point { x: area.west, y: area.south })
+        or wall.has_on(wanted, Point { x: area.west, y: area.north })
+        or wall.has_on(wanted, Point { x: area.east, y: area.south })
+        or wall.has_on(wanted, Point { x: area.east, y: area.north })
+    }
+  }
+}
+
+pub proof fn crossing_changes_sides(wall: Wall) {
+  claim every a: Point {
+    every b: Point {
+      if wall.is_crossed(a, b) {
+        (wall.has_on(:left, a) and wall.has_on(:right, b))
+          or (wall.has_on(:right, a) and wall.has_on(:left, b))
+      }
+    }
+  } by {
+    crossing_has_opposite_sides(wall, a, b)
+  }
+}
