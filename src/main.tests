@@ -513,3 +513,45 @@ test "a wall doesn't shield jobs that have grating within reach on both sides of
       }
   })
 }
+
+const clock_behind = "ERROR q clock-behind\nEND\n"
+
+test "setting the clock back doesn't make overdue work on time again" {
+  with_server(() => {
+    set_clock("2030-05-01T07:00:00Z")
+    _ = send("OPEN id=W-1 {welding} {morning}")
+    set_clock("2030-05-01T12:30:00Z")
+    question = "CHECK {pipe_opening} {afternoon}"
+    first = send(question)
+    expect first.starts_with("CONFLICTS q 1\nAS-OF 2030-05-01T12:30:00Z\nWINDOW none\nCLASH W-1 ")
+    expect first.ends_with(" overdue\nEND\n")
+
+    set_clock("2030-05-01T11:30:00Z")
+    since = checkpoint()
+    expect send(question) == clock_behind
+    expect send("OPEN id=P-1 {pipe_opening} {afternoon}") == clock_behind
+    expect send("OUT id=X-1 disables=FP-A {afternoon}") == clock_behind
+    expect since.was_logged("2030-05-01T12:30:00") and not since.was_logged("W-1")
+
+    set_clock("2030-05-01T12:30:00Z")
+    expect send(question) == first
+    for id in ["P-1", "X-1"] { expect send("CLOSE id={id}") == "ERROR q unknown-id\nEND\n" }
+  })
+}
+
+test "after a restart, the clock is behind until it reaches the open work, or that's closed" {
+  with_server(() => {
+    set_clock("2030-05-01T07:00:00Z")
+    _ = send("OPEN id=W-1 {welding} {morning}")
+    send_sigterm()
+    set_clock("2020-01-01T00:00:00Z")
+    start([])
+    since = checkpoint()
+    question = "CHECK {pipe_opening} {afternoon}"
+    expect send(question) == clock_behind
+    expect since.was_logged("2030-05-01T07:00:00") and since.was_logged("W-1")
+
+    expect send("CLOSE id=W-1") == "CLOSED q W-1\nEND\n"
+    expect send(question).starts_with("CLEAR q\nAS-OF 2020-01-01T00:00:")
+  })
+}
