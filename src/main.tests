@@ -1,4 +1,5 @@
 // These tests run the real main on a simulated network, disk and clock.
+import random
 import tasks
 import time
 import server/scenarios {
@@ -553,5 +554,40 @@ test "after a restart, the clock is behind until it reaches the open work, or th
 
     expect send("CLOSE id=W-1") == "CLOSED q W-1\nEND\n"
     expect send(question).starts_with("CLEAR q\nAS-OF 2020-01-01T00:00:")
+  })
+}
+
+// This looks for the harm itself. The welding ends partway through a second, which AS-OF doesn't
+// show, and the clock is also moved while requests are being saved.
+test "however the clock is moved, work that was called overdue is never on time again" (seed: u32) {
+  offsets = [-2h, -30s, -1s, -400ms, -100ms, 100ms, 300ms, 1s, 30s]
+  end = time.parse("2030-05-01T12:00:00.5Z") else panic("that's a time")
+  with_server(() => {
+    var rng = random.new(seed), was_overdue = false
+    set_clock("2030-05-01T07:00:00Z")
+    _ = send("OPEN id=W-1 {welding} from=2030-05-01T08:00:00Z to={time.Timestamp.of(end)}")
+    set_disk_fault(:slow(200ms))
+    for number in 0..12 {
+      command = if rng.below(3) == 0 { "OPEN id=P-{number}" } else { "CHECK" }
+      move_clock(end + offsets[rng.below(offsets.size)] - Clock.now())
+      jump = if rng.below(2) == 0 { offsets[rng.below(offsets.size)] } else { 0s }
+      (reply, _) = tasks.all(
+        () => send("{command} {pipe_opening} {afternoon}"),
+        () => {
+          wait(50ms)
+          move_clock(jump)
+        },
+      )
+
+      if reply == clock_behind {
+        expect send("CLOSE id=P-{number}") == "ERROR q unknown-id\nEND\n"
+      } else if was_overdue or not reply.starts_with("CLEAR q\n") {
+        expect reply.starts_with("CONFLICTS q 1\n") and reply.ends_with(" overdue\nEND\n")
+        was_overdue = true
+      }
+
+      // Only the earlier advice is left to hold the clock back.
+      if reply.contains("RECORDED") { _ = send("CLOSE id=P-{number}") }
+    }
   })
 }

@@ -30,7 +30,12 @@ data Stamp { by: Text, hour: Int }
 data Entry { id: Text, plan: Plan, opened: Stamp, closed: Stamp? = none }
 
 // The entries are in the order of their ids.
-type Register { entries: List<Entry> = [], refused_closes: Set<Text> = Set(), now: Int = 1 }
+type Register {
+  entries: List<Entry> = [],
+  refused_closes: Set<Text> = Set(),
+  now: Int = 1,
+  as_ofs: List<Int> = [],  // those given since the server started
+}
 
 const midnight = Moment.from_seconds(1_903_824_000)
 
@@ -38,11 +43,18 @@ fn timestamp(hour: Int) -> Text { "{time.Timestamp.of(midnight + 1h * hour)}" }
 
 fn period(start: Int, end: Int) -> Text { "from={timestamp(start)} to={timestamp(end)}" }
 
-fn Register.check(self, plan: Plan) -> List<Text> {
+fn Register.is_behind(self) -> Bool {
+  @as_ofs.any(as_of => @now < as_of)
+    or @entries.any(entry => entry.closed is none and @now < entry.opened.hour)
+}
+
+fn Register.check(edit self, plan: Plan) -> List<Text> {
+  if @is_behind() { return ["ERROR q clock-behind"] }
   if plan.end <= @now { ["ERROR q hours-over"] } else { @advice(plan, id: none) }
 }
 
 fn Register.open(edit self, id: Text, plan: Plan, by: Supervisor) -> List<Text> {
+  if @is_behind() { return ["ERROR q clock-behind"] }
   if @entries.first_where(entry => entry.id == id) is some(entry) {
     if entry.closed is not none { return ["ERROR q id-closed"] }
     if meaning(entry.plan) != meaning(plan) { return ["ERROR q id-in-use"] }
@@ -73,7 +85,8 @@ fn Register.close(edit self, id: Text, by: Supervisor, tag: Str) -> List<Text> {
   ["CLOSED {tag} {id}"]
 }
 
-fn Register.advice(self, plan: Plan, id: Text?) -> List<Text> {
+fn Register.advice(edit self, plan: Plan, id: Text?) -> List<Text> {
+  @as_ofs.push(@now)
   open = @entries.filter(entry => entry.closed is none and id != entry.id)
   hours = List.filled_by(horizon + 1, hour => hour).filter(hour => is_active(plan, hour, @now))
   conflicts = [
@@ -227,11 +240,16 @@ fn take_step(edit register: Register, edit rng: random.Rng, plans: [Plan]) {
       expect ask(by, "CLOSE id={id}", tag) == register.close(id, by, tag)
     }
     17 | 18 => {
-      // Now and then, someone sets the clock back.
-      register.now = (register.now + if rng.below(6) == 0 { -2 } else { 2 }).clamp(1, horizon - 1)
-      set_clock(register.now)
+      // Now and then, someone sets the clock back. It moves by whole hours, so the model can tell
+      // whether it's behind by the hour alone.
+      hour = (register.now + if rng.below(6) == 0 { -2 } else { 2 }).clamp(1, horizon - 1)
+      move_clock(1h * (hour - register.now))
+      register.now = hour
     }
-    else => restart(edit rng)
+    else => {
+      restart(edit rng)
+      register.as_ofs.clear()
+    }
   }
 }
 
