@@ -65,6 +65,17 @@ Advice has these lines in between:
 | `CLASH id rule=… kind=… deck=… at=… from=… to=…` | An open job that clashes. The line ends with `overdue` if it is |
 | `MORE n skip=k` | n more conflicts didn't fit. Repeat the request with `skip=k` to list them |
 
+## The clock
+Being overdue goes by the server's clock. That is *behind* while it reads earlier than an AS-OF given since the server started, or than the time at which any open work was recorded. CHECK, OPEN and OUT then get `ERROR tag clock-behind` and record nothing, but CLOSE still works. At each refusal, the log says what time the clock must reach, and names any open work that holds it there.
+
+If the clock is slow, put it right. If it had run fast and has been put right, either wait until it reaches that time, or:
+1. Stop signing permits, and write down the work that the log names.
+2. CLOSE that work.
+3. Restart the server, which forgets its AS-OFs.
+4. Send the same work again under new ids, with any outage that was refused. Until then it isn't counted, so only sign permits again afterward.
+
+A clock that's wrong but not behind can't be noticed. After a restart, that's any time from the recording of the newest open work on, so overdue work can look on time. Check AS-OF against a watch, above all after a restart.
+
 ## The site file
 site.example.json shows every field. Lengths are in metres, and all decks share one plan. The file is read at startup.
 - A **deck** has an `elevation`, a rectangular `area`, open `gratings` and solid `walls`. Decks at one elevation may overlap, and a grating in one is then open in all of them.
@@ -91,6 +102,8 @@ The proofs cover the calls that return. They rely on Stet's store, and on its ch
 - Advice is only given on work whose kind, place and equipment the site knows.
 - CHECK, OPEN and OUT advise on the work that was sent, against all the other work that's open on disk. OPEN and OUT read that after their own work is saved.
 - A reply with advice begins with `CLEAR` exactly when there are no conflicts, and otherwise with `CONFLICTS` and their exact number, whatever is left out. No other reply begins with `CLEAR`. It's sent unaltered, and only to whoever asked.
+- Nothing is recorded, and no advice is given, until the clock has passed its check. That refuses just the readings that are earlier than the second of the last advice, or than the recording of some open work. CLOSE doesn't make that check.
+- The time that advice is for never goes back while the server runs, so work that was overdue stays so.
 - Work is only confirmed as recorded or closed once the store has said that the change is saved.
 - Closing work may use the memory and disk that the store keeps in reserve.
 
@@ -101,10 +114,11 @@ The proofs cover the calls that return. They rely on Stet's store, and on its ch
 
 ## What's only tested
 - Reading requests and the site file, and refusing to start on a site that doesn't fit the open work. Advice that needed a deck that's missing from the site would panic.
-- That the time used for advice and for the register is the server's clock, and that clashes are listed by id.
+- That the time that's checked, used for advice and saved in the register is the server's clock, and what the log says when it's behind.
+- That clashes are listed by id.
 - The text of a reply after its first line, which ERROR is given, `skip`, and that a reply fits in 1,200 bytes.
 - That the server does answer a valid request, even on a slow disk, and that what the store has saved survives crashes, power failures and a full disk.
-- Races: of two clashing jobs or three pump outages sent at once, at most one is cleared, and a repeat isn't confirmed before the first copy is on disk.
+- Races: of two clashing jobs or three pump outages sent at once, at most one is cleared, a repeat isn't confirmed before the first copy is on disk, and a sound clock is never taken to be behind.
 - That a token never appears in a reply, the log or the saved data, unless it's sent as a tag or an id.
 
 CLOSE has been tried by hand with the memory full, but never with a real disk that's full.

@@ -12,6 +12,7 @@ import ./reply
 import ./request { Command }
 import ./site { Site }
 import ./state { Stamp, State, database }
+import ./timekeeping { AdviceTime, ClockBehind }
 
 pub data Setup { site: Site, tokens: config.Tokens }
 
@@ -37,6 +38,10 @@ pub fn answer(setup: Setup, datagram: [u8]) -> Text? {
   run(setup.site, proof.id, tag, request.parse(words[2..])) catch e {
     refusal = match e {
       Refusal(refusal) => refusal
+      ClockBehind(behind) => {
+        behind.log()
+        Refusal.clock_behind
+      }
       error.Error(failure) => {
         Log.line("can't save a change: {failure}")
         if failure.had_no_effect() { Refusal.not_saved } else { Refusal.unsure }
@@ -67,6 +72,16 @@ fn run(site: Site, supervisor: Str, tag: Name, command: Command) -> Text {
   claim before Database<State>.state(_) {
     command is :check(_, _) or Database<State>.change returned _
   }
+
+  // **The time.** Nothing is advised on or recorded while the clock is behind, and no advice is for
+  // an earlier time than the last.
+  claim before advise(_, _, _, _) { State.check_clock returned _ }
+  claim before State.record(_, _, _, _) { State.check_clock returned _ }
+  claim before advise(_, _, _, now) { last AdviceTime.advance returned now }
+  claim before State.check_clock(_, _, last_advice) { AdviceTime.latest returned last_advice }
+
+  // Work can be closed whatever the clock reads.
+  claim if command is :close(_) { State.check_clock never called }
 
   // **Confirmation.** The reply is that advice, and only confirms a change that has been saved.
   claim before reply.advised(used_tag, advice, recorded, _) {
@@ -105,26 +120,33 @@ fn run(site: Site, supervisor: Str, tag: Name, command: Command) -> Text {
 
   match command {
     :check(work, skip) => {
-      now = Clock.now()
       if site.refusal(work) is some(refusal) { fail refusal }
-      if work.hours.have_ended(now) { fail Refusal.hours_over }
-      reply.advised(
-        tag,
-        advise(site, database.state().open_permits(), work, now),
-        recorded: none,
-        skip: skip,
-      )
+      register = database.state()
+      reading = Clock.now()
+      register.check_clock(reading, AdviceTime.latest())
+      if work.hours.have_ended(reading) { fail Refusal.hours_over }
+      advice = advise(site, register.open_permits(), work, AdviceTime.advance(reading))
+      reply.advised(tag, advice, recorded: none, skip: skip)
     }
     :open(id, work, skip) => {
       if site.refusal(work) is some(refusal) { fail refusal }
-      database.change(rules.no_caller(), (state, tx) => {
-        state.record(id, work, Stamp { by: supervisor, at: tx.now })
+      last_advice = AdviceTime.latest()
+      checked_at = database.change(rules.no_caller(), (state, _) => {
+        // A reading from before this change's turn could be earlier than work that went ahead of
+        // it. Nor will `tx.now` do, since it hides a step back of up to a minute.
+        reading = Clock.now()
+        state.check_clock(reading, last_advice)
+        state.record(id, work, Stamp { by: supervisor, at: reading.round_down(1ms) })
+        reading
       })
 
       // This reads after the write, so that if two jobs are opened at once, the later sees the
       // other.
       others = database.state().open_permits().filter(permit => permit.id != id)
-      reply.advised(tag, advise(site, others, work, Clock.now()), recorded: id, skip: skip)
+
+      // If the clock was set back during the save, it's too late to refuse.
+      now = AdviceTime.advance(max(Clock.now(), checked_at))
+      reply.advised(tag, advise(site, others, work, now), recorded: id, skip: skip)
     }
     :close(id) => {
       outcome = database.change(rules.no_caller(), (state, tx) => {

@@ -13,6 +13,7 @@ import server/saved_state
 import ./commands { Setup }
 import ./site { Site }
 import ./state { database }
+import ./timekeeping { AdviceTime, Ratchet }
 
 // There's no way to change the register or to reply that goes round the claims on these.
 claim never uses saved_state.Database.change except [commands.run]
@@ -105,7 +106,7 @@ fn main() {
   system.private_file_modes()
   options = cli.read<Options>("permits")
   setup = Setup { site: read_site(options.site.path()), tokens: config.tokens_from_env("TOKENS") }
-  with saved_state.Store = database.open_in(options.data.path()) {
+  with saved_state.Store = database.open_in(options.data.path()), AdviceTime = Ratchet() {
     check_open_work(setup.site)
     database.upkeep().run(() => serve_until_stopped(options.listen, setup))
   }

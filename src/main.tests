@@ -205,10 +205,17 @@ test "when two jobs that clash are opened at once, they aren't both told that it
   })
 }
 
-// This runs many times, with a crash, a power loss or a bad disk at each step in turn.
+// This runs many times, with a crash, a power loss or a bad disk at each step in turn. Another
+// fault sets the clock back, so it's then moved past any time that it has shown.
+fn send_with_faults(command: Str) -> Text {
+  reply = simulate(() => send(command))
+  set_clock("2030-05-01T07:00:00Z")
+  reply
+}
+
 test "whatever fails, confirmed work is kept, and asking again is safe" {
   with_server(() => {
-    reply = simulate(() => send("OPEN id=W-1 {welding} {morning}"))
+    reply = send_with_faults("OPEN id=W-1 {welding} {morning}")
     is_on_record =
       send("CHECK {pipe_opening} {morning}", handheld: "bo").starts_with("CONFLICTS q 1\n")
     if reply.contains("RECORDED") { expect is_on_record }
@@ -246,7 +253,7 @@ test "a long reply is shortened, and the rest can be asked for" {
 // The crash may come between saving and replying, so only `not-saved` rules the work out.
 test "whatever fails, a reply doesn't misreport whether work was saved" {
   with_server(() => {
-    reply = simulate(() => send("OPEN id=W-1 {welding} {morning}"))
+    reply = send_with_faults("OPEN id=W-1 {welding} {morning}")
     power_loss()
     start([])
     verdict = send("CHECK {pipe_opening} {morning}", handheld: "bo")
@@ -302,7 +309,7 @@ test "however slow the disk is, a write is answered, even during a shutdown" (te
 test "whatever fails, a confirmed CLOSE lasts, and other work stays open" {
   with_server(() => {
     for id in ["W-1", "W-2"] { _ = send("OPEN id={id} {welding} {morning}") }
-    reply = simulate(() => send("CLOSE id=W-1"))
+    reply = send_with_faults("CLOSE id=W-1")
     power_loss()
     start([])
     verdict = send("CHECK {pipe_opening} {morning}", handheld: "bo")
@@ -589,5 +596,58 @@ test "however the clock is moved, work that was called overdue is never on time 
       // Only the earlier advice is left to hold the clock back.
       if reply.contains("RECORDED") { _ = send("CLOSE id=P-{number}") }
     }
+  })
+}
+
+test "requests that arrive together aren't refused on a sound clock" {
+  delay = each(1ms, 700ms)
+  with_server(() => {
+    set_disk_fault(:slow(delay))
+    replies = simulate(only: [], () => tasks.map_index(6, index => {
+      wait(delay * index / 3)
+      command = if index % 3 == 2 { "CHECK" } else { "OPEN id=W-{index}" }
+      send("{command} {welding} {morning}", handheld: "{index}")
+    }))
+
+    expect replies.all(reply => reply.starts_with("CLEAR q\n"))
+  })
+}
+
+test "only advice and open work hold the clock, and a refusal or a CLOSE doesn't" {
+  step = each(30s, 1h)
+  with_server(() => {
+    set_clock("2030-05-01T12:00:00Z")
+    _ = send("OPEN id=W-1 {welding} {afternoon}")
+    move_clock(step)
+    expect send("CHECK {welding} {morning}") == "ERROR q hours-over\nEND\n"
+    expect send("OPEN id=W-1 {welding} {morning}") == "ERROR q id-in-use\nEND\n"
+    expect send("CLOSE id=W-1") == "CLOSED q W-1\nEND\n"
+
+    move_clock(-step)
+    for command in ["OPEN id=W-2", "CHECK"] {
+      expect send("{command} {welding} {afternoon}").contains("\nAS-OF 2030-05-01T12:00:00Z\n")
+    }
+  })
+}
+
+test "a clock that ran fast is recovered from by closing the work that the log names, and restarting" {
+  ids = List.filled_by(40, number => number.zero_pad(32))
+  question = "CHECK {pipe_opening} {morning}"
+  with_server(() => {
+    set_clock("2030-05-01T06:00:00Z")
+    _ = send("OPEN id=W-1 {welding} {morning}")
+    set_clock("2040-01-01T00:00:00Z")
+    for id in ids { _ = send("OPEN id={id} {welding} {morning}") }
+
+    set_clock("2030-05-01T07:00:00Z")
+    since = checkpoint()
+    expect send(question) == clock_behind
+    expect ids.all(id => since.was_logged(id)) and not since.was_logged("W-1")
+    expect send("CHECK kind=weldin deck=main at=20,20 {morning}") == "ERROR q unknown-kind\nEND\n"
+
+    for id in ids { expect send("CLOSE id={id}") == "CLOSED q {id}\nEND\n" }
+    expect send(question) == clock_behind
+    start([])
+    expect send(question).starts_with("CONFLICTS q 1\n")
   })
 }

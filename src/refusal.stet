@@ -8,15 +8,16 @@ pub type Refusal =
   | unknown_kind
   | unknown_deck
   | unknown_equipment(unit: Name)
-  | off_deck     // The place isn't on that deck.
-  | hours_over   // The proposed hours have already ended.
-  | id_in_use    // Different work is open under that id.
-  | id_closed    // That id belonged to work that has been closed.
-  | unknown_id   // Nothing was ever recorded under that id.
-  | stale_close  // That CLOSE was refused before the work was opened. To close it, use a new tag.
-  | full         // Too much work is open.
-  | not_saved    // The change couldn't be saved.
-  | unsure       // The change may or may not have been saved.
+  | off_deck      // The place isn't on that deck.
+  | hours_over    // The proposed hours have already ended.
+  | clock_behind  // The server's clock has gone back. Its log says what time it must reach.
+  | id_in_use     // Different work is open under that id.
+  | id_closed     // That id belonged to work that has been closed.
+  | unknown_id    // Nothing was ever recorded under that id.
+  | stale_close   // That CLOSE was refused before the work was opened. To close it, use a new tag.
+  | full          // Too much work is open.
+  | not_saved     // The change couldn't be saved.
+  | unsure        // The change may or may not have been saved.
 
 pub fn Refusal.words(self) -> Text {
   match self {
@@ -28,6 +29,7 @@ pub fn Refusal.words(self) -> Text {
     :unknown_equipment(unit) => "unknown-equipment {unit}"
     :off_deck => "off-deck"
     :hours_over => "hours-over"
+    :clock_behind => "clock-behind"
     :id_in_use => "id-in-use"
     :id_closed => "id-closed"
     :unknown_id => "unknown-id"

@@ -3,6 +3,7 @@ import server/saved_state
 import server/store
 import ./names { Name }
 import ./refusal { Refusal }
+import ./timekeeping { ClockBehind }
 import ./work { Permit, Work }
 
 // A busy platform has a few hundred permits open.
@@ -69,6 +70,24 @@ pub fn State.open_permits(self) -> List<Permit> {
   }
 
   permits
+}
+
+// AS-OF shows whole seconds, so the clock only has to reach the second of the last advice.
+pub fn State.check_clock(self, reading: Moment, last_advice: Moment) fails ClockBehind {
+  // **A clock that's behind.** It's refused just if it reads earlier than the last AS-OF, or than
+  // the recording of any open work.
+  claim succeeds
+    == (reading >= last_advice.round_down(1s)
+      and every id: Name { @open.row(id) is not some(row) or reading >= row.opened.at })
+
+  var must_reach = last_advice.round_down(1s), held_by = List<Name>()
+  for row in @open.all() {
+    recorded_at = row.read(open => open.opened.at)
+    must_reach = max(must_reach, recorded_at)
+    if reading < recorded_at { held_by.push(row.key()) }
+  }
+
+  if reading < must_reach { fail ClockBehind { reading, must_reach, held_by } }
 }
 
 // A datagram may arrive twice, so recording the same work again succeeds, and changes nothing.
