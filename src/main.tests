@@ -651,3 +651,29 @@ test "a clock that ran fast is recovered from by closing the work that the log n
     expect send(question).starts_with("CONFLICTS q 1\n")
   })
 }
+
+test "a breakdown is recorded when the register has no room for jobs" {
+  with_server(() => {
+    set_clock("2030-05-01T07:00:00Z")
+    for number in 0..2_000 {
+      reply = send("OPEN id=M-{number} kind=maintenance deck=cellar at=90,50 {morning}")
+      expect reply.starts_with("CLEAR q\nRECORDED ")
+    }
+
+    breakdown = "OUT id=X-1 disables=FP-A,FP-B {morning}"
+    advice = ask(breakdown)
+    expect advice.first_items(3) == ["CONFLICTS q 1", "RECORDED X-1", "WINDOW none"]
+    shortage = "SHORT fire-pumps available=1 required=2 from=2030-05-01T08:00:00Z with=X-1"
+    expect ask("CHECK {welding} {morning}") == ["CONFLICTS q 1", window_at_noon, shortage, "END"]
+    expect send("OPEN id=W-1 {welding} {morning}") == "ERROR q full\nEND\n"
+
+    for number in 2..=200 {
+      expect send("OUT id=X-{number} disables=GD-1 {morning}").contains("\nRECORDED X-{number}\n")
+    }
+
+    start([])
+    expect stored_rows("open").size == 2_200
+    expect send("OUT id=X-201 disables=GD-1 {morning}") == "ERROR q full\nEND\n"
+    expect ask(breakdown) == advice
+  })
+}
