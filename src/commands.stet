@@ -102,8 +102,14 @@ fn run(site: Site, supervisor: Str, tag: Name, command: Command) -> Text {
   // The store also reports success for a change that it was told to discard.
   claim Tx.rollback never called and Tx.dry_run never called
 
-  // Closing may use the room that the store keeps in reserve, so a full server can still do it.
+  // A closing or an outage may use the room that the store keeps in reserve, so a full server can
+  // still take it. A job may not.
   claim before reply.closed(_, _) { Tx.allow_when_full called }
+  claim before reply.advised(_, _, recorded, _) {
+    recorded is none or command.work()?.job is not none or Tx.allow_when_full called
+  }
+
+  claim before Tx.allow_when_full(_) { command.work()?.job is none }
 
   claim if succeeds {
     last reply.advised returned result or last reply.closed returned result

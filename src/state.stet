@@ -46,6 +46,12 @@ pub State is saved_state.Stored {
       and after.open.all_changes(before.open, (id, _, _) => not before.closed.has(id))
     kept_closed = tx.keeps_rule("closed work stays closed", stays_closed)
     proved require kept_closed
+
+    leaves_room = after.open.size() <= 2_000
+      or after.open.all_changes(before.open, (_, _, is_now) => { is_now?.work.job is none })
+
+    kept_room = tx.keeps_rule("jobs leave the room that's kept for breakdowns", leaves_room)
+    proved require kept_room
   }
 }
 
@@ -98,6 +104,11 @@ pub fn State.record(edit self, id: Name, work: Work, stamp: Stamp) fails Refusal
       some(earlier) => earlier.work.is_same_as(work)
       none => (old @open).size() < max_open
     })
+
+  // **Breakdowns.** There's room for 200 more outages than jobs can ever fill.
+  claim if work.job is none and (old @open).row(id) is none and @closed.row(id) is none {
+    succeeds == ((old @open).size() < 2_200)
+  }
 
   // The work is then open as it was first sent, under that stamp, and nothing else has changed.
   claim if succeeds {

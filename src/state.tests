@@ -1,4 +1,4 @@
-import ./samples { hour, welding }
+import ./samples { hour, outage, welding }
 
 const stamp = Stamp { by: "ann", at: hour(0) }
 
@@ -65,4 +65,16 @@ test "closed work can't be edited, removed or opened again" {
   }))
 
   expect not is_allowed(state => state.open.put("W-2", open_row))
+}
+
+fn is_room_for(count: Int, work: Work) -> Bool {
+  is_allowed(state => {
+    for number in 0..count { state.open.put("N-{number}", Open { work, opened: stamp }) }
+  })
+}
+
+test "no change adds a job in the room that's kept for breakdowns" {
+  expect is_room_for(1_999, welding(8, 12))
+  expect not is_room_for(2_000, Work { ..welding(8, 12), disables: ["FP-A"] })
+  expect is_room_for(2_000, outage(8, 12, ["FP-A"]))
 }
