@@ -3,7 +3,6 @@
 ## Open questions
 Each of these can still end in a wrong CLEAR or a missed conflict, and needs the owner's decision.
 - **Should CLOSE name more than an id?** A mistyped id closes someone else's work. So does a CLOSE whose first copy is held up until other work has taken its id, against rule 7. Having CLOSE repeat the work's hours, or a receipt from its OPEN, would guard against both, but every handheld would have to change.
-- **What if a breakdown can't be recorded?** With the register, disk or memory full, OUT is refused, and CHECK goes on as if the pumps worked. Closed work stays in memory for good, at up to 2 KB each, so it can fill that in time. Room could be kept for outages, and closed work moved to disk.
 - **Should the server start with no register?** Unless DATA_THERE=1 is set, a wrong `--data` folder only logs a warning, and open work is missed. It could insist on a flag for the first start.
 - **Should the site file be checked more strictly?** A grating that's off its deck, or a unit that's misspelled in one of two rules, is accepted, and hides conflicts. Refusing those takes a rule for gratings, and a list of the site's equipment.
 - **Should pages be tied together?** If one job closes and another opens between two pages, the count stays the same, and one conflict may be on neither. Each page could carry a mark of the whole list.
@@ -24,6 +23,7 @@ SPEC.md is a brief, so the rest were decided here. Where there was a choice, it 
 7. Work that the server has confirmed stays on record until someone closes it, whatever crashes, and however datagrams are repeated or delayed.
 8. No wall earns me a clearance when there's grating on both sides of it within reach of both jobs, whichever job is proposed first.
 9. While the server runs, work that it has called overdue is never treated as on time again.
+10. However many jobs are open, they never take the room that's kept for breakdowns.
 
 ## Other rules
 - While a rule with no `during` is short of equipment, all work conflicts with it, even the repair.
@@ -36,7 +36,8 @@ SPEC.md is a brief, so the rest were decided here. Where there was a choice, it 
 - A CHECK has no id, so it counts the job itself if that's already open. To ask again about open work, repeat its OPEN, with its units in any order.
 - An id is never used again, and open work can't be edited. To extend or move a job, open it under a new id, and then close the old one.
 - A CLOSE that was refused as `unknown-id` is remembered by its supervisor, tag and id. If work is opened under that id later, a copy gets `stale-close`, and closing takes a new tag.
-- At most 2,000 jobs and outages can be open. Closed ones are kept, with who opened and closed them. If a request is repeated, that's whoever sent it first.
+- A job that disables equipment is still a job, so only OUT can use the room that's kept for breakdowns.
+- Closed jobs and outages are kept, with who opened and closed them. If a request is repeated, that's whoever sent it first.
 - The server won't start if the site file no longer has the kind, place or equipment of some open work. Close that work under the old file first.
 - A request that's malformed, or that the site doesn't know, gets its own error even while the clock is behind. Otherwise `clock-behind` comes first, even for a repeat or for hours that have ended.
 - AS-OF shows whole seconds, so a clock that goes back within that second isn't behind it. Advice is then for the later time.

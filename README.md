@@ -40,6 +40,8 @@ A request is one datagram of text: a token, a tag, a command, and fields in any 
 
 - `at` is `x,y` in metres, with up to two decimals. `from` and `to` are RFC 3339 times, and `to` isn't included. `disables` is up to 32 units, as in `FP-A,GD-1`.
 - A tag, an id or a name is 1 to 32 letters, digits or `./-_`, and case matters.
+- A new job is refused as `full` once 2,000 permits of either sort are open, and an outage once 2,200 are. OUT and CLOSE may also use the memory and disk that are kept in reserve.
+- **An outage that was refused, for any reason, isn't counted** until it's sent again and recorded. Meanwhile advice takes that equipment to be working.
 - Give each question a new tag, and ignore a reply with any other, since it may be an old one.
 - No reply is never a clearance. Send the request again with the same tag, so that the server can tell that it's a copy. A request with a wrong token or no valid tag gets none.
 
@@ -105,11 +107,11 @@ The proofs cover the calls that return. They rely on Stet's store, and on its ch
 - Nothing is recorded, and no advice is given, until the clock has passed its check. That refuses just the readings that are earlier than the second of the last advice, or than the recording of some open work. CLOSE doesn't make that check.
 - The time that advice is for never goes back while the server runs, so work that was overdue stays so.
 - Work is only confirmed as recorded or closed once the store has said that the change is saved.
-- Closing work may use the memory and disk that the store keeps in reserve.
+- Closing work and recording an outage may use the memory and disk that the store keeps in reserve. Recording a job may not.
 
 **The register:**
-- No change edits open work, or removes it except by moving it, as it is, to the closed work. No change edits, removes or reopens closed work. These two rules are also checked before each save.
-- It takes any new id while there's room, and any repeat of work that's still open. Any work that it has can be closed, but never by a copy of a CLOSE that it refused.
+- No change edits open work, or removes it except by moving it, as it is, to the closed work. No change edits, removes or reopens closed work. No change adds a job that makes more than 2,000 permits open. These three rules are also checked before each save.
+- It takes a job under any new id while fewer than 2,000 permits are open, an outage while fewer than 2,200 are, and any repeat of work that's still open. Any work that it has can be closed, but never by a copy of a CLOSE that it refused.
 - It names the supervisor who first opened each permit, and the one who first closed it.
 
 ## What's only tested
@@ -121,7 +123,7 @@ The proofs cover the calls that return. They rely on Stet's store, and on its ch
 - Races: of two clashing jobs or three pump outages sent at once, at most one is cleared, a repeat isn't confirmed before the first copy is on disk, and a sound clock is never taken to be behind.
 - That a token never appears in a reply, the log or the saved data, unless it's sent as a tag or an id.
 
-CLOSE has been tried by hand with the memory full, but never with a real disk that's full.
+OUT and CLOSE have been tried by hand with the memory full, but never with a real disk that's full.
 
 src/runs.tests compares every reply with a plain model, over random runs of requests, passing time and restarts on the example site. src/layouts.tests compares the clash rules with another, on random sites. Neither the proofs nor the models show that the rules match how a real hazard spreads.
 

@@ -103,13 +103,11 @@ fn run(site: Site, supervisor: Str, tag: Name, command: Command) -> Text {
   claim Tx.rollback never called and Tx.dry_run never called
 
   // A closing or an outage may use the room that the store keeps in reserve, so a full server can
-  // still take it. A job may not.
+  // still take it.
   claim before reply.closed(_, _) { Tx.allow_when_full called }
   claim before reply.advised(_, _, recorded, _) {
     recorded is none or command.work()?.job is not none or Tx.allow_when_full called
   }
-
-  claim before Tx.allow_when_full(_) { command.work()?.job is none }
 
   claim if succeeds {
     last reply.advised returned result or last reply.closed returned result
@@ -137,12 +135,16 @@ fn run(site: Site, supervisor: Str, tag: Name, command: Command) -> Text {
     :open(id, work, skip) => {
       if site.refusal(work) is some(refusal) { fail refusal }
       last_advice = AdviceTime.latest()
-      checked_at = database.change(rules.no_caller(), (state, _) => {
+      checked_at = database.change(rules.no_caller(), (state, tx) => {
+        // A job never uses the store's reserve.
+        claim if work.job is not none { Tx.allow_when_full never called }
+
         // A reading from before this change's turn could be earlier than work that went ahead of
         // it. Nor will `tx.now` do, since it hides a step back of up to a minute.
         reading = Clock.now()
         state.check_clock(reading, last_advice)
         state.record(id, work, Stamp { by: supervisor, at: reading.round_down(1ms) })
+        if work.job is none { tx.allow_when_full() }
         reading
       })
 

@@ -6,8 +6,10 @@ import ./refusal { Refusal }
 import ./timekeeping { ClockBehind }
 import ./work { Permit, Work }
 
-// A busy platform has a few hundred permits open.
-pub const max_open = 2_000
+// New work is refused once this many permits of either sort are open. A busy platform has a few
+// hundred.
+const max_open_for_jobs = 2_000
+const max_open_for_outages = 2_200
 
 // Who made an entry in the register, and when.
 pub data Stamp { by: Text, at: Moment }
@@ -98,17 +100,13 @@ pub fn State.check_clock(self, reading: Moment, last_advice: Moment) fails Clock
 
 // A datagram may arrive twice, so recording the same work again succeeds, and changes nothing.
 pub fn State.record(edit self, id: Name, work: Work, stamp: Stamp) fails Refusal {
-  // **Recording.** It takes a repeat, and any new id while there's room.
+  // **Recording.** It takes a repeat, and any new id while there's room, of which outages have
+  // more.
   claim succeeds
     == (@closed.row(id) is none and match (old @open).row(id) {
       some(earlier) => earlier.work.is_same_as(work)
-      none => (old @open).size() < max_open
+      none => (old @open).size() < if work.job is none { 2_200 } else { 2_000 }
     })
-
-  // **Breakdowns.** There's room for 200 more outages than jobs can ever fill.
-  claim if work.job is none and (old @open).row(id) is none and @closed.row(id) is none {
-    succeeds == ((old @open).size() < 2_200)
-  }
 
   // The work is then open as it was first sent, under that stamp, and nothing else has changed.
   claim if succeeds {
@@ -125,6 +123,7 @@ pub fn State.record(edit self, id: Name, work: Work, stamp: Stamp) fails Refusal
     return
   }
 
+  max_open = if work.job is none { max_open_for_outages } else { max_open_for_jobs }
   if @open.size() >= max_open { fail :full }
   @open.insert(id, Open { work, opened: stamp })
 }

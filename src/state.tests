@@ -4,12 +4,19 @@ const stamp = Stamp { by: "ann", at: hour(0) }
 
 test "a full register refuses new work, until some is closed" {
   var state = State {}
-  for number in 0..max_open { state.record("W-{number}", welding(8, 12), stamp) }
+  for number in 0..max_open_for_jobs { state.record("W-{number}", welding(8, 12), stamp) }
 
   expect state.record("extra", welding(8, 12), stamp) fails :full
   state.record("W-0", welding(8, 12), stamp)
   expect state.close("W-0", "q", stamp) is none
   state.record("extra", welding(8, 12), stamp)
+}
+
+test "outages count toward the limit for jobs" {
+  var state = State {}
+  for number in 0..2_000 { state.record("X-{number}", outage(8, 12, ["FP-A"]), stamp) }
+
+  expect state.record("W-1", welding(8, 12), stamp) fails :full
 }
 
 test "the register keeps who first opened work and who first closed it" {

@@ -1,5 +1,5 @@
-// Runs the built server over a real socket, with the register full of the costliest work: every
-// permit clashes with the proposal, has hours of its own, and disables as many units as it may.
+// Runs the built server over a real socket, with the register full of the costliest work: every job
+// clashes with the proposal, and every permit has its own hours and disables all that it may.
 import exec
 import io
 import json
@@ -9,7 +9,8 @@ import tasks
 import time
 
 const token = "0123456789abcdef0123456789abcdef"
-const max_open = 2_000
+const max_jobs = 2_000
+const max_outages = 200
 const units = List.filled_by(32, number => "pump-{number.zero_pad(27)}")
 const place = "deck=main at=5,5"
 
@@ -74,10 +75,16 @@ fn main() {
   first_server = start_server(port)
   :ok(socket) = Udp.connect("127.0.0.1", port) else panic("can't open a socket")
 
-  for number in 0..=max_open {
+  for number in 0..=max_jobs {
     work = "kind=welding {place} {hours(2 * number, 2 * number + 1)} disables={units.join(",")}"
     reply = ask(socket, "OPEN id=W-{number} {work}")
-    check_has(reply, if number < max_open { "RECORDED W-{number}\n" } else { "ERROR q full\n" })
+    check_has(reply, if number < max_jobs { "RECORDED W-{number}\n" } else { "ERROR q full\n" })
+  }
+
+  for number in 0..=max_outages {
+    work = "{hours(-2 * number - 2, -2 * number - 1)} disables={units.join(",")}"
+    reply = ask(socket, "OUT id=X-{number} {work}")
+    check_has(reply, if number < max_outages { "RECORDED X-{number}\n" } else { "ERROR q full\n" })
   }
 
   _ = exec.stop(first_server, :kill, 10s)
