@@ -677,3 +677,21 @@ test "a breakdown is recorded when the register has no room for jobs" {
     expect ask(breakdown) == advice
   })
 }
+
+fn arguments(data: Str) -> List<Text> {
+  ["--listen", "127.0.0.1:8090", "--site", "site.json", "--data", data]
+}
+
+test "the server won't start empty when its data folder is missing" {
+  with_server(() => {
+    _ = send("OPEN id=W-1 {welding} {morning}")
+    send_sigterm()
+    since = checkpoint()
+    for _ in 0..2 {
+      start(arguments("dtaa"))
+      expect send("CHECK {pipe_opening} {morning}") == ""
+    }
+
+    expect since.exit_codes() == [2, 2]
+  })
+}
