@@ -3,8 +3,8 @@ import random
 import tasks
 import time
 import server/scenarios {
-  checkpoint, count_writes_containing, move_clock, power_loss, send_sigterm, set_disk_fault, start,
-  stored_rows, udp_connect_to, wait, write_bytes, write_file,
+  checkpoint, count_writes_containing, move_clock, power_loss, read_file_bytes, remove_file,
+  send_sigterm, set_disk_fault, start, stored_rows, udp_connect_to, wait, write_bytes, write_file,
 }
 import ./samples { site_file }
 
@@ -693,5 +693,38 @@ test "the server won't start empty when its data folder is missing" {
     }
 
     expect since.exit_codes() == [2, 2]
+  })
+}
+
+type FileFate = kept | emptied | removed
+
+const journal_files: List<Text> = ["data/state.0", "data/state.1"]
+
+// The journal moves between its two files, so either one may hold the work.
+test "whichever of the register's files are lost, the server never starts without its work" {
+  fates = [each(FileFate.all), each(FileFate.all)]
+  restarts = each(0..2)
+  with_server(() => {
+    _ = send("OPEN id=W-1 {welding} {morning}")
+    for _ in 0..restarts { start([]) }
+
+    send_sigterm()
+    has_work = journal_files.map(file => read_file_bytes(file)?.contains("W-1") == true)
+    for index, file in journal_files {
+      match fates[index] {
+        :kept => {}
+        :emptied => write_file(file, "")
+        :removed => remove_file(file)
+      }
+    }
+
+    since = checkpoint()
+    start([])
+    if [0, 1].any(index => has_work[index] and fates[index] is :kept) {
+      expect send("CHECK {pipe_opening} {morning}").starts_with("CONFLICTS q 1\n")
+    } else {
+      // It's damaged if something is left, and otherwise it's missing.
+      expect since.exit_codes() == [if fates.has(:kept) { 4 } else { 2 }]
+    }
   })
 }
