@@ -3,7 +3,6 @@
 ## Open questions
 Each of these can still end in a wrong CLEAR or a missed conflict, and needs the owner's decision.
 - **Should CLOSE name more than an id?** A mistyped id closes someone else's work. So does a CLOSE whose first copy is held up until other work has taken its id, against rule 7. Having CLOSE repeat the work's hours, or a receipt from its OPEN, would guard against both, but every handheld would have to change.
-- **Should the server start with no register?** Unless DATA_THERE=1 is set, a wrong `--data` folder only logs a warning, and open work is missed. It could insist on a flag for the first start.
 - **Should the site file be checked more strictly?** A grating that's off its deck, or a unit that's misspelled in one of two rules, is accepted, and hides conflicts. Refusing those takes a rule for gratings, and a list of the site's equipment.
 - **Should pages be tied together?** If one job closes and another opens between two pages, the count stays the same, and one conflict may be on neither. Each page could carry a mark of the whole list.
 
@@ -38,6 +37,7 @@ SPEC.md is a brief, so the rest were decided here. Where there was a choice, it 
 - A CLOSE that was refused as `unknown-id` is remembered by its supervisor, tag and id. If work is opened under that id later, a copy gets `stale-close`, and closing takes a new tag.
 - A job that disables equipment is still a job, so only OUT can use the room that's kept for breakdowns.
 - Closed jobs and outages are kept, with who opened and closed them. If a request is repeated, that's whoever sent it first.
+- A folder with other files in it, or whose register files have been emptied, has no register. One that's partly damaged still has one, so `--new` never replaces it.
 - The server won't start if the site file no longer has the kind, place or equipment of some open work. Close that work under the old file first.
 - A request that's malformed, or that the site doesn't know, gets its own error even while the clock is behind. Otherwise `clock-behind` comes first, even for a repeat or for hours that have ended.
 - AS-OF shows whole seconds, so a clock that goes back within that second isn't behind it. Advice is then for the later time.

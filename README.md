@@ -7,7 +7,7 @@ In bash, this builds the server, starts it, records some welding, and asks about
 
     stet build
     token=$(od -An -N16 -tx1 /dev/urandom | tr -d ' ')
-    TOKENS=ann:$token tmp/main --listen 127.0.0.1:7400 --site site.example.json --data data &
+    TOKENS=ann:$token tmp/main --listen 127.0.0.1:7400 --site site.example.json --data data --new &
     sleep 1
     exec 3<> /dev/udp/127.0.0.1/7400
     ask() { echo "$token $*" >&3; timeout 2 dd bs=1200 count=1 status=none <&3; }
@@ -26,7 +26,7 @@ The second reply is this, with the server's own time:
 
 TOKENS has a `name:token` pair for each supervisor, with commas between. Make each token from 16 random bytes, since guesses aren't slowed down. Nothing is encrypted or signed, so run the server on a private network or a VPN.
 
-After the first start, set `DATA_THERE=1`. Otherwise a mistyped `--data`, or a disk that isn't mounted, starts an empty register, which clears jobs that clash. NOTES.md begins with the other known ways to get a wrong answer.
+`--new` creates the register, so give it at the first start only. The server refuses to start without it where there's no register, as with a mistyped `--data` or a disk that isn't mounted, and with it where there is one. Both refusals exit with 2, and create or change nothing. There's no need to set the DATA_THERE that the first start's log mentions.
 
 ## Requests
 A request is one datagram of text: a token, a tag, a command, and fields in any order.
@@ -110,6 +110,7 @@ The proofs cover the calls that return. They rely on Stet's store, and on its ch
 - Closing work and recording an outage may use the memory and disk that the store keeps in reserve. Recording a job may not.
 
 **The register:**
+- It's only opened in a folder where one was found, or with `--new` in a folder where none was. Finding it is only tested.
 - No change edits open work, or removes it except by moving it, as it is, to the closed work. No change edits, removes or reopens closed work. No change adds a job that makes more than 2,000 permits open. These three rules are also checked before each save.
 - It takes a job under any new id while fewer than 2,000 permits are open, an outage while fewer than 2,200 are, and any repeat of work that's still open. Any work that it has can be closed, but never by a copy of a CLOSE that it refused.
 - It names the supervisor who first opened each permit, and the one who first closed it.

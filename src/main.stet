@@ -1,8 +1,9 @@
-// TOKENS=NAME:TOKEN,… permits --listen HOST:PORT --site FILE --data FOLDER
+// TOKENS=NAME:TOKEN,… permits --listen HOST:PORT --site FILE --data FOLDER [--new]
 //
 // A UDP server that checks a proposed offshore job against the work that's already open. README.md
 // describes the protocol.
 import cli
+import io
 import net
 import serving
 import settings
@@ -31,10 +32,13 @@ const request_timeout = 4s
 // A reply has time of its own, so that a request that ran out of time is still answered.
 const reply_timeout = 1s
 
+const journal_header_size = 64
+
 data Options is cli.Cli {
   listen: net.Address,  // where handhelds send their requests
   site: cli.File,       // the platform's layout and the operator's rules, in JSON
   data: cli.File,       // the folder that holds the register of work
+  new: Bool,            // creates the register, so give it at the first start only
 }
 
 data Datagram { sender: net.Peer, bytes: List<u8> }
@@ -91,6 +95,30 @@ fn read_site(file: Path) -> Site {
   site
 }
 
+// The store has no call for this. Its journal is in one of these two files, and it may start with
+// no data if neither has a whole header.
+fn has_register(folder: Path) -> Bool {
+  ["state.0", "state.1"].any(name => {
+    io.stat("{folder}/{name}") is some(file) and file.size >= journal_header_size
+  })
+}
+
+// An empty register clears everything, so one is only made on request. The flag is refused after
+// that, so that it can't be left in a start script.
+fn check_data_folder(folder: Path, is_new: Bool) {
+  match (has_register(folder), is_new) {
+    (false, false) => fail settings.invalid(
+      "--data",
+      "no register is there. Check the path and the mount, or to start an empty one, add --new",
+    )
+    (true, true) => fail settings.invalid(
+      "--new",
+      "the data folder already has a register. To use it, start without --new",
+    )
+    else => {}
+  }
+}
+
 // The site may have been edited since the work was recorded.
 fn check_open_work(site: Site) {
   for permit in database.state().open_permits() {
@@ -103,10 +131,21 @@ fn check_open_work(site: Site) {
 // The exit code is 2 for a bad setting, 3 if the data is in use, 4 if it's damaged, and 1 for any
 // other failure.
 fn main() {
+  // **No empty start.** The store is only opened where a register was found, or with --new where
+  // none was.
+  claim before saved_state.Database.open_in(_, folder, _) {
+    last cli.read<Options> returned given
+      and last has_register(searched) returned found
+      and searched == folder
+      and found != given.new
+  }
+
   system.private_file_modes()
   options = cli.read<Options>("permits")
   setup = Setup { site: read_site(options.site.path()), tokens: config.tokens_from_env("TOKENS") }
-  with saved_state.Store = database.open_in(options.data.path()), AdviceTime = Ratchet() {
+  folder = options.data.path()
+  check_data_folder(folder, options.new)
+  with saved_state.Store = database.open_in(folder), AdviceTime = Ratchet() {
     check_open_work(setup.site)
     database.upkeep().run(() => serve_until_stopped(options.listen, setup))
   }

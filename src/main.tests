@@ -12,21 +12,28 @@ with scenarios
 
 const token = "0123456789abcdef0123456789abcdef"
 
-fn with_server(scenario: fn()) {
+fn arguments(data: Str = "data") -> List<Text> {
+  ["--listen", "127.0.0.1:8090", "--site", "site.json", "--data", data]
+}
+
+// The server hasn't been started, and has no register.
+fn with_machine(scenario: fn()) {
   scenarios.run(
     main,
-    settings: [
-      "--listen",
-      "127.0.0.1:8090",
-      "--data",
-      "data",
-      "--site",
-      "site.json",
-      "TOKENS=ann:{token}",
-    ],
+    autostart: false,
+    settings: ["TOKENS=ann:{token}"],
     files: [("site.json", site_file)],
     scenario,
   )
+}
+
+// Later starts repeat the last arguments, so those mustn't have --new.
+fn with_server(scenario: fn()) {
+  with_machine(() => {
+    start(arguments() + ["--new"])
+    start(arguments())
+    scenario()
+  })
 }
 
 // Returns the reply, which is empty if there wasn't one.
@@ -678,10 +685,6 @@ test "a breakdown is recorded when the register has no room for jobs" {
   })
 }
 
-fn arguments(data: Str) -> List<Text> {
-  ["--listen", "127.0.0.1:8090", "--site", "site.json", "--data", data]
-}
-
 test "the server won't start empty when its data folder is missing" {
   with_server(() => {
     _ = send("OPEN id=W-1 {welding} {morning}")
@@ -696,7 +699,7 @@ test "the server won't start empty when its data folder is missing" {
   })
 }
 
-type FileFate = kept | emptied | removed
+type FileFate = kept | cut_short | emptied | removed
 
 const journal_files: List<Text> = ["data/state.0", "data/state.1"]
 
@@ -713,6 +716,7 @@ test "whichever of the register's files are lost, the server never starts withou
     for index, file in journal_files {
       match fates[index] {
         :kept => {}
+        :cut_short => write_file(file, "\n")
         :emptied => write_file(file, "")
         :removed => remove_file(file)
       }
@@ -726,5 +730,42 @@ test "whichever of the register's files are lost, the server never starts withou
       // It's damaged if something is left, and otherwise it's missing.
       expect since.exit_codes() == [if fates.has(:kept) { 4 } else { 2 }]
     }
+  })
+}
+
+test "a register is only created with --new, which is refused once there is one" {
+  with_machine(() => {
+    if each(false, true) { write_file("data/notes.txt", "This isn't a register.") }
+    first = checkpoint()
+    for _ in 0..2 { start(arguments()) }
+
+    expect first.exit_codes() == [2, 2] and first.was_logged("add --new")
+
+    start(arguments() + ["--new"])
+    expect send("OPEN id=W-1 {welding} {morning}").starts_with("CLEAR q\nRECORDED W-1\n")
+    send_sigterm()
+    saved = journal_files.map(file => read_file_bytes(file))
+    second = checkpoint()
+    start(arguments() + ["--new"])
+    expect second.exit_codes() == [2] and second.was_logged("start without --new")
+    expect journal_files.map(file => read_file_bytes(file)) == saved
+
+    start(arguments())
+    expect send("CHECK {pipe_opening} {morning}").starts_with("CONFLICTS q 1\n")
+  })
+}
+
+test "whatever fails in the first start, the server can be started with or else without --new" {
+  with_machine(() => {
+    first = checkpoint()
+    simulate(() => start(arguments() + ["--new"]))
+
+    // A bad disk may stop it, and after a crash --new may be refused, but nothing is left damaged.
+    expect not first.exit_codes().has(4)
+    power_loss()
+    since = checkpoint()
+    start(arguments())
+    if since.exit_codes() == [2] { start(arguments() + ["--new"]) }
+    expect send("OPEN id=W-1 {welding} {morning}").starts_with("CLEAR q\nRECORDED W-1\n")
   })
 }

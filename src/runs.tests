@@ -264,19 +264,17 @@ fn restart(edit rng: random.Rng) {
 }
 
 fn with_server(scenario: fn()) {
+  arguments: List<Text> = ["--listen", "127.0.0.1:8090", "--site", "site.json", "--data", "data"]
   scenarios.run(
     main.main,
-    settings: [
-      "--listen",
-      "127.0.0.1:8090",
-      "--data",
-      "data",
-      "--site",
-      "site.json",
-      "TOKENS={Supervisor.all.map(it => "{it.name}:{it.token}").join(",")}",
-    ],
+    autostart: false,
+    settings: ["TOKENS={Supervisor.all.map(it => "{it.name}:{it.token}").join(",")}"],
     files: [("site.json", site_file)],
-    scenario,
+    () => {
+      start(arguments + ["--new"])
+      start(arguments)
+      scenario()
+    },
   )
 }
 

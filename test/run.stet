@@ -34,7 +34,7 @@ fn hours(start: Int, end: Int) -> Text {
   "from={time.Timestamp.of(origin + 1h * start)} to={time.Timestamp.of(origin + 1h * end)}"
 }
 
-fn start_server(port: net.Port) -> exec.Child {
+fn launch(port: net.Port, flags: List<Text>) -> exec.Child {
   program = Env.get("PROGRAM") else panic("PROGRAM isn't set")
   arguments: List<Text> = [
     "TOKENS=ann:{token}",
@@ -46,13 +46,25 @@ fn start_server(port: net.Port) -> exec.Child {
     "--data",
     "data",
   ]
-  :started(server) = exec.start(exec.any_program("env", arguments), exec.Start {
+  :started(server) = exec.start(exec.any_program("env", arguments + flags), exec.Start {
     output: :pipe,
     error: :inherit,
   }) else panic("the server didn't start")
 
+  server
+}
+
+fn start_server(port: net.Port, flags: List<Text> = []) -> exec.Child {
+  server = launch(port, flags)
   if Exec.stream(server, :output)?.next() is none { panic("the server didn't start") }
   server
+}
+
+fn check_refuses_to_start(port: net.Port, flags: List<Text> = []) {
+  server = launch(port, flags)
+  if tasks.limit_waits(10s, () => exec.wait_for_end(server)) is not :exited(2) {
+    panic("the server didn't exit with 2")
+  }
 }
 
 fn ask(socket: net.Socket, command: Str) -> Text {
@@ -72,7 +84,13 @@ fn check_has(reply: Str, wanted: Str) {
 fn main() {
   port = settings.port("PORT") else panic("PORT isn't set")
   io.save("site.json", site())
-  first_server = start_server(port)
+  check_refuses_to_start(port)
+  if io.exists("data") { panic("a refused start made the data folder") }
+  io.make_folders("data")
+  check_refuses_to_start(port)
+  if not io.list_names("data").is_empty() { panic("a refused start made a file") }
+
+  first_server = start_server(port, ["--new"])
   :ok(socket) = Udp.connect("127.0.0.1", port) else panic("can't open a socket")
 
   for number in 0..=max_jobs {
@@ -88,6 +106,7 @@ fn main() {
   }
 
   _ = exec.stop(first_server, :kill, 10s)
+  check_refuses_to_start(port, ["--new"])
   server = start_server(port)
 
   began = Clock.monotonic()
