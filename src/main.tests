@@ -769,3 +769,17 @@ test "whatever fails in the first start, the server can be started with or else 
     expect send("OPEN id=W-1 {welding} {morning}").starts_with("CLEAR q\nRECORDED W-1\n")
   })
 }
+
+test "the server won't start on a grating that's off its deck, but one may overhang" {
+  (west, east, is_on_deck) = each((180, 240, false), (100, 104, false), (98, 104, true))
+  with_server(() => {
+    send_sigterm()
+    since = checkpoint()
+    change_site(site_file.replace(main_grating, grating(west, east, 18.0, 24)))
+    if is_on_deck {
+      expect send("CHECK {welding} {morning}").starts_with("CLEAR q\n")
+    } else {
+      expect since.exit_codes() == [2] and since.was_logged("the deck main ")
+    }
+  })
+}
