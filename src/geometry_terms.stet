@@ -23,6 +23,15 @@ pub spec fn Area.surrounds(self, spot: Point) -> Bool {
   @west < spot.x < @east and @south < spot.y < @north
 }
 
+// Some square centimetre is in both.
+pub spec fn Area.shares_area_with(self, other: Area) -> Bool {
+  any corner: Point { @has_square_at(corner) and other.has_square_at(corner) }
+}
+
+spec fn Area.has_square_at(self, south_west: Point) -> Bool {
+  @west <= south_west.x < @east and @south <= south_west.y < @north
+}
+
 pub spec fn Area.comes_near(self, point: Point, distance: Distance) -> Bool {
   any spot: Point { @includes(spot) and is_near(point, spot, distance) }
 }

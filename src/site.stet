@@ -66,6 +66,13 @@ pub fn Site.deck_of(self, job: Job) -> read Deck {
 
 // Describes the first mistake that the file's types can't catch.
 pub fn Site.mistake(self) -> Text? {
+  // **No lost grating.** Each one opens some of its own deck's floor.
+  claim if result is none {
+    every deck in @decks {
+      every grating in deck.gratings { grating.shares_area_with(deck.area) }
+    }
+  }
+
   if first_repeat(@decks.map(deck => deck.name)) is some(name) {
     return "two decks are named {name}"
   }
