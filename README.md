@@ -79,8 +79,8 @@ If the clock is slow, put it right. If it had run fast and has been put right, e
 A clock that's wrong but not behind can't be noticed. After a restart, that's any time from the recording of the newest open work on, so overdue work can look on time. Check AS-OF against a watch, above all after a restart.
 
 ## The site file
-site.example.json shows every field. Lengths are in metres, and all decks share one plan. The file is read at startup.
-- A **deck** has an `elevation`, a rectangular `area`, open `gratings` and solid `walls`. Decks at one elevation may overlap, and a grating in one is then open in all of them.
+site.example.json shows every field. Lengths are in metres, and all decks share one plan. The file is read at startup, and a mistake in it stops the server with exit code 2.
+- A **deck** has an `elevation`, a rectangular `area`, open `gratings` and solid `walls`. Decks at one elevation may overlap, and a grating in one is then open in all of them. A grating may overhang its own deck, but has to share some area with it.
 - A **clash rule** keeps two kinds of job more than `distance` apart on the plan, whichever is on top. With `height`, it doesn't apply to decks further apart than that. It passes through everything but what's in `stopped_by`:
   - `walls`: a wall between two jobs on one deck shields them, unless one of its ends is within the distance of both, or each side of its line has a grating that is. Any grating at that deck's elevation counts. One that spans the line serves for both sides, and one that only touches it serves for its own.
   - `floors`: any floor between two jobs shields them, unless a grating at its level, or the open air past its edge, is within the distance of both.

@@ -25,6 +25,14 @@ pub fn Area.contains(self, point: Point) -> Bool {
   @west <= point.x <= @east and @south <= point.y <= @north
 }
 
+// Touching along an edge doesn't count.
+pub fn Area.overlaps(self, other: Area) -> Bool {
+  claim result == @shares_area_with(other)
+
+  corner = Point { x: max(@west, other.west), y: max(@south, other.south) }
+  corner.x < min(@east, other.east) and corner.y < min(@north, other.north)
+}
+
 pub fn is_within(a: Point, b: Point, distance: Distance) -> Bool {
   claim result == is_near(a, b, distance)
 

@@ -77,6 +77,12 @@ pub fn Site.mistake(self) -> Text? {
     return "two decks are named {name}"
   }
 
+  for deck in @decks {
+    if not deck.gratings.all(grating => grating.overlaps(deck.area)) {
+      return "the deck {deck.name} has a grating that shares no area with it"
+    }
+  }
+
   for rule in @clash_rules {
     if @unknown_kind(rule.between) is some(kind) {
       return "the rule {rule.name} names the unknown kind {kind}"

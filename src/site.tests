@@ -44,3 +44,9 @@ test "an equipment rule that can't do its job is a mistake" {
     "the rule fire-pumps would never apply",
   ]
 }
+
+test "a grating has to be on its own deck, and not just on another" {
+  var site = example_site()
+  site.decks[1].gratings = site.decks[0].gratings
+  expect site.mistake() == "the deck mezzanine has a grating that shares no area with it"
+}
