@@ -783,3 +783,28 @@ test "the server won't start on a grating that's off its deck, but one may overh
     }
   })
 }
+
+fn site_with_hot_work_rule(first_unit: Str) -> List<u8> {
+  rule = """
+    \{
+      "name": "hot-work-pumps", "units": ["{first_unit}", "FP-B", "FP-C"],
+      "min_available": 3, "during": ["welding"]
+    },
+    """
+  site_file.replace(`"equipment_rules": [`, "\"equipment_rules\": [{rule}")
+}
+
+test "the server won't start on a rule whose unit is misspelled" {
+  with_server(() => {
+    send_sigterm()
+    since = checkpoint()
+    change_site(site_with_hot_work_rule("FPA"))
+    expect since.exit_codes() == [2]
+    expect since.was_logged("hot-work-pumps") and since.was_logged("FPA")
+
+    change_site(site_with_hot_work_rule("FP-A"))
+    _ = send("OUT id=X-1 disables=FP-A {morning}")
+    shortage = "SHORT hot-work-pumps available=2 required=3 from=2030-05-01T08:00:00Z with=X-1"
+    expect ask("CHECK {welding} {morning}") == ["CONFLICTS q 1", window_at_noon, shortage, "END"]
+  })
+}
