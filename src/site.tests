@@ -50,3 +50,12 @@ test "a grating has to be on its own deck, and not just on another" {
   site.decks[1].gratings = site.decks[0].gratings
   expect site.mistake() == "the deck mezzanine has a grating that shares no area with it"
 }
+
+test "whichever unit of whichever rule is mistyped, the mistake names both" (typo: Name) {
+  var site = example_site()
+  if site.equipment_rules.any(rule => rule.units.has(typo)) { return }
+  edit rule = site.equipment_rules[each(0..site.equipment_rules.size)]
+  rule.units[each(0..rule.units.size)] = typo
+  expected = "the rule {rule.name} names {typo}, which isn't in the equipment list"
+  expect site.mistake() == expected
+}
