@@ -3,7 +3,6 @@
 ## Open questions
 Each of these can still end in a wrong CLEAR or a missed conflict, and needs the owner's decision.
 - **Should CLOSE name more than an id?** A mistyped id closes someone else's work. So does a CLOSE whose first copy is held up until other work has taken its id, against rule 7. Having CLOSE repeat the work's hours, or a receipt from its OPEN, would guard against both, but every handheld would have to change.
-- **Should the site file be checked more strictly?** A grating that's off its deck, or a unit that's misspelled in one of two rules, is accepted, and hides conflicts. Refusing those takes a rule for gratings, and a list of the site's equipment.
 - **Should pages be tied together?** If one job closes and another opens between two pages, the count stays the same, and one conflict may be on neither. Each page could carry a mark of the whole list.
 
 SPEC.md is a brief, so the rest were decided here. Where there was a choice, it errs toward reporting a conflict.

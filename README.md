@@ -85,6 +85,7 @@ site.example.json shows every field. Lengths are in metres, and all decks share 
   - `walls`: a wall between two jobs on one deck shields them, unless one of its ends is within the distance of both, or each side of its line has a grating that is. Any grating at that deck's elevation counts. One that spans the line serves for both sides, and one that only touches it serves for its own.
   - `floors`: any floor between two jobs shields them, unless a grating at its level, or the open air past its edge, is within the distance of both.
 - An **equipment rule** keeps `min_available` of its `units` in service. It binds all work, or with `during`, the jobs of those kinds and any work that disables a unit while one is active.
+- The optional list **`equipment`** names the site's units. With it, a rule that names any other is a mistake, and without it a misspelled unit goes unnoticed. It changes nothing else, so a request can still only name units that some rule counts.
 
 ## What's proved
 The proofs cover the calls that return. They rely on Stet's store, and on its check of a token, working as documented.
@@ -98,6 +99,8 @@ The proofs cover the calls that return. They rely on Stet's store, and on its ch
 - A shortage has the first such moment, the numbers available and required then, and just the permits that have a part then. A clash has the open job's id, kind, place and hours, and the first rule that it breaks.
 - A clash between two jobs is found whichever one is proposed first. If an equipment rule is reported for either of two jobs in one order, it is for one of them in the other. So if both are cleared in one order, they are in the other, given the same time and the same other work.
 - The window has no conflict at any moment, and no earlier period is free of them, counting from the proposed start, or from now if the proposed hours have ended. If there's any such period before the year 10000, one is offered. Unless it's the proposed hours, it doesn't start in the past.
+
+**The site file,** once it has been read: it only passes its check if each grating shares some area with its own deck, and each unit of each rule is in `equipment`, where that's given.
 
 **The commands,** from the point where a request has been read:
 - Without a recognized token, nothing is changed and no reply is sent.
@@ -116,7 +119,7 @@ The proofs cover the calls that return. They rely on Stet's store, and on its ch
 - It names the supervisor who first opened each permit, and the one who first closed it.
 
 ## What's only tested
-- Reading requests and the site file, and refusing to start on a site that doesn't fit the open work. Advice that needed a deck that's missing from the site would panic.
+- Reading requests and the site file, accepting a sound site, and refusing to start on one that fails its check or doesn't fit the open work. Advice that needed a deck that's missing from the site would panic.
 - That the time that's checked, used for advice and saved in the register is the server's clock, and what the log says when it's behind.
 - That clashes are listed by id.
 - The text of a reply after its first line, which ERROR is given, `skip`, and that a reply fits in 1,200 bytes.

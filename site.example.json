@@ -1,5 +1,6 @@
 {
   "kinds": ["welding", "pipe-opening", "radiography", "lifting", "maintenance"],
+  "equipment": ["FP-A", "FP-B", "FP-C", "GD-1", "GD-2"],
   "decks": [
     {
       "name": "main",

@@ -35,6 +35,7 @@ pub data EquipmentRule {
 
 pub data Site is Json {
   kinds: List<Name>,
+  equipment: List<Name>? = none,  // only used to check the rules' spelling
   decks: List<Deck>,
   clash_rules: List<ClashRule>,
   equipment_rules: List<EquipmentRule>,
@@ -73,6 +74,13 @@ pub fn Site.mistake(self) -> Text? {
     }
   }
 
+  // **No misspelled unit.** If the equipment is listed, the rules name nothing else.
+  claim if result is none and @equipment is some(listed) {
+    every rule in @equipment_rules {
+      every unit in rule.units { listed.has(unit) }
+    }
+  }
+
   if first_repeat(@decks.map(deck => deck.name)) is some(name) {
     return "two decks are named {name}"
   }
@@ -94,6 +102,10 @@ pub fn Site.mistake(self) -> Text? {
       return "the rule {rule.name} names the unknown kind {kind}"
     }
 
+    if @unlisted_unit(rule.units) is some(unit) {
+      return "the rule {rule.name} names {unit}, which isn't in the equipment list"
+    }
+
     if rule.during is some([]) { return "the rule {rule.name} would never apply" }
     if first_repeat(rule.units) is some(unit) { return "the rule {rule.name} counts {unit} twice" }
     if rule.min_available > rule.units.size { return "the rule {rule.name} can never be met" }
@@ -104,6 +116,11 @@ pub fn Site.mistake(self) -> Text? {
 
 fn Site.unknown_kind(self, kinds: [Name]) -> Name? {
   kinds.first_where(kind => not @kinds.has(kind))
+}
+
+fn Site.unlisted_unit(self, units: [Name]) -> Name? {
+  listed = try @equipment
+  units.first_where(unit => not listed.has(unit))
 }
 
 // No rule would match work that the site doesn't know, so it would look clear.

@@ -59,3 +59,16 @@ test "whichever unit of whichever rule is mistyped, the mistake names both" (typ
   expected = "the rule {rule.name} names {typo}, which isn't in the equipment list"
   expect site.mistake() == expected
 }
+
+test "the equipment list is optional, and changes nothing but the check of the rules" {
+  var site = example_site()
+  site.equipment = none
+  expect site.mistake() is none
+
+  site.equipment = []
+  expect site.mistake() == "the rule fire-pumps names FP-A, which isn't in the equipment list"
+
+  site.equipment = ["FP-A", "FP-A", "FP-B", "FP-C", "FP-Z", "GD-1", "GD-2"]
+  expect site.mistake() is none
+  expect site.refusal(Work { ..welding(8, 12), disables: ["FP-Z"] }) == :unknown_equipment("FP-Z")
+}
