@@ -1,15 +1,7 @@
 # Notes
 
 ## Open questions
-Each of these can still end in a wrong CLEAR or a missed conflict, and needs the owner's decision.
-- **Should CLOSE name more than an id?** A mistyped id closes someone else's work. So does a CLOSE whose first copy is held up until other work has taken its id, against rule 7. Having CLOSE repeat the work's hours, or a receipt from its OPEN, would guard against both, but every handheld would have to change.
-- **Should pages be tied together?** If one job closes and another opens between two pages, the count stays the same, and one conflict may be on neither. Each page could carry a mark of the whole list.
-
-SPEC.md is a brief, so the rest were decided here. Where there was a choice, it errs toward reporting a conflict.
-- **How does the server learn what's active?** Handhelds tell it, by OPEN, OUT and CLOSE. Work that conflicts is still recorded, since the server only advises, and unrecorded work would be invisible to the next supervisor.
-- **When will overdue work end?** Nobody knows, so no clear period is offered that depends on its ending. Work that isn't overdue yet is expected to end on time, with no margin.
-- **How does a hazard get past a floor or a wall?** Past a floor by a grating or the deck's edge, and past a wall by its end or by a grating on each side, if that's within the rule's distance of both jobs. Wind and ventilation aren't modelled.
-- **Who may close work?** Any supervisor who has a token, since work outlasts a shift.
+None.
 
 ## Rules that must always hold
 1. A clash between two jobs is found whichever one is proposed first.
@@ -18,7 +10,7 @@ SPEC.md is a brief, so the rest were decided here. Where there was a choice, it 
 4. I'm never told that a job is clear if too few fire pumps, or other safety equipment, would be available at any moment of it.
 5. The period that I'm offered is clear, and no earlier one is.
 6. A shortened reply keeps the exact number of conflicts and never looks like a clearance.
-7. Work that the server has confirmed stays on record until someone closes it, whatever crashes, and however datagrams are repeated or delayed.
+7. Work that the server has confirmed stays on record until someone closes it, whatever crashes, and however datagrams are repeated or delayed. A CLOSE means whatever is open under its id when it first arrives.
 8. No wall earns me a clearance when there's grating on both sides of it within reach of both jobs, whichever job is proposed first.
 9. While the server runs, work that it has called overdue is never treated as on time again.
 10. However many jobs are open, they never take the room that's kept for breakdowns.
@@ -29,14 +21,14 @@ SPEC.md is a brief, so the rest were decided here. Where there was a choice, it 
 - A job exactly at a rule's distance or height clashes. A job that stands on a wall's line isn't shielded by it.
 - Each wall counts alone, so the corner of a room is an end that a hazard can get around. Walls don't shield from one deck to another.
 - An open job that breaks several clash rules is one conflict, under the first of them in the site file.
-- Shortages are listed first, and then clashes by id. Each page is worked out afresh, so start again if work may have been opened or closed, or become overdue, between pages.
+- Shortages are listed first, and then clashes by id.
 - A CHECK of hours that have ended is refused. An OPEN or an OUT of them is recorded as overdue, and its window is sought from now.
 - A CHECK has no id, so it counts the job itself if that's already open. To ask again about open work, repeat its OPEN, with its units in any order.
 - An id is never used again, and open work can't be edited. To extend or move a job, open it under a new id, and then close the old one.
 - A CLOSE that was refused as `unknown-id` is remembered by its supervisor, tag and id. If work is opened under that id later, a copy gets `stale-close`, and closing takes a new tag.
 - A job that disables equipment is still a job, so only OUT can use the room that's kept for breakdowns.
 - Closed jobs and outages are kept, with who opened and closed them. If a request is repeated, that's whoever sent it first.
-- A folder with other files in it, or whose register files have been emptied, has no register. One that's partly damaged still has one, so `--new` never replaces it.
+- A folder that only has other files, or whose register files have been emptied, has no register. One that's partly damaged still has one, so `--new` never replaces it.
 - The server won't start if the site file no longer has the kind, place or equipment of some open work. Close that work under the old file first.
 - A request that's malformed, or that the site doesn't know, gets its own error even while the clock is behind. Otherwise `clock-behind` comes first, even for a repeat or for hours that have ended.
 - AS-OF shows whole seconds, so a clock that goes back within that second isn't behind it. Advice is then for the later time.

@@ -24,7 +24,7 @@ The second reply is this, with the server's own time:
     CLASH W-1 rule=sparks kind=welding deck=main at=20.00,20.00 from=2030-05-01T08:00:00Z to=2030-05-01T12:00:00Z
     END
 
-TOKENS has a `name:token` pair for each supervisor, with commas between. Make each token from 16 random bytes, since guesses aren't slowed down. Nothing is encrypted or signed, so run the server on a private network or a VPN.
+TOKENS has a `name:token` pair for each supervisor, with commas between. Make each token from 16 random bytes, since guesses aren't slowed down.
 
 `--new` creates the register, so give it at the first start only. The server refuses to start without it where there's no register, as with a mistyped `--data` or a disk that isn't mounted, and with it where there is one. Both refusals exit with 2, and create or change nothing. There's no need to set the DATA_THERE that the first start's log mentions.
 
@@ -87,6 +87,15 @@ site.example.json shows every field. Lengths are in metres, and all decks share 
 - An **equipment rule** keeps `min_available` of its `units` in service. It binds all work, or with `during`, the jobs of those kinds and any work that disables a unit while one is active.
 - The optional list **`equipment`** names the site's units. With it, a rule that names any other is a mistake, and without it a misspelled unit goes unnoticed. It changes nothing else, so a request can still only name units that some rule counts.
 
+## Limits
+- **The server only knows what handhelds tell it,** by OPEN, OUT and CLOSE. Work that conflicts is still recorded, so `RECORDED` isn't a clearance.
+- **CLOSE names only an id,** and closes whatever is open under it when it first arrives. A mistyped id can close someone else's work, and so can a CLOSE that's held up until other work has taken its id. Any supervisor may close any work.
+- **Pages aren't tied together.** If work is opened, closed or becomes overdue between two pages, a conflict may be on neither, even with the same count. Start again if that may have happened.
+- **Closed work stays in memory** for good, at up to 2 KB each. Once memory or disk is full, new jobs get `not-saved`, and so do OUT and CLOSE if the reserve runs out.
+- **Windows leave no margin,** since work is expected to end on time. They never depend on overdue work ending.
+- **An opening counts if it's within the distance of both jobs,** whether it's a grating, a deck's edge or a wall's end. The length of the path through it isn't measured, and wind and ventilation aren't modelled.
+- **Nothing is encrypted or signed,** so run the server on a private network or a VPN.
+
 ## What's proved
 The proofs cover the calls that return. They rely on Stet's store, and on its check of a token, working as documented.
 
@@ -107,8 +116,8 @@ The proofs cover the calls that return. They rely on Stet's store, and on its ch
 - Advice is only given on work whose kind, place and equipment the site knows.
 - CHECK, OPEN and OUT advise on the work that was sent, against all the other work that's open on disk. OPEN and OUT read that after their own work is saved.
 - A reply with advice begins with `CLEAR` exactly when there are no conflicts, and otherwise with `CONFLICTS` and their exact number, whatever is left out. No other reply begins with `CLEAR`. It's sent unaltered, and only to whoever asked.
-- Nothing is recorded, and no advice is given, until the clock has passed its check. That refuses just the readings that are earlier than the second of the last advice, or than the recording of some open work. CLOSE doesn't make that check.
-- The time that advice is for never goes back while the server runs, so work that was overdue stays so.
+- No work is recorded, and no advice is given, until the clock has passed its check. That refuses just the readings that are earlier than the second of the last advice, or than the recording of some open work. CLOSE doesn't make that check.
+- Advice takes its time from a record that can only move forward, so work that was overdue stays so. That one such record lasts for as long as the server runs is only tested.
 - Work is only confirmed as recorded or closed once the store has said that the change is saved.
 - Closing work and recording an outage may use the memory and disk that the store keeps in reserve. Recording a job may not.
 
@@ -129,6 +138,6 @@ The proofs cover the calls that return. They rely on Stet's store, and on its ch
 
 OUT and CLOSE have been tried by hand with the memory full, but never with a real disk that's full.
 
-src/runs.tests compares every reply with a plain model, over random runs of requests, passing time and restarts on the example site. src/layouts.tests compares the clash rules with another, on random sites. Neither the proofs nor the models show that the rules match how a real hazard spreads.
+src/runs.tests compares every reply with a plain model, over random runs of requests, a clock that moves both ways, and restarts on the example site. src/layouts.tests compares the clash rules with another, on random sites. Neither the proofs nor the models show that the rules match how a real hazard spreads.
 
-With the register full at 2,000 permits, a check took under 1 ms. It took 0.35 s when every one of them disabled 32 units.
+With 2,000 jobs open, a check took under 1 ms. It took 0.12 s with 2,200 permits that each disabled 32 units.
