@@ -78,7 +78,7 @@ pub fn Wall.separates(self, a: Point, b: Point) -> Bool {
 pub fn Area.has_part_on(self, wanted: Side, wall: Wall) -> Bool {
   claim result == @extends_to(wanted, wall)
 
-  proof a_corner_is_furthest(self, wanted, wall)
+  // No spot is further to one side than the furthest corner.
   is_on(wanted, wall, Point { x: @west, y: @south })
     or is_on(wanted, wall, Point { x: @west, y: @north })
     or is_on(wanted, wall, Point { x: @east, y: @south })

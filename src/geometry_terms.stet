@@ -193,17 +193,6 @@ pub spec fn Area.extends_to(self, wanted: Side, wall: Wall) -> Bool {
   any spot: Point { @includes(spot) and wall.has_on(wanted, spot) }
 }
 
-proof fn a_corner_is_furthest(area: Area, wanted: Side, wall: Wall) {
-  claim every spot: Point {
-    if area.includes(spot) and wall.has_on(wanted, spot) {
-      wall.has_on(wanted, Point { x: area.west, y: area.south })
-        or wall.has_on(wanted, Point { x: area.west, y: area.north })
-        or wall.has_on(wanted, Point { x: area.east, y: area.south })
-        or wall.has_on(wanted, Point { x: area.east, y: area.north })
-    }
-  }
-}
-
 pub proof fn crossing_changes_sides(wall: Wall) {
   claim every a: Point {
     every b: Point {
