@@ -808,3 +808,11 @@ test "the server won't start on a rule whose unit is misspelled" {
     expect ask("CHECK {welding} {morning}") == ["CONFLICTS q 1", window_at_noon, shortage, "END"]
   })
 }
+
+test "a reply that's held up for some seconds is still sent" {
+  fault = "slow(Udp.reply, 1, {each(2s, 5s, 9s)})"
+  with_server(() => {
+    reply = simulate(replay: fault, () => send_patiently("OPEN id=W-1 {welding} {morning}"))
+    expect reply.starts_with("CLEAR q\nRECORDED W-1\n")
+  })
+}
