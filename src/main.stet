@@ -29,8 +29,9 @@ const max_requests_at_once = 64
 // take longer.
 const request_timeout = 4s
 
-// A reply has time of its own, so that a request that ran out of time is still answered.
-const reply_timeout = 1s
+// A reply has time of its own, so that a request that ran out of time is still answered. This
+// is as long as UDP's own calls may take.
+const reply_timeout = 10s
 
 const journal_header_size = 64
 
