@@ -16,12 +16,13 @@ fn arguments(data: Str = "data") -> List<Text> {
   ["--listen", "127.0.0.1:8090", "--site", "site.json", "--data", data]
 }
 
-// The server hasn't been started, and has no register.
-fn with_machine(scenario: fn()) {
+// The machine has no register, unless the server is started at once to create one.
+fn with_machine(autostart: Bool, scenario: fn()) {
+  settings = arguments() + ["--new", "TOKENS=ann:{token}"]
   scenarios.run(
     main,
-    autostart: false,
-    settings: ["TOKENS=ann:{token}"],
+    autostart: autostart,
+    settings: settings.map(setting => setting[..]),
     files: [("site.json", site_file)],
     scenario,
   )
@@ -29,8 +30,7 @@ fn with_machine(scenario: fn()) {
 
 // Later starts repeat the last arguments, so those mustn't have --new.
 fn with_server(scenario: fn()) {
-  with_machine(() => {
-    start(arguments() + ["--new"])
+  with_machine(autostart: true, () => {
     start(arguments())
     scenario()
   })
@@ -734,7 +734,7 @@ test "whichever of the register's files are lost, the server never starts withou
 }
 
 test "a register is only created with --new, which is refused once there is one" {
-  with_machine(() => {
+  with_machine(autostart: false, () => {
     if each(false, true) { write_file("data/notes.txt", "This isn't a register.") }
     first = checkpoint()
     for _ in 0..2 { start(arguments()) }
@@ -756,7 +756,7 @@ test "a register is only created with --new, which is refused once there is one"
 }
 
 test "whatever fails in the first start, the server can be started with or else without --new" {
-  with_machine(() => {
+  with_machine(autostart: false, () => {
     first = checkpoint()
     simulate(() => start(arguments() + ["--new"]))
 
