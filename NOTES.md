@@ -14,6 +14,9 @@ None.
 8. No wall earns me a clearance when there's grating on both sides of it within reach of both jobs, whichever job is proposed first.
 9. While the server runs, work that it has called overdue is never treated as on time again.
 10. However many jobs are open, they never take the room that's kept for breakdowns.
+11. Paging through the board shows me each permit exactly once if it's open and matches throughout, whatever is opened or closed between pages.
+12. The board and SHOW give a permit just the conflicts that repeating its OPEN or OUT would, whatever the filters.
+13. A shortened board keeps its exact counts and never looks complete, and no board looks like a clearance.
 
 ## Other rules
 - While a rule with no `during` is short of equipment, all work conflicts with it, even the repair.
@@ -23,14 +26,20 @@ None.
 - An open job that breaks several clash rules is one conflict, under the first of them in the site file.
 - Shortages are listed first, and then clashes by id.
 - A CHECK of hours that have ended is refused. An OPEN or an OUT of them is recorded as overdue, and its window is sought from now.
-- A CHECK has no id, so it counts the job itself if that's already open. To ask again about open work, repeat its OPEN, with its units in any order.
+- A CHECK has no id, so it counts the job itself if that's already open. To ask again about open work, SHOW it, or repeat its OPEN with its units in any order.
 - An id is never used again, and open work can't be edited. To extend or move a job, open it under a new id, and then close the old one.
 - A CLOSE that was refused as `unknown-id` is remembered by its supervisor, tag and id. If work is opened under that id later, a copy gets `stale-close`, and closing takes a new tag.
 - A job that disables equipment is still a job, so only OUT can use the room that's kept for breakdowns.
 - Closed jobs and outages are kept, with who opened and closed them. If a request is repeated, that's whoever sent it first.
 - A folder that only has other files, or whose register files have been emptied, has no register. One that's partly damaged still has one, so `--new` never replaces it.
 - The server won't start if the site file no longer has the kind, place or equipment of some open work. Close that work under the old file first.
-- A request that's malformed, or that the site doesn't know, gets its own error even while the clock is behind. Otherwise `clock-behind` comes first, even for a repeat or for hours that have ended.
+- A request that's malformed, or that the site doesn't know, gets its own error even while the clock is behind. Otherwise `clock-behind` comes first, even for a repeat, for hours that have ended, or for a SHOW of an unknown id.
 - AS-OF shows whole seconds, so a clock that goes back within that second isn't behind it. Advice is then for the later time.
 - If the clock is set back while an OPEN or an OUT is being saved, the work is still confirmed, with advice for the latest time that the server has used.
 - `not-saved` is about that one request. An earlier copy of it may be on record.
+- A permit has to be all that `only` names, so `only=mine,overdue` is my overdue work. A word may be repeated.
+- LIST knows a unit just if CHECK does, which is when some rule counts it. With several unknown names, the error is for the unit, then the kind, then the deck.
+- Ids and units are sorted by their bytes, so `W-10` comes before `W-2`, and `Z` before `a`.
+- In a supervisor's name, the spaces and control characters are Unicode's, and include the marks that change the direction of text. They're replaced before the name is cut. Two supervisors may be shown alike, but `mine` tells them apart.
+- A SHOW of closed work or of an unknown id has no AS-OF, so it doesn't hold the clock. Closed work ignores `skip`.
+- HISTORY has what the server's clock read, so work that was closed while the clock was behind may seem to have been closed before it was opened.
