@@ -56,12 +56,19 @@ fn run(site: Site, supervisor: Str, tag: Name, command: Command) -> Text {
   // **All the open work.** Advice is on the work that was asked about, against everything else
   // that's on disk.
   claim before advise(used_site, _, work, _) {
-    used_site == site and command.work() == work and site.refusal(work) is none
+    used_site == site
+      and site.refusal(work) is none
+      and if command is :show(id, _) {
+        last State.open_permits returned all
+          and all.any(permit => permit.id == id and permit.work == work)
+      } else {
+        command.work() == work
+      }
   }
 
   claim before advise(_, open, _, _) {
     last State.open_permits returned all
-      and open == all.filter(permit => command.opens() != permit.id)
+      and open == all.filter(permit => command.subject() != permit.id)
   }
 
   claim before State.open_permits(listed) {
@@ -70,7 +77,7 @@ fn run(site: Site, supervisor: Str, tag: Name, command: Command) -> Text {
 
   // Work is saved before the register is read, so of two jobs opened at once, one sees the other.
   claim before Database<State>.state(_) {
-    command is :check(_, _) or Database<State>.change returned _
+    command.opens() is none or Database<State>.change returned _
   }
 
   // **The time.** Nothing is advised on or recorded while the clock is behind, and no advice is for
@@ -92,6 +99,14 @@ fn run(site: Site, supervisor: Str, tag: Name, command: Command) -> Text {
     recorded is none or (Database<State>.change returned _ and State.record returned _)
   }
 
+  claim before reply.shown(used_tag, permit, advice, _) {
+    used_tag == tag
+      and command.subject() == permit.id
+      and last State.open_permits returned all
+      and all.has(permit)
+      and last advise returned advice
+  }
+
   claim before reply.closed(used_tag, id) {
     used_tag == tag
       and command == :close(id)
@@ -110,7 +125,9 @@ fn run(site: Site, supervisor: Str, tag: Name, command: Command) -> Text {
   }
 
   claim if succeeds {
-    last reply.advised returned result or last reply.closed returned result
+    last reply.advised returned result
+      or last reply.closed returned result
+      or last reply.shown returned result
   }
 
   // **Entries.** Only what was asked for is entered, under the name of the supervisor who asked.
@@ -166,5 +183,17 @@ fn run(site: Site, supervisor: Str, tag: Name, command: Command) -> Text {
       if outcome is some(refusal) { fail refusal }
       reply.closed(tag, id)
     }
+    :show(id, skip) => show(site, tag, id, skip)
   }
+}
+
+fn show(site: Site, tag: Name, id: Name, skip: Size) -> Text {
+  register = database.state()
+  reading = Clock.now()
+  register.check_clock(reading, AdviceTime.latest())
+  open = register.open_permits()
+  shown = open.first_where(permit => permit.id == id) else fail Refusal.unknown_id
+  if site.refusal(shown.work) is some(refusal) { fail refusal }
+  others = open.filter(permit => permit.id != id)
+  reply.shown(tag, shown, advise(site, others, shown.work, AdviceTime.advance(reading)), skip)
 }

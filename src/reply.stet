@@ -4,6 +4,7 @@ import ./advice { Advice, Clash, Conflict, Shortage }
 import ./hours { Hours }
 import ./names { Name }
 import ./refusal { Refusal }
+import ./work { Job, Permit }
 
 // A datagram of this size crosses any ordinary network in one piece.
 const max_reply_size = 1_200
@@ -11,7 +12,8 @@ const max_reply_size = 1_200
 // Enough for a MORE line and the END line.
 const max_ending_size = 64
 
-const max_causes_shown = 5
+const max_names_shown = 5
+const max_supervisor_size = 32
 
 pub fn refused(tag: Name, refusal: Refusal) -> Text { "ERROR {tag} {refusal.words()}\nEND\n" }
 
@@ -21,28 +23,42 @@ pub fn closed(tag: Name, id: Name) -> Text {
   "CLOSED {tag} {id}\nEND\n"
 }
 
-// `recorded` is the id that the work was saved under, if it was. The first `skip` conflicts aren't
-// listed. The count comes first, so that it survives even a handheld's small buffer.
+// `recorded` is the id that the work was saved under, if it was.
 pub fn advised(tag: Name, advice: Advice, recorded: Name?, skip: Size) -> Text {
-  // **Shortening.** Whatever is left out, a reply begins with the right verdict and the exact
-  // count.
-  claim result.starts_with("CLEAR") == advice.conflicts.is_empty()
-  claim if advice.conflicts.is_empty() {
-    result.starts_with("CLEAR {tag}\n")
-  } else {
-    result.starts_with("CONFLICTS {tag} {advice.conflicts.size}\n")
-  }
+  claim has_verdict(result, tag, advice)
 
+  receipt = if recorded is some(id) { "RECORDED {id}\n" } else { "" }
+  advice_page(tag, advice, receipt, skip)
+}
+
+pub fn shown(tag: Name, permit: Permit, advice: Advice, skip: Size) -> Text {
+  claim has_verdict(result, tag, advice)
+
+  advice_page(tag, advice, open_line(permit, advice.conflicts.size, advice.as_of), skip)
+}
+
+// **Shortening.** Whatever is left out, advice begins with the right verdict and the exact count.
+spec fn has_verdict(reply: Str, tag: Name, advice: Advice) -> Bool {
+  reply.starts_with("CLEAR") == advice.conflicts.is_empty()
+    and if advice.conflicts.is_empty() {
+      reply.starts_with("CLEAR {tag}\n")
+    } else {
+      reply.starts_with("CONFLICTS {tag} {advice.conflicts.size}\n")
+    }
+}
+
+// `subject` is any line that says which permit the advice is on. The first `skip` conflicts aren't
+// listed. The count comes first, so that it survives even a handheld's small buffer.
+fn advice_page(tag: Name, advice: Advice, subject: Str, skip: Size) -> Text {
   count = advice.conflicts.size
   verdict = if count == 0 { "CLEAR {tag}\n" } else { "CONFLICTS {tag} {count}\n" }
-  head = verdict + summary(advice, recorded)
+  head = verdict + subject + summary(advice)
   head + listing(advice, skip, room: max_reply_size - head.size - max_ending_size) + "END\n"
 }
 
-fn summary(advice: Advice, recorded: Name?) -> Text {
-  receipt = if recorded is some(id) { "RECORDED {id}\n" } else { "" }
+fn summary(advice: Advice) -> Text {
   window = if advice.window is some(hours) { period(hours) } else { "none" }
-  "{receipt}AS-OF {timestamp(advice.as_of.round_down(1s))}\nWINDOW {window}\n"
+  "AS-OF {to_the_second(advice.as_of)}\nWINDOW {window}\n"
 }
 
 // Lists the conflicts that fit in `room` bytes, and then says how to ask for the rest.
@@ -70,21 +86,54 @@ fn conflict_line(conflict: Conflict, now: Moment) -> Text {
 fn shortage_line(shortage: Shortage) -> Text {
   Shortage { rule, required, available, at, causes } = shortage
   var line = "SHORT {rule} available={available} required={required} from={timestamp(at)}"
-  if not causes.is_empty() {
-    line += " with={causes.first_items(max_causes_shown).join(",")}"
-  }
-
-  if causes.size > max_causes_shown { line += ",+{causes.size - max_causes_shown}" }
+  if not causes.is_empty() { line += " with={first_few(causes)}" }
   line + "\n"
 }
 
 fn clash_line(clash: Clash, now: Moment) -> Text {
   Clash { id, rule, job, hours } = clash
-  place = "deck={job.deck} at={job.at.x},{job.at.y}"
-  mark = if hours.have_ended(now) { " overdue" } else { "" }
-  "CLASH {id} rule={rule} kind={job.kind} {place} {period(hours)}{mark}\n"
+  "CLASH {id} rule={rule} {job_fields(job)} {period(hours)}{overdue_mark(hours, now)}\n"
+}
+
+fn open_line(permit: Permit, conflicts: Int, now: Moment) -> Text {
+  "{description(permit)} conflicts={conflicts}{overdue_mark(permit.work.hours, now)}\n"
+}
+
+fn description(permit: Permit) -> Text {
+  Permit { id, by, work } = permit
+  var text = match work.job {
+    some(job) => "JOB {id} by={supervisor_word(by)} {job_fields(job)} {period(work.hours)}"
+    none => "OUTAGE {id} by={supervisor_word(by)} {period(work.hours)}"
+  }
+
+  units = Set.of(work.disables).keys().sorted()
+  if not units.is_empty() { text += " disables={first_few(units)}" }
+  text
+}
+
+// Unlike a Name, a supervisor's name may be any text, which could pass for other fields or lines.
+fn supervisor_word(name: Str) -> Text {
+  var word = ""
+  for char in name.chars {
+    word.push_char(if char.is_space() or char.is_unsafe_to_print() { '_' } else { char })
+  }
+
+  word.first_bytes(max_supervisor_size)
+}
+
+fn first_few(names: [Name]) -> Text {
+  listed = names.first_items(max_names_shown).join(",")
+  if names.size > max_names_shown { "{listed},+{names.size - max_names_shown}" } else { listed }
+}
+
+fn job_fields(job: Job) -> Text { "kind={job.kind} deck={job.deck} at={job.at.x},{job.at.y}" }
+
+fn overdue_mark(hours: Hours, now: Moment) -> Text {
+  if hours.have_ended(now) { " overdue" } else { "" }
 }
 
 fn period(hours: Hours) -> Text { "from={timestamp(hours.start)} to={timestamp(hours.end)}" }
+
+fn to_the_second(moment: Moment) -> Text { timestamp(moment.round_down(1s)) }
 
 fn timestamp(moment: Moment) -> Text { "{time.Timestamp.of(moment)}" }

@@ -12,6 +12,7 @@ pub type Command =
   | check(work: Work, skip: Size)
   | open(id: Name, work: Work, skip: Size)
   | close(id: Name)
+  | show(id: Name, skip: Size)
 
 pub spec fn Command.work(self) -> Work? {
   if self is :check(work, _) | :open(_, work, _) { work } else { none }
@@ -22,6 +23,11 @@ pub spec fn Command.opens(self) -> Name? {
   if self is :open(id, _, _) { id } else { none }
 }
 
+// The permit that its advice is about, which can't conflict with itself.
+pub spec fn Command.subject(self) -> Name? {
+  if self is :open(id, _, _) | :show(id, _) { id } else { none }
+}
+
 pub fn parse(words: [Str]) -> Command fails Refusal {
   verb = words.first() else fail :bad_request
   var fields = Fields.parse(words[1..])
@@ -30,6 +36,7 @@ pub fn parse(words: [Str]) -> Command fails Refusal {
     "OPEN" => :open(fields.required("id", read_name), fields.work(), fields.skip())
     "OUT" => :open(fields.required("id", read_name), fields.outage(), fields.skip())
     "CLOSE" => :close(fields.required("id", read_name))
+    "SHOW" => :show(fields.required("id", read_name), fields.skip())
     else => fail :bad_request
   }
 

@@ -37,5 +37,5 @@ pub fn outage(start: Int, end: Int, disables: List<Name>) -> Work {
 
 // Gives them the ids W-0, W-1 and so on.
 pub fn permits(open: [Work]) -> List<Permit> {
-  List.filled_by(open.size, index => Permit { id: "W-{index}", work: open[index] })
+  List.filled_by(open.size, index => Permit { id: "W-{index}", by: "ann", work: open[index] })
 }

@@ -61,7 +61,7 @@ pub State is saved_state.Stored {
 pub fn State.open_permits(self) -> List<Permit> {
   // It has all the open work, once each, and nothing else.
   claim result.size == @open.size()
-  claim every permit in result { @open.row(permit.id)?.work == permit.work }
+  claim every permit in result { @has_open(permit) }
   claim every id: Name {
     @open.row(id) is none or result.any(permit => permit.id == id)
   }
@@ -69,15 +69,20 @@ pub fn State.open_permits(self) -> List<Permit> {
   var permits = List<Permit>()
   for row in @open.all() {
     invariant permits.size + _rest.rows_left().size() == @open.size()
-    invariant every permit in permits { @open.row(permit.id)?.work == permit.work }
+    invariant every permit in permits { @has_open(permit) }
     invariant every id: Name {
       @open.row(id) is none or _rest.rows_left().has(id) or permits.any(permit => permit.id == id)
     }
 
-    permits.push(Permit { id: row.key(), work: row.value().work })
+    Open { work, opened } = row.value()
+    permits.push(Permit { id: row.key(), by: opened.by, work })
   }
 
   permits
+}
+
+spec fn State.has_open(self, permit: Permit) -> Bool {
+  @open.row(permit.id) is some(row) and row.work == permit.work and row.opened.by == permit.by
 }
 
 // AS-OF shows whole seconds, so the clock only has to reach the second of the last advice.

@@ -18,5 +18,5 @@ pub fn Work.is_same_as(self, other: Work) -> Bool {
   @job == other.job and @hours == other.hours and Set.of(@disables) == Set.of(other.disables)
 }
 
-// Work that has been recorded, and not yet closed.
-pub data Permit { id: Name, work: Work }
+// Work that has been recorded. `by` is the supervisor who first opened it.
+pub data Permit { id: Name, by: Text, work: Work }

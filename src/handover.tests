@@ -1,0 +1,125 @@
+// These tests send LIST and SHOW to the real main, on a simulated network, disk and clock.
+import time
+import server/scenarios { move_clock, start, udp_connect_to, write_bytes }
+import ./main
+import ./samples { site_file }
+
+with scenarios
+
+table Supervisor | full_name: Str | token: Str {
+  ann            | "ann"          | "0123456789abcdef0123456789abcdef"
+  bo             | "bo"           | "fedcba9876543210fedcba9876543210"
+}
+
+// The clock starts at 07:00, and later starts don't have --new.
+fn with_server(scenario: fn()) {
+  arguments: List<Text> = ["--listen", "127.0.0.1:8090", "--site", "site.json", "--data", "data"]
+  scenarios.run(
+    main.main,
+    autostart: false,
+    settings: ["TOKENS={Supervisor.all.map(it => "{it.full_name}:{it.token}").join(",")}"],
+    files: [("site.json", site_file)],
+    () => {
+      start(arguments + ["--new"])
+      start(arguments)
+      set_clock("07:00")
+      scenario()
+    },
+  )
+}
+
+fn set_clock(time_of_day: Str) {
+  wanted = time.parse("2030-05-01T{time_of_day}:00Z") else panic("that's a time")
+
+  // The clock moves by whole milliseconds, and mustn't stop just short.
+  move_clock(wanted - Clock.now().round_down(1ms))
+}
+
+// Returns the reply, which is empty if there wasn't one.
+fn send_datagram(handheld: Str, text: Str) -> Text {
+  udp_connect_to(handheld, 8090)
+  write_bytes(handheld, text, 10s).bytes().utf8_lossy()
+}
+
+// Returns the reply's lines before END.
+fn ask(command: Str, by: Supervisor = :ann, handheld: Str = "handheld") -> List<Text> {
+  reply = send_datagram(handheld, "{by.token} q {command}")
+  expect reply.size <= 1_200 and reply.ends_with("\nEND\n")
+  reply.trim_suffix("END\n").lines().map(line => "{line}")
+}
+
+const morning = "from=2030-05-01T08:00:00Z to=2030-05-01T12:00:00Z"
+const afternoon = "from=2030-05-01T13:00:00Z to=2030-05-01T17:00:00Z"
+const all_day = "from=2030-05-01T08:00:00Z to=2030-05-01T17:00:00Z"
+const welding = "kind=welding deck=main at=20.00,20.00"
+const pipe_opening = "kind=pipe-opening deck=cellar at=25.00,20.00"
+
+const p1 = "JOB P-1 by=bo {pipe_opening} {afternoon}"
+const w1 = "JOB W-1 by=ann {welding} {morning}"
+const x1 = "OUTAGE X-1 by=bo {all_day} disables=FP-A"
+
+fn send_shift() {
+  expect ask("OPEN id=W-1 {welding} {morning}")[0] == "CLEAR q"
+  expect ask("OPEN id=P-1 {pipe_opening} {afternoon}", :bo)[0] == "CLEAR q"
+  expect ask("OUT id=X-1 disables=FP-A {all_day}", :bo)[0] == "CLEAR q"
+}
+
+test "SHOW finds that cleared work has come into conflict, and then that it's clear again" {
+  with_server(() => {
+    send_shift()
+    set_clock("12:30")
+    as_of = "AS-OF 2030-05-01T12:30:00Z"
+    expect ask("SHOW id=P-1") == [
+      "CONFLICTS q 1",
+      "{p1} conflicts=1",
+      as_of,
+      "WINDOW none",
+      "CLASH W-1 rule=sparks {welding} {morning} overdue",
+    ]
+    expect ask("SHOW id=W-1", :bo)[..2] == ["CONFLICTS q 1", "{w1} conflicts=1 overdue"]
+    expect ask("SHOW id=X-1") == ["CLEAR q", "{x1} conflicts=0", as_of, "WINDOW {all_day}"]
+
+    set_clock("12:40")
+    expect ask("CLOSE id=W-1", :bo) == ["CLOSED q W-1"]
+    expect ask("SHOW id=P-1")
+      == ["CLEAR q", "{p1} conflicts=0", "AS-OF 2030-05-01T12:40:00Z", "WINDOW {afternoon}"]
+  })
+}
+
+test "a long SHOW is shortened, and the rest can be asked for" {
+  with_server(() => {
+    for number in 10..22 { _ = ask("OPEN id=W-{number} {welding} {afternoon}") }
+    _ = ask("OPEN id=P-1 {pipe_opening} {afternoon}", :bo)
+
+    first = ask("SHOW id=P-1")
+    expect first[..2] == ["CONFLICTS q 12", "{p1} conflicts=12"] and first.last() == "MORE 4 skip=8"
+    rest = ask("SHOW id=P-1 skip=8")
+    expect rest[..4] == first[..4] and rest[4].starts_with("CLASH W-18 ") and rest.size == 8
+  })
+}
+
+test "a SHOW needs a token, and an id that has been recorded" {
+  with_server(() => {
+    expect ask("SHOW") == ["ERROR q missing id"]
+    expect ask("SHOW id=W-1") == ["ERROR q unknown-id"]
+    send_shift()
+    expect send_datagram("eve", "{Supervisor.ann.token}0 q SHOW id=W-1") == ""
+
+    // A refused SHOW isn't remembered, as a refused CLOSE would be.
+    expect ask("CLOSE id=W-1") == ["CLOSED q W-1"]
+  })
+}
+
+test "SHOW's AS-OF holds the clock, but a refusal doesn't" {
+  with_server(() => {
+    send_shift()
+    set_clock("12:30")
+    expect ask("SHOW id=W-9") == ["ERROR q unknown-id"]
+    set_clock("11:30")
+    expect ask("SHOW id=P-1")[0] == "CLEAR q"
+    set_clock("11:29")
+    for command in ["SHOW id=P-1", "SHOW id=W-9", "CHECK {pipe_opening} {afternoon}"] {
+      expect ask(command) == ["ERROR q clock-behind"]
+    }
+  })
+}
