@@ -114,6 +114,17 @@ fn run(site: Site, supervisor: Str, tag: Name, command: Command) -> Text {
       and State.close returned none
   }
 
+  claim before reply.history(used_tag, record) {
+    used_tag == tag
+      and command is :show(id, _)
+      and last State.closed_permit(_, sought) returned some(record)
+      and sought == id
+  }
+
+  claim before State.closed_permit(searched, _) {
+    last Database<State>.state returned register and identical(searched, register.value)
+  }
+
   // The store also reports success for a change that it was told to discard.
   claim Tx.rollback never called and Tx.dry_run never called
 
@@ -128,6 +139,7 @@ fn run(site: Site, supervisor: Str, tag: Name, command: Command) -> Text {
     last reply.advised returned result
       or last reply.closed returned result
       or last reply.shown returned result
+      or last reply.history returned result
   }
 
   // **Entries.** Only what was asked for is entered, under the name of the supervisor who asked.
@@ -188,7 +200,12 @@ fn run(site: Site, supervisor: Str, tag: Name, command: Command) -> Text {
 }
 
 fn show(site: Site, tag: Name, id: Name, skip: Size) -> Text {
+  // Closed work is shown whatever the clock reads.
+  claim before State.check_clock(_, _, _) { State.closed_permit returned none }
+
   register = database.state()
+  if register.closed_permit(id) is some(record) { return reply.history(tag, record) }
+
   reading = Clock.now()
   register.check_clock(reading, AdviceTime.latest())
   open = register.open_permits()

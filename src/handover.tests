@@ -1,6 +1,6 @@
 // These tests send LIST and SHOW to the real main, on a simulated network, disk and clock.
 import time
-import server/scenarios { move_clock, start, udp_connect_to, write_bytes }
+import server/scenarios { move_clock, start, udp_connect_to, write_bytes, write_file }
 import ./main
 import ./samples { site_file }
 
@@ -9,6 +9,7 @@ with scenarios
 table Supervisor | full_name: Str | token: Str {
   ann            | "ann"          | "0123456789abcdef0123456789abcdef"
   bo             | "bo"           | "fedcba9876543210fedcba9876543210"
+  ase            | "Åse Berg"     | "00112233445566778899aabbccddeeff"
 }
 
 // The clock starts at 07:00, and later starts don't have --new.
@@ -121,5 +122,48 @@ test "SHOW's AS-OF holds the clock, but a refusal doesn't" {
     for command in ["SHOW id=P-1", "SHOW id=W-9", "CHECK {pipe_opening} {afternoon}"] {
       expect ask(command) == ["ERROR q clock-behind"]
     }
+  })
+}
+
+test "SHOW gives the history of closed work, and the same after a restart" {
+  with_server(() => {
+    move_clock(700ms)
+    send_shift()
+    set_clock("12:40")
+    move_clock(700ms)
+    _ = ask("CLOSE id=W-1", :bo)
+    _ = ask("CLOSE id=W-1", :ann)
+    history = "HISTORY opened=2030-05-01T07:00:00Z closed=2030-05-01T12:40:00Z closed-by=bo"
+    expect ask("SHOW id=W-1") == ["CLOSED q W-1", w1, history]
+    start([])
+    expect ask("SHOW id=W-1{each("", " skip=3")}") == ["CLOSED q W-1", w1, history]
+  })
+}
+
+fn site_with_doors() -> List<u8> {
+  doors = `"D-1", "D-2", "D-3", "D-4", "D-5", "D-6", "D-7"`
+  rule = "\{ \"name\": \"doors\", \"units\": [{doors}], \"min_available\": 0 }"
+  site_file
+    .replace(`"equipment": [`, "\"equipment\": [{doors}, ")
+    .replace(`"equipment_rules": [`, "\"equipment_rules\": [{rule}, ")
+}
+
+const x2 = "OUTAGE X-2 by=Åse_Berg {morning} disables=D-1,D-2,D-3,D-4,D-5,+2"
+
+test "closed work is shown even if the site has changed, or the clock is behind" {
+  with_server(() => {
+    write_file("site.json", site_with_doors())
+    start([])
+    set_clock("07:00")
+    _ = ask("OUT id=X-2 disables=D-7,D-6,D-5,D-4,D-3,D-2,D-1 {morning}", :ase)
+    _ = ask("OPEN id=W-1 {welding} {morning}")
+    _ = ask("CLOSE id=X-2", :ase)
+
+    write_file("site.json", site_file)
+    start([])
+    set_clock("06:00")
+    expect ask("SHOW id=W-1") == ["ERROR q clock-behind"]
+    history = "HISTORY opened=2030-05-01T07:00:00Z closed=2030-05-01T07:00:00Z closed-by=Åse_Berg"
+    expect ask("SHOW id=X-2") == ["CLOSED q X-2", x2, history]
   })
 }

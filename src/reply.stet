@@ -4,7 +4,7 @@ import ./advice { Advice, Clash, Conflict, Shortage }
 import ./hours { Hours }
 import ./names { Name }
 import ./refusal { Refusal }
-import ./work { Job, Permit }
+import ./work { ClosedPermit, Job, Permit }
 
 // A datagram of this size crosses any ordinary network in one piece.
 const max_reply_size = 1_200
@@ -21,6 +21,15 @@ pub fn closed(tag: Name, id: Name) -> Text {
   claim not result.starts_with("CLEAR")
 
   "CLOSED {tag} {id}\nEND\n"
+}
+
+pub fn history(tag: Name, record: ClosedPermit) -> Text {
+  claim not result.starts_with("CLEAR")
+
+  ClosedPermit { permit, opened_at, closed_at, closed_by } = record
+  times = "opened={to_the_second(opened_at)} closed={to_the_second(closed_at)}"
+  "CLOSED {tag} {permit.id}\n{description(permit)}\n"
+    + "HISTORY {times} closed-by={supervisor_word(closed_by)}\nEND\n"
 }
 
 // `recorded` is the id that the work was saved under, if it was.

@@ -94,3 +94,10 @@ test "a permit's units are sorted and named once, and those after five are count
   work = Work { job: job_at("lifting", "main", 1, 2), hours: long_hours, disables }
   expect description(Permit { id: "L-1", by: "ann", work }).ends_with(ending)
 }
+
+test "the longest history fits" {
+  permit = longest_permit(long_name)
+  at = long_hours.end
+  record = ClosedPermit { permit, opened_at: at, closed_at: at, closed_by: permit.by }
+  expect history(long_name, record).size <= 1_200
+}

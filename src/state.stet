@@ -4,7 +4,7 @@ import server/store
 import ./names { Name }
 import ./refusal { Refusal }
 import ./timekeeping { ClockBehind }
-import ./work { Permit, Work }
+import ./work { ClosedPermit, Permit, Work }
 
 // New work is refused once this many permits of either sort are open. A busy platform has a few
 // hundred.
@@ -83,6 +83,19 @@ pub fn State.open_permits(self) -> List<Permit> {
 
 spec fn State.has_open(self, permit: Permit) -> Bool {
   @open.row(permit.id) is some(row) and row.work == permit.work and row.opened.by == permit.by
+}
+
+pub fn State.closed_permit(self, id: Name) -> ClosedPermit? {
+  claim result == @closed.row(id).map(row => ClosedPermit {
+    permit: Permit { id, by: row.opened.by, work: row.work },
+    opened_at: row.opened.at,
+    closed_at: row.closed.at,
+    closed_by: row.closed.by,
+  })
+
+  Closed { work, opened, closed } = try @closed.get(id)
+  permit = Permit { id, by: opened.by, work }
+  ClosedPermit { permit, opened_at: opened.at, closed_at: closed.at, closed_by: closed.by }
 }
 
 // AS-OF shows whole seconds, so the clock only has to reach the second of the last advice.

@@ -20,3 +20,5 @@ pub fn Work.is_same_as(self, other: Work) -> Bool {
 
 // Work that has been recorded. `by` is the supervisor who first opened it.
 pub data Permit { id: Name, by: Text, work: Work }
+
+pub data ClosedPermit { permit: Permit, opened_at: Moment, closed_at: Moment, closed_by: Text }
