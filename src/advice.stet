@@ -1,8 +1,8 @@
 // Checks a proposal against all the work that's open.
-part advice_terms, advice_order
+part advice_terms, advice_order, advice_counts
 
 import ./clashes { broken_rule, rule_against }
-import ./equipment { Supply, breaks_rule, in_service }
+import ./equipment { Shortfall, Supply, breaks_rule, in_service }
 import ./hours { Hours, Span, always, first_gap }
 import ./names { Name }
 import ./site { EquipmentRule, Site }

@@ -1,3 +1,4 @@
+import ./site { ClashRule }
 import ./samples { during, example_site, hour, maintenance, outage, permits, pipe_opening, welding }
 
 fn advice_on(proposal: Work, open: [Work], now: Int = 0) -> Advice {
@@ -81,4 +82,26 @@ test "a window can't go past the year 9999" {
   expect advice_on(welding(8, 12), [pipe_opening(0, last_hour - 4)]).window
     == during(last_hour - 4, last_hour)
   expect advice_on(welding(8, 12), [pipe_opening(0, last_hour - 3)]).window is none
+}
+
+fn counts_of(work: [Work], site: Site = example_site()) -> List<Int> {
+  open = permits(work)
+  count_conflicts(site, open, open, hour(0))
+}
+
+test "a rule for welding counts against the weld and the outages that meet it, and nothing else" {
+  open = [
+    welding(8, 12),
+    outage(8, 16, ["GD-1"]),
+    outage(11, 14, ["GD-2"]),
+    outage(12, 16, ["GD-2"]),
+    maintenance(8, 12, []),
+  ]
+  expect counts_of(open) == [1, 1, 1, 0, 0]
+}
+
+test "under a rule that keeps one kind of job apart, a permit isn't counted against itself" {
+  rule = ClashRule { name: "crowding", between: ["welding", "welding"], distance: 5 }
+  site = Site { ..example_site(), clash_rules: [rule] }
+  expect counts_of([welding(8, 12), welding(8, 12), welding(12, 13)], site) == [1, 1, 0]
 }

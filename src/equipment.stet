@@ -165,3 +165,25 @@ proof fn stays_the_same(supply: Supply, changes: [Moment], from: Moment, to: Mom
 
   claim supply.is_short(from) == supply.is_short(to)
 }
+
+// When the open work leaves one rule short. During a permit's own hours, it makes no difference
+// whether it's counted as the proposal or as open work, so one of these serves for every permit.
+pub type Shortfall {
+  rule: EquipmentRule,
+  spans: List<Span>,
+  spans_in_use: List<Span>,  // the parts of those when some open work needs the equipment
+}
+
+pub fn Shortfall.new(rule: EquipmentRule, open: [Permit], now: Moment) -> Shortfall {
+  outages = rule.units.map(unit => spans_where(open, now, work => work.disables.has(unit)))
+  supply = Supply { required: rule.min_available, outages, demand: [always] }
+  in_use = Supply { ..supply, demand: spans_where(open, now, work => rule.protects(work)) }
+  Shortfall { rule, spans: supply.short_spans(), spans_in_use: in_use.short_spans() }
+}
+
+// The work has to be some of the open work that this was made from.
+pub fn Shortfall.holds_up(self, work: Work, now: Moment) -> Bool {
+  active = work.hours.span(now)
+  if @rule.protects(work) { return @spans.any(span => span.overlaps(active)) }
+  @rule.is_affected_by(work) and @spans_in_use.any(span => span.overlaps(active))
+}

@@ -1,7 +1,7 @@
 // Compares the advice with a slow, plain model of site.example.json, which works in whole metres
 // and tries each hour in turn. The model calls none of the program's rules.
 import random
-import ./advice { Advice, advise }
+import ./advice { Advice, advise, count_conflicts }
 import ./geometry { Hundredths }
 import ./names { Name }
 import ./samples { during, example_site, hour, job_at, permits }
@@ -180,6 +180,25 @@ test "the conflicts and the window are the model's" (seed: u32) {
 
     start = first_clear_start(proposal, plans[1..], now)
     expect advice.window == start.map(at => during(at, at + proposal.end - proposal.start))
+  }
+}
+
+test "counted together, each permit has the conflicts that the model and its own advice give" (
+  seed: u32,
+) {
+  var rng = random.new(seed)
+  for _ in 0..4 {
+    count = rng.below(12)
+    plans = random_plans(edit rng, count)
+    now = rng.below(12)
+    open = permits(plans.map(work_of))
+    counts = count_conflicts(example_site(), open, open, hour(now))
+    expect counts.size == count
+    for index, plan in plans {
+      others = plans[..index] + plans[index + 1..]
+      expect counts[index] == conflicts_of(plan, others, now).size
+      expect counts[index] == advice_on(plan, others, now).conflicts.size
+    }
   }
 }
 
