@@ -6,6 +6,7 @@ import server/config
 import server/rules
 import server/saved_state { Database, Tx }
 import ./advice { advise }
+import ./board
 import ./names { Name }
 import ./refusal { Refusal }
 import ./reply
@@ -140,6 +141,7 @@ fn run(site: Site, supervisor: Str, tag: Name, command: Command) -> Text {
       or last reply.closed returned result
       or last reply.shown returned result
       or last reply.history returned result
+      or last reply.board_page returned result
   }
 
   // **Entries.** Only what was asked for is entered, under the name of the supervisor who asked.
@@ -196,6 +198,7 @@ fn run(site: Site, supervisor: Str, tag: Name, command: Command) -> Text {
       reply.closed(tag, id)
     }
     :show(id, skip) => show(site, tag, id, skip)
+    :list(after) => list(site, tag, after)
   }
 }
 
@@ -213,4 +216,12 @@ fn show(site: Site, tag: Name, id: Name, skip: Size) -> Text {
   if site.refusal(shown.work) is some(refusal) { fail refusal }
   others = open.filter(permit => permit.id != id)
   reply.shown(tag, shown, advise(site, others, shown.work, AdviceTime.advance(reading)), skip)
+}
+
+fn list(site: Site, tag: Name, after: Name?) -> Text {
+  register = database.state()
+  reading = Clock.now()
+  register.check_clock(reading, AdviceTime.latest())
+  now = AdviceTime.advance(reading)
+  reply.board_page(tag, board.draw(site, register.open_permits(), now), after)
 }

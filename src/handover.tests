@@ -167,3 +167,84 @@ test "closed work is shown even if the site has changed, or the clock is behind"
     expect ask("SHOW id=X-2") == ["CLOSED q X-2", x2, history]
   })
 }
+
+test "LIST shows the shift in order of id, with whoever first opened each permit" {
+  with_server(() => {
+    as_of = "AS-OF 2030-05-01T07:00:00Z"
+    expect ask("LIST") == ["BOARD q 0 overdue=0 in-conflict=0", as_of]
+    send_shift()
+    _ = ask("OPEN id=W-1 {welding} {morning}", :bo)
+    expect ask("LIST") == [
+      "BOARD q 3 overdue=0 in-conflict=0",
+      as_of,
+      "{p1} conflicts=0",
+      "{w1} conflicts=0",
+      "{x1} conflicts=0",
+    ]
+  })
+}
+
+fn open_maintenance(id: Str) {
+  expect ask("OPEN id={id} kind=maintenance deck=cellar at=90,50 {morning}")[0] == "CLEAR q"
+}
+
+fn ids_on(page: [Text]) -> List<Text> {
+  page.filter_map(line => if line.words().list() is ["JOB" | "OUTAGE", id, ..] { id } else { none })
+}
+
+test "paging lists each permit once, though work is opened and closed between pages" {
+  with_server(() => {
+    ids = List.filled_by(30, index => "M-{(index + 1).zero_pad(2)}")
+    for id in ids { open_maintenance(id) }
+
+    first = ask("LIST")
+    seen = ids_on(first).size
+    expect first[0] == "BOARD q 30 overdue=0 in-conflict=0"
+    expect seen > 2 and ids_on(first) == ids[..seen]
+    expect first.last() == "MORE {30 - seen} after={ids[seen - 1]}"
+
+    for id in [ids[0], ids[seen - 1]] { _ = ask("CLOSE id={id}") }
+    for id in ["A-1", "Z-1", "Z-2"] { open_maintenance(id) }
+
+    counts = "BOARD q 31 overdue=0 in-conflict=0"
+    wanted = ids[seen..] + ["Z-1", "Z-2"]
+    var rest = List<Text>()
+    while rest.size < wanted.size {
+      page = ask("LIST after={rest.last() else ids[seen - 1]}")
+      expect page[0] == counts and not ids_on(page).is_empty()
+      rest += ids_on(page)
+      left = wanted.size - rest.size
+      expect page.filter(line => line.starts_with("MORE"))
+        == if left > 0 { ["MORE {left} after={rest[rest.size - 1]}"] } else { [] }
+    }
+
+    expect rest == wanted
+    expect ask("LIST after=Z-2") == [counts, "AS-OF 2030-05-01T07:00:00Z"]
+  })
+}
+
+test "ids are listed in the order of their bytes, and `after` goes by the same order" {
+  ids: List<Text> = ["-", ".", "/", "0", "CLEAR", "W", "W-1", "W-10", "W-2", "Z", "_", "a"]
+  with_server(() => {
+    for id in ids.reversed() { _ = ask("OUT id={id} disables=GD-1 {morning}") }
+    for index, id in ids {
+      expect ids_on(ask("LIST after={id}")).first() == ids.get(index + 1)
+    }
+  })
+}
+
+test "a board's AS-OF holds the clock, and only closed work is shown while that's behind" {
+  with_server(() => {
+    send_shift()
+    _ = ask("CLOSE id=X-1")
+    set_clock("12:30")
+    _ = ask("LIST")
+    set_clock("11:30")
+    for command in ["LIST", "SHOW id=W-1", "SHOW id=W-9", "CHECK {pipe_opening} {afternoon}"] {
+      expect ask(command) == ["ERROR q clock-behind"]
+    }
+
+    history = "HISTORY opened=2030-05-01T07:00:00Z closed=2030-05-01T07:00:00Z closed-by=ann"
+    expect ask("SHOW id=X-1") == ["CLOSED q X-1", x1, history]
+  })
+}

@@ -1,6 +1,7 @@
 // Writes replies. Each begins with its verdict and the request's tag, and ends with an END line.
 import time
 import ./advice { Advice, Clash, Conflict, Shortage }
+import ./board { Board, Entry }
 import ./hours { Hours }
 import ./names { Name }
 import ./refusal { Refusal }
@@ -43,7 +44,8 @@ pub fn advised(tag: Name, advice: Advice, recorded: Name?, skip: Size) -> Text {
 pub fn shown(tag: Name, permit: Permit, advice: Advice, skip: Size) -> Text {
   claim has_verdict(result, tag, advice)
 
-  advice_page(tag, advice, open_line(permit, advice.conflicts.size, advice.as_of), skip)
+  entry = Entry { permit, conflicts: advice.conflicts.size }
+  advice_page(tag, advice, open_line(entry, advice.as_of), skip)
 }
 
 // **Shortening.** Whatever is left out, advice begins with the right verdict and the exact count.
@@ -85,6 +87,22 @@ fn listing(advice: Advice, skip: Size, room: Int) -> Text {
   text
 }
 
+// The counts are of the whole board, whichever page this is.
+pub fn board_page(tag: Name, board: Board, after: Name?) -> Text {
+  claim not result.starts_with("CLEAR")
+
+  now = board.as_of
+  overdue = board.entries.count(entry => entry.permit.work.hours.have_ended(now))
+  in_conflict = board.entries.count(entry => entry.conflicts > 0)
+  head = "BOARD {tag} {board.entries.size} overdue={overdue} in-conflict={in_conflict}\n"
+    + "AS-OF {to_the_second(now)}\n"
+
+  room = max_reply_size - head.size - max_ending_size
+  page = board.page(after, room, entry => open_line(entry, now).size)
+  ending = if page.more is some(more) { "MORE {more.count} after={more.after}\n" } else { "" }
+  head + page.entries.map(entry => open_line(entry, now)).join("") + ending + "END\n"
+}
+
 fn conflict_line(conflict: Conflict, now: Moment) -> Text {
   match conflict {
     :shortage(shortage) => shortage_line(shortage)
@@ -104,7 +122,8 @@ fn clash_line(clash: Clash, now: Moment) -> Text {
   "CLASH {id} rule={rule} {job_fields(job)} {period(hours)}{overdue_mark(hours, now)}\n"
 }
 
-fn open_line(permit: Permit, conflicts: Int, now: Moment) -> Text {
+fn open_line(entry: Entry, now: Moment) -> Text {
+  Entry { permit, conflicts } = entry
   "{description(permit)} conflicts={conflicts}{overdue_mark(permit.work.hours, now)}\n"
 }
 
@@ -131,8 +150,8 @@ fn supervisor_word(name: Str) -> Text {
 }
 
 fn first_few(names: [Name]) -> Text {
-  listed = names.first_items(max_names_shown).join(",")
-  if names.size > max_names_shown { "{listed},+{names.size - max_names_shown}" } else { listed }
+  text = names.first_items(max_names_shown).join(",")
+  if names.size > max_names_shown { "{text},+{names.size - max_names_shown}" } else { text }
 }
 
 fn job_fields(job: Job) -> Text { "kind={job.kind} deck={job.deck} at={job.at.x},{job.at.y}" }

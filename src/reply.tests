@@ -101,3 +101,27 @@ test "the longest history fits" {
   record = ClosedPermit { permit, opened_at: at, closed_at: at, closed_by: permit.by }
   expect history(long_name, record).size <= 1_200
 }
+
+test "each page of the board fits, has the exact counts, and leads on to every permit once" {
+  count = each(1, 2, 3, 2_200)
+  ids = List<Name>.filled_by(count, index => index.zero_pad(32))
+  entries = ids.map(id => Entry { permit: longest_permit(id), conflicts: Int.max_value() })
+  board = Board { as_of: long_hours.end, entries }
+  var listed = List<Name>()
+  while listed.size < min(count, 10) {
+    page = board_page(long_name, board, after: listed.last())
+    expect page.size <= 1_200
+    expect page.starts_with("BOARD {long_name} {count} overdue={count} in-conflict={count}\n")
+    size_before = listed.size
+    for line in page.lines() {
+      if line.words().list() is ["JOB", id, ..] { listed.push(id) }
+    }
+
+    expect listed.size > size_before
+    expect page.ends_with("\nMORE {count - listed.size} after={listed[listed.size - 1]}\nEND\n")
+      == (listed.size < count)
+    expect page.contains("MORE") == (listed.size < count)
+  }
+
+  expect listed == ids[..listed.size]
+}

@@ -13,6 +13,7 @@ pub type Command =
   | open(id: Name, work: Work, skip: Size)
   | close(id: Name)
   | show(id: Name, skip: Size)
+  | list(after: Name?)
 
 pub spec fn Command.work(self) -> Work? {
   if self is :check(work, _) | :open(_, work, _) { work } else { none }
@@ -37,6 +38,7 @@ pub fn parse(words: [Str]) -> Command fails Refusal {
     "OUT" => :open(fields.required("id", read_name), fields.outage(), fields.skip())
     "CLOSE" => :close(fields.required("id", read_name))
     "SHOW" => :show(fields.required("id", read_name), fields.skip())
+    "LIST" => :list(fields.optional("after", read_name))
     else => fail :bad_request
   }
 
@@ -64,8 +66,13 @@ fn Fields.required<T: Owned>(edit self, field: Name, parse_value: fn(Str) -> T?)
   parse_value(text) else fail :bad_value(field)
 }
 
+fn Fields.optional<T: Owned>(edit self, field: Name, parse_value: fn(Str) -> T?) -> T?
+    fails Refusal {
+  if @unread.has(field) { @required(field, parse_value) } else { none }
+}
+
 fn Fields.work(edit self) -> Work fails Refusal {
-  disables = if @unread.has("disables") { @required("disables", read_units) } else { [] }
+  disables = @optional("disables", read_units) else []
   Work { job: @job(), hours: @hours(), disables }
 }
 
@@ -88,9 +95,7 @@ fn Fields.hours(edit self) -> Hours fails Refusal {
   Hours { start, end }
 }
 
-fn Fields.skip(edit self) -> Size fails Refusal {
-  if @unread.has("skip") { @required("skip", read_count) } else { 0 }
-}
+fn Fields.skip(edit self) -> Size fails Refusal { @optional("skip", read_count) else 0 }
 
 fn read_count(text: Str) -> Size? { Size.of(try text.parse_digits(10)) }
 
