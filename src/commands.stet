@@ -6,7 +6,7 @@ import server/config
 import server/rules
 import server/saved_state { Database, Tx }
 import ./advice { advise }
-import ./board
+import ./board { Filter }
 import ./names { Name }
 import ./refusal { Refusal }
 import ./reply
@@ -198,7 +198,7 @@ fn run(site: Site, supervisor: Str, tag: Name, command: Command) -> Text {
       reply.closed(tag, id)
     }
     :show(id, skip) => show(site, tag, id, skip)
-    :list(after) => list(site, tag, after)
+    :list(filter, after) => list(site, supervisor, tag, filter, after)
   }
 }
 
@@ -218,10 +218,11 @@ fn show(site: Site, tag: Name, id: Name, skip: Size) -> Text {
   reply.shown(tag, shown, advise(site, others, shown.work, AdviceTime.advance(reading)), skip)
 }
 
-fn list(site: Site, tag: Name, after: Name?) -> Text {
+fn list(site: Site, supervisor: Str, tag: Name, filter: Filter, after: Name?) -> Text {
+  if filter.refusal(site) is some(refusal) { fail refusal }
   register = database.state()
   reading = Clock.now()
   register.check_clock(reading, AdviceTime.latest())
   now = AdviceTime.advance(reading)
-  reply.board_page(tag, board.draw(site, register.open_permits(), now), after)
+  reply.board_page(tag, board.draw(site, register.open_permits(), filter, supervisor, now), after)
 }

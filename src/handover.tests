@@ -10,6 +10,7 @@ table Supervisor | full_name: Str | token: Str {
   ann            | "ann"          | "0123456789abcdef0123456789abcdef"
   bo             | "bo"           | "fedcba9876543210fedcba9876543210"
   ase            | "Åse Berg"     | "00112233445566778899aabbccddeeff"
+  lookalike      | "Åse_Berg"     | "ffeeddccbbaa99887766554433221100"
 }
 
 // The clock starts at 07:00, and later starts don't have --new.
@@ -156,6 +157,7 @@ test "closed work is shown even if the site has changed, or the clock is behind"
     start([])
     set_clock("07:00")
     _ = ask("OUT id=X-2 disables=D-7,D-6,D-5,D-4,D-3,D-2,D-1 {morning}", :ase)
+    expect ask("LIST unit=D-7")[2..] == ["{x2} conflicts=0"]
     _ = ask("OPEN id=W-1 {welding} {morning}")
     _ = ask("CLOSE id=X-2", :ase)
 
@@ -246,5 +248,74 @@ test "a board's AS-OF holds the clock, and only closed work is shown while that'
 
     history = "HISTORY opened=2030-05-01T07:00:00Z closed=2030-05-01T07:00:00Z closed-by=ann"
     expect ask("SHOW id=X-1") == ["CLOSED q X-1", x1, history]
+  })
+}
+
+test "filters choose what's listed, and conflicts are still counted against all the open work" {
+  with_server(() => {
+    send_shift()
+    set_clock("12:30")
+    as_of = "AS-OF 2030-05-01T12:30:00Z"
+    pipe = "{p1} conflicts=1"
+    weld = "{w1} conflicts=1 overdue"
+    pump = "{x1} conflicts=0"
+    expect ask("LIST") == ["BOARD q 3 overdue=1 in-conflict=2", as_of, pipe, weld, pump]
+    for filter in ["deck=cellar", "kind=pipe-opening", "only=mine,in-conflict"] {
+      expect ask("LIST {filter}", :bo) == ["BOARD q 1 overdue=0 in-conflict=1", as_of, pipe]
+    }
+
+    expect ask("LIST only=overdue") == ["BOARD q 1 overdue=1 in-conflict=1", as_of, weld]
+    expect ask("LIST unit=FP-A") == ["BOARD q 1 overdue=0 in-conflict=0", as_of, pump]
+    expect ask("LIST deck=cellar unit=FP-A") == ["BOARD q 0 overdue=0 in-conflict=0", as_of]
+  })
+}
+
+test "the board lists all the work that a breakdown has put in conflict" {
+  with_server(() => {
+    weld = "kind=welding deck=main at=5.00,40.00 {morning}"
+    for number in 1..=7 { _ = ask("OPEN id=H-{number} {weld}") }
+    _ = ask("OPEN id=P-1 {pipe_opening} {afternoon}", :bo)
+    expect ask("OUT id=X-1 disables=GD-2,GD-1,GD-2 {morning}")[4]
+      .ends_with(" with=H-1,H-2,H-3,H-4,H-5,+2")
+
+    welds = ask("LIST kind=welding only=in-conflict")
+    expect welds[0] == "BOARD q 7 overdue=0 in-conflict=7"
+    expect welds[2..] == List.filled_by(7, index => "JOB H-{index + 1} by=ann {weld} conflicts=1")
+    expect ask("LIST")[0] == "BOARD q 9 overdue=0 in-conflict=8"
+    expect ask("LIST after=P-1")[2..]
+      == ["OUTAGE X-1 by=ann {morning} disables=GD-1,GD-2 conflicts=1"]
+  })
+}
+
+test "`mine` goes by the whole name, and not by how it's shown" {
+  with_server(() => {
+    _ = ask("OUT id=X-1 disables=GD-1 {morning}", :ase)
+    _ = ask("OUT id=X-2 disables=GD-1 {morning}", :lookalike)
+    _ = ask("OUT id=X-1 disables=GD-1 {morning}", :lookalike)
+    expect ids_on(ask("LIST only=mine", :ase)) == ["X-1"]
+    expect ids_on(ask("LIST only=mine", :lookalike)) == ["X-2"]
+  })
+}
+
+test "a LIST that's wrong gets its own error, even while the clock is behind" {
+  is_behind = each(false, true)
+  with_server(() => {
+    send_shift()
+    if is_behind { set_clock("06:00") }
+    for (fields, reason) in [
+      ("deck=mian", "unknown-deck"),
+      ("kind=weld", "unknown-kind"),
+      ("unit=FPA", "unknown-equipment FPA"),
+      ("deck=mian kind=weld unit=FPA", "unknown-equipment FPA"),
+      ("unit=FP-A,FP-B", "bad-value unit"),
+      ("only=late", "bad-value only"),
+      ("deck=", "bad-value deck"),
+      ("after=", "bad-value after"),
+      ("skip=1", "bad-request"),
+    ] {
+      expect ask("LIST {fields}") == ["ERROR q {reason}"]
+    }
+
+    expect send_datagram("eve", "{Supervisor.ann.token}0 q LIST") == ""
   })
 }

@@ -1,5 +1,6 @@
 // Reads a command, such as `OPEN id=W-1 kind=welding deck=main at=10,12.5 from=… to=…`.
 import time
+import ./board { Filter, Only }
 import ./geometry { Point, read_metres }
 import ./hours { Hours, Time }
 import ./names { Name }
@@ -13,7 +14,7 @@ pub type Command =
   | open(id: Name, work: Work, skip: Size)
   | close(id: Name)
   | show(id: Name, skip: Size)
-  | list(after: Name?)
+  | list(filter: Filter, after: Name?)
 
 pub spec fn Command.work(self) -> Work? {
   if self is :check(work, _) | :open(_, work, _) { work } else { none }
@@ -38,7 +39,7 @@ pub fn parse(words: [Str]) -> Command fails Refusal {
     "OUT" => :open(fields.required("id", read_name), fields.outage(), fields.skip())
     "CLOSE" => :close(fields.required("id", read_name))
     "SHOW" => :show(fields.required("id", read_name), fields.skip())
-    "LIST" => :list(fields.optional("after", read_name))
+    "LIST" => :list(fields.filter(), fields.optional("after", read_name))
     else => fail :bad_request
   }
 
@@ -95,6 +96,15 @@ fn Fields.hours(edit self) -> Hours fails Refusal {
   Hours { start, end }
 }
 
+fn Fields.filter(edit self) -> Filter fails Refusal {
+  Filter {
+    deck: @optional("deck", read_name),
+    kind: @optional("kind", read_name),
+    unit: @optional("unit", read_name),
+    only: @optional("only", read_only) else [],
+  }
+}
+
 fn Fields.skip(edit self) -> Size fails Refusal { @optional("skip", read_count) else 0 }
 
 fn read_count(text: Str) -> Size? { Size.of(try text.parse_digits(10)) }
@@ -106,6 +116,20 @@ fn read_units(text: Str) -> List<Name>? {
   for unit in text.split(',') { units.push(try read_name(unit)) }
 
   if units.size <= max_disabled_units { units } else { none }
+}
+
+fn read_only(text: Str) -> List<Only>? {
+  var only = List<Only>()
+  for word in text.split(',') {
+    only.push_unique(match word {
+      "mine" => :mine
+      "overdue" => :overdue
+      "in-conflict" => :in_conflict
+      else => return none
+    })
+  }
+
+  only
 }
 
 fn read_time(text: Str) -> Time? { Time.of(try time.parse(text)) }

@@ -69,3 +69,10 @@ test "any work is read just as it was written, with its fields in any order" (
   expect parse_line("{verb} {fields} id={id}") == :open(id, work, skip)
   if work.job is not none { expect parse_line("CHECK {fields}") == :check(work, skip) }
 }
+
+test "`only` is one or more of its three words" {
+  filter = Filter { only: [:in_conflict, :mine, :overdue] }
+  expect parse_line("LIST only=in-conflict,mine,overdue,mine") == :list(filter, none)
+  only = each("", "mine,", "Mine", "in_conflict", "mine,late")
+  expect parse_line("LIST only={only}") fails :bad_value("only")
+}

@@ -128,14 +128,26 @@ pub fn Site.refusal(self, work: Work) -> Refusal? {
   claim (result is none)
     == (@knows_units(work.disables) and (work.job is not some(job) or @knows_job(job)))
 
-  for unit in work.disables {
-    if not @equipment_rules.any(rule => rule.units.has(unit)) { return :unknown_equipment(unit) }
+  if @unknown_name(work.disables, work.job?.kind, work.job?.deck) is some(refusal) {
+    return refusal
   }
 
   job = try work.job
-  if not @kinds.has(job.kind) { return :unknown_kind }
-  deck = @decks.first_where(deck => deck.name == job.deck) else return :unknown_deck
-  if not deck.area.contains(job.at) { return :off_deck }
+  if @deck_of(job).area.contains(job.at) { none } else { :off_deck }
+}
+
+pub fn Site.unknown_name(self, units: [Name], kind: Name?, deck: Name?) -> Refusal? {
+  claim (result is none)
+    == (@knows_units(units)
+      and (kind is not some(name) or @kinds.has(name))
+      and (deck is none or any known in @decks { known.name == deck }))
+
+  for unit in units {
+    if not @equipment_rules.any(rule => rule.units.has(unit)) { return :unknown_equipment(unit) }
+  }
+
+  if kind is some(name) and not @kinds.has(name) { return :unknown_kind }
+  if deck is some(name) and not @decks.any(known => known.name == name) { return :unknown_deck }
   none
 }
 
