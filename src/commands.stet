@@ -1,12 +1,15 @@
 // Answers one datagram, which holds a supervisor's token, a tag for the reply to repeat, and then a
 // command.
+import cores
 import error
+import tasks
 import server/auth
 import server/config
 import server/rules
 import server/saved_state { Database, Tx }
+import server/slots
 import ./advice { advise }
-import ./board { Filter }
+import ./board { Board, Filter }
 import ./names { Name }
 import ./refusal { Refusal }
 import ./reply
@@ -14,6 +17,11 @@ import ./request { Command }
 import ./site { Site }
 import ./state { Stamp, State, database }
 import ./timekeeping { AdviceTime, ClockBehind }
+
+// Each board that's being drawn takes a thread and a copy of the open work, so LISTs take turns.
+const max_boards_drawn_at_once = 2
+pub const max_lists_at_once = 256
+const list_limit = slots.Limit { name: "lists", max_per_key: max_lists_at_once }
 
 pub data Setup { site: Site, tokens: config.Tokens }
 
@@ -198,7 +206,10 @@ fn run(site: Site, supervisor: Str, tag: Name, command: Command) -> Text {
       reply.closed(tag, id)
     }
     :show(id, skip) => show(site, tag, id, skip)
-    :list(filter, after) => list(site, supervisor, tag, filter, after)
+    :list(filter, after) => {
+      if filter.refusal(site) is some(refusal) { fail refusal }
+      reply.board_page(tag, in_turn(() => current_board(site, filter, supervisor)), after)
+    }
   }
 }
 
@@ -218,11 +229,25 @@ fn show(site: Site, tag: Name, id: Name, skip: Size) -> Text {
   reply.shown(tag, shown, advise(site, others, shown.work, AdviceTime.advance(reading)), skip)
 }
 
-fn list(site: Site, supervisor: Str, tag: Name, filter: Filter, after: Name?) -> Text {
-  if filter.refusal(site) is some(refusal) { fail refusal }
+// The wait for a turn ends at the request's deadline.
+fn in_turn<E>(draw: fn() -> Board fails E) -> Board {
+  slots.try_run(list_limit, "lists", () => {
+    slots.run_when_free("boards", () => max_boards_drawn_at_once, forever, draw)
+      else fail Refusal.busy
+  }) else fail Refusal.busy
+}
+
+fn current_board(site: Site, filter: Filter, supervisor: Str) -> Board {
   register = database.state()
   reading = Clock.now()
   register.check_clock(reading, AdviceTime.latest())
+  open = register.open_permits()
   now = AdviceTime.advance(reading)
-  reply.board_page(tag, board.draw(site, register.open_permits(), filter, supervisor, now), after)
+
+  // Other requests are answered meanwhile. It has no deadline, or a site whose board takes longer
+  // than that could never be shown.
+  tasks.uncanceled(
+    forever,
+    () => cores.compute(() => board.draw(site, open, filter, supervisor, now)),
+  ) else panic("with no deadline, the work is never dropped")
 }

@@ -23,7 +23,9 @@ claim never uses Udp.reply except [handle]
 
 // This is UDP's own limit, so no request is dropped for its size.
 const max_request_size = 65_535
-const max_requests_at_once = 64
+
+// LISTs that are waiting for their turn leave room for 64 other requests.
+const max_requests_at_once = 64 + commands.max_lists_at_once
 
 // How long a request may wait, even if a shutdown begins meanwhile. A sync that it has begun can
 // take longer.

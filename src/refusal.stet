@@ -16,6 +16,7 @@ pub type Refusal =
   | unknown_id    // Nothing was ever recorded under that id.
   | stale_close   // That CLOSE was refused before the work was opened. To close it, use a new tag.
   | full          // Too much work is open.
+  | busy          // Too many LISTs are waiting for their turn.
   | not_saved     // The change couldn't be saved.
   | unsure        // The change may or may not have been saved.
 
@@ -35,6 +36,7 @@ pub fn Refusal.words(self) -> Text {
     :unknown_id => "unknown-id"
     :stale_close => "stale-close"
     :full => "full"
+    :busy => "busy"
     :not_saved => "not-saved"
     :unsure => "unsure"
   }

@@ -1,5 +1,6 @@
 // Runs the built server over a real socket, with the register full of the costliest work: every job
 // clashes with the proposal, and every permit has its own hours and disables all that it may.
+// Then it does the same for the board on the example site.
 import exec
 import io
 import json
@@ -13,6 +14,7 @@ const max_jobs = 2_000
 const max_outages = 200
 const units = List.filled_by(32, number => "pump-{number.zero_pad(27)}")
 const place = "deck=main at=5,5"
+const example_site: [u8] = embed "../site.example.json"
 
 fn site() -> Text {
   """
@@ -67,8 +69,11 @@ fn check_refuses_to_start(port: net.Port, flags: List<Text> = []) {
   }
 }
 
-fn ask(socket: net.Socket, command: Str) -> Text {
+fn send(socket: net.Socket, command: Str) {
   if Udp.write(socket, "{token} q {command}") is not :sent { panic("can't send a request") }
+}
+
+fn receive(socket: net.Socket) -> Text {
   var reply = List<u8>()
   if tasks.limit_waits(20s, () => Udp.receive(socket, edit reply, 1_200)) is not :ok(_, _) {
     panic("no reply of up to 1,200 bytes came")
@@ -77,12 +82,20 @@ fn ask(socket: net.Socket, command: Str) -> Text {
   reply.utf8_lossy()
 }
 
+fn ask(socket: net.Socket, command: Str) -> Text {
+  send(socket, command)
+  receive(socket)
+}
+
 fn check_has(reply: Str, wanted: Str) {
   if not reply.contains(wanted) { panic("{reply} doesn't have {wanted}") }
 }
 
-fn main() {
-  port = settings.port("PORT") else panic("PORT isn't set")
+fn check_stops(take server: exec.Child) {
+  if exec.stop(server, :term, 10s) is not :exited(0) { panic("the server didn't stop cleanly") }
+}
+
+fn check_costliest_register(port: net.Port) {
   io.save("site.json", site())
   check_refuses_to_start(port)
   if io.exists("data") { panic("a refused start made the data folder") }
@@ -116,8 +129,65 @@ fn main() {
   check_has(reply, "WINDOW {hours(3_999, 7_999)}\n")
   check_has(reply, "\nMORE ")
 
+  board_began = Clock.monotonic()
+  board = ask(socket, "LIST")
+  Console.print("the costliest board took {Clock.monotonic() - board_began}")
+  check_has(board, "BOARD q 2200 overdue=0 in-conflict=2200\n")
+  check_has(ask(socket, "SHOW id=X-0"), ",+27 conflicts=1\n")
+
   check_has(ask(socket, "CHECK kind={"x".repeat(65_000)}"), "ERROR q bad-value kind\n")
   check_has(ask(socket, "CLOSE id=W-0"), "CLOSED q W-0\n")
   check_has(ask(socket, "CHECK kind=pipe-opening {place} {hours(0, 2)}"), "CLEAR q\n")
-  if exec.stop(server, :term, 10s) is not :exited(0) { panic("the server didn't stop cleanly") }
+  check_stops(server)
+}
+
+// All the jobs are close and overlap in time, so each pair across the wall has to be worked out.
+fn fill_example_site(socket: net.Socket) {
+  disables = "disables=FP-A,FP-B,FP-C,GD-1,GD-2"
+  for number in 0..max_jobs {
+    (kind, x) = if number % 2 == 0 { ("welding", 59) } else { ("pipe-opening", 61) }
+    work = "kind={kind} deck=main at={x},20 {hours(number, number + max_jobs)} {disables}"
+    check_has(ask(socket, "OPEN id=J-{number} {work}"), "RECORDED")
+  }
+
+  for number in 0..max_outages {
+    work = "{hours(-2 * number - 2, -2 * number - 1)} {disables}"
+    check_has(ask(socket, "OUT id=X-{number} {work}"), "RECORDED")
+  }
+}
+
+fn check_full_board(port: net.Port) {
+  io.save("site.json", example_site)
+  for name in io.list_names("data") { io.remove("data/{name}") }
+  server = start_server(port, ["--new"])
+  :ok(socket) = Udp.connect("127.0.0.1", port) else panic("can't open a socket")
+  fill_example_site(socket)
+
+  counts = "BOARD q 2200 overdue=0 in-conflict=2200\n"
+  began = Clock.monotonic()
+  check_has(ask(socket, "LIST"), counts)
+  took = Clock.monotonic() - began
+  Console.print("a full board on the example site took {took}")
+  if took > 5s { panic("that's too slow") }
+
+  // There are more LISTs than the 64 workers that other requests have. If the CHECK had to wait
+  // for a worker or for the core, dozens would be answered before it.
+  lists = 120
+  for _ in 0..lists { send(socket, "LIST") }
+  send(socket, "CHECK kind=lifting deck=cellar at=5,5 {hours(-1_000, -999)}")
+  replies = List.filled_by(lists + 1, _ => receive(socket))
+  ahead = replies.find_where(reply => reply.starts_with("CLEAR q\n")) else panic("no CHECK")
+  if ahead > 20 { panic("the CHECK waited for {ahead} boards") }
+  for index, reply in replies {
+    if index != ahead and reply != "ERROR q busy\nEND\n" { check_has(reply, counts) }
+  }
+
+  check_has(ask(socket, "LIST"), counts)
+  check_stops(server)
+}
+
+fn main() {
+  port = settings.port("PORT") else panic("PORT isn't set")
+  check_costliest_register(port)
+  check_full_board(port)
 }
