@@ -1,6 +1,10 @@
 // These tests send LIST and SHOW to the real main, on a simulated network, disk and clock.
+import random
+import tasks
 import time
-import server/scenarios { move_clock, start, udp_connect_to, write_bytes, write_file }
+import server/scenarios {
+  move_clock, set_disk_fault, start, udp_connect_to, wait, write_bytes, write_file,
+}
 import ./main
 import ./samples { site_file }
 
@@ -317,5 +321,83 @@ test "a LIST that's wrong gets its own error, even while the clock is behind" {
     }
 
     expect send_datagram("eve", "{Supervisor.ann.token}0 q LIST") == ""
+  })
+}
+
+// This looks for the harm itself. Most of the permits stay open, and others come and go.
+test "whatever changes between pages, work that stays open is listed exactly once" (seed: u32) {
+  with_server(() => {
+    var rng = random.new(seed), ids = List.filled_by(80, number => "M-{number}")
+    rng.shuffle(edit ids)
+    for id in ids[..40] { open_maintenance(id) }
+
+    var page = ask("LIST deck=cellar"), listed = ids_on(page), changes = 0
+    while page[page.size - 1].words().list() is ["MORE", _, after] {
+      for _ in 0..rng.below(4) {
+        _ = ask("CLOSE id={ids[changes]}")
+        open_maintenance(ids[40 + changes])
+        changes += 1
+      }
+
+      page = ask("LIST deck=cellar {after}")
+      listed += ids_on(page)
+    }
+
+    expect Set.of(listed).size == listed.size
+    expect ids[changes..40].all(id => listed.has(id))
+  })
+}
+
+test "boards that race with an OPEN and a CLOSE each show the register at one moment" {
+  commands: List<Text> = [
+    "LIST",
+    "OPEN id=P-1 {pipe_opening} {morning}",
+    "LIST",
+    "CLOSE id=W-1",
+    "LIST",
+    "LIST",
+  ]
+  with_server(() => {
+    _ = ask("OPEN id=W-1 {welding} {morning}")
+    replies = simulate(only: [], () => {
+      tasks.map_index(commands.size, index => ask(commands[index], handheld: "{index}"))
+    })
+
+    for index, reply in replies {
+      if commands[index] != "LIST" { continue }
+      count = ids_on(reply).size
+      conflicts = if count == 2 { 1 } else { 0 }
+      expect reply[0] == "BOARD q {count} overdue=0 in-conflict={2 * conflicts}"
+      expect reply[2..].all(line => line.ends_with(" conflicts={conflicts}"))
+    }
+  })
+}
+
+test "a change isn't shown, or waited for, until it's on disk" {
+  with_server(() => {
+    send_shift()
+    set_disk_fault(:slow(2s))
+    _ = tasks.all(
+      () => ask("CLOSE id=W-1", handheld: "closer"),
+      () => ask("OUT id=X-2 disables=FP-B {all_day}", handheld: "opener"),
+      () => {
+        wait(500ms)
+        expect ids_on(ask("LIST")) == ["P-1", "W-1", "X-1"]
+        expect ask("SHOW id=W-1")[0] == "CLEAR q"
+        expect ask("SHOW id=X-2") == ["ERROR q unknown-id"]
+      },
+    )
+
+    expect ids_on(ask("LIST")) == ["P-1", "X-1", "X-2"]
+  })
+}
+
+test "LIST and SHOW write nothing, so they work on a full disk" {
+  with_server(() => {
+    send_shift()
+    set_disk_fault(:full)
+    expect ask("CLOSE id=W-1") == ["ERROR q not-saved"]
+    expect ask("LIST")[0] == "BOARD q 3 overdue=0 in-conflict=0"
+    expect ask("SHOW id=W-1")[0] == "CLEAR q"
   })
 }

@@ -85,20 +85,83 @@ fn Register.close(edit self, id: Text, by: Supervisor, tag: Str) -> List<Text> {
   ["CLOSED {tag} {id}"]
 }
 
-fn Register.advice(edit self, plan: Plan, id: Text?) -> List<Text> {
+fn Register.show(edit self, id: Text) -> List<Text> {
+  found = @entries.filter(entry => entry.id == id)
+  if found is [entry] and entry.closed is some(closed) {
+    times = "opened={timestamp(entry.opened.hour)} closed={timestamp(closed.hour)}"
+    return ["CLOSED q {id}", permit_line(entry), "HISTORY {times} closed-by={closed.by}"]
+  }
+
+  if @is_behind() { return ["ERROR q clock-behind"] }
+  [entry] = found else return ["ERROR q unknown-id"]
+  var lines = @advice(entry.plan, id)
+  lines[1] = @open_line(entry)
+  lines
+}
+
+// Each filter is a field's name and one value.
+fn Register.list(edit self, filters: [(Text, Text)], by: Supervisor) -> List<Text> {
+  if @is_behind() { return ["ERROR q clock-behind"] }
   @as_ofs.push(@now)
-  open = @entries.filter(entry => entry.closed is none and id != entry.id)
+  matching = @entries.filter(entry => {
+    entry.closed is none and filters.all(filter => @traits(entry, by).has(filter))
+  })
+
+  overdue = matching.count(entry => @traits(entry, by).has(("only", "overdue")))
+  in_conflict = matching.count(entry => @traits(entry, by).has(("only", "in-conflict")))
+  ["BOARD q {matching.size} overdue={overdue} in-conflict={in_conflict}", "AS-OF {timestamp(@now)}"]
+    + matching.map(entry => @open_line(entry))
+}
+
+// All the filters that it matches.
+fn Register.traits(self, entry: Entry, sender: Supervisor) -> List<(Text, Text)> {
+  plan = entry.plan
+  var traits: List<(Text, Text)> = plan.disables.map(unit => ("unit", "{unit}"))
+  if plan.kind is some(kind) { traits += [("kind", kind), ("deck", decks[plan.level])] }
+  if entry.opened.by == sender.name { traits.push(("only", "mine")) }
+  if plan.end <= @now { traits.push(("only", "overdue")) }
+  if not @conflicts(plan, entry.id).is_empty() { traits.push(("only", "in-conflict")) }
+  traits
+}
+
+fn Register.open_line(self, entry: Entry) -> Text {
+  mark = if entry.plan.end <= @now { " overdue" } else { "" }
+  "{permit_line(entry)} conflicts={@conflicts(entry.plan, entry.id).size}{mark}"
+}
+
+fn permit_line(entry: Entry) -> Text {
+  plan = entry.plan
+  var line = "{if plan.kind is none { "OUTAGE" } else { "JOB" }} {entry.id} by={entry.opened.by}"
+  if plan.kind is some(kind) {
+    line += " kind={kind} deck={decks[plan.level]} at={plan.x}.00,{plan.y}.00"
+  }
+
+  line += " {period(plan.start, plan.end)}"
+  units = (pumps + detectors).filter(unit => plan.disables.has(unit))
+  if units.is_empty() { line } else { "{line} disables={units.join(",")}" }
+}
+
+fn Register.others(self, id: Text?) -> List<Entry> {
+  @entries.filter(entry => entry.closed is none and id != entry.id)
+}
+
+fn Register.conflicts(self, plan: Plan, id: Text?) -> List<Text> {
+  open = @others(id)
   hours = List.filled_by(horizon + 1, hour => hour).filter(hour => is_active(plan, hour, @now))
-  conflicts = [
+  [
     shortage_line("fire-pumps", pumps, 2, plan, open, hours, @now),
     shortage_line("gas-detection", detectors, 1, plan, open, hours, @now),
   ].filter_map(line => line) + open.filter_map(entry => clash_line(plan, entry, hours, @now))
+}
 
+fn Register.advice(edit self, plan: Plan, id: Text?) -> List<Text> {
+  @as_ofs.push(@now)
+  conflicts = @conflicts(plan, id)
   var lines: List<Text> = [
     if conflicts.is_empty() { "CLEAR q" } else { "CONFLICTS q {conflicts.size}" },
   ]
   if id is some(recorded) { lines.push("RECORDED {recorded}") }
-  window = first_clear_start(plan, open.map(entry => entry.plan), @now)
+  window = first_clear_start(plan, @others(id).map(entry => entry.plan), @now)
     .map(start => period(start, start + plan.end - plan.start))
   lines + ["AS-OF {timestamp(@now)}", "WINDOW {window else "none"}"] + conflicts
 }
@@ -170,10 +233,20 @@ fn opening(id: Str, plan: Plan) -> Text {
   "{if plan.kind is none { "OUT" } else { "OPEN" }} id={id} {fields(plan)}"
 }
 
+fn listing(filters: [(Text, Text)]) -> Text {
+  var text = "LIST"
+  for name in ["deck", "kind", "unit", "only"] {
+    values = filters.filter_map(((field, value)) => if field == name { value } else { none })
+    if not values.is_empty() { text += " {name}={values.join(",")}" }
+  }
+
+  text
+}
+
 // Returns the reply's lines before END, with those of any later pages.
-fn ask(by: Supervisor, command: Str, tag: Str = "q", skip: Str = "") -> List<Text> {
+fn ask(by: Supervisor, command: Str, tag: Str = "q", page: Str = "") -> List<Text> {
   udp_connect_to(by.name, 8090)
-  reply = write_bytes(by.name, "{by.token} {tag} {command} {skip}", 10s).bytes().utf8_lossy()
+  reply = write_bytes(by.name, "{by.token} {tag} {command} {page}", 10s).bytes().utf8_lossy()
   expect reply.size <= 1_200 and reply.ends_with("\nEND\n")
   var lines = reply.lines().map(line => line.words().map(word => to_the_hour(word)).join(" "))
   _ = lines.pop()
@@ -181,7 +254,12 @@ fn ask(by: Supervisor, command: Str, tag: Str = "q", skip: Str = "") -> List<Tex
   ["MORE", _, next] = last.words().list() else return lines
   _ = lines.pop()
   rest = ask(by, command, tag, next)
-  lines + rest.filter(line => line.starts_with("SHORT") or line.starts_with("CLASH"))
+  lines
+    + if command.starts_with("LIST") {
+      rest[2..]
+    } else {
+      rest.filter(line => line.starts_with("SHORT") or line.starts_with("CLASH"))
+    }
 }
 
 // A time in an odd hour came from the clock, so this leaves out its minutes and seconds.
@@ -225,12 +303,27 @@ fn plans_for_run(edit rng: random.Rng) -> List<Plan> {
   plans
 }
 
+// The names come from one plan, so that they often match something.
+fn random_filters(edit rng: random.Rng, plan: Plan) -> List<(Text, Text)> {
+  var choices: List<(Text, Text)> = [
+    ("only", "mine"),
+    ("only", "overdue"),
+    ("only", "in-conflict"),
+    ("deck", decks[plan.level]),
+  ]
+  if plan.kind is some(kind) { choices.push(("kind", kind)) }
+  if plan.disables.first() is some(unit) { choices.push(("unit", unit)) }
+  rng.shuffle(edit choices)
+  choices.truncate(rng.below(3))
+  choices
+}
+
 fn take_step(edit register: Register, edit rng: random.Rng, plans: [Plan]) {
   by = Supervisor.all[rng.below(2)]
   number = rng.below(plans.size)
   id = "W-{number}"
   plan = plans[if rng.below(6) == 0 { rng.below(plans.size) } else { number }]
-  match rng.below(20) {
+  match rng.below(26) {
     0..=8 => expect ask(by, opening(id, plan)) == register.open(id, plan, by)
     9..=12 => if plan.kind is not none {
       expect ask(by, "CHECK {fields(plan)}") == register.check(plan)
@@ -245,6 +338,11 @@ fn take_step(edit register: Register, edit rng: random.Rng, plans: [Plan]) {
       hour = (register.now + if rng.below(6) == 0 { -2 } else { 2 }).clamp(1, horizon - 1)
       move_clock(1h * (hour - register.now))
       register.now = hour
+    }
+    19..=21 => expect ask(by, "SHOW id={id}") == register.show(id)
+    22..=24 => {
+      filters = random_filters(edit rng, plan)
+      expect ask(by, listing(filters)) == register.list(filters, by)
     }
     else => {
       restart(edit rng)
@@ -283,7 +381,7 @@ test "every reply in a run of requests is the model's, and so is what's on disk"
     var rng = random.new(seed), register = Register {}
     plans = plans_for_run(edit rng)
     set_clock(register.now)
-    for _ in 0..50 { take_step(edit register, edit rng, plans) }
+    for _ in 0..65 { take_step(edit register, edit rng, plans) }
 
     power_loss()
     expect stamps_on_disk() == register.entries.map(it => (it.id, it.opened, it.closed))
