@@ -6,7 +6,7 @@ import ./equipment { Shortfall, Supply, breaks_rule, in_service }
 import ./hours { Hours, Span, always, first_gap }
 import ./names { Name }
 import ./site { EquipmentRule, Site }
-import ./work { Job, Permit, Work }
+import ./work { Job, Permit, Work, has_distinct_ids }
 
 pub data Clash { id: Name, rule: Name, job: Job, hours: Hours }
 

@@ -3,7 +3,7 @@ import ./advice { count_conflicts }
 import ./names { Name }
 import ./refusal { Refusal }
 import ./site { Site }
-import ./work { Permit }
+import ./work { Permit, has_distinct_ids }
 
 pub type Only = mine | overdue | in_conflict
 
@@ -43,6 +43,8 @@ fn Filter.allows(self, permit: Permit, sender: Str, now: Moment) -> Bool {
 }
 
 pub fn draw(site: Site, open: [Permit], filter: Filter, sender: Str, now: Moment) -> Board {
+  proved require has_distinct_ids(open)
+
   chosen = open.filter(permit => filter.allows(permit, sender, now))
   counts = count_conflicts(site, open, chosen, now)
   var entries = List.filled_by(chosen.size, i => Entry { permit: chosen[i], conflicts: counts[i] })

@@ -66,8 +66,7 @@ fn outages_of(unit: Name, open: [Permit], proposal: Work, now: Moment) -> List<S
     }
   }
 
-  if proposal.disables.has(unit) { return [always] }
-  spans_where(open, now, work => work.disables.has(unit))
+  if proposal.disables.has(unit) { [always] } else { recorded_outages(unit, open, now) }
 }
 
 // A proposal that doesn't need the equipment itself still mustn't take it from work that does.
@@ -175,10 +174,58 @@ pub type Shortfall {
 }
 
 pub fn Shortfall.new(rule: EquipmentRule, open: [Permit], now: Moment) -> Shortfall {
-  outages = rule.units.map(unit => spans_where(open, now, work => work.disables.has(unit)))
-  supply = Supply { required: rule.min_available, outages, demand: [always] }
-  in_use = Supply { ..supply, demand: spans_where(open, now, work => rule.protects(work)) }
-  Shortfall { rule, spans: supply.short_spans(), spans_in_use: in_use.short_spans() }
+  claim result.describes(rule, open, now)
+
+  in_use = spans_where(open, now, work => rule.protects(work))
+  Shortfall {
+    rule,
+    spans: short_during([always], rule, open, now),
+    spans_in_use: short_during(in_use, rule, open, now),
+  }
+}
+
+fn short_during(demand: [Span], rule: EquipmentRule, open: [Permit], now: Moment) -> List<Span> {
+  claim every moment: Moment {
+    result.any(span => span.covers(moment))
+      == (demand.any(span => span.covers(moment)) and is_too_few(rule, open, now, moment))
+  }
+
+  outages = rule.units.map(unit => recorded_outages(unit, open, now))
+  Supply { required: rule.min_available, outages, demand }.short_spans()
+}
+
+fn recorded_outages(unit: Name, open: [Permit], now: Moment) -> List<Span> {
+  claim every moment: Moment {
+    result.any(span => span.covers(moment)) == is_disabled(unit, open, now, moment)
+  }
+
+  spans_where(open, now, work => work.disables.has(unit))
+}
+
+pub spec fn Shortfall.describes(self, rule: EquipmentRule, open: [Permit], now: Moment) -> Bool {
+  @rule == rule and every moment: Moment {
+    if always.covers(moment) {
+      @spans.any(span => span.covers(moment)) == is_too_few(rule, open, now, moment)
+        and @spans_in_use.any(span => span.covers(moment))
+          == (is_too_few(rule, open, now, moment) and is_in_use(rule, open, now, moment))
+    }
+  }
+}
+
+spec fn is_too_few(rule: EquipmentRule, open: [Permit], now: Moment, moment: Moment) -> Bool {
+  rule.units.count(unit => not is_disabled(unit, open, now, moment)) < rule.min_available
+}
+
+spec fn is_disabled(unit: Name, open: [Permit], now: Moment, moment: Moment) -> Bool {
+  any permit in open {
+    permit.work.hours.span(now).covers(moment) and permit.work.disables.has(unit)
+  }
+}
+
+spec fn is_in_use(rule: EquipmentRule, open: [Permit], now: Moment, moment: Moment) -> Bool {
+  any permit in open {
+    permit.work.hours.span(now).covers(moment) and rule.protects(permit.work)
+  }
 }
 
 // The work has to be some of the open work that this was made from.
@@ -186,4 +233,29 @@ pub fn Shortfall.holds_up(self, work: Work, now: Moment) -> Bool {
   active = work.hours.span(now)
   if @rule.protects(work) { return @spans.any(span => span.overlaps(active)) }
   @rule.is_affected_by(work) and @spans_in_use.any(span => span.overlaps(active))
+}
+
+pub proof fn shortfall_serves(
+  shortfall: Shortfall,
+  rule: EquipmentRule,
+  open: [Permit],
+  others: [Permit],
+  permit: Permit,
+  now: Moment,
+) {
+  require shortfall.describes(rule, open, now), open.has(permit)
+  require every other in others { open.has(other) }
+  require every other in open { other == permit or others.has(other) }
+
+  claim shortfall.holds_up(permit.work, now) == any moment: Moment {
+    permit.work.hours.span(now).covers(moment)
+      and breaks_rule(rule, others, permit.work, now, moment)
+  }
+
+  prove every moment: Moment {
+    if permit.work.hours.span(now).covers(moment) {
+      (in_service(rule, others, permit.work, now, moment) < rule.min_available)
+        == is_too_few(rule, open, now, moment)
+    }
+  }
 }

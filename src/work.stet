@@ -21,4 +21,10 @@ pub fn Work.is_same_as(self, other: Work) -> Bool {
 // Work that has been recorded. `by` is the supervisor who first opened it.
 pub data Permit { id: Name, by: Text, work: Work }
 
+pub spec fn has_distinct_ids(permits: [Permit]) -> Bool {
+  every a in permits {
+    every b in permits { a.id != b.id or a == b }
+  }
+}
+
 pub data ClosedPermit { permit: Permit, opened_at: Moment, closed_at: Moment, closed_by: Text }
