@@ -134,6 +134,28 @@ fn run(site: Site, supervisor: Str, tag: Name, command: Command) -> Text {
     last Database<State>.state returned register and identical(searched, register.value)
   }
 
+  // **The board.** It's drawn as was asked, from all that's on disk, and under the same rules for
+  // the time as advice.
+  claim before board.draw(used_site, open, filter, sender, now) {
+    used_site == site
+      and command is :list(asked, _)
+      and filter == asked
+      and filter.refusal(site) is none
+      and sender == supervisor
+      and last State.open_permits returned open
+      and State.check_clock returned _
+      and last AdviceTime.advance returned now
+  }
+
+  claim before reply.board_page(used_tag, drawn, after) {
+    used_tag == tag
+      and last current_board returned drawn
+      and command is :list(_, asked)
+      and after == asked
+  }
+
+  claim if command is :list(_, _) | :show(_, _) { Database<State>.change never called }
+
   // The store also reports success for a change that it was told to discard.
   claim Tx.rollback never called and Tx.dry_run never called
 
@@ -238,6 +260,8 @@ fn in_turn<E>(draw: fn() -> Board fails E) -> Board {
 }
 
 fn current_board(site: Site, filter: Filter, supervisor: Str) -> Board {
+  claim if succeeds { board.draw returned result }
+
   register = database.state()
   reading = Clock.now()
   register.check_clock(reading, AdviceTime.latest())

@@ -87,9 +87,19 @@ fn listing(advice: Advice, skip: Size, room: Int) -> Text {
   text
 }
 
-// The counts are of the whole board, whichever page this is.
 pub fn board_page(tag: Name, board: Board, after: Name?) -> Text {
+  // **A shortened board.** Each page begins with the exact counts for the whole board, and so never
+  // as a clearance does. If any entries are left, it says so.
+  spec late = board.entries.count(entry => entry.permit.work.hours.end <= board.as_of)
+  spec troubled = board.entries.count(entry => entry.conflicts > 0)
+  claim result.starts_with(
+    "BOARD {tag} {board.entries.size} overdue={late} in-conflict={troubled}\n"
+  )
   claim not result.starts_with("CLEAR")
+  claim before Board.page(paged, start, _, _) { paged == board and start == after }
+  claim last Board.page returned page
+    and (page.more is not some(more)
+      or result.ends_with("MORE {more.count} after={more.after}\nEND\n"))
 
   now = board.as_of
   overdue = board.entries.count(entry => entry.permit.work.hours.have_ended(now))
