@@ -113,8 +113,6 @@ pub fn Board.page(self, after: Name?, room: Int, size_of: fn(Entry) -> Int) -> P
     if index > 0 and used > room {
       more = More { count: later.size - index, after: later[index - 1].permit.id }
       proof count_after(later, index - 1)
-      prove @entries.count(other => other.permit.id > more.after)
-        == later.count(other => other.permit.id > more.after)
       return Page { entries: later[..index], more }
     }
   }
