@@ -37,6 +37,8 @@ A request is one datagram of text: a token, a tag, a command, and fields in any 
 | `OPEN` | `id`, and the same | Records a job, and gives advice on it |
 | `OUT` | `id disables from to [skip]` | Records equipment that's out of service, and gives advice on it |
 | `CLOSE` | `id` | Ends a job or an outage |
+| `LIST` | `[deck] [kind] [unit] [only] [after]` | Gives the board of open permits, and records nothing |
+| `SHOW` | `id [skip]` | Gives advice on open work, or the history of closed work, and records nothing |
 
 - `at` is `x,y` in metres, with up to two decimals. `from` and `to` are RFC 3339 times, and `to` isn't included. `disables` is up to 32 units, as in `FP-A,GD-1`.
 - A tag, an id or a name is 1 to 32 letters, digits or `./-_`, and case matters.
@@ -52,8 +54,9 @@ A reply is one datagram of at most 1,200 bytes. Its first line is one of these, 
 |-|-|
 | `CLEAR tag` | There are no conflicts. Nothing else is a clearance |
 | `CONFLICTS tag N` | There are exactly N, however many are listed |
+| `BOARD tag T overdue=A in-conflict=B` | Exactly T open permits match, of which A are overdue and B have a conflict, whichever page this is |
 | `CLOSED tag id` | The work is closed, and that's on disk |
-| `ERROR tag reason` | It was refused. src/refusal.stet explains each reason. After `unsure` or `not-saved`, send it again |
+| `ERROR tag reason` | It was refused. src/refusal.stet explains each reason. After `unsure`, `not-saved` or `busy`, send it again |
 
 Advice has these lines in between:
 
@@ -67,8 +70,49 @@ Advice has these lines in between:
 | `CLASH id rule=… kind=… deck=… at=… from=… to=…` | An open job that clashes. The line ends with `overdue` if it is |
 | `MORE n skip=k` | n more conflicts didn't fit. Repeat the request with `skip=k` to list them |
 
+## The board
+A board has its BOARD line, an AS-OF, and a line for each permit in order of id:
+
+    JOB id by=… kind=… deck=… at=… from=… to=… disables=… conflicts=N overdue
+    OUTAGE id by=… from=… to=… disables=… conflicts=N overdue
+
+- `by` is whoever first opened it, with `_` for each space or control character, and cut to 32 bytes.
+- `disables` names up to five units and counts the rest, and is left out if there are none.
+- N is the count that repeating its OPEN or OUT would get, whatever the filters. `overdue` is there only if it is.
+- If some lines don't fit, the last before END is `MORE n after=id`. Repeat the request with that `after` for the other n. A permit that's open and matches throughout is listed exactly once, whatever changes between pages.
+
+LIST gives the permits that match every filter. `deck` and `kind` match only jobs, and `unit` matches any permit that disables it. A name that the site doesn't know is an error, as in a CHECK. `only` is one or more of `mine`, `overdue` and `in-conflict`, with commas between.
+
+SHOW gives open work the advice that a repeat would, with its line in place of RECORDED. Closed work gets `CLOSED tag id`, its line without `conflicts` or `overdue`, and `HISTORY opened=time closed=time closed-by=name`.
+
+### A handover
+This morning, ann opened the welding W-1, and bo opened P-1 for the afternoon and took out a pump. All three were clear. At 12:30, bo takes over, and sends `q1 LIST`:
+
+    BOARD q1 3 overdue=1 in-conflict=2
+    AS-OF 2030-05-01T12:30:00Z
+    JOB P-1 by=bo kind=pipe-opening deck=cellar at=25.00,20.00 from=2030-05-01T13:00:00Z to=2030-05-01T17:00:00Z conflicts=1
+    JOB W-1 by=ann kind=welding deck=main at=20.00,20.00 from=2030-05-01T08:00:00Z to=2030-05-01T12:00:00Z conflicts=1 overdue
+    OUTAGE X-1 by=bo from=2030-05-01T08:00:00Z to=2030-05-01T17:00:00Z disables=FP-A conflicts=0
+    END
+
+On a long board, `LIST only=overdue` would find W-1, and `LIST only=mine,in-conflict` would find P-1. `q2 SHOW id=P-1` says what's in its way:
+
+    CONFLICTS q2 1
+    JOB P-1 by=bo kind=pipe-opening deck=cellar at=25.00,20.00 from=2030-05-01T13:00:00Z to=2030-05-01T17:00:00Z conflicts=1
+    AS-OF 2030-05-01T12:30:00Z
+    WINDOW none
+    CLASH W-1 rule=sparks kind=welding deck=main at=20.00,20.00 from=2030-05-01T08:00:00Z to=2030-05-01T12:00:00Z overdue
+    END
+
+Once bo has seen that the welding has stopped, `q3 CLOSE id=W-1` makes P-1 clear again, and `q4 SHOW id=W-1` gives the record:
+
+    CLOSED q4 W-1
+    JOB W-1 by=ann kind=welding deck=main at=20.00,20.00 from=2030-05-01T08:00:00Z to=2030-05-01T12:00:00Z
+    HISTORY opened=2030-05-01T07:00:00Z closed=2030-05-01T12:40:00Z closed-by=bo
+    END
+
 ## The clock
-Being overdue goes by the server's clock. That is *behind* while it reads earlier than an AS-OF given since the server started, or than the time at which any open work was recorded. CHECK, OPEN and OUT then get `ERROR tag clock-behind` and record nothing, but CLOSE still works. At each refusal, the log says what time the clock must reach, and names any open work that holds it there.
+Being overdue goes by the server's clock. That is *behind* while it reads earlier than an AS-OF given since the server started, or than the time at which any open work was recorded. CHECK, OPEN, OUT, LIST and SHOW then get `ERROR tag clock-behind` and record nothing, but CLOSE still works, and so does a SHOW of closed work. At each refusal, the log says what time the clock must reach, and names any open work that holds it there.
 
 If the clock is slow, put it right. If it had run fast and has been put right, either wait until it reaches that time, or:
 1. Stop signing permits, and write down the work that the log names.
@@ -90,8 +134,10 @@ site.example.json shows every field. Lengths are in metres, and all decks share 
 ## Limits
 - **The server only knows what handhelds tell it,** by OPEN, OUT and CLOSE. Work that conflicts is still recorded, so `RECORDED` isn't a clearance.
 - **CLOSE names only an id,** and closes whatever is open under it when it first arrives. A mistyped id can close someone else's work, and so can a CLOSE that's held up until other work has taken its id. Any supervisor may close any work.
-- **Pages aren't tied together.** If work is opened, closed or becomes overdue between two pages, a conflict may be on neither, even with the same count. Start again if that may have happened.
-- **Closed work stays in memory** for good, at up to 2 KB each. Once memory or disk is full, new jobs get `not-saved`, and so do OUT and CLOSE if the reserve runs out.
+- **Pages of conflicts aren't tied together.** If work is opened, closed or becomes overdue between two pages, a conflict may be on neither, even with the same count. Start again if that may have happened.
+- **Each page of the board is for its own AS-OF.** A permit that's opened, or begins to match, is missed if paging has already passed its id.
+- **LISTs take turns,** two at a time, while other requests go ahead. One gets `busy` if it has waited 4 s, or if 256 are already waiting or being answered.
+- **Closed work stays in memory** for good, at up to 2 KB each. Once memory or disk is full, new jobs get `not-saved`, and so do OUT and CLOSE if the reserve runs out. While memory is full, a question that needs over 1/64 of it gets no reply. On the costliest register, a CHECK needs 6 MB and a LIST 20 MB, so give the server 2 GB.
 - **Windows leave no margin,** since work is expected to end on time. They never depend on overdue work ending.
 - **An opening counts if it's within the distance of both jobs,** whether it's a grating, a deck's edge or a wall's end. The length of the path through it isn't measured, and wind and ventilation aren't modelled.
 - **Nothing is encrypted or signed,** so run the server on a private network or a VPN.
@@ -109,15 +155,24 @@ The proofs cover the calls that return. They rely on Stet's store, and on its ch
 - A clash between two jobs is found whichever one is proposed first. If an equipment rule is reported for either of two jobs in one order, it is for one of them in the other. So if both are cleared in one order, they are in the other, given the same time and the same other work.
 - The window has no conflict at any moment, and no earlier period is free of them, counting from the proposed start, or from now if the proposed hours have ended. If there's any such period before the year 10000, one is offered. Unless it's the proposed hours, it doesn't start in the past.
 
+**The board,** for any site, open work, filters and time:
+- It has just the open permits that match every filter. That they're in order of id, with none twice, is checked on every call.
+- Each permit's count is the number of conflicts in the advice on its work against all the other open work, which is what a repeat gets.
+- A page has each of the board's permits from just after `after` up to the id in its MORE, once. Without a MORE, it has all the rest. So each page begins where the last one ended, whatever has changed since.
+- If any are left, the page has at least one, and its reply ends with a MORE line that has their exact number.
+- Its reply begins with `BOARD` and the exact counts for the whole board.
+
 **The site file,** once it has been read: it only passes its check if each grating shares some area with its own deck, and each unit of each rule is in `equipment`, where that's given.
 
 **The commands,** from the point where a request has been read:
 - Without a recognized token, nothing is changed and no reply is sent.
 - Advice is only given on work whose kind, place and equipment the site knows.
 - CHECK, OPEN and OUT advise on the work that was sent, against all the other work that's open on disk. OPEN and OUT read that after their own work is saved.
+- SHOW advises on the work that's open under its id, against all the rest. For closed work, it takes the history from that id's record, and doesn't check the clock.
+- LIST draws its board from all the work that's open on disk at one moment, with the filters that were sent, and only if the site knows their names. Neither it nor SHOW changes the register.
 - A reply with advice begins with `CLEAR` exactly when there are no conflicts, and otherwise with `CONFLICTS` and their exact number, whatever is left out. No other reply begins with `CLEAR`. It's sent unaltered, and only to whoever asked.
-- No work is recorded, and no advice is given, until the clock has passed its check. That refuses just the readings that are earlier than the second of the last advice, or than the recording of some open work. CLOSE doesn't make that check.
-- Advice takes its time from a record that can only move forward, so work that was overdue stays so. That one such record lasts for as long as the server runs is only tested.
+- No work is recorded, and no advice or board is given, until the clock has passed its check. That refuses just the readings that are earlier than the second of the last advice or board, or than the recording of some open work. CLOSE doesn't make that check.
+- Advice and boards take their time from a record that can only move forward, so work that was overdue stays so. That one such record lasts for as long as the server runs is only tested.
 - Work is only confirmed as recorded or closed once the store has said that the change is saved.
 - Closing work and recording an outage may use the memory and disk that the store keeps in reserve. Recording a job may not.
 
@@ -131,9 +186,10 @@ The proofs cover the calls that return. They rely on Stet's store, and on its ch
 - Reading requests and the site file, accepting a sound site, and refusing to start on one that fails its check or doesn't fit the open work. Advice that needed a deck that's missing from the site would panic.
 - That the time that's checked, used for advice and saved in the register is the server's clock, and what the log says when it's behind.
 - That clashes are listed by id.
-- The text of a reply after its first line, which ERROR is given, `skip`, and that a reply fits in 1,200 bytes.
+- That a CHECK doesn't wait for a board, and when a LIST is `busy`.
+- The text of a reply after its first line, including the permits' lines on a page, which ERROR is given, `skip`, and that a reply fits in 1,200 bytes.
 - That the server does answer a valid request, even on a slow disk, and that what the store has saved survives crashes, power failures and a full disk.
-- Races: of two clashing jobs or three pump outages sent at once, at most one is cleared, a repeat isn't confirmed before the first copy is on disk, and a sound clock is never taken to be behind.
+- Races: of two clashing jobs or three pump outages sent at once, at most one is cleared, a repeat isn't confirmed before the first copy is on disk, a change isn't shown before then, and a sound clock is never taken to be behind.
 - That a token never appears in a reply, the log or the saved data, unless it's sent as a tag or an id.
 
 OUT and CLOSE have been tried by hand with the memory full, but never with a real disk that's full.
@@ -141,3 +197,5 @@ OUT and CLOSE have been tried by hand with the memory full, but never with a rea
 src/runs.tests compares every reply with a plain model, over random runs of requests, a clock that moves both ways, and restarts on the example site. src/layouts.tests compares the clash rules with another, on random sites. Neither the proofs nor the models show that the rules match how a real hazard spreads.
 
 With 2,000 jobs open, a check took under 1 ms. It took 0.12 s with 2,200 permits that each disabled 32 units.
+
+A page of the board took 0.15 s on the costliest register that was found for the example site: 2,200 permits, with 1,000 welds just across the wall from 1,000 pipe openings, all at overlapping hours. It took up to 0.4 s with 2,200 permits that each disabled 32 units under one rule, and each further rule like that adds about 0.3 s. test/run.stet times both registers.
