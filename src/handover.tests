@@ -401,3 +401,19 @@ test "LIST and SHOW write nothing, so they work on a full disk" {
     expect ask("SHOW id=W-1")[0] == "CLEAR q"
   })
 }
+
+// One of the faults moves the clock, so the first question may be refused or find overdue work.
+test "whatever is delayed or lost, a board that arrives is whole, and asking again works" {
+  with_server(() => {
+    send_shift()
+    reply = simulate(() => send_datagram("first", "{Supervisor.ann.token} q LIST"))
+    if reply != "" and reply != "ERROR q clock-behind\nEND\n" {
+      expect reply.starts_with("BOARD q 3 ") and reply.ends_with("\nEND\n")
+      expect ids_on(reply.lines().map(line => "{line}")) == ["P-1", "W-1", "X-1"]
+    }
+
+    start([])
+    set_clock("07:30")
+    expect ask("LIST")[0] == "BOARD q 3 overdue=0 in-conflict=0"
+  })
+}
