@@ -1,7 +1,7 @@
 # Notes
 
 ## Open questions
-None.
+**Should EXTEND be able to put overdue work back on time?** The ticket for EXTEND lets any open permit have a later end, but rule 9 forbids that once the work has been called overdue, and the ticket doesn't name that rule. So the rule is kept, and such an EXTEND gets `ERROR tag overdue`. The supervisor has to extend work before it runs over, or else open it under a new id. If an extension should be an exception to rule 9, that refusal can go, and so can the wait that's described below.
 
 ## Rules that must always hold
 1. A clash between two jobs is found whichever one is proposed first.
@@ -17,6 +17,8 @@ None.
 11. Paging through the board shows me each permit exactly once if it's open and matches throughout, whatever is opened or closed between pages.
 12. The board and SHOW give a permit just the conflicts that repeating its OPEN or OUT would, whatever the filters.
 13. A shortened board keeps its exact counts and never looks complete, and no board looks like a clearance.
+14. Once an extension is confirmed, the work counts until at least its new end unless someone closes it, whatever crashes, and however datagrams are repeated or delayed.
+15. An EXTEND changes nothing but the end of the one permit that it names, and never makes that earlier.
 
 ## Other rules
 - While a rule with no `during` is short of equipment, all work conflicts with it, even the repair.
@@ -27,15 +29,20 @@ None.
 - Shortages are listed first, and then clashes by id.
 - A CHECK of hours that have ended is refused. An OPEN or an OUT of them is recorded as overdue, and its window is sought from now.
 - A CHECK has no id, so it counts the job itself if that's already open. To ask again about open work, SHOW it, or repeat its OPEN with its units in any order.
-- An id is never used again, and open work can't be edited. To extend or move a job, open it under a new id, and then close the old one.
+- An id is never used again, and all that can change in open work is its end, by EXTEND. To move or shorten a job, open it under a new id, and then close the old one.
+- Work has been called overdue once any AS-OF since the server started has reached its end, whichever permits that reply named. Until then, it can be extended even though its end has passed.
+- Work that has been called overdue can still be given a later end that has passed too, since it stays overdue. That holds the clock at the new end, even if the change can't be saved.
+- If a permit's end has passed while an EXTEND that would put it on time is being saved, advice and boards wait for that save.
+- An EXTEND's advice is for the end that it gave, even if another has since given a later one.
+- A refused EXTEND isn't remembered, so a late copy of one that got `unknown-id` can extend work that's opened under that id later.
 - A CLOSE that was refused as `unknown-id` is remembered by its supervisor, tag and id. If work is opened under that id later, a copy gets `stale-close`, and closing takes a new tag.
-- A job that disables equipment is still a job, so only OUT can use the room that's kept for breakdowns.
+- A job that disables equipment is still a job, so only OUT can use the room that's kept for breakdowns. Extending an outage may use the memory and disk that are kept in reserve, and extending a job may not.
 - Closed jobs and outages are kept, with who opened and closed them. If a request is repeated, that's whoever sent it first.
 - A folder that only has other files, or whose register files have been emptied, has no register. One that's partly damaged still has one, so `--new` never replaces it.
 - The server won't start if the site file no longer has the kind, place or equipment of some open work. Close that work under the old file first.
 - A request that's malformed, or that the site doesn't know, gets its own error even while the clock is behind. Otherwise `clock-behind` comes first, even for a repeat, for hours that have ended, or for a SHOW of an unknown id.
 - AS-OF shows whole seconds, so a clock that goes back within that second isn't behind it. Advice is then for the later time.
-- If the clock is set back while an OPEN or an OUT is being saved, the work is still confirmed, with advice for the latest time that the server has used.
+- If the clock is set back while an OPEN, an OUT or an EXTEND is being saved, the work is still confirmed, with advice for the latest time that the server has used.
 - `not-saved` is about that one request. An earlier copy of it may be on record.
 - A permit has to be all that `only` names, so `only=mine,overdue` is my overdue work. A word may be repeated.
 - LIST knows a unit just if CHECK does, which is when some rule counts it. With several unknown names, the error is for the unit, then the kind, then the deck.
