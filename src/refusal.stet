@@ -1,4 +1,5 @@
-// Why a request was refused. None of these opens or closes work, except that `unsure` may have.
+// Why a request was refused. None of these opens, extends or closes work, except that `unsure` may
+// have.
 import ./names { Name }
 
 pub type Refusal =
@@ -8,17 +9,18 @@ pub type Refusal =
   | unknown_kind
   | unknown_deck
   | unknown_equipment(unit: Name)
-  | off_deck      // The place isn't on that deck.
-  | hours_over    // The proposed hours have already ended.
-  | clock_behind  // The server's clock has gone back. Its log says what time it must reach.
-  | id_in_use     // Different work is open under that id.
-  | id_closed     // That id belonged to work that has been closed.
-  | unknown_id    // Nothing was ever recorded under that id.
-  | stale_close   // That CLOSE was refused before the work was opened. To close it, use a new tag.
-  | full          // Too much work is open.
-  | busy          // Too many LISTs are waiting for their turn.
-  | not_saved     // The change couldn't be saved.
-  | unsure        // The change may or may not have been saved.
+  | off_deck       // The place isn't on that deck.
+  | hours_over     // The proposed hours have already ended.
+  | clock_behind   // The server's clock has gone back. Its log says what time it must reach.
+  | id_in_use      // Different work is open under that id.
+  | id_closed      // That id belonged to work that has been closed.
+  | unknown_id     // Nothing was ever recorded under that id.
+  | stale_close    // That CLOSE was refused before the work was opened. To close it, use a new tag.
+  | would_shorten  // The permit already ends later than that.
+  | full           // Too much work is open.
+  | busy           // Too many LISTs are waiting for their turn.
+  | not_saved      // The change couldn't be saved.
+  | unsure         // The change may or may not have been saved.
 
 pub fn Refusal.words(self) -> Text {
   match self {
@@ -35,6 +37,7 @@ pub fn Refusal.words(self) -> Text {
     :id_closed => "id-closed"
     :unknown_id => "unknown-id"
     :stale_close => "stale-close"
+    :would_shorten => "would-shorten"
     :full => "full"
     :busy => "busy"
     :not_saved => "not-saved"

@@ -1,6 +1,7 @@
 // The register of work, which is saved on disk.
 import server/saved_state
 import server/store
+import ./hours { Hours, Time }
 import ./names { Name }
 import ./refusal { Refusal }
 import ./timekeeping { ClockBehind }
@@ -16,6 +17,10 @@ pub data Stamp { by: Text, at: Moment }
 
 data Open { work: Work, opened: Stamp }
 data Closed { work: Work, opened: Stamp, closed: Stamp }
+
+fn Open.extends(self, earlier: Open) -> Bool {
+  @work.extends(earlier.work) and @opened == earlier.opened
+}
 
 fn Closed.came_from(self, open: Open) -> Bool { @work == open.work and @opened == open.opened }
 
@@ -38,10 +43,11 @@ pub State is saved_state.Stored {
   fn rules(before: State, after: State, edit tx: saved_state.Tx) {
     stays_until_closed = after.open.all_changes(before.open, (id, was, is_now) => {
       was is not some(open)
+        or (is_now is some(extended) and extended.extends(open))
         or (is_now is none and after.closed.get(id) is some(closed) and closed.came_from(open))
     })
 
-    kept_open = tx.keeps_rule("open work stays as it is until it's closed", stays_until_closed)
+    kept_open = tx.keeps_rule("open work can only be extended or closed", stays_until_closed)
     proved require kept_open
 
     stays_closed = after.closed.all_old_rows(before.closed, _ => false)
@@ -50,7 +56,9 @@ pub State is saved_state.Stored {
     proved require kept_closed
 
     leaves_room = after.open.size() <= 2_000
-      or after.open.all_changes(before.open, (_, _, is_now) => { is_now?.work.job is none })
+      or after.open.all_changes(before.open, (_, was, is_now) => {
+        was is not none or is_now?.work.job is none
+      })
 
     kept_room = tx.keeps_rule("jobs leave the room that's kept for breakdowns", leaves_room)
     proved require kept_room
@@ -144,6 +152,31 @@ pub fn State.record(edit self, id: Name, work: Work, stamp: Stamp) fails Refusal
   max_open = if work.job is none { max_open_for_outages } else { max_open_for_jobs }
   if @open.size() >= max_open { fail :full }
   @open.insert(id, Open { work, opened: stamp })
+}
+
+// Returns the work as it now is. Giving it the end that it has succeeds, and changes nothing.
+pub fn State.extend(edit self, id: Name, end: Time) -> Work fails Refusal {
+  // **Extending.** Any open work takes any end that isn't earlier, however full the register is.
+  claim succeeds == ((old @open).row(id) is some(was) and was.work.hours.end <= end)
+
+  // The work then has that end, and nothing else has changed.
+  claim if succeeds {
+    (old @open).row(id) is some(was)
+      and result == Work { ..was.work, hours: Hours { start: was.work.hours.start, end } }
+      and @open.row(id) == Open { work: result, opened: was.opened }
+  } else {
+    identical(self, old self)
+  }
+
+  claim @open.differs_only_at(old @open, id)
+  claim identical(@closed, old @closed) and identical(@refused_closes, old @refused_closes)
+
+  Open { work, opened } = @open.get(id)
+    else fail if @closed.has(id) { :id_closed } else { :unknown_id }
+  if end < work.hours.end { fail :would_shorten }
+  extended = Work { ..work, hours: Hours { start: work.hours.start, end } }
+  if end > work.hours.end { @open.put(id, Open { work: extended, opened }) }
+  extended
 }
 
 // Closing the same work again succeeds too. A refusal is returned and isn't a failure, since that

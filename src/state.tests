@@ -1,4 +1,4 @@
-import ./samples { hour, outage, welding }
+import ./samples { hour, outage, pipe_opening, welding }
 
 const stamp = Stamp { by: "ann", at: hour(0) }
 
@@ -29,6 +29,20 @@ test "the register keeps who first opened work and who first closed it" {
   expect state.closed.get("W-1") == Closed { work: welding(8, 12), opened: stamp, closed: closing }
 }
 
+test "open work takes a later end, or the one that it has, and keeps all the rest" {
+  var state = State {}
+  for id in ["W-1", "W-2"] { state.record(id, welding(8, 12), stamp) }
+  for _ in 0..2 { expect state.extend("W-1", hour(13)) == welding(8, 13) }
+
+  expect state.extend("W-1", hour(each(12, 8, 7))) fails :would_shorten
+  expect state.open.get("W-1") == Open { work: welding(8, 13), opened: stamp }
+  expect state.open.get("W-2") == Open { work: welding(8, 12), opened: stamp }
+
+  expect state.close("W-1", "q", stamp) is none
+  expect state.extend("W-1", hour(14)) fails :id_closed
+  expect state.extend("W-3", hour(14)) fails :unknown_id
+}
+
 // No command breaks the rules, so only the tests below would notice if one were weakened.
 // They start with W-1 open and W-2 closed.
 fn is_allowed(make_edit: fn(edit State)) -> Bool {
@@ -52,7 +66,7 @@ fn is_closing_allowed(id: Name, row: Closed) -> Bool {
   })
 }
 
-test "open work can't be edited or removed, except by closing it as it is" {
+test "open work can't be shortened or removed, except by closing it as it is" {
   expect is_allowed(state => state.open.put("W-3", open_row))
   expect not is_allowed(state => state.open.remove("W-1"))
   expect not is_allowed(state => state.open.put("W-1", Open { ..open_row, work: welding(8, 9) }))
@@ -62,6 +76,25 @@ test "open work can't be edited or removed, except by closing it as it is" {
   expect not is_closing_allowed("W-3", closed_row)
   expect not is_closing_allowed("W-1", Closed { ..closed_row, work: welding(8, 9) })
   expect not is_closing_allowed("W-1", Closed { ..closed_row, opened: other_stamp })
+}
+
+fn is_edit_allowed(work: Work, opened: Stamp = stamp) -> Bool {
+  is_allowed(state => state.open.put("W-1", Open { work, opened }))
+}
+
+test "open work can be given a later end, but nothing else may change with it" {
+  expect is_edit_allowed(welding(8, 13))
+  expect not is_edit_allowed(welding(8, 13), other_stamp)
+  end = each(12, 13)
+  for work in [
+    welding(7, end),
+    welding(9, end),
+    pipe_opening(8, end),
+    outage(8, end, []),
+    Work { ..welding(8, end), disables: ["FP-A"] },
+  ] {
+    expect not is_edit_allowed(work)
+  }
 }
 
 test "closed work can't be edited, removed or opened again" {
@@ -84,4 +117,12 @@ test "no change adds a job in the room that's kept for breakdowns" {
   expect is_room_for(1_999, welding(8, 12))
   expect not is_room_for(2_000, Work { ..welding(8, 12), disables: ["FP-A"] })
   expect is_room_for(2_000, outage(8, 12, ["FP-A"]))
+}
+
+test "a job can be extended while outages are using that room" {
+  expect is_allowed(state => {
+    _ = state.extend("W-1", hour(13)) catch _ { panic("it's open") }
+    row = Open { work: outage(8, 12, ["FP-A"]), opened: stamp }
+    for number in 0..2_199 { state.open.put("N-{number}", row) }
+  })
 }

@@ -18,6 +18,14 @@ pub fn Work.is_same_as(self, other: Work) -> Bool {
   @job == other.job and @hours == other.hours and Set.of(@disables) == Set.of(other.disables)
 }
 
+// Whether it differs at most by ending later.
+pub fn Work.extends(self, earlier: Work) -> Bool {
+  @job == earlier.job
+    and @disables == earlier.disables
+    and @hours.start == earlier.hours.start
+    and @hours.end >= earlier.hours.end
+}
+
 // Work that has been recorded. `by` is the supervisor who first opened it.
 pub data Permit { id: Name, by: Text, work: Work }
 
