@@ -10,6 +10,7 @@ import server/saved_state { Database, Tx }
 import server/slots
 import ./advice { advise }
 import ./board { Board, Filter }
+import ./hours { Time }
 import ./names { Name }
 import ./refusal { Refusal }
 import ./reply
@@ -17,6 +18,7 @@ import ./request { Command }
 import ./site { Site }
 import ./state { Stamp, State, database }
 import ./timekeeping { AdviceTime, ClockBehind }
+import ./work { Work }
 
 // Each board that's being drawn takes a thread and a copy of the open work, so LISTs take turns.
 const max_boards_drawn_at_once = 2
@@ -70,6 +72,8 @@ fn run(site: Site, supervisor: Str, tag: Name, command: Command) -> Text {
       and if command is :show(id, _) {
         last State.open_permits returned all
           and all.any(permit => permit.id == id and permit.work == work)
+      } else if command is :extend(_, _, _) {
+        State.extend returned work
       } else {
         command.work() == work
       }
@@ -86,13 +90,14 @@ fn run(site: Site, supervisor: Str, tag: Name, command: Command) -> Text {
 
   // Work is saved before the register is read, so of two jobs opened at once, one sees the other.
   claim before Database<State>.state(_) {
-    command.opens() is none or Database<State>.change returned _
+    command.records() is none or Database<State>.change returned _
   }
 
   // **The time.** Nothing is advised on or recorded while the clock is behind, and no advice is for
   // an earlier time than the last.
   claim before advise(_, _, _, _) { State.check_clock returned _ }
   claim before State.record(_, _, _, _) { State.check_clock returned _ }
+  claim before State.extend(_, _, _) { State.check_clock returned _ }
   claim before advise(_, _, _, now) { last AdviceTime.advance returned now }
   claim before State.check_clock(_, _, last_advice) { AdviceTime.latest returned last_advice }
 
@@ -101,11 +106,13 @@ fn run(site: Site, supervisor: Str, tag: Name, command: Command) -> Text {
 
   // **Confirmation.** The reply is that advice, and only confirms a change that has been saved.
   claim before reply.advised(used_tag, advice, recorded, _) {
-    used_tag == tag and last advise returned advice and recorded == command.opens()
+    used_tag == tag and last advise returned advice and recorded == command.records()
   }
 
   claim before reply.advised(_, _, recorded, _) {
-    recorded is none or (Database<State>.change returned _ and State.record returned _)
+    recorded is none
+      or (Database<State>.change returned _
+        and (State.record returned _ or State.extend returned _))
   }
 
   claim before reply.shown(used_tag, permit, advice, _) {
@@ -163,7 +170,10 @@ fn run(site: Site, supervisor: Str, tag: Name, command: Command) -> Text {
   // still take it.
   claim before reply.closed(_, _) { Tx.allow_when_full called }
   claim before reply.advised(_, _, recorded, _) {
-    recorded is none or command.work()?.job is not none or Tx.allow_when_full called
+    recorded is none
+      or command.work()?.job is not none
+      or (last State.extend returned extended and extended.job is not none)
+      or Tx.allow_when_full called
   }
 
   claim if succeeds {
@@ -177,6 +187,10 @@ fn run(site: Site, supervisor: Str, tag: Name, command: Command) -> Text {
   // **Entries.** Only what was asked for is entered, under the name of the supervisor who asked.
   claim before State.record(_, id, work, stamp) {
     command.opens() == id and command.work() == work and stamp.by == supervisor
+  }
+
+  claim before State.extend(_, id, end) {
+    command is :extend(named, asked, _) and id == named and end == asked
   }
 
   claim before State.close(_, id, used_tag, stamp) {
@@ -209,14 +223,9 @@ fn run(site: Site, supervisor: Str, tag: Name, command: Command) -> Text {
         reading
       })
 
-      // This reads after the write, so that if two jobs are opened at once, the later sees the
-      // other.
-      others = database.state().open_permits().filter(permit => permit.id != id)
-
-      // If the clock was set back during the save, it's too late to refuse.
-      now = AdviceTime.advance(max(Clock.now(), checked_at))
-      reply.advised(tag, advise(site, others, work, now), recorded: id, skip: skip)
+      confirm(site, tag, id, work, checked_at, skip)
     }
+    :extend(id, end, skip) => extend(site, tag, id, end, skip)
     :close(id) => {
       outcome = database.change(rules.no_caller(), (state, tx) => {
         refusal = state.close(id, tag, Stamp { by: supervisor, at: tx.now })
@@ -233,6 +242,33 @@ fn run(site: Site, supervisor: Str, tag: Name, command: Command) -> Text {
       reply.board_page(tag, in_turn(() => current_board(site, filter, supervisor)), after)
     }
   }
+}
+
+fn extend(site: Site, tag: Name, id: Name, end: Time, skip: Size) -> Text {
+  last_advice = AdviceTime.latest()
+  (work, checked_at) = database.change(rules.no_caller(), (state, tx) => {
+    // A job never uses the store's reserve.
+    claim before Tx.allow_when_full(_) { last State.extend returned saved and saved.job is none }
+
+    reading = Clock.now()
+    state.check_clock(reading, last_advice)
+    extended = state.extend(id, end)
+    if site.refusal(extended) is some(refusal) { fail refusal }
+    if extended.job is none { tx.allow_when_full() }
+    (extended, reading)
+  })
+
+  confirm(site, tag, id, work, checked_at, skip)
+}
+
+// Advises on work that has just been saved. The clock passed its check at `checked_at`.
+fn confirm(site: Site, tag: Name, id: Name, work: Work, checked_at: Moment, skip: Size) -> Text {
+  // This reads after the write, so that if two jobs are saved at once, the later sees the other.
+  others = database.state().open_permits().filter(permit => permit.id != id)
+
+  // If the clock was set back during the save, it's too late to refuse.
+  now = AdviceTime.advance(max(Clock.now(), checked_at))
+  reply.advised(tag, advise(site, others, work, now), recorded: id, skip: skip)
 }
 
 fn show(site: Site, tag: Name, id: Name, skip: Size) -> Text {

@@ -10,15 +10,15 @@ import ./samples { site_file }
 
 with scenarios
 
-table Supervisor | full_name: Str | token: Str {
-  ann            | "ann"          | "0123456789abcdef0123456789abcdef"
-  bo             | "bo"           | "fedcba9876543210fedcba9876543210"
-  ase            | "Åse Berg"     | "00112233445566778899aabbccddeeff"
-  lookalike      | "Åse_Berg"     | "ffeeddccbbaa99887766554433221100"
+pub table Supervisor | full_name: Str | token: Str {
+  ann                | "ann"          | "0123456789abcdef0123456789abcdef"
+  bo                 | "bo"           | "fedcba9876543210fedcba9876543210"
+  ase                | "Åse Berg"     | "00112233445566778899aabbccddeeff"
+  lookalike          | "Åse_Berg"     | "ffeeddccbbaa99887766554433221100"
 }
 
 // The clock starts at 07:00, and later starts don't have --new.
-fn with_server(scenario: fn()) {
+pub fn with_server(scenario: fn()) {
   arguments: List<Text> = ["--listen", "127.0.0.1:8090", "--site", "site.json", "--data", "data"]
   scenarios.run(
     main.main,
@@ -34,7 +34,7 @@ fn with_server(scenario: fn()) {
   )
 }
 
-fn set_clock(time_of_day: Str) {
+pub fn set_clock(time_of_day: Str) {
   wanted = time.parse("2030-05-01T{time_of_day}:00Z") else panic("that's a time")
 
   // The clock moves by whole milliseconds, and mustn't stop just short.
@@ -42,29 +42,29 @@ fn set_clock(time_of_day: Str) {
 }
 
 // Returns the reply, which is empty if there wasn't one.
-fn send_datagram(handheld: Str, text: Str) -> Text {
+pub fn send_datagram(handheld: Str, text: Str) -> Text {
   udp_connect_to(handheld, 8090)
   write_bytes(handheld, text, 10s).bytes().utf8_lossy()
 }
 
 // Returns the reply's lines before END.
-fn ask(command: Str, by: Supervisor = :ann, handheld: Str = "handheld") -> List<Text> {
+pub fn ask(command: Str, by: Supervisor = :ann, handheld: Str = "handheld") -> List<Text> {
   reply = send_datagram(handheld, "{by.token} q {command}")
   expect reply.size <= 1_200 and reply.ends_with("\nEND\n")
   reply.trim_suffix("END\n").lines().map(line => "{line}")
 }
 
-const morning = "from=2030-05-01T08:00:00Z to=2030-05-01T12:00:00Z"
-const afternoon = "from=2030-05-01T13:00:00Z to=2030-05-01T17:00:00Z"
+pub const morning = "from=2030-05-01T08:00:00Z to=2030-05-01T12:00:00Z"
+pub const afternoon = "from=2030-05-01T13:00:00Z to=2030-05-01T17:00:00Z"
 const all_day = "from=2030-05-01T08:00:00Z to=2030-05-01T17:00:00Z"
-const welding = "kind=welding deck=main at=20.00,20.00"
-const pipe_opening = "kind=pipe-opening deck=cellar at=25.00,20.00"
+pub const welding = "kind=welding deck=main at=20.00,20.00"
+pub const pipe_opening = "kind=pipe-opening deck=cellar at=25.00,20.00"
 
 const p1 = "JOB P-1 by=bo {pipe_opening} {afternoon}"
 const w1 = "JOB W-1 by=ann {welding} {morning}"
 const x1 = "OUTAGE X-1 by=bo {all_day} disables=FP-A"
 
-fn send_shift() {
+pub fn send_shift() {
   expect ask("OPEN id=W-1 {welding} {morning}")[0] == "CLEAR q"
   expect ask("OPEN id=P-1 {pipe_opening} {afternoon}", :bo)[0] == "CLEAR q"
   expect ask("OUT id=X-1 disables=FP-A {all_day}", :bo)[0] == "CLEAR q"

@@ -12,6 +12,7 @@ const max_disabled_units = 32
 pub type Command =
   | check(work: Work, skip: Size)
   | open(id: Name, work: Work, skip: Size)
+  | extend(id: Name, end: Time, skip: Size)
   | close(id: Name)
   | show(id: Name, skip: Size)
   | list(filter: Filter, after: Name?)
@@ -25,9 +26,14 @@ pub spec fn Command.opens(self) -> Name? {
   if self is :open(id, _, _) { id } else { none }
 }
 
+// The id that its reply gives as RECORDED.
+pub spec fn Command.records(self) -> Name? {
+  if self is :open(id, _, _) | :extend(id, _, _) { id } else { none }
+}
+
 // The permit that its advice is about, which can't conflict with itself.
 pub spec fn Command.subject(self) -> Name? {
-  if self is :open(id, _, _) | :show(id, _) { id } else { none }
+  if self is :open(id, _, _) | :extend(id, _, _) | :show(id, _) { id } else { none }
 }
 
 pub fn parse(words: [Str]) -> Command fails Refusal {
@@ -37,6 +43,8 @@ pub fn parse(words: [Str]) -> Command fails Refusal {
     "CHECK" => :check(fields.work(), fields.skip())
     "OPEN" => :open(fields.required("id", read_name), fields.work(), fields.skip())
     "OUT" => :open(fields.required("id", read_name), fields.outage(), fields.skip())
+    "EXTEND" =>
+      :extend(fields.required("id", read_name), fields.required("to", read_time), fields.skip())
     "CLOSE" => :close(fields.required("id", read_name))
     "SHOW" => :show(fields.required("id", read_name), fields.skip())
     "LIST" => :list(fields.filter(), fields.optional("after", read_name))

@@ -1,0 +1,150 @@
+// These tests send EXTEND to the real main, on a simulated network, disk and clock.
+import server/scenarios { kill, start }
+import ./handover {
+  Supervisor, afternoon, ask, morning, pipe_opening, send_datagram, send_shift, set_clock, welding,
+  with_server,
+}
+
+with scenarios
+
+fn at(time_of_day: Str) -> Text { "2030-05-01T{time_of_day}:00Z" }
+
+fn period(from: Str, to: Str) -> Text { "from={at(from)} to={at(to)}" }
+
+fn extend(id: Str, to: Str, by: Supervisor = :ann, handheld: Str = "handheld") -> List<Text> {
+  ask("EXTEND id={id} to={at(to)}", by, handheld)
+}
+
+// At 11:00, W-1 is welding until 12:00, P-1 opens a pipe beneath it from 13:00 to 17:00, and X-1
+// has FP-A out from 08:00 to 17:00.
+fn with_shift(scenario: fn()) {
+  with_server(() => {
+    send_shift()
+    set_clock("11:00")
+    scenario()
+  })
+}
+
+const as_of = "AS-OF {at("11:00")}"
+const maintenance = "kind=maintenance deck=cellar at=90,50"
+
+const w1_until_13: List<Text> = [
+  "CLEAR q",
+  "RECORDED W-1",
+  as_of,
+  "WINDOW {period("08:00", "13:00")}",
+]
+
+test "anyone can extend a job, and after a crash it's on time until its new end" {
+  with_shift(() => {
+    expect extend("W-1", "13:00", :bo) == w1_until_13
+    kill()
+    start([])
+    set_clock("12:30")
+    board = ask("LIST")
+    expect board[0] == "BOARD q 3 overdue=0 in-conflict=0"
+    expect board.has("JOB W-1 by=ann {welding} {period("08:00", "13:00")} conflicts=0")
+  })
+}
+
+test "an extension that clashes is recorded, can be sent again, and is seen by the other job" {
+  with_shift(() => {
+    head: List<Text> = ["CONFLICTS q 1", "RECORDED W-1", as_of, "WINDOW {period("17:00", "23:00")}"]
+    for _ in 0..2 {
+      expect extend("W-1", "14:00") == head + ["CLASH P-1 rule=sparks {pipe_opening} {afternoon}"]
+    }
+
+    expect ask("EXTEND id=W-1 to={at("14:00")} skip=1") == head
+    expect ask("SHOW id=P-1") == [
+      "CONFLICTS q 1",
+      "JOB P-1 by=bo {pipe_opening} {afternoon} conflicts=1",
+      as_of,
+      "WINDOW {period("14:00", "18:00")}",
+      "CLASH W-1 rule=sparks {welding} {period("08:00", "14:00")}",
+    ]
+  })
+}
+
+test "an outage that's extended into another leaves too few pumps" {
+  with_shift(() => {
+    expect ask("OUT id=X-2 disables=FP-B {period("18:00", "20:00")}")[0] == "CLEAR q"
+    shortage = "SHORT fire-pumps available=1 required=2 from={at("18:00")}"
+    expect extend("X-1", "19:00") == [
+      "CONFLICTS q 1",
+      "RECORDED X-1",
+      as_of,
+      "WINDOW from={at("20:00")} to=2030-05-02T07:00:00Z",
+      "{shortage} with=X-2",
+    ]
+    expect ask("CHECK {maintenance} {period("18:00", "19:00")}")
+      == ["CONFLICTS q 1", as_of, "WINDOW {period("19:00", "20:00")}", "{shortage} with=X-1,X-2"]
+  })
+}
+
+test "late requests don't undo an extension, and the closed record has the new end" {
+  with_shift(() => {
+    for to in ["12:30", "13:00"] { expect extend("W-1", to, :bo)[1] == "RECORDED W-1" }
+    expect extend("W-1", "12:30", :bo) == ["ERROR q would-shorten"]
+    expect ask("OPEN id=W-1 {welding} {morning}") == ["ERROR q id-in-use"]
+    expect ask("OPEN id=W-1 {welding} {period("08:00", "13:00")}") == w1_until_13
+
+    set_clock("11:30")
+    expect ask("CLOSE id=W-1", :bo) == ["CLOSED q W-1"]
+    expect extend("W-1", "14:00") == ["ERROR q id-closed"]
+    expect ask("SHOW id=W-1") == [
+      "CLOSED q W-1",
+      "JOB W-1 by=ann {welding} {period("08:00", "13:00")}",
+      "HISTORY opened={at("07:00")} closed={at("11:30")} closed-by=bo",
+    ]
+  })
+}
+
+const malformed: List<(Text, Text)> = [
+  ("to={at("13:00")}", "missing id"),
+  ("id=W-1", "missing to"),
+  ("id=W-1 to=noon", "bad-value to"),
+  ("id=W-1 to={at("13:00")} skip=-1", "bad-value skip"),
+  ("id=W-1 to={at("13:00")} deck=cellar", "bad-request"),
+]
+
+test "an EXTEND that's wrong, or is a stranger's, changes nothing" {
+  with_shift(() => {
+    board = ask("LIST")
+    for (fields, reason) in malformed { expect ask("EXTEND {fields}") == ["ERROR q {reason}"] }
+    expect extend("W-9", "13:00") == ["ERROR q unknown-id"]
+    for to in ["16:00", "12:00"] { expect extend("P-1", to) == ["ERROR q would-shorten"] }
+    expect send_datagram("eve", "{Supervisor.ann.token}0 q EXTEND id=W-1 to={at("13:00")}") == ""
+
+    set_clock("11:00")  // Waiting for that reply took 10 s.
+    expect ask("LIST") == board
+  })
+}
+
+test "while the clock is behind, that comes before any error but a malformed field" {
+  with_shift(() => {
+    _ = ask("LIST")
+    _ = ask("CLOSE id=X-1")
+    set_clock("10:00")
+    for id in ["W-1", "W-9", "P-1", "X-1"] {
+      expect extend(id, "13:00") == ["ERROR q clock-behind"]
+    }
+
+    for (fields, reason) in malformed { expect ask("EXTEND {fields}") == ["ERROR q {reason}"] }
+    set_clock("11:00")
+    expect ask("SHOW id=W-1")[1] == "JOB W-1 by=ann {welding} {morning} conflicts=0"
+  })
+}
+
+test "work can be extended when the register is full" {
+  with_server(() => {
+    for number in 1..=2_000 { _ = ask("OPEN id=M-{number} {maintenance} {morning}") }
+    for number in 1..=200 { _ = ask("OUT id=X-{number} disables=FP-A {morning}") }
+    expect ask("OUT id=X-201 disables=FP-A {morning}") == ["ERROR q full"]
+
+    set_clock("07:30")  // Filling it took some seconds.
+    for id in ["M-1", "X-1"] {
+      expect extend(id, "13:00")
+        == ["CLEAR q", "RECORDED {id}", "AS-OF {at("07:30")}", "WINDOW {period("08:00", "13:00")}"]
+    }
+  })
+}
