@@ -245,6 +245,7 @@ fn run(site: Site, supervisor: Str, tag: Name, command: Command) -> Text {
 }
 
 fn extend(site: Site, tag: Name, id: Name, end: Time, skip: Size) -> Text {
+  keep_overdue(id, end)
   last_advice = AdviceTime.latest()
   (work, checked_at) = database.change(rules.no_caller(), (state, tx) => {
     // A job never uses the store's reserve.
@@ -259,6 +260,21 @@ fn extend(site: Site, tag: Name, id: Name, end: Time, skip: Size) -> Text {
   })
 
   confirm(site, tag, id, work, checked_at, skip)
+}
+
+// Work that was overdue at the last advice has to stay so, and can only take an end that has
+// passed.
+fn keep_overdue(id: Name, end: Time) {
+  register = database.state()
+  last_advice = AdviceTime.latest()
+  if not register.would_put_on_time(id, end, last_advice) { return }
+
+  reading = Clock.now()
+  register.check_clock(reading, last_advice)
+  if reading < end { fail Refusal.overdue }
+
+  // Otherwise the clock could be set back to before that end while it's being saved.
+  _ = AdviceTime.advance(end)
 }
 
 // Advises on work that has just been saved. The clock passed its check at `checked_at`.

@@ -1,5 +1,6 @@
 // These tests send EXTEND to the real main, on a simulated network, disk and clock.
-import server/scenarios { kill, start }
+import tasks
+import server/scenarios { kill, set_disk_fault, start, wait }
 import ./handover {
   Supervisor, afternoon, ask, morning, pipe_opening, send_datagram, send_shift, set_clock, welding,
   with_server,
@@ -146,5 +147,83 @@ test "work can be extended when the register is full" {
       expect extend(id, "13:00")
         == ["CLEAR q", "RECORDED {id}", "AS-OF {at("07:30")}", "WINDOW {period("08:00", "13:00")}"]
     }
+  })
+}
+
+// ## Overdue work
+
+const pipe_check = "CHECK {pipe_opening} {afternoon}"
+
+test "work that has been called overdue can't be put back on time" {
+  question = each("LIST", "SHOW id=W-1", pipe_check)
+  now = each("12:00", "12:30")
+  with_shift(() => {
+    set_clock(now)
+    expect ask(question).any(line => line.ends_with(" overdue"))
+    expect extend("W-1", "13:00") == ["ERROR q overdue"]
+    expect ask(pipe_check)[2..]
+      == ["WINDOW none", "CLASH W-1 rule=sparks {welding} {morning} overdue"]
+  })
+}
+
+test "an outage that has been called overdue can't be put back on time" {
+  with_shift(() => {
+    set_clock("17:30")
+    expect ask("SHOW id=X-1")[1].ends_with(" overdue")
+    expect extend("X-1", "18:00") == ["ERROR q overdue"]
+    expect ask("CHECK {maintenance} disables=FP-B {period("19:00", "20:00")}")[0] == "CONFLICTS q 1"
+  })
+}
+
+test "overdue work gets the usual answers to any EXTEND that leaves it overdue" {
+  with_shift(() => {
+    set_clock("12:30")
+    _ = ask("LIST")
+    expect extend("W-1", "11:30") == ["ERROR q would-shorten"]
+
+    set_clock("12:20")
+    expect extend("W-1", "13:00") == ["ERROR q clock-behind"]
+
+    set_clock("12:45")
+    for to in ["12:00", "12:15", "12:40", "12:45"] {
+      expect extend("W-1", to)[..2] == ["CONFLICTS q 1", "RECORDED W-1"]
+      expect ask("SHOW id=W-1")[1]
+        == "JOB W-1 by=ann {welding} {period("08:00", to)} conflicts=1 overdue"
+    }
+
+    expect extend("W-1", "12:46") == ["ERROR q overdue"]
+  })
+}
+
+test "work whose end has passed can be extended if this run of the server hasn't called it overdue" {
+  is_restarted = each(false, true)
+  with_shift(() => {
+    if is_restarted {
+      set_clock("12:10")
+      _ = ask("LIST")
+      start([])
+    }
+
+    set_clock("12:30")
+    expect extend("W-1", "13:00")[..2] == ["CLEAR q", "RECORDED W-1"]
+    expect ask("LIST")[0] == "BOARD q 3 overdue=0 in-conflict=0"
+  })
+}
+
+test "overdue work isn't on time if the clock goes back while an end that has passed is saved" {
+  with_shift(() => {
+    set_clock("12:10")
+    _ = ask("LIST")
+    set_clock("12:50")
+    set_disk_fault(:slow(1s))
+    (reply, _) = tasks.all(
+      () => extend("W-1", "12:40", handheld: "extender"),
+      () => {
+        wait(100ms)
+        set_clock("12:20")
+        expect ask(pipe_check) == ["ERROR q clock-behind"]
+      },
+    )
+    expect reply[..3] == ["CONFLICTS q 1", "RECORDED W-1", "AS-OF {at("12:50")}"]
   })
 }

@@ -17,6 +17,7 @@ pub type Refusal =
   | unknown_id     // Nothing was ever recorded under that id.
   | stale_close    // That CLOSE was refused before the work was opened. To close it, use a new tag.
   | would_shorten  // The permit already ends later than that.
+  | overdue        // The work has been called overdue, so it can't be put back on time.
   | full           // Too much work is open.
   | busy           // Too many LISTs are waiting for their turn.
   | not_saved      // The change couldn't be saved.
@@ -38,6 +39,7 @@ pub fn Refusal.words(self) -> Text {
     :unknown_id => "unknown-id"
     :stale_close => "stale-close"
     :would_shorten => "would-shorten"
+    :overdue => "overdue"
     :full => "full"
     :busy => "busy"
     :not_saved => "not-saved"

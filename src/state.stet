@@ -106,6 +106,13 @@ pub fn State.closed_permit(self, id: Name) -> ClosedPermit? {
   ClosedPermit { permit, opened_at: opened.at, closed_at: closed.at, closed_by: closed.by }
 }
 
+// Whether the work under that id is overdue at `now`, but wouldn't be if it had that end.
+pub fn State.would_put_on_time(self, id: Name, end: Time, now: Moment) -> Bool {
+  claim result == (@open.row(id) is some(row) and row.work.hours.end <= now < end)
+
+  @open.get(id) is some(open) and open.work.hours.have_ended(now) and now < end
+}
+
 // AS-OF shows whole seconds, so the clock only has to reach the second of the last advice.
 pub fn State.check_clock(self, reading: Moment, last_advice: Moment) fails ClockBehind {
   // **A clock that's behind.** It's refused just if it reads earlier than the last AS-OF, or than
