@@ -12,6 +12,7 @@ import ./advice { advise }
 import ./board { Board, Filter }
 import ./hours { Time }
 import ./names { Name }
+import ./pending { Extension, Pending }
 import ./refusal { Refusal }
 import ./reply
 import ./request { Command }
@@ -200,8 +201,7 @@ fn run(site: Site, supervisor: Str, tag: Name, command: Command) -> Text {
   match command {
     :check(work, skip) => {
       if site.refusal(work) is some(refusal) { fail refusal }
-      register = database.state()
-      reading = Clock.now()
+      (register, reading) = read_register()
       register.check_clock(reading, AdviceTime.latest())
       if work.hours.have_ended(reading) { fail Refusal.hours_over }
       advice = advise(site, register.open_permits(), work, AdviceTime.advance(reading))
@@ -246,6 +246,7 @@ fn run(site: Site, supervisor: Str, tag: Name, command: Command) -> Text {
 
 fn extend(site: Site, tag: Name, id: Name, end: Time, skip: Size) -> Text {
   keep_overdue(id, end)
+  ticket = Pending.add(Extension { id, end })
   last_advice = AdviceTime.latest()
   (work, checked_at) = database.change(rules.no_caller(), (state, tx) => {
     // A job never uses the store's reserve.
@@ -259,6 +260,7 @@ fn extend(site: Site, tag: Name, id: Name, end: Time, skip: Size) -> Text {
     (extended, reading)
   })
 
+  _ = take ticket
   confirm(site, tag, id, work, checked_at, skip)
 }
 
@@ -280,21 +282,32 @@ fn keep_overdue(id: Name, end: Time) {
 // Advises on work that has just been saved. The clock passed its check at `checked_at`.
 fn confirm(site: Site, tag: Name, id: Name, work: Work, checked_at: Moment, skip: Size) -> Text {
   // This reads after the write, so that if two jobs are saved at once, the later sees the other.
-  others = database.state().open_permits().filter(permit => permit.id != id)
-
   // If the clock was set back during the save, it's too late to refuse.
-  now = AdviceTime.advance(max(Clock.now(), checked_at))
+  (register, reading) = read_register(not_before: checked_at)
+  others = register.open_permits().filter(permit => permit.id != id)
+  now = AdviceTime.advance(reading)
   reply.advised(tag, advise(site, others, work, now), recorded: id, skip: skip)
+}
+
+// Returns what's on disk and what the clock reads, for advice or a board. If that would call work
+// overdue which a pending extension may put on time, it waits to see. The caller has to advance
+// AdviceTime before its next wait, so that `keep_overdue` refuses any later extension.
+fn read_register(not_before: Moment = Moment.epoch()) -> (Frozen<State>, Moment) {
+  loop {
+    register = database.state()
+    reading = max(Clock.now(), not_before)
+    now = max(reading, AdviceTime.latest())
+    in_doubt = Pending.list().first_where(it => register.would_put_on_time(it.id, it.end, now))
+    pending.wait_for(in_doubt else return (register, reading))
+  }
 }
 
 fn show(site: Site, tag: Name, id: Name, skip: Size) -> Text {
   // Closed work is shown whatever the clock reads.
   claim before State.check_clock(_, _, _) { State.closed_permit returned none }
 
-  register = database.state()
+  (register, reading) = read_register()
   if register.closed_permit(id) is some(record) { return reply.history(tag, record) }
-
-  reading = Clock.now()
   register.check_clock(reading, AdviceTime.latest())
   open = register.open_permits()
   shown = open.first_where(permit => permit.id == id) else fail Refusal.unknown_id
@@ -314,8 +327,7 @@ fn in_turn<E>(draw: fn() -> Board fails E) -> Board {
 fn current_board(site: Site, filter: Filter, supervisor: Str) -> Board {
   claim if succeeds { board.draw returned result }
 
-  register = database.state()
-  reading = Clock.now()
+  (register, reading) = read_register()
   register.check_clock(reading, AdviceTime.latest())
   open = register.open_permits()
   now = AdviceTime.advance(reading)

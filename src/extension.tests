@@ -1,6 +1,6 @@
 // These tests send EXTEND to the real main, on a simulated network, disk and clock.
 import tasks
-import server/scenarios { kill, set_disk_fault, start, wait }
+import server/scenarios { kill, move_clock, set_disk_fault, start, wait }
 import ./handover {
   Supervisor, afternoon, ask, morning, pipe_opening, send_datagram, send_shift, set_clock, welding,
   with_server,
@@ -225,5 +225,69 @@ test "overdue work isn't on time if the clock goes back while an end that has pa
       },
     )
     expect reply[..3] == ["CONFLICTS q 1", "RECORDED W-1", "AS-OF {at("12:50")}"]
+  })
+}
+
+// This waits for as long as a very slow disk could take.
+fn send_patiently(command: Str, handheld: Str) -> Text {
+  send_datagram(handheld, "{Supervisor.ann.token} q {command}", patience: 5m)
+}
+
+// The EXTEND comes at 11:59:59, and its save takes until after W-1's old end. A question that's a
+// write comes just before it, so that its advice is due in between.
+test "work isn't called overdue while its extension is being saved" {
+  (question, delay, verdict) = each(
+    ("LIST", 1500ms, "BOARD q 3 overdue=0 in-conflict=0"),
+    ("SHOW id=P-1", 1500ms, "CLEAR q"),
+    (pipe_check, 1500ms, "CLEAR q"),
+    ("OPEN id=P-2 {pipe_opening} {afternoon}", 0s, "CLEAR q"),
+    ("EXTEND id=P-1 to={at("18:00")}", 0s, "CLEAR q"),
+  )
+  with_shift(() => {
+    set_clock("12:00")
+    move_clock(-1100ms)
+    set_disk_fault(:slow(each(2s, 6s)))
+    (reply, answer) = tasks.all(
+      () => {
+        wait(100ms)
+        send_patiently("EXTEND id=W-1 to={at("13:00")}", "extender")
+      },
+      () => {
+        wait(delay)
+        send_patiently(question, "asker")
+      },
+    )
+    expect reply.starts_with("CLEAR q\nRECORDED W-1\n")
+    expect answer.lines()[0] == verdict
+  })
+}
+
+test "other advice doesn't wait for an extension, or see it, until it's on disk" {
+  with_shift(() => {
+    set_disk_fault(:slow(2s))
+    _ = tasks.all(
+      () => extend("W-1", "14:00", handheld: "extender"),
+      () => {
+        wait(500ms)
+        expect ask(pipe_check) == ["CLEAR q", as_of, "WINDOW {afternoon}"]
+      },
+    )
+
+    expect ask(pipe_check)[0] == "CONFLICTS q 1"
+  })
+}
+
+test "if an extension can't be saved, the work is overdue, and questions are still answered" {
+  (fault, reason) = each((scenarios.DiskFault.full, "not-saved"), (:error, "unsure"))
+  with_shift(() => {
+    set_clock("12:30")
+    set_disk_fault(fault)
+    expect extend("W-1", "13:00") == ["ERROR q {reason}"]
+    expect ask("LIST")[0] == "BOARD q 3 overdue=1 in-conflict=2"
+
+    set_disk_fault(:ok)
+    wait(1m)
+    expect extend("X-1", "18:00")[1] == "RECORDED X-1"
+    expect ask("LIST")[0] == "BOARD q 3 overdue=1 in-conflict=2"
   })
 }

@@ -42,9 +42,9 @@ pub fn set_clock(time_of_day: Str) {
 }
 
 // Returns the reply, which is empty if there wasn't one.
-pub fn send_datagram(handheld: Str, text: Str) -> Text {
+pub fn send_datagram(handheld: Str, text: Str, patience: Duration = 10s) -> Text {
   udp_connect_to(handheld, 8090)
-  write_bytes(handheld, text, 10s).bytes().utf8_lossy()
+  write_bytes(handheld, text, patience).bytes().utf8_lossy()
 }
 
 // Returns the reply's lines before END.

@@ -12,6 +12,7 @@ import tasks
 import server/config
 import server/saved_state
 import ./commands { Setup }
+import ./pending { Extensions, Pending }
 import ./site { Site }
 import ./state { database }
 import ./timekeeping { AdviceTime, Ratchet }
@@ -148,7 +149,9 @@ fn main() {
   setup = Setup { site: read_site(options.site.path()), tokens: config.tokens_from_env("TOKENS") }
   folder = options.data.path()
   check_data_folder(folder, options.new)
-  with saved_state.Store = database.open_in(folder), AdviceTime = Ratchet() {
+  with saved_state.Store = database.open_in(folder),
+      AdviceTime = Ratchet(),
+      Pending = Extensions() {
     check_open_work(setup.site)
     database.upkeep().run(() => serve_until_stopped(options.listen, setup))
   }
