@@ -1,6 +1,8 @@
 // These tests send EXTEND to the real main, on a simulated network, disk and clock.
+import random
 import tasks
-import server/scenarios { kill, move_clock, set_disk_fault, start, wait }
+import time
+import server/scenarios { kill, move_clock, power_loss, set_disk_fault, start, wait }
 import ./handover {
   Supervisor, afternoon, ask, morning, pipe_opening, send_datagram, send_shift, set_clock, welding,
   with_server,
@@ -150,6 +152,114 @@ test "work can be extended when the register is full" {
   })
 }
 
+// ## Races and failures
+
+fn w1_until(to: Str) -> Text { "JOB W-1 by=ann {welding} {period("08:00", to)}" }
+
+fn ask_at_once(commands: List<Text>) -> List<List<Text>> {
+  simulate(only: [], () => {
+    tasks.map_index(commands.size, index => ask(commands[index], handheld: "{index}"))
+  })
+}
+
+test "when an extension and work that clashes with it are sent at once, they aren't both cleared" {
+  with_shift(() => {
+    replies = ask_at_once([
+      "EXTEND id=W-1 to={at("13:00")}",
+      "OPEN id=P-2 {pipe_opening} {period("12:00", "13:00")}",
+    ])
+    expect replies.all(reply => reply[1].starts_with("RECORDED "))
+    expect replies.any(reply => reply[0] == "CONFLICTS q 1")
+  })
+}
+
+test "when extensions and a CLOSE race, the record has the latest end that was confirmed" {
+  ends: List<Text> = ["12:30", "14:00", "13:00"]
+  with_shift(() => {
+    replies = ask_at_once(ends.map(to => "EXTEND id=W-1 to={at(to)}") + ["CLOSE id=W-1"])
+    var latest = "12:00"
+    for index, to in ends {
+      if replies[index].has("RECORDED W-1") {
+        if to > latest { latest = to }
+      } else {
+        expect replies[index] is ["ERROR q would-shorten" | "ERROR q id-closed"]
+      }
+    }
+
+    expect ask("SHOW id=W-1")[..2] == ["CLOSED q W-1", w1_until(latest)]
+  })
+}
+
+// The copy changes nothing, so it has no write of its own to wait for.
+test "a copy of an EXTEND isn't confirmed while the first is still on its way to the disk" {
+  with_shift(() => {
+    set_disk_fault(:slow(1s))
+    _ = tasks.all(
+      () => send_datagram("first", "{Supervisor.ann.token} q EXTEND id=W-1 to={at("13:00")}"),
+      () => {
+        wait(200ms)
+        expect extend("W-1", "13:00")[1] == "RECORDED W-1"
+        power_loss()
+      },
+    )
+
+    set_disk_fault(:ok)
+    start([])
+    expect ask("SHOW id=W-1")[1] == "{w1_until("13:00")} conflicts=0"
+  })
+}
+
+// The crash may come between saving and replying, so only `not-saved` rules the extension out.
+test "whatever fails, a confirmed extension lasts, nothing else changes, and asking again is safe" {
+  with_shift(() => {
+    board = ask("LIST")[2..]
+    extended = board.map(line => line.replace(w1_until("12:00"), w1_until("13:00")))
+    reply = simulate(() => {
+      send_datagram("first", "{Supervisor.bo.token} q EXTEND id=W-1 to={at("13:00")}")
+    })
+
+    power_loss()
+    start([])
+    set_clock("11:30")
+    found = ask("LIST")[2..]
+    expect found == board or found == extended
+    if reply.contains("RECORDED") { expect found == extended }
+    if reply.contains("not-saved") { expect found == board }
+
+    expect extend("W-1", "13:00")[1] == "RECORDED W-1"
+    power_loss()
+    start([])
+    expect ask("LIST")[2..] == extended
+  })
+}
+
+// This looks for the harm itself. Requests are drawn from a few, so most are late copies.
+test "however requests are repeated and reordered, welding counts until its latest end" (
+  seed: u32,
+) {
+  ends: List<Text> = ["11:30", "12:00", "12:10", "12:20", "12:30", "12:40"]
+  with_shift(() => {
+    var rng = random.new(seed), confirmed = "12:00"
+    for _ in 0..8 {
+      to = ends[rng.below(ends.size)]
+      command = if rng.below(3) == 0 {
+        "OPEN id=W-1 {welding} {period("08:00", to)}"
+      } else {
+        "EXTEND id=W-1 to={at(to)}"
+      }
+
+      if ask(command).has("RECORDED W-1") and to > confirmed { confirmed = to }
+      if rng.below(4) == 0 {
+        power_loss()
+        start([])
+      }
+
+      expect ask("CHECK {pipe_opening} {period("11:59", "18:00")}").last()
+        == "CLASH W-1 rule=sparks {welding} {period("08:00", confirmed)}"
+    }
+  })
+}
+
 // ## Overdue work
 
 const pipe_check = "CHECK {pipe_opening} {afternoon}"
@@ -289,5 +399,49 @@ test "if an extension can't be saved, the work is overdue, and questions are sti
     wait(1m)
     expect extend("X-1", "18:00")[1] == "RECORDED X-1"
     expect ask("LIST")[0] == "BOARD q 3 overdue=1 in-conflict=2"
+  })
+}
+
+// This looks for the harm itself. In each round, extensions, questions and a step of the clock all
+// come during one another's saves, and within seconds of W-1's end.
+test "however extensions race with advice and the clock, overdue work is never on time again" (
+  seed: u32,
+) {
+  noon = time.parse(at("12:00")) else panic("that's a time")
+  with_shift(() => {
+    var rng = random.new(seed), was_overdue = false
+    set_disk_fault(:slow(300ms))
+    move_clock(noon - 1s - Clock.now())
+    for round in 0..5 {
+      steps = List.filled_by(6, index => {
+        offset = 500ms * (rng.below(12) - 4)
+        to = time.Timestamp.of(Clock.now() + offset)
+        command = match index {
+          0 | 1 => "EXTEND id=W-1 to={to}"
+          2 => "OPEN id=P-{round + 2} {pipe_opening} {afternoon}"
+          3 | 4 => pipe_check
+          else => ""
+        }
+
+        (100ms * rng.below(20), command, offset)
+      })
+
+      replies = tasks.map_index(steps.size, index => {
+        (delay, command, offset) = steps[index]
+        wait(delay)
+        if command != "" { return send_patiently(command, "{index}") }
+        move_clock(offset)
+        ""
+      })
+
+      if replies.any(reply => reply.contains(" overdue\n") and reply.contains("CLASH W-1 ")) {
+        was_overdue = true
+      }
+
+      if was_overdue {
+        reply = ask(pipe_check)
+        expect reply == ["ERROR q clock-behind"] or reply[reply.size - 1].ends_with(" overdue")
+      }
+    }
   })
 }

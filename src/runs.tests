@@ -70,6 +70,18 @@ fn meaning(plan: Plan) -> Text {
   fields(Plan { ..plan, disables: (pumps + detectors).filter(unit => plan.disables.has(unit)) })
 }
 
+fn Register.extend(edit self, id: Text, end: Int) -> List<Text> {
+  if @is_behind() { return ["ERROR q clock-behind"] }
+  index = @entries.find_where(entry => entry.id == id) else return ["ERROR q unknown-id"]
+  if @entries[index].closed is not none { return ["ERROR q id-closed"] }
+  plan = copy @entries[index].plan
+  if end < plan.end { return ["ERROR q would-shorten"] }
+  if @as_ofs.any(as_of => plan.end <= as_of) and end > @now { return ["ERROR q overdue"] }
+
+  @entries[index].plan.end = end
+  @open(id, Plan { ..plan, end }, :ann)
+}
+
 fn Register.close(edit self, id: Text, by: Supervisor, tag: Str) -> List<Text> {
   request = "{by.name} {tag} {id}"
   index = @entries.find_where(entry => entry.id == id) else {
@@ -323,7 +335,7 @@ fn take_step(edit register: Register, edit rng: random.Rng, plans: [Plan]) {
   number = rng.below(plans.size)
   id = "W-{number}"
   plan = plans[if rng.below(6) == 0 { rng.below(plans.size) } else { number }]
-  match rng.below(26) {
+  match rng.below(32) {
     0..=8 => expect ask(by, opening(id, plan)) == register.open(id, plan, by)
     9..=12 => if plan.kind is not none {
       expect ask(by, "CHECK {fields(plan)}") == register.check(plan)
@@ -343,6 +355,19 @@ fn take_step(edit register: Register, edit rng: random.Rng, plans: [Plan]) {
     22..=24 => {
       filters = random_filters(edit rng, plan)
       expect ask(by, listing(filters)) == register.list(filters, by)
+    }
+    25..=30 => {
+      // This is mostly of work that has been recorded, and is often followed by a repeat.
+      entry = copy register.entries.get(rng.below(register.entries.size + 1))
+      extended_id = entry?.id else id
+      earlier = entry?.plan else plan
+      end = min(earlier.end + 2 * (rng.below(5) - 1), horizon)
+      expect ask(by, "EXTEND id={extended_id} to={timestamp(end)}")
+        == register.extend(extended_id, end)
+      if end > earlier.start and rng.below(2) == 0 {
+        repeat = Plan { ..earlier, end }
+        expect ask(by, opening(extended_id, repeat)) == register.open(extended_id, repeat, by)
+      }
     }
     else => {
       restart(edit rng)
@@ -381,7 +406,7 @@ test "every reply in a run of requests is the model's, and so is what's on disk"
     var rng = random.new(seed), register = Register {}
     plans = plans_for_run(edit rng)
     set_clock(register.now)
-    for _ in 0..65 { take_step(edit register, edit rng, plans) }
+    for _ in 0..80 { take_step(edit register, edit rng, plans) }
 
     power_loss()
     expect stamps_on_disk() == register.entries.map(it => (it.id, it.opened, it.closed))
