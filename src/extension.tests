@@ -338,6 +338,22 @@ test "overdue work isn't on time if the clock goes back while an end that has pa
   })
 }
 
+test "an end that has passed holds the clock from before it's saved, and a refusal doesn't" {
+  with_shift(() => {
+    set_clock("12:10")
+    _ = ask("LIST")
+    set_clock("12:50")
+    set_disk_fault(:full)
+    expect extend("W-1", "12:40") == ["ERROR q not-saved"]
+    expect extend("W-1", "13:00") == ["ERROR q overdue"]
+
+    set_clock("12:39")
+    expect ask(pipe_check) == ["ERROR q clock-behind"]
+    set_clock("12:40")
+    expect ask(pipe_check)[0] == "CONFLICTS q 1"
+  })
+}
+
 // This waits for as long as a very slow disk could take.
 fn send_patiently(command: Str, handheld: Str) -> Text {
   send_datagram(handheld, "{Supervisor.ann.token} q {command}", patience: 5m)
