@@ -73,11 +73,14 @@ fn run(site: Site, supervisor: Str, tag: Name, command: Command) -> Text {
       and if command is :show(id, _) {
         last State.open_permits returned all
           and all.any(permit => permit.id == id and permit.work == work)
-      } else if command is :extend(_, _, _) {
-        State.extend returned work
       } else {
-        command.work() == work
+        command is :extend(_, _, _) or command.work() == work
       }
+  }
+
+  claim before advise(_, _, work, _) {
+    command is not :extend(_, _, _)
+      or any State.extend(_, _, _) returned extended { extended == work }
   }
 
   claim before advise(_, open, _, _) {
@@ -86,11 +89,11 @@ fn run(site: Site, supervisor: Str, tag: Name, command: Command) -> Text {
   }
 
   claim before State.open_permits(listed) {
-    last Database<State>.state returned register and identical(listed, register.value)
+    last read_register returned (register, _) and identical(listed, register.value)
   }
 
   // Work is saved before the register is read, so of two jobs opened at once, one sees the other.
-  claim before Database<State>.state(_) {
+  claim before read_register(_) {
     command.records() is none or Database<State>.change returned _
   }
 
@@ -101,6 +104,12 @@ fn run(site: Site, supervisor: Str, tag: Name, command: Command) -> Text {
   claim before State.extend(_, _, _) { State.check_clock returned _ }
   claim before advise(_, _, _, now) { last AdviceTime.advance returned now }
   claim before State.check_clock(_, _, last_advice) { AdviceTime.latest returned last_advice }
+
+  // An extension is only saved if it has passed the test for overdue work, and has been made
+  // pending.
+  claim before State.extend(_, id, end) {
+    keep_overdue(id, end) returned _ and Pending.add(Extension { id, end }) called
+  }
 
   // Work can be closed whatever the clock reads.
   claim if command is :close(_) { State.check_clock never called }
@@ -173,8 +182,8 @@ fn run(site: Site, supervisor: Str, tag: Name, command: Command) -> Text {
   claim before reply.advised(_, _, recorded, _) {
     recorded is none
       or command.work()?.job is not none
-      or (last State.extend returned extended and extended.job is not none)
       or Tx.allow_when_full called
+      or any State.extend(_, _, _) returned extended { extended.job is not none }
   }
 
   claim if succeeds {
@@ -267,6 +276,15 @@ fn extend(site: Site, tag: Name, id: Name, end: Time, skip: Size) -> Text {
 // Work that was overdue at the last advice has to stay so, and can only take an end that has
 // passed.
 fn keep_overdue(id: Name, end: Time) {
+  claim if succeeds {
+    last Database<State>.state returned on_disk
+      and last AdviceTime.latest returned time
+      and (not on_disk.would_put_on_time(id, end, time) or AdviceTime.advance(end) called)
+  }
+
+  // The time of advice is never moved past the clock.
+  claim before AdviceTime.advance(time) { last Clock.now returned clock and time <= clock }
+
   register = database.state()
   last_advice = AdviceTime.latest()
   if not register.would_put_on_time(id, end, last_advice) { return }
@@ -293,6 +311,13 @@ fn confirm(site: Site, tag: Name, id: Name, work: Work, checked_at: Moment, skip
 // overdue which a pending extension may put on time, it waits to see. The caller has to advance
 // AdviceTime before its next wait, so that `keep_overdue` refuses any later extension.
 fn read_register(not_before: Moment = Moment.epoch()) -> (Frozen<State>, Moment) {
+  claim last Database<State>.state returned on_disk and identical(result.0, on_disk)
+  claim last Pending.list returned extensions
+    and last AdviceTime.latest returned time
+    and every it in extensions {
+      not result.0.would_put_on_time(it.id, it.end, max(result.1, time))
+    }
+
   loop {
     register = database.state()
     reading = max(Clock.now(), not_before)

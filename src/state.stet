@@ -164,7 +164,8 @@ pub fn State.record(edit self, id: Name, work: Work, stamp: Stamp) fails Refusal
 // Returns the work as it now is. Giving it the end that it has succeeds, and changes nothing.
 pub fn State.extend(edit self, id: Name, end: Time) -> Work fails Refusal {
   // **Extending.** Any open work takes any end that isn't earlier, however full the register is.
-  claim succeeds == ((old @open).row(id) is some(was) and was.work.hours.end <= end)
+  claim succeeds
+    == (@closed.row(id) is none and (old @open).row(id) is some(was) and was.work.hours.end <= end)
 
   // The work then has that end, and nothing else has changed.
   claim if succeeds {
@@ -178,8 +179,8 @@ pub fn State.extend(edit self, id: Name, end: Time) -> Work fails Refusal {
   claim @open.differs_only_at(old @open, id)
   claim identical(@closed, old @closed) and identical(@refused_closes, old @refused_closes)
 
-  Open { work, opened } = @open.get(id)
-    else fail if @closed.has(id) { :id_closed } else { :unknown_id }
+  if @closed.has(id) { fail :id_closed }
+  Open { work, opened } = @open.get(id) else fail :unknown_id
   if end < work.hours.end { fail :would_shorten }
   extended = Work { ..work, hours: Hours { start: work.hours.start, end } }
   if end > work.hours.end { @open.put(id, Open { work: extended, opened }) }
