@@ -31,10 +31,11 @@ fn site() -> Text {
 }
 
 // The times are in hours from the start of the year 2100.
-fn hours(start: Int, end: Int) -> Text {
-  origin = Moment.from_seconds(4_102_444_800)
-  "from={time.Timestamp.of(origin + 1h * start)} to={time.Timestamp.of(origin + 1h * end)}"
+fn timestamp(hour: Int) -> Text {
+  "{time.Timestamp.of(Moment.from_seconds(4_102_444_800) + 1h * hour)}"
 }
+
+fn hours(start: Int, end: Int) -> Text { "from={timestamp(start)} to={timestamp(end)}" }
 
 fn launch(port: net.Port, flags: List<Text>) -> exec.Child {
   program = Env.get("PROGRAM") else panic("PROGRAM isn't set")
@@ -95,6 +96,27 @@ fn check_stops(take server: exec.Child) {
   if exec.stop(server, :term, 10s) is not :exited(0) { panic("the server didn't stop cleanly") }
 }
 
+// A pipe opening takes W-0's place, and is extended over all the welding once the register is full
+// again. Then an outage gets the last end that there is.
+fn check_extensions(socket: net.Socket) {
+  for number in 0..max_outages { check_has(ask(socket, "CLOSE id=X-{number}"), "CLOSED") }
+  check_has(ask(socket, "OPEN id=P-1 kind=pipe-opening {place} {hours(0, 2)}"), "CLEAR q\n")
+  for number in 0..max_outages {
+    work = "{hours(-2 * number - 2, -2 * number - 1)} disables={units.join(",")}"
+    check_has(ask(socket, "OUT id=Y-{number} {work}"), "RECORDED")
+  }
+
+  began = Clock.monotonic()
+  reply = ask(socket, "EXTEND id=P-1 to={timestamp(4_000)}")
+  Console.print("the costliest extension took {Clock.monotonic() - began}")
+  check_has(reply, "CONFLICTS q 2000\nRECORDED P-1\n")
+  check_has(reply, "WINDOW {hours(3_999, 7_999)}\n")
+
+  last_end = "to=9999-12-31T23:59:59.999999Z"
+  check_has(ask(socket, "EXTEND id=Y-0 {last_end}"), "CONFLICTS q 1\nRECORDED Y-0\n")
+  check_has(ask(socket, "SHOW id=Y-0"), " {last_end} ")
+}
+
 fn check_costliest_register(port: net.Port) {
   io.save("site.json", site())
   check_refuses_to_start(port)
@@ -138,6 +160,7 @@ fn check_costliest_register(port: net.Port) {
   check_has(ask(socket, "CHECK kind={"x".repeat(65_000)}"), "ERROR q bad-value kind\n")
   check_has(ask(socket, "CLOSE id=W-0"), "CLOSED q W-0\n")
   check_has(ask(socket, "CHECK kind=pipe-opening {place} {hours(0, 2)}"), "CLEAR q\n")
+  check_extensions(socket)
   check_stops(server)
 }
 
