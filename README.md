@@ -36,13 +36,14 @@ A request is one datagram of text: a token, a tag, a command, and fields in any 
 | `CHECK` | `kind deck at from to [disables] [skip]` | Gives advice, and records nothing |
 | `OPEN` | `id`, and the same | Records a job, and gives advice on it |
 | `OUT` | `id disables from to [skip]` | Records equipment that's out of service, and gives advice on it |
+| `EXTEND` | `id to [skip]` | Gives an open job or outage a later end, and gives advice on it |
 | `CLOSE` | `id` | Ends a job or an outage |
 | `LIST` | `[deck] [kind] [unit] [only] [after]` | Gives the board of open permits, and records nothing |
 | `SHOW` | `id [skip]` | Gives advice on open work, or the history of closed work, and records nothing |
 
 - `at` is `x,y` in metres, with up to two decimals. `from` and `to` are RFC 3339 times, and `to` isn't included. `disables` is up to 32 units, as in `FP-A,GD-1`.
 - A tag, an id or a name is 1 to 32 letters, digits or `./-_`, and case matters.
-- A new job is refused as `full` once 2,000 permits of either sort are open, and an outage once 2,200 are. OUT and CLOSE may also use the memory and disk that are kept in reserve.
+- A new job is refused as `full` once 2,000 permits of either sort are open, and an outage once 2,200 are. An EXTEND takes no new place. OUT, CLOSE and an outage's EXTEND may also use the memory and disk that are kept in reserve.
 - **An outage that was refused, for any reason, isn't counted** until it's sent again and recorded. Meanwhile advice takes that equipment to be working.
 - Give each question a new tag, and ignore a reply with any other, since it may be an old one.
 - No reply is never a clearance. Send the request again with the same tag, so that the server can tell that it's a copy. A request with a wrong token or no valid tag gets none.
@@ -69,6 +70,30 @@ Advice has these lines in between:
 | `SHORT rule available=… required=… from=… with=ids` | An equipment rule that's broken, as at the first moment that it is. Up to five permits that have a part are named, and the rest counted, as in `+2` |
 | `CLASH id rule=… kind=… deck=… at=… from=… to=…` | An open job that clashes. The line ends with `overdue` if it is |
 | `MORE n skip=k` | n more conflicts didn't fit. Repeat the request with `skip=k` to list them |
+
+## Extending a permit
+Any supervisor may move the end of open work to a later `to`. Everything else stays, including who opened it and when. The reply is the advice that its OPEN or OUT would get with the new end, and the extension is recorded even if it conflicts.
+
+W-1 is welding until 12:00, and P-1 opens a pipe beneath it from 13:00. At 11:00, `q1 EXTEND id=W-1 to=2030-05-01T13:00:00Z` gets:
+
+    CLEAR q1
+    RECORDED W-1
+    AS-OF 2030-05-01T11:00:00Z
+    WINDOW from=2030-05-01T08:00:00Z to=2030-05-01T13:00:00Z
+    END
+
+Another hour, by `q2 EXTEND id=W-1 to=2030-05-01T14:00:00Z`, runs into P-1:
+
+    CONFLICTS q2 1
+    RECORDED W-1
+    AS-OF 2030-05-01T11:00:00Z
+    WINDOW from=2030-05-01T17:00:00Z to=2030-05-01T23:00:00Z
+    CLASH P-1 rule=sparks kind=pipe-opening deck=cellar at=25.00,20.00 from=2030-05-01T13:00:00Z to=2030-05-01T17:00:00Z
+    END
+
+- From then on, advice, LIST, SHOW and the closed record have the new end. An OPEN or an OUT is a repeat if it gives the new end, and is `id-in-use` with the old one.
+- The permit's present end changes nothing, so the request can be sent again. An earlier one is `would-shorten`, so **an extension can't be taken back.** Closed work is `id-closed`, and any other id is `unknown-id`.
+- **Extend work before it runs over.** Work that the server has called overdue is never put back on time while it runs. So once any AS-OF has reached a permit's end, a `to` that's still to come gets `ERROR tag overdue`. Open the work under a new id instead, and then close the old one.
 
 ## The board
 A board has its BOARD line, an AS-OF, and a line for each permit in order of id:
@@ -112,7 +137,7 @@ Once bo has seen that the welding has stopped, `q3 CLOSE id=W-1` makes P-1 clear
     END
 
 ## The clock
-Being overdue goes by the server's clock. That is *behind* while it reads earlier than an AS-OF given since the server started, or than the time at which any open work was recorded. CHECK, OPEN, OUT, LIST and SHOW then get `ERROR tag clock-behind` and record nothing, but CLOSE still works, and so does a SHOW of closed work. At each refusal, the log says what time the clock must reach, and names any open work that holds it there.
+Being overdue goes by the server's clock. That is *behind* while it reads earlier than an AS-OF given since the server started, or than the time at which any open work was recorded. CHECK, OPEN, OUT, EXTEND, LIST and SHOW then get `ERROR tag clock-behind` and record nothing, but CLOSE still works, and so does a SHOW of closed work. At each refusal, the log says what time the clock must reach, and names any open work that holds it there.
 
 If the clock is slow, put it right. If it had run fast and has been put right, either wait until it reaches that time, or:
 1. Stop signing permits, and write down the work that the log names.
@@ -132,12 +157,12 @@ site.example.json shows every field. Lengths are in metres, and all decks share 
 - The optional list **`equipment`** names the site's units. With it, a rule that names any other is a mistake, and without it a misspelled unit goes unnoticed. It changes nothing else, so a request can still only name units that some rule counts.
 
 ## Limits
-- **The server only knows what handhelds tell it,** by OPEN, OUT and CLOSE. Work that conflicts is still recorded, so `RECORDED` isn't a clearance.
+- **The server only knows what handhelds tell it,** by OPEN, OUT, EXTEND and CLOSE. Work that conflicts is still recorded, so `RECORDED` isn't a clearance.
 - **CLOSE names only an id,** and closes whatever is open under it when it first arrives. A mistyped id can close someone else's work, and so can a CLOSE that's held up until other work has taken its id. Any supervisor may close any work.
-- **Pages of conflicts aren't tied together.** If work is opened, closed or becomes overdue between two pages, a conflict may be on neither, even with the same count. Start again if that may have happened.
+- **Pages of conflicts aren't tied together.** If work is opened, extended, closed or becomes overdue between two pages, a conflict may be on neither, even with the same count. Start again if that may have happened.
 - **Each page of the board is for its own AS-OF.** A permit that's opened, or begins to match, is missed if paging has already passed its id.
 - **LISTs take turns,** two at a time, while other requests go ahead. One gets `busy` if it has waited 4 s, or if 256 are already waiting or being answered.
-- **Closed work stays in memory** for good, at up to 2 KB each. Once memory or disk is full, new jobs get `not-saved`, and so do OUT and CLOSE if the reserve runs out. While memory is full, a question that needs over 1/64 of it gets no reply. On the costliest register, a CHECK needs 6 MB and a LIST 20 MB, so give the server 2 GB.
+- **Closed work stays in memory** for good, at up to 2 KB each. Once memory or disk is full, new jobs and their extensions get `not-saved`, and so do the other changes if the reserve runs out. While memory is full, a question that needs over 1/64 of it gets no reply. On the costliest register, a CHECK needs 6 MB and a LIST 20 MB, so give the server 2 GB.
 - **Windows leave no margin,** since work is expected to end on time. They never depend on overdue work ending.
 - **An opening counts if it's within the distance of both jobs,** whether it's a grating, a deck's edge or a wall's end. The length of the path through it isn't measured, and wind and ventilation aren't modelled.
 - **Nothing is encrypted or signed,** so run the server on a private network or a VPN.
@@ -168,18 +193,21 @@ The proofs cover the calls that return. They rely on Stet's store, and on its ch
 - Without a recognized token, nothing is changed and no reply is sent.
 - Advice is only given on work whose kind, place and equipment the site knows.
 - CHECK, OPEN and OUT advise on the work that was sent, against all the other work that's open on disk. OPEN and OUT read that after their own work is saved.
+- EXTEND changes the permit that it names to the end that was sent, and advises on the result against all the other work that's open on disk after the save.
 - SHOW advises on the work that's open under its id, against all the rest. For closed work, it takes the history from that id's record, and doesn't check the clock.
 - LIST draws its board from all the work that's open on disk at one moment, with the filters that were sent, and only if the site knows their names. Neither it nor SHOW changes the register.
 - A reply with advice begins with `CLEAR` exactly when there are no conflicts, and otherwise with `CONFLICTS` and their exact number, whatever is left out. No other reply begins with `CLEAR`. It's sent unaltered, and only to whoever asked.
-- No work is recorded, and no advice or board is given, until the clock has passed its check. That refuses just the readings that are earlier than the second of the last advice or board, or than the recording of some open work. CLOSE doesn't make that check.
-- Advice and boards take their time from a record that can only move forward, so work that was overdue stays so. That one such record lasts for as long as the server runs is only tested.
-- Work is only confirmed as recorded or closed once the store has said that the change is saved.
-- Closing work and recording an outage may use the memory and disk that the store keeps in reserve. Recording a job may not.
+- No work is recorded or extended, and no advice or board is given, until the clock has passed its check. That refuses just the readings that are earlier than the second of the last advice or board, or than the recording of some open work. CLOSE doesn't make that check.
+- Advice and boards take their time from a record that can only move forward, so the clock can't put overdue work back on time. That one such record lasts for as long as the server runs is only tested.
+- An extension isn't saved if it would put work on time that was overdue by that record when the EXTEND arrived, unless the clock has reached the new end too. That this holds up when requests race is only tested.
+- Work is only confirmed as recorded, extended or closed once the store has said that the change is saved.
+- Closing work, and recording or extending an outage, may use the memory and disk that the store keeps in reserve. Recording or extending a job may not.
 
 **The register:**
 - It's only opened in a folder where one was found, or with `--new` in a folder where none was. Finding it is only tested.
-- No change edits open work, or removes it except by moving it, as it is, to the closed work. No change edits, removes or reopens closed work. No change adds a job that makes more than 2,000 permits open. These three rules are also checked before each save.
+- No change edits open work except by moving its end later, or removes it except by moving it, as it is, to the closed work. No change edits, removes or reopens closed work. No change adds a job that makes more than 2,000 permits open. These three rules are also checked before each save.
 - It takes a job under any new id while fewer than 2,000 permits are open, an outage while fewer than 2,200 are, and any repeat of work that's still open. Any work that it has can be closed, but never by a copy of a CLOSE that it refused.
+- It extends any open work to any end that isn't earlier, however many permits are open. That permit then has that end, and nothing else has changed.
 - It names the supervisor who first opened each permit, and the one who first closed it.
 
 ## What's only tested
@@ -189,13 +217,13 @@ The proofs cover the calls that return. They rely on Stet's store, and on its ch
 - That a CHECK doesn't wait for a board, and when a LIST is `busy`.
 - The text of a reply after its first line, including the permits' lines on a page, which ERROR is given, `skip`, and that a reply fits in 1,200 bytes.
 - That the server does answer a valid request, even on a slow disk, and that what the store has saved survives crashes, power failures and a full disk.
-- Races: of two clashing jobs or three pump outages sent at once, at most one is cleared, a repeat isn't confirmed before the first copy is on disk, a change isn't shown before then, and a sound clock is never taken to be behind.
+- Races: of two clashing jobs or three pump outages sent at once, at most one is cleared, a repeat isn't confirmed before the first copy is on disk, a change isn't shown before then, work isn't called overdue while an extension that puts it on time is being saved, and a sound clock is never taken to be behind.
 - That a token never appears in a reply, the log or the saved data, unless it's sent as a tag or an id.
 
 OUT and CLOSE have been tried by hand with the memory full, but never with a real disk that's full.
 
 src/runs.tests compares every reply with a plain model, over random runs of requests, a clock that moves both ways, and restarts on the example site. src/layouts.tests compares the clash rules with another, on random sites. Neither the proofs nor the models show that the rules match how a real hazard spreads.
 
-With 2,000 jobs open, a check took under 1 ms. It took 0.12 s with 2,200 permits that each disabled 32 units.
+With 2,000 jobs open, a check took under 1 ms. It took 0.12 s with 2,200 permits that each disabled 32 units, and an EXTEND takes about as long.
 
 A page of the board took 0.15 s on the costliest register that was found for the example site: 2,200 permits, with 1,000 welds just across the wall from 1,000 pipe openings, all at overlapping hours. It took up to 0.4 s with 2,200 permits that each disabled 32 units under one rule, and each further rule like that adds about 0.3 s. test/run.stet times both registers.
