@@ -162,13 +162,13 @@ site.example.json shows every field. Lengths are in metres, and all decks share 
 - **Pages of conflicts aren't tied together.** If work is opened, extended, closed or becomes overdue between two pages, a conflict may be on neither, even with the same count. Start again if that may have happened.
 - **Each page of the board is for its own AS-OF.** A permit that's opened, or begins to match, is missed if paging has already passed its id.
 - **LISTs take turns,** two at a time, while other requests go ahead. One gets `busy` if it has waited 4 s, or if 256 are already waiting or being answered.
-- **Closed work stays in memory** for good, at up to 2 KB each. Once memory or disk is full, new jobs and their extensions get `not-saved`, and so do the other changes if the reserve runs out. While memory is full, a question that needs over 1/64 of it gets no reply. On the costliest register, a CHECK needs 6 MB and a LIST 20 MB, so give the server 2 GB.
+- **Closed work stays in memory** for good, at up to 2 KB each. Once memory or disk is full, new jobs get `not-saved`, and their extensions may. So do the other changes if the reserve runs out. While memory is full, a question that needs over 1/64 of it gets no reply. On the costliest register, a CHECK needs 6 MB and a LIST 20 MB, so give the server 2 GB.
 - **Windows leave no margin,** since work is expected to end on time. They never depend on overdue work ending.
 - **An opening counts if it's within the distance of both jobs,** whether it's a grating, a deck's edge or a wall's end. The length of the path through it isn't measured, and wind and ventilation aren't modelled.
 - **Nothing is encrypted or signed,** so run the server on a private network or a VPN.
 
 ## What's proved
-The proofs cover the calls that return. They rely on Stet's store, and on its check of a token, working as documented.
+The proofs cover the calls that return. They rely on Stet's store, and on its check of a token, working as documented. They don't show that a valid request is accepted, or even answered. That's only tested.
 
 **The advice,** for any site, open work and time:
 - Two jobs clash exactly as the site's rules say, by kind, distance, height, walls and floors. That covers walls in any direction, and every centimetre of the plan.
@@ -178,13 +178,13 @@ The proofs cover the calls that return. They rely on Stet's store, and on its ch
 - The conflicts are exactly these: each equipment rule that would be broken at any moment of the proposal, and then each open job that clashes with it and is active at the same time.
 - A shortage has the first such moment, the numbers available and required then, and just the permits that have a part then. A clash has the open job's id, kind, place and hours, and the first rule that it breaks.
 - A clash between two jobs is found whichever one is proposed first. If an equipment rule is reported for either of two jobs in one order, it is for one of them in the other. So if both are cleared in one order, they are in the other, given the same time and the same other work.
-- The window has no conflict at any moment, and no earlier period is free of them, counting from the proposed start, or from now if the proposed hours have ended. If there's any such period before the year 10000, one is offered. Unless it's the proposed hours, it doesn't start in the past.
+- The window is the first period of the proposed length that has no conflict at any moment. It's sought from the proposed start, or from now if the proposed hours have ended. If there's one before the year 10000, it's offered. Unless it's the proposed hours, it doesn't start in the past.
 
 **The board,** for any site, open work, filters and time:
 - It has just the open permits that match every filter. That they're in order of id, with none twice, is checked on every call.
 - Each permit's count is the number of conflicts in the advice on its work against all the other open work, which is what a repeat gets.
 - A page has each of the board's permits from just after `after` up to the id in its MORE, once. Without a MORE, it has all the rest. So each page begins where the last one ended, whatever has changed since.
-- If any are left, the page has at least one, and its reply ends with a MORE line that has their exact number.
+- If some permits don't fit, the page still has at least one, and ends with a MORE line that counts the rest exactly.
 - Its reply begins with `BOARD` and the exact counts for the whole board.
 
 **The site file,** once it has been read: it only passes its check if each grating shares some area with its own deck, and each unit of each rule is in `equipment`, where that's given.
@@ -197,16 +197,17 @@ The proofs cover the calls that return. They rely on Stet's store, and on its ch
 - SHOW advises on the work that's open under its id, against all the rest. For closed work, it takes the history from that id's record, and doesn't check the clock.
 - LIST draws its board from all the work that's open on disk at one moment, with the filters that were sent, and only if the site knows their names. Neither it nor SHOW changes the register.
 - A reply with advice begins with `CLEAR` exactly when there are no conflicts, and otherwise with `CONFLICTS` and their exact number, whatever is left out. No other reply begins with `CLEAR`. It's sent unaltered, and only to whoever asked.
-- No work is recorded or extended, and no advice or board is given, until the clock has passed its check. That refuses just the readings that are earlier than the second of the last advice or board, or than the recording of some open work. CLOSE doesn't make that check.
-- Advice and boards take their time from a record that can only move forward, so the clock can't put overdue work back on time. That one such record lasts for as long as the server runs is only tested.
-- An extension isn't saved if it would put work on time that was overdue by that record when the EXTEND arrived, unless the clock has reached the new end too. That this holds up when requests race is only tested.
+- No work is recorded or extended, and no advice or board is given, until the clock has been checked. It fails that check just if it reads earlier than the last AS-OF, or than the time at which some open work was recorded. CLOSE doesn't make that check.
+- The time that's used for advice and boards only moves forward, so setting the clock back can't put overdue work back on time. That the server remembers this time for as long as it runs is only tested.
+- Once that time has reached a permit's end, EXTEND can only give it an end that has passed too, so it stays overdue. That this holds when requests race is only tested.
 - Work is only confirmed as recorded, extended or closed once the store has said that the change is saved.
 - Closing work, and recording or extending an outage, may use the memory and disk that the store keeps in reserve. Recording or extending a job may not.
 
-**The register:**
+**The register,** for a change that the checks above haven't refused:
 - It's only opened in a folder where one was found, or with `--new` in a folder where none was. Finding it is only tested.
 - No change edits open work except by moving its end later, or removes it except by moving it, as it is, to the closed work. No change edits, removes or reopens closed work. No change adds a job that makes more than 2,000 permits open. These three rules are also checked before each save.
-- It takes a job under any new id while fewer than 2,000 permits are open, an outage while fewer than 2,200 are, and any repeat of work that's still open. Any work that it has can be closed, but never by a copy of a CLOSE that it refused.
+- It takes a job under any new id while fewer than 2,000 permits are open, an outage while fewer than 2,200 are, and any repeat of work that's still open.
+- Any work that it has can be closed, except by a copy of a CLOSE that it remembers refusing as `unknown-id`. It notes each such refusal. That it still remembers one after an OPEN or an OUT is only tested.
 - It extends any open work to any end that isn't earlier, however many permits are open. That permit then has that end, and nothing else has changed.
 - It names the supervisor who first opened each permit, and the one who first closed it.
 
@@ -216,11 +217,11 @@ The proofs cover the calls that return. They rely on Stet's store, and on its ch
 - That clashes are listed by id.
 - That a CHECK doesn't wait for a board, and when a LIST is `busy`.
 - The text of a reply after its first line, including the permits' lines on a page, which ERROR is given, `skip`, and that a reply fits in 1,200 bytes.
-- That the server does answer a valid request, even on a slow disk, and that what the store has saved survives crashes, power failures and a full disk.
+- That a valid request is accepted and answered, even on a slow disk, that EXTEND only gives `overdue` for overdue work, and that what the store has saved survives crashes, power failures and a full disk.
 - Races: of two clashing jobs or three pump outages sent at once, at most one is cleared, a repeat isn't confirmed before the first copy is on disk, a change isn't shown before then, work isn't called overdue while an extension that puts it on time is being saved, and a sound clock is never taken to be behind.
 - That a token never appears in a reply, the log or the saved data, unless it's sent as a tag or an id.
 
-OUT and CLOSE have been tried by hand with the memory full, but never with a real disk that's full.
+OUT, EXTEND and CLOSE have been tried by hand with the memory full, but never with a real disk that's full.
 
 src/runs.tests compares every reply with a plain model, over random runs of requests, a clock that moves both ways, and restarts on the example site. src/layouts.tests compares the clash rules with another, on random sites. Neither the proofs nor the models show that the rules match how a real hazard spreads.
 
