@@ -1,0 +1,97 @@
+// These tests start the real main on sites with other walls and gratings than the example's.
+import json
+import server/scenarios { start, write_file }
+import ./geometry { Area, Metres, Point, Wall }
+import ./handover { ask, morning, set_clock, with_server }
+import ./samples { example_site }
+import ./site { Site }
+
+with scenarios
+
+// Their places in the example's list of decks.
+const main = 0
+const mezzanine = 1
+const cellar = 2
+
+fn wall(from_x: Metres, from_y: Metres, to_x: Metres, to_y: Metres) -> Wall {
+  Wall { from: Point { x: from_x, y: from_y }, to: Point { x: to_x, y: to_y } }
+}
+
+fn with_site(site: Site, scenario: fn()) {
+  with_server(() => {
+    write_file("site.json", json.encode(site))
+    start([])
+    set_clock("07:00")
+    scenario()
+  })
+}
+
+// Welding at one place and a pipe opening at the other are tried in both orders, and then together.
+fn expect_sparks(site: Site, deck: Str, weld_at: Str, pipe_at: Str, is_clash: Bool) {
+  weld = "kind=welding deck={deck} at={weld_at} {morning}"
+  pipe = "kind=pipe-opening deck={deck} at={pipe_at} {morning}"
+  (opened, checked) = each((weld, pipe), (pipe, weld))
+  with_site(site, () => {
+    expect ask("OPEN id=W-1 {opened}")[0] == "CLEAR q"
+    reply = ask("CHECK {checked}")
+    if is_clash {
+      expect reply[0] == "CONFLICTS q 1" and reply.size == 4
+      expect reply[2] == "WINDOW from=2030-05-01T12:00:00Z to=2030-05-01T16:00:00Z"
+      expect reply[3].starts_with("CLASH W-1 rule=sparks ")
+    } else {
+      expect reply[0] == "CLEAR q"
+    }
+
+    _ = ask("OPEN id=W-2 {checked}")
+    expect ask("LIST")[0] == "BOARD q 2 overdue=0 in-conflict={if is_clash { 2 } else { 0 }}"
+  })
+}
+
+// ## Gratings overhead
+
+// The wall runs under the middle of main's grating, which is 8 m up.
+fn site_with_cellar_wall() -> Site {
+  var site = example_site()
+  site.decks[cellar].walls.push(wall(21, 0, 21, 60))
+  site
+}
+
+test "a wall doesn't shield jobs that have grating within reach over both sides of it" {
+  (y, is_clash) = each(("21", true), ("39", true), ("39.01", false))
+  expect_sparks(site_with_cellar_wall(), "cellar", "20,{y}", "22,{y}", is_clash)
+}
+
+test "a grating overhead only counts within the rule's height" {
+  var site = site_with_cellar_wall()
+  is_in_reach = each(true, false)
+  site.clash_rules[0].height = if is_in_reach { 8 } else { 7.99 }
+  expect_sparks(site, "cellar", "20,21", "22,21", is_clash: is_in_reach)
+}
+
+test "the gratings on a wall's two sides have to be at one elevation" {
+  var site = site_with_cellar_wall()
+  site.decks[main].gratings[0].east = 21
+  deck_with_other_half: Int? = each(none, cellar, main)
+  if deck_with_other_half is some(deck) {
+    site.decks[deck].gratings.push(Area { west: 21, east: 24, south: 18, north: 24 })
+  }
+
+  expect_sparks(site, "cellar", "20,21", "22,21", is_clash: deck_with_other_half == main)
+}
+
+test "a grating overhead only counts if the hazard gets through the floors beneath it" {
+  var site = example_site()
+  grating = Area { west: 72, east: 78, south: 27, north: 33 }
+  site.decks[cellar].walls.push(wall(75, 0, 75, 60))
+  site.decks[main].gratings.push(grating)
+  (passes_floors, is_mezzanine_open) = each((false, false), (true, false), (false, true))
+  if passes_floors { site.clash_rules[0].stopped_by = [:walls] }
+  if is_mezzanine_open { site.decks[mezzanine].gratings.push(grating) }
+  expect_sparks(site, "cellar", "74,30", "76,30", is_clash: passes_floors or is_mezzanine_open)
+}
+
+test "a grating on a lower deck isn't a way past a wall" {
+  var site = example_site()
+  site.decks[mezzanine].gratings.push(Area { west: 56, east: 64, south: 20, north: 26 })
+  expect_sparks(site, "main", "59,23", "61,23", is_clash: false)
+}
