@@ -30,9 +30,10 @@ fn can_reach(site: Site, rule: ClashRule, a: Job, b: Job) -> Bool {
   // between them has a grating, or no floor at all, at some spot that both jobs can reach.
   claim if has_way_through(site, rule, a, b) { result }
 
-  // **Walls on gratings.** A hazard gets across a deck if it can go down through a grating and up
-  // through one beyond each wall in its way, at spots that both jobs can reach.
-  claim if has_way_under(site, rule, a, b) { result }
+  // **Walls by gratings.** A hazard gets across a deck if, for each wall in its way, it can leave
+  // through a grating underfoot or overhead and come back through one beyond the wall, at spots
+  // that both jobs can reach.
+  claim if has_way_past_walls(site, rule, a, b) { result }
 
   if a.deck == b.deck {
     if not rule.stopped_by.has(:walls) { return true }
@@ -53,7 +54,7 @@ fn can_reach(site: Site, rule: ClashRule, a: Job, b: Job) -> Bool {
 // grating on each side.
 fn wall_shields(site: Site, deck: Deck, wall: Wall, a: Point, b: Point, reach: Distance) -> Bool {
   claim result == is_stopped_by_wall(site, deck, wall, a, b, reach)
-  claim if is_undercut(site, deck, wall, a, b, reach) { not result }
+  claim if is_bridged(site, deck, wall, a, b, reach) { not result }
 
   proof geometry.crossing_changes_sides(wall)
   is_start_in_reach = is_within(a, wall.from, reach) and is_within(b, wall.from, reach)

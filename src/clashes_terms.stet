@@ -76,16 +76,26 @@ spec fn is_grating_at(site: Site, level: Metres, spot: Point) -> Bool {
 spec fn has_way_through(site: Site, rule: ClashRule, a: Job, b: Job) -> Bool {
   deck_a = site.decks.first_where(deck => deck.name == a.deck) else return false
   deck_b = site.decks.first_where(deck => deck.name == b.deck) else return false
+  a.deck != b.deck and has_way_between(site, rule, deck_a, deck_b, a.at, b.at)
+}
+
+spec fn has_way_between(
+  site: Site,
+  rule: ClashRule,
+  deck_a: Deck,
+  deck_b: Deck,
+  a: Point,
+  b: Point,
+) -> Bool {
   rise = deck_a.elevation.units - deck_b.elevation.units
-  a.deck != b.deck
-    and (rule.height is not some(height) or rise.abs() <= height.units)
-    and every floor in site.decks {
+  (rule.height is not some(height) or rise.abs() <= height.units)
+    and (not rule.stopped_by.has(:floors) or every floor in site.decks {
       is_under(deck_a, floor) == is_under(deck_b, floor) or any spot: Point {
-        is_near(a.at, spot, rule.distance)
-          and is_near(b.at, spot, rule.distance)
+        is_near(a, spot, rule.distance)
+          and is_near(b, spot, rule.distance)
           and is_level_open_at(site, floor.elevation, spot)
       }
-    }
+    })
 }
 
 spec fn is_level_open_at(site: Site, level: Metres, spot: Point) -> Bool {
@@ -93,30 +103,36 @@ spec fn is_level_open_at(site: Site, level: Metres, spot: Point) -> Bool {
     or is_grating_at(site, level, spot)
 }
 
-spec fn has_way_under(site: Site, rule: ClashRule, a: Job, b: Job) -> Bool {
+spec fn has_way_past_walls(site: Site, rule: ClashRule, a: Job, b: Job) -> Bool {
   deck = site.decks.first_where(deck => deck.name == a.deck) else return false
   a.deck == b.deck and every wall in deck.walls {
-    not wall.is_crossed(a.at, b.at) or is_undercut(site, deck, wall, a.at, b.at, rule.distance)
+    not wall.is_crossed(a.at, b.at) or any level in site.decks {
+      not is_under(level, deck)
+        and has_way_between(site, rule, deck, level, a.at, b.at)
+        and is_bridged(site, level, wall, a.at, b.at, rule.distance)
+    }
   }
 }
 
-spec fn is_undercut(
+// At that deck's elevation, two spots of grating that both jobs can reach face each other across
+// the wall.
+spec fn is_bridged(
   site: Site,
-  deck: Deck,
+  level: Deck,
   wall: Wall,
   a: Point,
   b: Point,
   reach: Distance,
 ) -> Bool {
-  any down: Point {
-    any up: Point {
-      wall.is_crossed(down, up)
-        and is_grating_at(site, deck.elevation, down)
-        and is_grating_at(site, deck.elevation, up)
-        and is_near(a, down, reach)
-        and is_near(b, down, reach)
-        and is_near(a, up, reach)
-        and is_near(b, up, reach)
+  any way_in: Point {
+    any way_out: Point {
+      wall.is_crossed(way_in, way_out)
+        and is_grating_at(site, level.elevation, way_in)
+        and is_grating_at(site, level.elevation, way_out)
+        and is_near(a, way_in, reach)
+        and is_near(b, way_in, reach)
+        and is_near(a, way_out, reach)
+        and is_near(b, way_out, reach)
     }
   }
 }
