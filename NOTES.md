@@ -11,7 +11,7 @@
 5. The period that I'm offered is clear, and no earlier one is.
 6. A shortened reply keeps the exact number of conflicts and never looks like a clearance.
 7. Work that the server has confirmed stays on record until someone closes it, whatever crashes, and however datagrams are repeated or delayed. A CLOSE means whatever is open under its id when it first arrives.
-8. No wall earns me a clearance when there's grating on both sides of it within reach of both jobs, whichever job is proposed first.
+8. No wall earns me a clearance when there's grating on both sides of it, underfoot or overhead, that the hazard can reach from both jobs, whichever is proposed first. The two sides' gratings have to be at one elevation.
 9. While the server runs, work that it has called overdue is never treated as on time again.
 10. However many jobs are open, they never take the room that's kept for breakdowns.
 11. Paging through the board shows me each permit exactly once if it's open and matches throughout, whatever is opened or closed between pages.

@@ -151,7 +151,7 @@ A clock that's wrong but not behind can't be noticed. After a restart, that's an
 site.example.json shows every field. Lengths are in metres, and all decks share one plan. The file is read at startup, and a mistake in it stops the server with exit code 2.
 - A **deck** has an `elevation`, a rectangular `area`, open `gratings` and solid `walls`. Decks at one elevation may overlap, and a grating in one is then open in all of them. A grating may overhang its own deck, but has to share some area with it.
 - A **clash rule** keeps two kinds of job more than `distance` apart on the plan, whichever is on top. With `height`, it doesn't apply to decks further apart than that. It passes through everything but what's in `stopped_by`:
-  - `walls`: a wall between two jobs on one deck shields them, unless one of its ends is within the distance of both, or each side of its line has a grating that is. Any grating at that deck's elevation counts. One that spans the line serves for both sides, and one that only touches it serves for its own.
+  - `walls`: a wall between two jobs on one deck shields them, unless one of its ends is within the distance of both, or each side of its line has a grating that is. One that spans the line serves for both sides, and one that only touches it serves for its own. The gratings may be in any decks, but have to be at one elevation: the wall's own, or a higher one that the hazard reaches. It reaches one just if the two jobs would clash under that rule with one of them lifted to it, so `height` and `floors` apply.
   - `floors`: any floor between two jobs shields them, unless a grating at its level, or the open air past its edge, is within the distance of both.
 - An **equipment rule** keeps `min_available` of its `units` in service. It binds all work, or with `during`, the jobs of those kinds and any work that disables a unit while one is active.
 - The optional list **`equipment`** names the site's units. With it, a rule that names any other is a mistake, and without it a misspelled unit goes unnoticed. It changes nothing else, so a request can still only name units that some rule counts.
@@ -165,6 +165,7 @@ site.example.json shows every field. Lengths are in metres, and all decks share 
 - **Closed work stays in memory** for good, at up to 2 KB each. Once memory or disk is full, new jobs get `not-saved`, and their extensions may. So do the other changes if the reserve runs out. While memory is full, a question that needs over 1/64 of it gets no reply. On the costliest register, a CHECK needs 6 MB and a LIST 20 MB, so give the server 2 GB.
 - **Windows leave no margin,** since work is expected to end on time. They never depend on overdue work ending.
 - **An opening counts if it's within the distance of both jobs,** whether it's a grating, a deck's edge or a wall's end. The length of the path through it isn't measured, and wind and ventilation aren't modelled.
+- **Walls have no height.** Gratings over a wall are a way past it, however tall it is, and any other wall is taken to be high enough.
 - **Nothing is encrypted or signed,** so run the server on a private network or a VPN.
 
 ## What's proved
@@ -173,7 +174,7 @@ The proofs cover the calls that return. They rely on Stet's store, and on its ch
 **The advice,** for any site, open work and time:
 - Two jobs clash exactly as the site's rules say, by kind, distance, height, walls and floors. That covers walls in any direction, and every centimetre of the plan.
 - Floors never shield two jobs if each level between them has a spot, on a grating or in open air, that's within the rule's distance of both. That holds however the decks overlap.
-- Walls never shield two jobs if each wall between them has a spot of grating on either side, facing each other across it, with both spots within the rule's distance of both jobs.
+- Walls never shield two jobs if each wall between them has a spot of grating on either side, facing each other across it, with both spots within the rule's distance of both jobs. The spots may be underfoot, or at one elevation overhead that's within the rule's height, if floors don't stop the rule or each level on the way up is open as above.
 - Open work counts as active during its hours, and from then on for good once they've ended.
 - The conflicts are exactly these: each equipment rule that would be broken at any moment of the proposal, and then each open job that clashes with it and is active at the same time.
 - A shortage has the first such moment, the numbers available and required then, and just the permits that have a part then. A clash has the open job's id, kind, place and hours, and the first rule that it breaks.

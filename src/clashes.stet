@@ -38,30 +38,63 @@ fn can_reach(site: Site, rule: ClashRule, a: Job, b: Job) -> Bool {
   if a.deck == b.deck {
     if not rule.stopped_by.has(:walls) { return true }
     deck = site.deck_of(a)
-    return not deck.walls.any(wall => wall_shields(site, deck, wall, a.at, b.at, rule.distance))
+    return not deck.walls.any(wall => wall_shields(site, rule, deck, wall, a.at, b.at))
   }
 
   // Walls don't count from one deck to another, since the hazard could pass over or under them.
-  low = min(site.deck_of(a).elevation, site.deck_of(b).elevation)
-  high = max(site.deck_of(a).elevation, site.deck_of(b).elevation)
+  passes_between(site, rule, site.deck_of(a), site.deck_of(b), a.at, b.at)
+}
+
+// Whether the hazard gets from one deck's elevation to the other's.
+fn passes_between(
+  site: Site,
+  rule: ClashRule,
+  deck_a: Deck,
+  deck_b: Deck,
+  a: Point,
+  b: Point,
+) -> Bool {
+  claim result == not is_stopped_between(site, rule, deck_a, deck_b, a, b)
+  claim if has_way_between(site, rule, deck_a, deck_b, a, b) { result }
+
+  low = min(deck_a.elevation, deck_b.elevation)
+  high = max(deck_a.elevation, deck_b.elevation)
   if rule.height is some(height) and high - low > height { return false }
   not rule.stopped_by.has(:floors) or not site.decks.any(deck => {
-    low < deck.elevation <= high and floor_shields(site, deck, a.at, b.at, rule.distance)
+    low < deck.elevation <= high and floor_shields(site, deck, a, b, rule.distance)
   })
 }
 
-// A hazard gets around an end that's within reach of both jobs, and under a wall that has such a
-// grating on each side.
-fn wall_shields(site: Site, deck: Deck, wall: Wall, a: Point, b: Point, reach: Distance) -> Bool {
-  claim result == is_stopped_by_wall(site, deck, wall, a, b, reach)
-  claim if is_bridged(site, deck, wall, a, b, reach) { not result }
+// A hazard gets around an end that's within reach of both jobs. It gets under or over a wall that
+// has such a grating on each side, at the wall's own elevation or a higher one that it can rise to.
+fn wall_shields(site: Site, rule: ClashRule, deck: Deck, wall: Wall, a: Point, b: Point) -> Bool {
+  claim result == is_stopped_by_wall(site, rule, deck, wall, a, b)
 
-  proof geometry.crossing_changes_sides(wall)
+  reach = rule.distance
   is_start_in_reach = is_within(a, wall.from, reach) and is_within(b, wall.from, reach)
   is_end_in_reach = is_within(a, wall.to, reach) and is_within(b, wall.to, reach)
   if not wall.separates(a, b) or is_start_in_reach or is_end_in_reach { return false }
-  not Side.all.all(side => {
-    has_grating_in_reach(site, deck, a, b, reach, grating => grating.has_part_on(side, wall))
+  not site.decks.any(level => {
+    level.elevation >= deck.elevation
+      and has_gratings_across(site, level, wall, a, b, reach)
+      and passes_between(site, rule, deck, level, a, b)
+  })
+}
+
+fn has_gratings_across(
+  site: Site,
+  level: Deck,
+  wall: Wall,
+  a: Point,
+  b: Point,
+  reach: Distance,
+) -> Bool {
+  claim result == is_grated_on_both_sides(site, level, wall, a, b, reach)
+  claim if is_bridged(site, level, wall, a, b, reach) { result }
+
+  proof geometry.crossing_changes_sides(wall)
+  Side.all.all(side => {
+    has_grating_in_reach(site, level, a, b, reach, grating => grating.has_part_on(side, wall))
   })
 }
 

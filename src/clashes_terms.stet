@@ -16,16 +16,26 @@ spec fn is_sheltered(site: Site, rule: ClashRule, a: Job, b: Job) -> Bool {
   deck_a = site.decks.first_where(deck => deck.name == a.deck) else return false
   deck_b = site.decks.first_where(deck => deck.name == b.deck) else return false
   if a.deck == b.deck {
-    return rule.stopped_by.has(:walls) and any wall in deck_a.walls {
-      is_stopped_by_wall(site, deck_a, wall, a.at, b.at, rule.distance)
-    }
+    return rule.stopped_by.has(:walls)
+      and any wall in deck_a.walls { is_stopped_by_wall(site, rule, deck_a, wall, a.at, b.at) }
   }
 
+  is_stopped_between(site, rule, deck_a, deck_b, a.at, b.at)
+}
+
+spec fn is_stopped_between(
+  site: Site,
+  rule: ClashRule,
+  deck_a: Deck,
+  deck_b: Deck,
+  a: Point,
+  b: Point,
+) -> Bool {
   rise = deck_a.elevation.units - deck_b.elevation.units
   if rule.height is some(height) and rise.abs() > height.units { return true }
   rule.stopped_by.has(:floors) and any deck in site.decks {
     is_under(deck_a, deck) != is_under(deck_b, deck)
-      and is_stopped_by_floor(site, deck, a.at, b.at, rule.distance)
+      and is_stopped_by_floor(site, deck, a, b, rule.distance)
   }
 }
 
@@ -34,24 +44,40 @@ spec fn is_under(deck: Deck, floor: Deck) -> Bool { deck.elevation < floor.eleva
 
 spec fn is_stopped_by_wall(
   site: Site,
+  rule: ClashRule,
   deck: Deck,
+  wall: Wall,
+  a: Point,
+  b: Point,
+) -> Bool {
+  reach = rule.distance
+  wall.is_crossed(a, b)
+    and not (is_near(a, wall.from, reach) and is_near(b, wall.from, reach))
+    and not (is_near(a, wall.to, reach) and is_near(b, wall.to, reach))
+    and every level in site.decks {
+      is_under(level, deck)
+        or is_stopped_between(site, rule, deck, level, a, b)
+        or not is_grated_on_both_sides(site, level, wall, a, b, reach)
+    }
+}
+
+spec fn is_grated_on_both_sides(
+  site: Site,
+  level: Deck,
   wall: Wall,
   a: Point,
   b: Point,
   reach: Distance,
 ) -> Bool {
-  wall.is_crossed(a, b)
-    and not (is_near(a, wall.from, reach) and is_near(b, wall.from, reach))
-    and not (is_near(a, wall.to, reach) and is_near(b, wall.to, reach))
-    and not every side: Side {
-      any other in site.decks {
-        other.elevation == deck.elevation and any grating in other.gratings {
-          grating.extends_to(side, wall)
-            and grating.comes_near(a, reach)
-            and grating.comes_near(b, reach)
-        }
+  every side: Side {
+    any other in site.decks {
+      other.elevation == level.elevation and any grating in other.gratings {
+        grating.extends_to(side, wall)
+          and grating.comes_near(a, reach)
+          and grating.comes_near(b, reach)
       }
     }
+  }
 }
 
 spec fn is_stopped_by_floor(site: Site, deck: Deck, a: Point, b: Point, reach: Distance) -> Bool {

@@ -11,7 +11,7 @@ pub data Point { x: Metres, y: Metres }
 pub data Area { west: Metres, east: Metres, south: Metres, north: Metres }
   where west < east and south < north
 
-// A straight, solid wall from the floor to the deck above.
+// A straight, solid wall. It has no height, and is taken to be high enough.
 pub data Wall { from: Point, to: Point }
 
 // A side of a wall's line, looking from its start to its end. The line itself is on neither.

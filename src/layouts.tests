@@ -84,9 +84,11 @@ fn passes_floor(floor: Patch, holes: [Patch], a: Spot, b: Spot, reach: Int) -> B
 fn reaches(hazard: Hazard, levels: [Level], a: Crew, b: Crew) -> Bool {
   if not is_near(a.spot, b.spot, hazard.reach) { return false }
   if a.level == b.level {
-    holes = holes_at(levels[a.level].height, levels)
-    return not hazard.is_stopped_by_walls
-      or levels[a.level].walls.all(wall => passes_wall(wall, holes, a.spot, b.spot, hazard.reach))
+    return not hazard.is_stopped_by_walls or levels[a.level].walls.all(wall => {
+      heights_reached(hazard, levels, a, b).any(height => {
+        passes_wall(wall, holes_at(height, levels), a.spot, b.spot, hazard.reach)
+      })
+    })
   }
 
   heights = [levels[a.level].height, levels[b.level].height].sorted()
@@ -102,6 +104,19 @@ fn reaches(hazard: Hazard, levels: [Level], a: Crew, b: Crew) -> Bool {
   }
 
   true
+}
+
+// The crews' own height, and each higher one at which they'd clash if one were lifted to it.
+fn heights_reached(hazard: Hazard, levels: [Level], a: Crew, b: Crew) -> List<Int> {
+  own = levels[a.level].height
+  var heights: List<Int> = [own]
+  for index, level in levels {
+    if level.height > own and reaches(hazard, levels, a, Crew { ..b, level: index }) {
+      heights.push(level.height)
+    }
+  }
+
+  heights
 }
 
 // ## Random sites
@@ -250,7 +265,7 @@ test "walls never hide a crew that a hazard could reach by turning a corner" (se
 }
 
 // Walls seldom stand on gratings in the sites above. Here there's one long wall, with holes at its
-// own level, in its deck or another, and at the level below.
+// own level, in its deck or another, at the level below, and at two levels above.
 test "a wall among gratings shields just when the model says so" (seed: u32) {
   var rng = random.new(seed)
   survey = random_survey(edit rng)
@@ -260,7 +275,7 @@ test "a wall among gratings shields just when the model says so" (seed: u32) {
     Line { from: Spot { x: grid_size, y: from }, to: Spot { x: 0, y: from } },
   ][rng.below(2)]
   var levels = List<Level>()
-  for height in [1, 1, 0] {
+  for height in [1, 1, 0, 2, 3, 3] {
     levels.push(Level { ..random_level(edit rng), height, walls: [wall] })
   }
 
