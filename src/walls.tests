@@ -1,6 +1,6 @@
 // These tests start the real main on sites with other walls and gratings than the example's.
 import json
-import server/scenarios { start, write_file }
+import server/scenarios { checkpoint, send_sigterm, start, write_file }
 import ./geometry { Area, Metres, Point, Wall }
 import ./handover { ask, morning, set_clock, with_server }
 import ./samples { example_site }
@@ -94,4 +94,29 @@ test "a grating on a lower deck isn't a way past a wall" {
   var site = example_site()
   site.decks[mezzanine].gratings.push(Area { west: 56, east: 64, south: 20, north: 26 })
   expect_sparks(site, "main", "59,23", "61,23", is_clash: false)
+}
+
+// ## Walls that run off their decks
+
+test "the server won't start on a wall that runs off its own deck, and names the deck" {
+  (deck, mistyped) = each(
+    (main, wall(60, -50, 60, 50)),
+    (main, wall(60, 0, 60, 60.01)),
+    (mezzanine, wall(40, 30, 70, 30)),
+  )
+  var site = example_site()
+  site.decks[deck].walls = [mistyped]
+  with_server(() => {
+    send_sigterm()
+    write_file("site.json", json.encode(site))
+    since = checkpoint()
+    start([])
+    expect since.exit_codes() == [2] and since.was_logged("the deck {site.decks[deck].name} ")
+  })
+}
+
+test "a wall may end on its deck's edge, and a hazard gets around it there" {
+  var site = example_site()
+  site.decks[main].walls = [wall(60, 0, 60, 60)]
+  expect_sparks(site, "main", "59,1", "61,1", is_clash: true)
 }
