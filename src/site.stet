@@ -74,6 +74,13 @@ pub fn Site.mistake(self) -> Text? {
     }
   }
 
+  // **No stray wall.** Both ends of each one, which are the ways around it, are on its own deck.
+  claim if result is none {
+    every deck in @decks {
+      every wall in deck.walls { deck.area.includes(wall.from) and deck.area.includes(wall.to) }
+    }
+  }
+
   // **No misspelled unit.** If the equipment is listed, the rules name nothing else.
   claim if result is none and @equipment is some(listed) {
     every rule in @equipment_rules {
