@@ -149,7 +149,7 @@ A clock that's wrong but not behind can't be noticed. After a restart, that's an
 
 ## The site file
 site.example.json shows every field. Lengths are in metres, and all decks share one plan. The file is read at startup, and a mistake in it stops the server with exit code 2.
-- A **deck** has an `elevation`, a rectangular `area`, open `gratings` and solid `walls`. Decks at one elevation may overlap, and a grating in one is then open in all of them. A grating may overhang its own deck, but has to share some area with it.
+- A **deck** has an `elevation`, a rectangular `area`, open `gratings` and solid `walls`. Decks at one elevation may overlap, and a grating in one is then open in all of them. A grating may overhang its own deck, but has to share some area with it. Both ends of a wall have to be in its own deck's area, or exactly on the edge.
 - A **clash rule** keeps two kinds of job more than `distance` apart on the plan, whichever is on top. With `height`, it doesn't apply to decks further apart than that. It passes through everything but what's in `stopped_by`:
   - `walls`: a wall between two jobs on one deck shields them, unless one of its ends is within the distance of both, or each side of its line has a grating that is. One that spans the line serves for both sides, and one that only touches it serves for its own. The gratings may be in any decks, but have to be at one elevation: the wall's own, or a higher one that the hazard reaches. It reaches one just if the two jobs would clash under that rule with one of them lifted to it, so `height` and `floors` apply.
   - `floors`: any floor between two jobs shields them, unless a grating at its level, or the open air past its edge, is within the distance of both.
@@ -188,7 +188,7 @@ The proofs cover the calls that return. They rely on Stet's store, and on its ch
 - If some permits don't fit, the page still has at least one, and ends with a MORE line that counts the rest exactly.
 - Its reply begins with `BOARD` and the exact counts for the whole board.
 
-**The site file,** once it has been read: it only passes its check if each grating shares some area with its own deck, and each unit of each rule is in `equipment`, where that's given.
+**The site file,** once it has been read: it only passes its check if each grating shares some area with its own deck, both ends of each wall are on its own deck, and each unit of each rule is in `equipment`, where that's given.
 
 **The commands,** from the point where a request has been read:
 - Without a recognized token, nothing is changed and no reply is sent.

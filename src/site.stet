@@ -77,7 +77,9 @@ pub fn Site.mistake(self) -> Text? {
   // **No stray wall.** Both ends of each one, which are the ways around it, are on its own deck.
   claim if result is none {
     every deck in @decks {
-      every wall in deck.walls { deck.area.includes(wall.from) and deck.area.includes(wall.to) }
+      every wall in deck.walls {
+        deck.area.includes(wall.from) and deck.area.includes(wall.to)
+      }
     }
   }
 
@@ -95,6 +97,10 @@ pub fn Site.mistake(self) -> Text? {
   for deck in @decks {
     if not deck.gratings.all(grating => grating.overlaps(deck.area)) {
       return "the deck {deck.name} has a grating that shares no area with it"
+    }
+
+    if not deck.walls.all(wall => deck.area.contains(wall.from) and deck.area.contains(wall.to)) {
+      return "the deck {deck.name} has a wall with an end outside its area"
     }
   }
 

@@ -1,3 +1,4 @@
+import ./geometry { Point }
 import ./samples { example_site, job_at, welding }
 
 test "a job has to be of a known kind, and on a known deck" {
@@ -49,6 +50,24 @@ test "a grating has to be on its own deck, and not just on another" {
   var site = example_site()
   site.decks[1].gratings = site.decks[0].gratings
   expect site.mistake() == "the deck mezzanine has a grating that shares no area with it"
+}
+
+test "either end of a wall may be on any edge of its deck, but not a centimetre past it" {
+  (on_edge, past_edge) = each(
+    (Point { x: 50, y: 30 }, Point { x: 49.99, y: 30 }),
+    (Point { x: 100, y: 30 }, Point { x: 100.01, y: 30 }),
+    (Point { x: 70, y: 0 }, Point { x: 70, y: -0.01 }),
+    (Point { x: 70, y: 60 }, Point { x: 70, y: 60.01 }),
+  )
+  inside = Point { x: 75, y: 35 }
+  var site = example_site()
+  site.decks[1].walls = [Wall { from: inside, to: on_edge }, Wall { from: on_edge, to: inside }]
+  expect site.mistake() is none
+
+  site.decks[1].walls.push(
+    each(Wall { from: inside, to: past_edge }, Wall { from: past_edge, to: inside })
+  )
+  expect site.mistake() == "the deck mezzanine has a wall with an end outside its area"
 }
 
 test "whichever unit of whichever rule is mistyped, the mistake names both" (typo: Name) {
