@@ -82,6 +82,23 @@ test "a request that's wrong is refused, and one with no tag gets no reply" {
   })
 }
 
+const bad_request = "ERROR q bad-request\nEND\n"
+
+// The byte 0xC5 is Å in Latin-1.
+test "a request that isn't UTF-8 is refused, unless its token or its tag is wrong" {
+  outage = concat(["OUT id=", [0xc5], "-1 disables=FP-A {morning}"])
+  with_server(() => {
+    expect send_datagram("ann", concat(["{token} q ", outage])) == bad_request
+    expect send_datagram("ann", concat(["{token} q LIST ", [0xff]])) == bad_request
+    expect send("LIST").starts_with("BOARD q 0 overdue=0 in-conflict=0\n")
+    expect send("OUT id=Å-1 disables=FP-A {morning}") == "ERROR q bad-value id\nEND\n"
+
+    expect send_datagram("eve", concat(["{token}0 q ", outage])) == ""
+    expect send_datagram("eve", concat([token, [0xc5], " q LIST"])) == ""
+    expect send_datagram("ann", concat(["{token} q", [0xc5], " LIST"])) == ""
+  })
+}
+
 test "work that can't be saved isn't confirmed" {
   with_server(() => {
     set_disk_fault(:full)
