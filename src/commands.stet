@@ -41,6 +41,19 @@ pub fn answer(setup: Setup, datagram: [u8]) -> Text? {
       and last request.parse returned command
   }
 
+  // **No silence.** The first word is checked as a token. If it's recognized, and the second is a
+  // valid tag, there's a reply, whatever bytes follow them.
+  spec sent = datagram.words().list()
+  claim if sent.get(0)?.utf8() is some(token) {
+    auth.verify_token_text(token, _) called
+  }
+
+  claim if auth.verify_token_text returned some(_)
+      and sent.get(1)?.utf8() is some(word)
+      and Name.of(word) is not none {
+    result is not none
+  }
+
   // The reply is the command's, or else an ERROR.
   claim if result is some(text) { last run returned text or text.starts_with("ERROR ") }
 

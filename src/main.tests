@@ -99,6 +99,30 @@ test "a request that isn't UTF-8 is refused, unless its token or its tag is wron
   })
 }
 
+// The bytes go anywhere in a sound request, so that they reach the reader of every field.
+test "whatever bytes follow a token and a tag, there's a reply" (noise: List<u8>, place: u16) {
+  commands: List<Text> = [
+    "CHECK {welding} {morning} disables=FP-A skip=0",
+    "OPEN id=W-2 {welding} {morning}",
+    "OUT id=X-1 disables=FP-A,FP-B {morning}",
+    "EXTEND id=W-1 to=2030-05-01T13:00:00Z",
+    "CLOSE id=W-1",
+    "SHOW id=W-1",
+    "LIST deck=main kind=welding unit=FP-A only=mine after=A",
+  ]
+  with_server(() => {
+    _ = send("OPEN id=W-1 {welding} {morning}")
+    for command in commands {
+      at = Int(place) % (command.size + 1)
+      rest = concat([command[..at], noise, command[at..]])
+      rows = stored_rows()
+      reply = send_datagram("ann", concat(["{token} q ", rest]))
+      expect reply.words().get(1) == "q" and reply.ends_with("\nEND\n")
+      if rest.utf8() is none { expect reply == bad_request and stored_rows() == rows }
+    }
+  })
+}
+
 test "work that can't be saved isn't confirmed" {
   with_server(() => {
     set_disk_fault(:full)
