@@ -19,6 +19,7 @@
 13. A shortened board keeps its exact counts and never looks complete, and no board looks like a clearance.
 14. Once an extension is confirmed, the work counts until at least its new end unless someone closes it, whatever crashes, and however datagrams are repeated or delayed.
 15. An EXTEND changes nothing but the end of the one permit that it names, and never makes that earlier.
+16. A request with my token and a valid tag is never ignored because of the bytes that follow them.
 
 ## Other rules
 - While a rule with no `during` is short of equipment, all work conflicts with it, even the repair.

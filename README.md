@@ -29,7 +29,7 @@ TOKENS has a `name:token` pair for each supervisor, with commas between. Make ea
 `--new` creates the register, so give it at the first start only. The server refuses to start without it where there's no register, as with a mistyped `--data` or a disk that isn't mounted, and with it where there is one. Both refusals exit with 2, and create or change nothing. There's no need to set the DATA_THERE that the first start's log mentions.
 
 ## Requests
-A request is one datagram of text: a token, a tag, a command, and fields in any order.
+A request is one datagram of UTF-8 text: a token, a tag, a command, and fields in any order.
 
 | Command | Fields | What it does |
 |-|-|-|
@@ -47,6 +47,7 @@ A request is one datagram of text: a token, a tag, a command, and fields in any 
 - **An outage that was refused, for any reason, isn't counted** until it's sent again and recorded. Meanwhile advice takes that equipment to be working.
 - Give each question a new tag, and ignore a reply with any other, since it may be an old one.
 - No reply is never a clearance. Send the request again with the same tag, so that the server can tell that it's a copy. A request with a wrong token or no valid tag gets none.
+- If the rest of a request isn't UTF-8, it gets `bad-request` before any other error, and changes nothing.
 
 ## Replies
 A reply is one datagram of at most 1,200 bytes. Its first line is one of these, and its last is `END`.
@@ -169,7 +170,7 @@ site.example.json shows every field. Lengths are in metres, and all decks share 
 - **Nothing is encrypted or signed,** so run the server on a private network or a VPN.
 
 ## What's proved
-The proofs cover the calls that return. They rely on Stet's store, and on its check of a token, working as documented. They don't show that a valid request is accepted, or even answered. That's only tested.
+The proofs cover the calls that return. They rely on Stet's store, and on its check of a token, working as documented. They don't show that a valid request is accepted, or that it never panics on its way to a reply. That's only tested.
 
 **The advice,** for any site, open work and time:
 - Two jobs clash exactly as the site's rules say, by kind, distance, height, walls and floors. That covers walls in any direction, and every centimetre of the plan.
@@ -189,6 +190,8 @@ The proofs cover the calls that return. They rely on Stet's store, and on its ch
 - Its reply begins with `BOARD` and the exact counts for the whole board.
 
 **The site file,** once it has been read: it only passes its check if each grating shares some area with its own deck, both ends of each wall are on its own deck, and each unit of each rule is in `equipment`, where that's given.
+
+**Any datagram:** if its first word is a recognized token and its second a valid tag, a reply is made, whatever bytes follow. If it isn't UTF-8, no command is run. That the reply is then sent is only tested.
 
 **The commands,** from the point where a request has been read:
 - Without a recognized token, nothing is changed and no reply is sent.

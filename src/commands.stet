@@ -44,9 +44,7 @@ pub fn answer(setup: Setup, datagram: [u8]) -> Text? {
   // **No silence.** The first word is checked as a token. If it's recognized, and the second is a
   // valid tag, there's a reply, whatever bytes follow them.
   spec sent = datagram.words().list()
-  claim if sent.get(0)?.utf8() is some(token) {
-    auth.verify_token_text(token, _) called
-  }
+  claim if sent.get(0)?.utf8() is some(token) { auth.verify_token_text(token, _) called }
 
   claim if auth.verify_token_text returned some(_)
       and sent.get(1)?.utf8() is some(word)
@@ -54,13 +52,17 @@ pub fn answer(setup: Setup, datagram: [u8]) -> Text? {
     result is not none
   }
 
+  // A request that isn't UTF-8 does nothing.
+  claim if datagram.utf8() is none { run never called }
+
   // The reply is the command's, or else an ERROR.
   claim if result is some(text) { last run returned text or text.starts_with("ERROR ") }
 
-  words = (try datagram.utf8()).words().list()
-  proof = try auth.verify_token_text(try words.get(0), setup.tokens)
-  tag = try Name.of(try words.get(1))
-  run(setup.site, proof.id, tag, request.parse(words[2..])) catch e {
+  words = datagram.words()
+  proof = try auth.verify_token_text(try words.get(0)?.utf8(), setup.tokens)
+  tag = try Name.of(try words.get(1)?.utf8())
+  text = datagram.utf8() else return reply.refused(tag, :bad_request)
+  run(setup.site, proof.id, tag, request.parse(text.words().list()[2..])) catch e {
     refusal = match e {
       Refusal(refusal) => refusal
       ClockBehind(behind) => {

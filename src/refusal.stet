@@ -3,7 +3,7 @@
 import ./names { Name }
 
 pub type Refusal =
-  | bad_request  // It isn't a command, or a field is unknown, repeated or has no value.
+  | bad_request  // It isn't UTF-8 or a command, or a field is unknown, repeated or has no value.
   | missing(field: Name)
   | bad_value(field: Name)
   | unknown_kind
