@@ -14,8 +14,14 @@ fn at(time_of_day: Str) -> Text { "2030-05-01T{time_of_day}:00Z" }
 
 fn period(from: Str, to: Str) -> Text { "from={at(from)} to={at(to)}" }
 
-fn extend(id: Str, to: Str, by: Supervisor = :ann, handheld: Str = "handheld") -> List<Text> {
-  ask("EXTEND id={id} to={at(to)}", by, handheld)
+fn extend(
+  id: Str,
+  to: Str,
+  by: Supervisor = :ann,
+  handheld: Str = "handheld",
+  tag: Str = "q",
+) -> List<Text> {
+  ask("EXTEND id={id} to={at(to)}", by, handheld, tag)
 }
 
 // At 11:00, W-1 is welding until 12:00, P-1 opens a pipe beneath it from 13:00 to 17:00, and X-1
@@ -459,5 +465,43 @@ test "however extensions race with advice and the clock, overdue work is never o
         expect reply == ["ERROR q clock-behind"] or reply[reply.size - 1].ends_with(" overdue")
       }
     }
+  })
+}
+
+// ## Late copies of a refused EXTEND
+
+test "a copy of an EXTEND that was refused doesn't extend work that's opened later" {
+  early = "EXTEND id=W-2 to=2031-05-01T12:00:00Z"
+  with_server(() => {
+    for _ in 0..2 { expect ask(early, tag: "t1") == ["ERROR t1 unknown-id"] }
+    kill()
+    start([])
+    _ = ask("OPEN id=W-2 {welding} {morning}", :bo)
+
+    expect ask(early, tag: "t1") == ["ERROR t1 stale-extend"]
+    expect extend("W-2", "11:00", tag: "t1") == ["ERROR t1 stale-extend"]
+    expect ask("SHOW id=W-2")[1] == "JOB W-2 by=bo {welding} {morning} conflicts=0"
+
+    expect extend("W-2", "13:00", tag: "t2")[..2] == ["CLEAR t2", "RECORDED W-2"]
+    expect extend("W-2", "14:00", :bo, tag: "t1")[..2] == ["CLEAR t1", "RECORDED W-2"]
+    expect ask("CLOSE id=W-2", tag: "t1") == ["CLOSED t1 W-2"]
+    expect ask(early, tag: "t1") == ["ERROR t1 id-closed"]
+  })
+}
+
+test "a refused CLOSE blocks no EXTEND, and stale-extend comes between clock-behind and overdue" {
+  with_server(() => {
+    expect extend("W-2", "13:00", tag: "t1") == ["ERROR t1 unknown-id"]
+    expect ask("CLOSE id=W-3", tag: "t1") == ["ERROR t1 unknown-id"]
+    for id in ["W-2", "W-3"] { _ = ask("OPEN id={id} {welding} {morning}") }
+    expect extend("W-3", "13:00", tag: "t1")[..2] == ["CLEAR t1", "RECORDED W-3"]
+
+    set_clock("12:30")
+    expect ask("LIST").has("JOB W-2 by=ann {welding} {morning} conflicts=0 overdue")
+    expect extend("W-2", "13:00", tag: "t1") == ["ERROR t1 stale-extend"]
+    expect extend("W-2", "13:00", tag: "t2") == ["ERROR t2 overdue"]
+
+    set_clock("12:00")
+    expect extend("W-2", "13:00", tag: "t1") == ["ERROR t1 clock-behind"]
   })
 }
