@@ -291,9 +291,11 @@ fn SavedStamp.stamp(self) -> Stamp {
   Stamp { by: @by, hour: (Moment.from_ms(@at / 1_000) - midnight).seconds() / 3_600 }
 }
 
+fn permits_on_disk() -> List<scenarios.StoredRow> { stored_rows("open") + stored_rows("closed") }
+
 // Each id, with who opened and closed it and when.
 fn stamps_on_disk() -> List<(Text, Stamp, Stamp?)> {
-  (stored_rows("open") + stored_rows("closed")).sorted_by(row => row.key[..]).map(row => {
+  permits_on_disk().sorted_by(row => row.key[..]).map(row => {
     saved = json.decode<SavedRow>(row.value)
     (row.key, saved.opened.stamp(), saved.closed?.stamp())
   })
@@ -414,24 +416,27 @@ test "every reply in a run of requests is the model's, and so is what's on disk"
 }
 
 // This looks for the harm itself, and doesn't use the model. The ids are few, so that they meet.
-test "whatever a request's answer was, a late copy of it neither opens nor closes work" (
-  seed: u32,
-) {
+test "whatever a request's answer was, a late copy of it changes no permit" (seed: u32) {
   with_server(() => {
     var rng = random.new(seed), answered = List<(Supervisor, Text, Text)>()
     plans = plans_for_run(edit rng)
-    for number in 0..12 {
+    for number in 0..18 {
       id = "W-{rng.below(3)}"
       plan = plans[rng.below(3)]
-      command = if rng.below(2) == 0 { opening(id, plan) } else { "CLOSE id={id}" }
+      command = match rng.below(3) {
+        0 => opening(id, plan)
+        1 => "EXTEND id={id} to={timestamp(rng.below(2 * horizon))}"
+        else => "CLOSE id={id}"
+      }
+
       sender = Supervisor.all[rng.below(2)]
       _ = ask(sender, command, tag: "q{number}")
       answered.push((sender, command, "q{number}"))
       if rng.below(6) == 0 { restart(edit rng) }
 
-      before = stamps_on_disk()
+      before = permits_on_disk()
       for (by, late_command, tag) in answered { _ = ask(by, late_command, tag) }
-      expect stamps_on_disk() == before
+      expect permits_on_disk() == before
     }
   })
 }
