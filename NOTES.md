@@ -20,6 +20,7 @@
 14. Once an extension is confirmed, the work counts until at least its new end unless someone closes it, whatever crashes, and however datagrams are repeated or delayed.
 15. An EXTEND changes nothing but the end of the one permit that it names, and never makes that earlier.
 16. A request with my token and a valid tag is never ignored because of the bytes that follow them.
+17. An EXTEND that was refused as `unknown-id` never changes a permit, whatever crashes, and however datagrams are repeated or delayed.
 
 ## Other rules
 - While a rule with no `during` is short of equipment, all work conflicts with it, even the repair.
@@ -32,10 +33,9 @@
 - A CHECK has no id, so it counts the job itself if that's already open. To ask again about open work, SHOW it, or repeat its OPEN with its units in any order.
 - An id is never used again, and all that can change in open work is its end, by EXTEND. To move or shorten a job, open it under a new id, and then close the old one.
 - Work has been called overdue once any AS-OF since the server started has reached its end, whichever permits that reply named. Until then, it can be extended even though its end has passed.
-- Work that has been called overdue can still be given a later end that has passed too, since it stays overdue. That holds the clock at the new end, even if the change can't be saved.
+- Work that has been called overdue can still be given a later end that has passed too, since it stays overdue. That holds the clock at the new end, even if the change can't be saved. A `stale-extend` doesn't hold it.
 - If a permit's end has passed while an EXTEND that would put it on time is being saved, advice and boards wait for that save.
 - An EXTEND's advice is for the end that it gave, even if another has since given a later one.
-- A refused EXTEND isn't remembered, so a late copy of one that got `unknown-id` can extend work that's opened under that id later.
 - A CLOSE that was refused as `unknown-id` is remembered by its supervisor, tag and id. If work is opened under that id later, a copy gets `stale-close`, and closing takes a new tag.
 - A job that disables equipment is still a job, so only OUT can use the room that's kept for breakdowns. Extending an outage may use the memory and disk that are kept in reserve, and extending a job may not.
 - Closed jobs and outages are kept, with who opened and closed them. If a request is repeated, that's whoever sent it first.

@@ -94,6 +94,7 @@ Another hour, by `q2 EXTEND id=W-1 to=2030-05-01T14:00:00Z`, runs into P-1:
 
 - From then on, advice, LIST, SHOW and the closed record have the new end. An OPEN or an OUT is a repeat if it gives the new end, and is `id-in-use` with the old one.
 - The permit's present end changes nothing, so the request can be sent again. An earlier one is `would-shorten`, so **an extension can't be taken back.** Closed work is `id-closed`, and any other id is `unknown-id`.
+- An EXTEND that gets `unknown-id` is remembered by its supervisor, tag and id, or else gets `not-saved` or `unsure`. While work is open under that id later, a copy gets `stale-extend` and changes nothing, whatever its `to`. That comes after `clock-behind`, and before `would-shorten` and `overdue`. A new tag or another supervisor can extend the work. A refused EXTEND never blocks a CLOSE, nor a refused CLOSE an EXTEND.
 - **Extend work before it runs over.** Work that the server has called overdue is never put back on time while it runs. So once any AS-OF has reached a permit's end, a `to` that's still to come gets `ERROR tag overdue`. Open the work under a new id instead, and then close the old one.
 
 ## The board
@@ -160,10 +161,11 @@ site.example.json shows every field. Lengths are in metres, and all decks share 
 ## Limits
 - **The server only knows what handhelds tell it,** by OPEN, OUT, EXTEND and CLOSE. Work that conflicts is still recorded, so `RECORDED` isn't a clearance.
 - **CLOSE names only an id,** and closes whatever is open under it when it first arrives. A mistyped id can close someone else's work, and so can a CLOSE that's held up until other work has taken its id. Any supervisor may close any work.
+- **Only `unknown-id` is remembered,** for a CLOSE or an EXTEND. A late copy of a request that got any other error can still take effect.
 - **Pages of conflicts aren't tied together.** If work is opened, extended, closed or becomes overdue between two pages, a conflict may be on neither, even with the same count. Start again if that may have happened.
 - **Each page of the board is for its own AS-OF.** A permit that's opened, or begins to match, is missed if paging has already passed its id.
 - **LISTs take turns,** two at a time, while other requests go ahead. One gets `busy` if it has waited 4 s, or if 256 are already waiting or being answered.
-- **Closed work stays in memory** for good, at up to 2 KB each. Once memory or disk is full, new jobs get `not-saved`, and their extensions may. So do the other changes if the reserve runs out. While memory is full, a question that needs over 1/64 of it gets no reply. On the costliest register, a CHECK needs 6 MB and a LIST 20 MB, so give the server 2 GB.
+- **Closed work stays in memory** for good, at up to 2 KB each, and so does each refusal that's remembered. Once memory or disk is full, new jobs and new refusals of that kind get `not-saved`, and extensions of jobs may. So do the other changes if the reserve runs out. While memory is full, a question that needs over 1/64 of it gets no reply. On the costliest register, a CHECK needs 6 MB and a LIST 20 MB, so give the server 2 GB.
 - **Windows leave no margin,** since work is expected to end on time. They never depend on overdue work ending.
 - **An opening counts if it's within the distance of both jobs,** whether it's a grating, a deck's edge or a wall's end. The length of the path through it isn't measured, and wind and ventilation aren't modelled.
 - **Walls have no height.** Gratings over a wall are a way past it, however tall it is, and any other wall is taken to be high enough.
@@ -205,14 +207,15 @@ The proofs cover the calls that return. They rely on Stet's store, and on its ch
 - The time that's used for advice and boards only moves forward, so setting the clock back can't put overdue work back on time. That the server remembers this time for as long as it runs is only tested.
 - Once that time has reached a permit's end, EXTEND can only give it an end that has passed too, so it stays overdue. That this holds when requests race is only tested.
 - Work is only confirmed as recorded, extended or closed once the store has said that the change is saved.
-- Closing work, and recording or extending an outage, may use the memory and disk that the store keeps in reserve. Recording or extending a job may not.
+- Closing work, and recording or extending an outage, may use the memory and disk that the store keeps in reserve. Recording or extending a job may not, and nor may noting a refused EXTEND.
 
 **The register,** for a change that the checks above haven't refused:
 - It's only opened in a folder where one was found, or with `--new` in a folder where none was. Finding it is only tested.
-- No change edits open work except by moving its end later, or removes it except by moving it, as it is, to the closed work. No change edits, removes or reopens closed work. No change adds a job that makes more than 2,000 permits open. These three rules are also checked before each save.
+- No change edits open work except by moving its end later, or removes it except by moving it, as it is, to the closed work. No change edits, removes or reopens closed work. No change adds a job that makes more than 2,000 permits open. No change forgets a refusal that has been noted. These four rules are also checked before each save.
 - It takes a job under any new id while fewer than 2,000 permits are open, an outage while fewer than 2,200 are, and any repeat of work that's still open.
-- Any work that it has can be closed, except by a copy of a CLOSE that it remembers refusing as `unknown-id`. It notes each such refusal. That it still remembers one after an OPEN or an OUT is only tested.
-- It extends any open work to any end that isn't earlier, however many permits are open. That permit then has that end, and nothing else has changed.
+- Any work that it has can be closed, except by a copy of a CLOSE that it remembers refusing as `unknown-id`. It notes each such refusal.
+- It extends any open work to any end that isn't earlier, however many permits are open, except by a copy of an EXTEND that it has noted. That permit then has that end, and nothing else has changed.
+- It notes each EXTEND of an unknown id, by its supervisor, tag and id, and a copy of one never changes a permit. That `unknown-id` is only sent once the note is on disk is only tested.
 - It names the supervisor who first opened each permit, and the one who first closed it.
 
 ## What's only tested

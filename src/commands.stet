@@ -95,7 +95,7 @@ fn run(site: Site, supervisor: Str, tag: Name, command: Command) -> Text {
 
   claim before advise(_, _, work, _) {
     command is not :extend(_, _, _)
-      or any State.extend(_, _, _) returned extended { extended == work }
+      or any State.extend(_, _, _, _, _) returned extended { extended == work }
   }
 
   claim before advise(_, open, _, _) {
@@ -116,14 +116,14 @@ fn run(site: Site, supervisor: Str, tag: Name, command: Command) -> Text {
   // an earlier time than the last.
   claim before advise(_, _, _, _) { State.check_clock returned _ }
   claim before State.record(_, _, _, _) { State.check_clock returned _ }
-  claim before State.extend(_, _, _) { State.check_clock returned _ }
+  claim before State.extend(_, _, _, _, _) { State.check_clock returned _ }
   claim before advise(_, _, _, now) { last AdviceTime.advance returned now }
   claim before State.check_clock(_, _, last_advice) { AdviceTime.latest returned last_advice }
 
   // An extension is only saved if it has passed the test for overdue work, and has been made
   // pending.
-  claim before State.extend(_, id, end) {
-    keep_overdue(id, end) returned _ and Pending.add(Extension { id, end }) called
+  claim before State.extend(_, id, end, _, _) {
+    keep_overdue(id, end, _, _) returned _ and Pending.add(Extension { id, end }) called
   }
 
   // Work can be closed whatever the clock reads.
@@ -137,7 +137,7 @@ fn run(site: Site, supervisor: Str, tag: Name, command: Command) -> Text {
   claim before reply.advised(_, _, recorded, _) {
     recorded is none
       or (Database<State>.change returned _
-        and (State.record returned _ or State.extend returned _))
+        and (State.record returned _ or State.extend returned some(_)))
   }
 
   claim before reply.shown(used_tag, permit, advice, _) {
@@ -198,7 +198,7 @@ fn run(site: Site, supervisor: Str, tag: Name, command: Command) -> Text {
     recorded is none
       or command.work()?.job is not none
       or Tx.allow_when_full called
-      or any State.extend(_, _, _) returned extended { extended.job is not none }
+      or any State.extend(_, _, _, _, _) returned extended { extended?.job is not none }
   }
 
   claim if succeeds {
@@ -214,8 +214,12 @@ fn run(site: Site, supervisor: Str, tag: Name, command: Command) -> Text {
     command.opens() == id and command.work() == work and stamp.by == supervisor
   }
 
-  claim before State.extend(_, id, end) {
-    command is :extend(named, asked, _) and id == named and end == asked
+  claim before State.extend(_, id, end, used_tag, stamp) {
+    command is :extend(named, asked, _)
+      and id == named
+      and end == asked
+      and used_tag == tag
+      and stamp.by == supervisor
   }
 
   claim before State.close(_, id, used_tag, stamp) {
@@ -249,7 +253,7 @@ fn run(site: Site, supervisor: Str, tag: Name, command: Command) -> Text {
 
       confirm(site, tag, id, work, checked_at, skip)
     }
-    :extend(id, end, skip) => extend(site, tag, id, end, skip)
+    :extend(id, end, skip) => extend(site, supervisor, tag, id, end, skip)
     :close(id) => {
       outcome = database.change(rules.no_caller(), (state, tx) => {
         refusal = state.close(id, tag, Stamp { by: supervisor, at: tx.now })
@@ -268,29 +272,37 @@ fn run(site: Site, supervisor: Str, tag: Name, command: Command) -> Text {
   }
 }
 
-fn extend(site: Site, tag: Name, id: Name, end: Time, skip: Size) -> Text {
-  keep_overdue(id, end)
+fn extend(site: Site, supervisor: Str, tag: Name, id: Name, end: Time, skip: Size) -> Text {
+  keep_overdue(id, end, tag, supervisor)
   ticket = Pending.add(Extension { id, end })
   last_advice = AdviceTime.latest()
-  (work, checked_at) = database.change(rules.no_caller(), (state, tx) => {
-    // A job never uses the store's reserve.
-    claim before Tx.allow_when_full(_) { last State.extend returned saved and saved.job is none }
+  (extended, checked_at) = database.change(rules.no_caller(), (state, tx) => {
+    // Neither a job nor a refusal uses the store's reserve.
+    claim before Tx.allow_when_full(_) {
+      last State.extend returned some(saved) and saved.job is none
+    }
+
+    // A failure would undo the note of an unknown id.
+    claim if State.extend returned none { succeeds }
 
     reading = Clock.now()
     state.check_clock(reading, last_advice)
-    extended = state.extend(id, end)
-    if site.refusal(extended) is some(refusal) { fail refusal }
-    if extended.job is none { tx.allow_when_full() }
-    (extended, reading)
+    outcome = state.extend(id, end, tag, Stamp { by: supervisor, at: reading.round_down(1ms) })
+    if outcome is some(work) {
+      if site.refusal(work) is some(refusal) { fail refusal }
+      if work.job is none { tx.allow_when_full() }
+    }
+
+    (outcome, reading)
   })
 
   _ = take ticket
-  confirm(site, tag, id, work, checked_at, skip)
+  confirm(site, tag, id, extended else fail Refusal.unknown_id, checked_at, skip)
 }
 
 // Work that was overdue at the last advice has to stay so, and can only take an end that has
 // passed.
-fn keep_overdue(id: Name, end: Time) {
+fn keep_overdue(id: Name, end: Time, tag: Name, supervisor: Str) {
   claim if succeeds {
     last Database<State>.state returned on_disk
       and last AdviceTime.latest returned time
@@ -306,6 +318,7 @@ fn keep_overdue(id: Name, end: Time) {
 
   reading = Clock.now()
   register.check_clock(reading, last_advice)
+  if register.has_refused_extension(id, tag, supervisor) { fail Refusal.stale_extend }
   if reading < end { fail Refusal.overdue }
 
   // Otherwise the clock could be set back to before that end while it's being saved.

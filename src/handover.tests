@@ -48,7 +48,12 @@ pub fn send_datagram(handheld: Str, text: Str, patience: Duration = 10s) -> Text
 }
 
 // Returns the reply's lines before END.
-pub fn ask(command: Str, by: Supervisor = :ann, handheld: Str = "handheld", tag: Str = "q") -> List<Text> {
+pub fn ask(
+  command: Str,
+  by: Supervisor = :ann,
+  handheld: Str = "handheld",
+  tag: Str = "q",
+) -> List<Text> {
   reply = send_datagram(handheld, "{by.token} {tag} {command}")
   expect reply.size <= 1_200 and reply.ends_with("\nEND\n")
   reply.trim_suffix("END\n").lines().map(line => "{line}")

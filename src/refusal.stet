@@ -16,6 +16,7 @@ pub type Refusal =
   | id_closed      // That id belonged to work that has been closed.
   | unknown_id     // Nothing was ever recorded under that id.
   | stale_close    // That CLOSE was refused before the work was opened. To close it, use a new tag.
+  | stale_extend   // Likewise for an EXTEND. To extend the work, use a new tag.
   | would_shorten  // The permit already ends later than that.
   | overdue        // The work has been called overdue, so it can't be put back on time.
   | full           // Too much work is open.
@@ -38,6 +39,7 @@ pub fn Refusal.words(self) -> Text {
     :id_closed => "id-closed"
     :unknown_id => "unknown-id"
     :stale_close => "stale-close"
+    :stale_extend => "stale-extend"
     :would_shorten => "would-shorten"
     :overdue => "overdue"
     :full => "full"

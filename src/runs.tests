@@ -33,6 +33,7 @@ data Entry { id: Text, plan: Plan, opened: Stamp, closed: Stamp? = none }
 type Register {
   entries: List<Entry> = [],
   refused_closes: Set<Text> = Set(),
+  refused_extensions: Set<Text> = Set(),
   now: Int = 1,
   as_ofs: List<Int> = [],  // those given since the server started
 }
@@ -70,16 +71,24 @@ fn meaning(plan: Plan) -> Text {
   fields(Plan { ..plan, disables: (pumps + detectors).filter(unit => plan.disables.has(unit)) })
 }
 
-fn Register.extend(edit self, id: Text, end: Int) -> List<Text> {
-  if @is_behind() { return ["ERROR q clock-behind"] }
-  index = @entries.find_where(entry => entry.id == id) else return ["ERROR q unknown-id"]
-  if @entries[index].closed is not none { return ["ERROR q id-closed"] }
+fn Register.extend(edit self, id: Text, end: Int, by: Supervisor, tag: Str) -> List<Text> {
+  if @is_behind() { return ["ERROR {tag} clock-behind"] }
+  request = "{by.name} {tag} {id}"
+  index = @entries.find_where(entry => entry.id == id) else {
+    @refused_extensions.add(request)
+    return ["ERROR {tag} unknown-id"]
+  }
+
+  if @entries[index].closed is not none { return ["ERROR {tag} id-closed"] }
+  if @refused_extensions.has(request) { return ["ERROR {tag} stale-extend"] }
   plan = copy @entries[index].plan
-  if end < plan.end { return ["ERROR q would-shorten"] }
-  if @as_ofs.any(as_of => plan.end <= as_of) and end > @now { return ["ERROR q overdue"] }
+  if end < plan.end { return ["ERROR {tag} would-shorten"] }
+  if @as_ofs.any(as_of => plan.end <= as_of) and end > @now { return ["ERROR {tag} overdue"] }
 
   @entries[index].plan.end = end
-  @open(id, Plan { ..plan, end }, :ann)
+  var lines = @open(id, Plan { ..plan, end }, by)
+  lines[0] = lines[0].replace(" q", " {tag}")
+  lines
 }
 
 fn Register.close(edit self, id: Text, by: Supervisor, tag: Str) -> List<Text> {
@@ -364,8 +373,9 @@ fn take_step(edit register: Register, edit rng: random.Rng, plans: [Plan]) {
       extended_id = entry?.id else id
       earlier = entry?.plan else plan
       end = min(earlier.end + 2 * (rng.below(5) - 1), horizon)
-      expect ask(by, "EXTEND id={extended_id} to={timestamp(end)}")
-        == register.extend(extended_id, end)
+      tag = "q{rng.below(2)}"
+      expect ask(by, "EXTEND id={extended_id} to={timestamp(end)}", tag)
+        == register.extend(extended_id, end, by, tag)
       if end > earlier.start and rng.below(2) == 0 {
         repeat = Plan { ..earlier, end }
         expect ask(by, opening(extended_id, repeat)) == register.open(extended_id, repeat, by)

@@ -24,15 +24,17 @@ fn Open.extends(self, earlier: Open) -> Bool {
 
 fn Closed.came_from(self, open: Open) -> Bool { @work == open.work and @opened == open.opened }
 
-// Each question has a new tag, so two requests that agree on all of these are copies.
-data CloseRequest is Ordered { id: Name, by: Text, tag: Name }
+// Each question has a new tag, so two CLOSEs or two EXTENDs that agree on all of these are copies.
+data Request is Ordered { id: Name, by: Text, tag: Name }
 
 // Closed work is kept, so that a late copy of its OPEN can't bring it back, and a late copy of its
-// CLOSE can't close newer work. Nor can a copy of a CLOSE that came before its id was used.
+// CLOSE can't close newer work. A CLOSE or an EXTEND that came before its id was used is kept too,
+// so that its copies do nothing.
 pub type State {
   open: store.Table<Name, Open> = store.Table(),
   closed: store.Table<Name, Closed> = store.Table(),
-  refused_closes: store.Table<CloseRequest, Moment> = store.Table(),
+  refused_closes: store.Table<Request, Moment> = store.Table(),
+  refused_extensions: store.Table<Request, Moment> = store.Table(),
 }
 
 pub State is store.Tables
@@ -62,6 +64,11 @@ pub State is saved_state.Stored {
 
     kept_room = tx.keeps_rule("jobs leave the room that's kept for breakdowns", leaves_room)
     proved require kept_room
+
+    stays_refused = after.refused_closes.all_old_rows(before.refused_closes, _ => false)
+      and after.refused_extensions.all_old_rows(before.refused_extensions, _ => false)
+    kept_refusals = tx.keeps_rule("a refusal is never forgotten", stays_refused)
+    proved require kept_refusals
   }
 }
 
@@ -161,26 +168,54 @@ pub fn State.record(edit self, id: Name, work: Work, stamp: Stamp) fails Refusal
   @open.insert(id, Open { work, opened: stamp })
 }
 
-// Returns the work as it now is. Giving it the end that it has succeeds, and changes nothing.
-pub fn State.extend(edit self, id: Name, end: Time) -> Work fails Refusal {
-  // **Extending.** Any open work takes any end that isn't earlier, however full the register is.
-  claim succeeds
-    == (@closed.row(id) is none and (old @open).row(id) is some(was) and was.work.hours.end <= end)
+pub fn State.has_refused_extension(self, id: Name, tag: Name, by: Str) -> Bool {
+  @refused_extensions.has(Request { id, by, tag })
+}
+
+// Returns the work as it now is. Giving it the end that it has succeeds, and changes nothing. An
+// unknown id returns none and isn't a failure, since that would undo the note of it.
+pub fn State.extend(edit self, id: Name, end: Time, tag: Name, stamp: Stamp) -> Work?
+    fails Refusal {
+  // **Extending.** Any open work takes any end that isn't earlier, however full the register is,
+  // except from a copy of a request that was refused.
+  spec asked = Request { id, by: stamp.by, tag }
+  claim (succeeds and result is not none)
+    == (@closed.row(id) is none
+      and (old @refused_extensions).row(asked) is none
+      and (old @open).row(id) is some(was)
+      and was.work.hours.end <= end)
 
   // The work then has that end, and nothing else has changed.
-  claim if succeeds {
+  claim if succeeds and result is some(extended) {
     (old @open).row(id) is some(was)
-      and result == Work { ..was.work, hours: Hours { start: was.work.hours.start, end } }
-      and @open.row(id) == Open { work: result, opened: was.opened }
-  } else {
-    identical(self, old self)
+      and extended == Work { ..was.work, hours: Hours { start: was.work.hours.start, end } }
+      and @open.row(id) == Open { work: extended, opened: was.opened }
+      and identical(@refused_extensions, old @refused_extensions)
   }
 
+  claim if fails { identical(self, old self) }
   claim @open.differs_only_at(old @open, id)
   claim identical(@closed, old @closed) and identical(@refused_closes, old @refused_closes)
 
+  // **Late copies.** A request for an unknown id changes no work, and it alone is noted.
+  claim (succeeds and result is none) == (@closed.row(id) is none and (old @open).row(id) is none)
+  claim if succeeds and result is none {
+    identical(@open, old @open)
+      and @refused_extensions.row(asked) is not none
+      and @refused_extensions.differs_only_at(old @refused_extensions, asked)
+  }
+
   if @closed.has(id) { fail :id_closed }
-  Open { work, opened } = @open.get(id) else fail :unknown_id
+  is_copy = @has_refused_extension(id, tag, stamp.by)
+  Open { work, opened } = @open.get(id) else {
+    if not is_copy {
+      @refused_extensions.insert(Request { id, by: stamp.by, tag }, stamp.at)
+    }
+
+    return none
+  }
+
+  if is_copy { fail :stale_extend }
   if end < work.hours.end { fail :would_shorten }
   extended = Work { ..work, hours: Hours { start: work.hours.start, end } }
   if end > work.hours.end { @open.put(id, Open { work: extended, opened }) }
@@ -192,7 +227,7 @@ pub fn State.extend(edit self, id: Name, end: Time) -> Work fails Refusal {
 pub fn State.close(edit self, id: Name, tag: Name, stamp: Stamp) -> Refusal? {
   // **Closing.** Any work that was ever recorded can be closed, except by a copy of a request that
   // was refused. No other work changes.
-  spec asked = CloseRequest { id, by: stamp.by, tag }
+  spec asked = Request { id, by: stamp.by, tag }
   claim (result is none)
     == ((old @closed).row(id) is not none
       or ((old @open).row(id) is not none and (old @refused_closes).row(asked) is none))
@@ -205,7 +240,7 @@ pub fn State.close(edit self, id: Name, tag: Name, stamp: Stamp) -> Refusal? {
       and @refused_closes.row(asked) is not none
   }
 
-  claim every other: CloseRequest {
+  claim every other: Request {
     (old @refused_closes).row(other) is none or @refused_closes.row(other) is not none
   }
 
@@ -218,7 +253,7 @@ pub fn State.close(edit self, id: Name, tag: Name, stamp: Stamp) -> Refusal? {
   }
 
   if @closed.has(id) { return none }
-  request = CloseRequest { id, by: stamp.by, tag }
+  request = Request { id, by: stamp.by, tag }
   if @refused_closes.has(request) {
     return if @open.has(id) { :stale_close } else { :unknown_id }
   }

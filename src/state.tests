@@ -32,23 +32,27 @@ test "the register keeps who first opened work and who first closed it" {
 test "open work takes a later end, or the one that it has, and keeps all the rest" {
   var state = State {}
   for id in ["W-1", "W-2"] { state.record(id, welding(8, 12), stamp) }
-  for _ in 0..2 { expect state.extend("W-1", hour(13)) == welding(8, 13) }
+  for _ in 0..2 {
+    expect state.extend("W-1", hour(13), "q", stamp) == welding(8, 13)
+  }
 
-  expect state.extend("W-1", hour(each(12, 8, 7))) fails :would_shorten
+  expect state.extend("W-1", hour(each(12, 8, 7)), "q", stamp) fails :would_shorten
   expect state.open.get("W-1") == Open { work: welding(8, 13), opened: stamp }
   expect state.open.get("W-2") == Open { work: welding(8, 12), opened: stamp }
 
   expect state.close("W-1", "q", stamp) is none
-  expect state.extend("W-1", hour(14)) fails :id_closed
-  expect state.extend("W-3", hour(14)) fails :unknown_id
+  expect state.extend("W-1", hour(14), "q", stamp) fails :id_closed
+  expect state.extend("W-3", hour(14), "q", stamp) is none
 }
 
 // No command breaks the rules, so only the tests below would notice if one were weakened.
-// They start with W-1 open and W-2 closed.
+// They start with W-1 open, W-2 closed, and a CLOSE and an EXTEND of W-9 refused.
 fn is_allowed(make_edit: fn(edit State)) -> Bool {
   var before = State {}
   before.open.put("W-1", open_row)
   before.closed.put("W-2", closed_row)
+  before.refused_closes.put(refused, hour(0))
+  before.refused_extensions.put(refused, hour(0))
   var after = copy before, tx = saved_state.fake_tx("", hour(0))
   make_edit(edit after)
   saved_state.run_rules(before, after, edit tx)
@@ -57,6 +61,7 @@ fn is_allowed(make_edit: fn(edit State)) -> Bool {
 
 const open_row = Open { work: welding(8, 12), opened: stamp }
 const closed_row = Closed { work: welding(8, 12), opened: stamp, closed: stamp }
+const refused = Request { id: "W-9", by: "ann", tag: "q" }
 const other_stamp = Stamp { by: "bo", at: hour(0) }
 
 fn is_closing_allowed(id: Name, row: Closed) -> Bool {
@@ -107,6 +112,12 @@ test "closed work can't be edited, removed or opened again" {
   expect not is_allowed(state => state.open.put("W-2", open_row))
 }
 
+test "a refusal can be noted, but not forgotten" {
+  expect is_allowed(state => state.refused_extensions.put(Request { ..refused, tag: "p" }, hour(0)))
+  expect not is_allowed(state => state.refused_extensions.remove(refused))
+  expect not is_allowed(state => state.refused_closes.remove(refused))
+}
+
 fn is_room_for(count: Int, work: Work) -> Bool {
   is_allowed(state => {
     for number in 0..count { state.open.put("N-{number}", Open { work, opened: stamp }) }
@@ -121,7 +132,7 @@ test "no change adds a job in the room that's kept for breakdowns" {
 
 test "a job can be extended while outages are using that room" {
   expect is_allowed(state => {
-    _ = state.extend("W-1", hour(13)) catch _ { panic("it's open") }
+    _ = state.extend("W-1", hour(13), "q", stamp) catch _ { panic("it's open") }
     row = Open { work: outage(8, 12, ["FP-A"]), opened: stamp }
     for number in 0..2_199 { state.open.put("N-{number}", row) }
   })
