@@ -505,3 +505,78 @@ test "a refused CLOSE blocks no EXTEND, and stale-extend comes between clock-beh
     expect extend("W-2", "13:00", tag: "t1") == ["ERROR t1 clock-behind"]
   })
 }
+
+test "a stale copy doesn't hold the clock, even with an end that has passed" {
+  with_server(() => {
+    expect extend("W-2", "12:40") == ["ERROR q unknown-id"]
+    _ = ask("OPEN id=W-2 {welding} {morning}")
+    set_clock("12:10")
+    _ = ask("LIST")
+    set_clock("12:50")
+    expect extend("W-2", "12:40") == ["ERROR q stale-extend"]
+
+    set_clock("12:20")
+    expect ask("SHOW id=W-2")[1] == "JOB W-2 by=ann {welding} {morning} conflicts=0 overdue"
+  })
+}
+
+test "an id isn't called unknown if that can't be saved" {
+  (fault, reason) = each((scenarios.DiskFault.full, "not-saved"), (:error, "unsure"))
+  with_server(() => {
+    set_disk_fault(fault)
+    expect extend("W-2", "13:00") == ["ERROR q {reason}"]
+  })
+}
+
+// The power fails, W-2 is opened, and a copy of the EXTEND arrives.
+fn expect_copy_is_stale() {
+  power_loss()
+  set_disk_fault(:ok)
+  start([])
+  set_clock("07:30")
+  expect ask("OPEN id=W-2 {welding} {morning}", :bo)[1] == "RECORDED W-2"
+  expect extend("W-2", "13:00") == ["ERROR q stale-extend"]
+}
+
+test "whatever fails, an EXTEND that was told unknown-id is remembered" {
+  with_server(() => {
+    reply = simulate(() => {
+      send_datagram("first", "{Supervisor.ann.token} q EXTEND id=W-2 to={at("13:00")}")
+    })
+
+    if reply.contains("unknown-id") { expect_copy_is_stale() }
+  })
+}
+
+// The copy has no note of its own to wait for.
+test "a copy isn't told unknown-id while the first refusal is still on its way to the disk" {
+  with_server(() => {
+    set_disk_fault(:slow(1s))
+    _ = tasks.all(
+      () => send_datagram("first", "{Supervisor.ann.token} q EXTEND id=W-2 to={at("13:00")}"),
+      () => {
+        wait(200ms)
+        expect extend("W-2", "13:00") == ["ERROR q unknown-id"]
+        expect_copy_is_stale()
+      },
+    )
+  })
+}
+
+test "when an EXTEND and its copy race with the OPEN, both are recorded or neither is" {
+  extension = "EXTEND id=W-1 to={at("13:00")}"
+  with_server(() => {
+    replies = ask_at_once([extension, "OPEN id=W-1 {welding} {morning}", extension])
+    is_refused = replies.has(["ERROR q unknown-id"])
+    for reply in [replies[0], replies[2], ask(extension)] {
+      if is_refused {
+        expect reply is ["ERROR q unknown-id" | "ERROR q stale-extend"]
+      } else {
+        expect reply.has("RECORDED W-1")
+      }
+    }
+
+    expect ask("SHOW id=W-1")[1]
+      == "{w1_until(if is_refused { "12:00" } else { "13:00" })} conflicts=0"
+  })
+}
