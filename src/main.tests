@@ -774,6 +774,27 @@ test "whichever of the register's files are lost, the server never starts withou
   })
 }
 
+// A build that didn't yet remember EXTENDs wrote this, in January 2027. It refused a CLOSE of W-1,
+// and then opened and extended W-1, and opened and closed X-1.
+const old_register = embed "../test/old_register/"
+
+test "a register from before EXTENDs were remembered still opens, and can remember one" {
+  with_machine(autostart: false, () => {
+    for (name, bytes) in old_register { write_file("data/{name}", bytes) }
+    set_clock("2030-05-01T07:00:00Z")
+    start(arguments())
+    expect ask("SHOW id=W-1")[1].ends_with(" to=2030-05-01T13:00:00Z conflicts=0")
+    expect ask("SHOW id=X-1")[0] == "CLOSED q X-1"
+    expect send("CLOSE id=W-1") == "ERROR q stale-close\nEND\n"
+
+    early = "EXTEND id=W-2 to=2030-05-01T13:00:00Z"
+    expect send(early) == "ERROR q unknown-id\nEND\n"
+    start([])
+    _ = send("OPEN id=W-2 {welding} {morning}")
+    expect send(early) == "ERROR q stale-extend\nEND\n"
+  })
+}
+
 test "a register is only created with --new, which is refused once there is one" {
   with_machine(autostart: false, () => {
     if each(false, true) { write_file("data/notes.txt", "This isn't a register.") }
