@@ -150,6 +150,20 @@ test "SHOW gives the history of closed work, and the same after a restart" {
   })
 }
 
+test "HISTORY has what the clock read, however little it had been set back" {
+  (step, closed_at) = each((50s, "11:59:10"), (1s, "11:59:59"), (61s, "11:58:59"))
+  history = "HISTORY opened=2030-05-01T12:00:00Z closed=2030-05-01T{closed_at}Z closed-by=ann"
+  with_server(() => {
+    set_clock("12:00")
+    _ = ask("OPEN id=W-1 {welding} {afternoon}")
+    move_clock(-step)
+    _ = ask("CLOSE id=W-1")
+    expect ask("SHOW id=W-1").last() == history
+    start([])
+    expect ask("SHOW id=W-1").last() == history
+  })
+}
+
 fn site_with_doors() -> List<u8> {
   doors = `"D-1", "D-2", "D-3", "D-4", "D-5", "D-6", "D-7"`
   rule = "\{ \"name\": \"doors\", \"units\": [{doors}], \"min_available\": 0 }"
