@@ -50,6 +50,6 @@
 - Ids and units are sorted by their bytes, so `W-10` comes before `W-2`, and `Z` before `a`.
 - In a supervisor's name, the spaces and control characters are Unicode's, and include the marks that change the direction of text. They're replaced before the name is cut. Two supervisors may be shown alike, but `mine` tells them apart.
 - A SHOW of closed work or of an unknown id has no AS-OF, so it doesn't hold the clock. Closed work ignores `skip`.
-- HISTORY has what the server's clock read, so work that was closed while the clock was behind may seem to have been closed before it was opened.
+- HISTORY has what the server's clock read, however small a step back it had taken, so work that was closed while the clock was behind may seem to have been closed before it was opened.
 - A board's AS-OF is when its turn came. Since a CHECK doesn't wait for it, a board can arrive after advice with a later AS-OF.
 - `busy` comes after errors in the LIST itself, and before `clock-behind`. It doesn't hold the clock.

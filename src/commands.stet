@@ -256,7 +256,8 @@ fn run(site: Site, supervisor: Str, tag: Name, command: Command) -> Text {
     :extend(id, end, skip) => extend(site, supervisor, tag, id, end, skip)
     :close(id) => {
       outcome = database.change(rules.no_caller(), (state, tx) => {
-        refusal = state.close(id, tag, Stamp { by: supervisor, at: tx.now })
+        // As above, `tx.now` won't do.
+        refusal = state.close(id, tag, Stamp { by: supervisor, at: Clock.now().round_down(1ms) })
         if refusal is none { tx.allow_when_full() }
         refusal
       })
