@@ -1,7 +1,7 @@
 # Notes
 
 ## Open questions
-**Should EXTEND be able to put overdue work back on time?** The ticket for EXTEND lets any open permit have a later end, but rule 9 forbids that once the work has been called overdue, and the ticket doesn't name that rule. So the rule is kept, and such an EXTEND gets `ERROR tag overdue`. The supervisor has to extend work before it runs over, or else open it under a new id. If an extension should be an exception to rule 9, that refusal can go, and so can the wait that's described below.
+None.
 
 ## Rules that must always hold
 1. A clash between two jobs is found whichever one is proposed first.
