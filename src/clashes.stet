@@ -74,8 +74,12 @@ fn wall_shields(site: Site, rule: ClashRule, deck: Deck, wall: Wall, a: Point, b
   is_start_in_reach = is_within(a, wall.from, reach) and is_within(b, wall.from, reach)
   is_end_in_reach = is_within(a, wall.to, reach) and is_within(b, wall.to, reach)
   if not wall.separates(a, b) or is_start_in_reach or is_end_in_reach { return false }
+
+  // Most decks have no grating nearby, so that's tested before the search of their whole level.
+  proof way_past_has_a_deck(site, rule, deck, wall, a, b)
   not site.decks.any(level => {
     level.elevation >= deck.elevation
+      and level.gratings.any(grating => grating.is_within(a, reach) and grating.is_within(b, reach))
       and has_gratings_across(site, level, wall, a, b, reach)
       and passes_between(site, rule, deck, level, a, b)
   })

@@ -163,6 +163,30 @@ spec fn is_bridged(
   }
 }
 
+// Decks at one elevation are alike as a way past a wall, so take one that has a grating in reach.
+proof fn way_past_has_a_deck(
+  site: Site,
+  rule: ClashRule,
+  deck: Deck,
+  wall: Wall,
+  a: Point,
+  b: Point,
+) {
+  claim every level in site.decks {
+    if is_grated_on_both_sides(site, level, wall, a, b, rule.distance) {
+      any other in site.decks {
+        other.elevation == level.elevation
+          and is_grated_on_both_sides(site, other, wall, a, b, rule.distance)
+          and is_stopped_between(site, rule, deck, other, a, b)
+            == is_stopped_between(site, rule, deck, level, a, b)
+          and any grating in other.gratings {
+            grating.comes_near(a, rule.distance) and grating.comes_near(b, rule.distance)
+          }
+      }
+    }
+  }
+}
+
 pub proof fn order_is_ignored(site: Site, a: Job, b: Job) {
   claim broken_rule(site, a, b) == broken_rule(site, b, a)
 
