@@ -70,8 +70,10 @@ fn check_refuses_to_start(port: net.Port, flags: List<Text> = []) {
   }
 }
 
-fn send(socket: net.Socket, command: Str) {
-  if Udp.write(socket, "{token} q {command}") is not :sent { panic("can't send a request") }
+fn send(socket: net.Socket, command: [u8]) {
+  if Udp.write(socket, concat(["{token} q ", command])) is not :sent {
+    panic("can't send a request")
+  }
 }
 
 fn receive(socket: net.Socket) -> Text {
@@ -83,7 +85,7 @@ fn receive(socket: net.Socket) -> Text {
   reply.utf8_lossy()
 }
 
-fn ask(socket: net.Socket, command: Str) -> Text {
+fn ask(socket: net.Socket, command: [u8]) -> Text {
   send(socket, command)
   receive(socket)
 }
@@ -140,6 +142,7 @@ fn check_costliest_register(port: net.Port) {
     check_has(reply, if number < max_outages { "RECORDED X-{number}\n" } else { "ERROR q full\n" })
   }
 
+  check_has(ask(socket, "EXTEND id=P-2 to={timestamp(4_000)}"), "ERROR q unknown-id\n")
   _ = exec.stop(first_server, :kill, 10s)
   check_refuses_to_start(port, ["--new"])
   server = start_server(port)
@@ -158,9 +161,14 @@ fn check_costliest_register(port: net.Port) {
   check_has(ask(socket, "SHOW id=X-0"), ",+27 conflicts=1\n")
 
   check_has(ask(socket, "CHECK kind={"x".repeat(65_000)}"), "ERROR q bad-value kind\n")
+  check_has(ask(socket, concat(["LIST", " x".repeat(32_500), [0xff]])), "ERROR q bad-request\n")
   check_has(ask(socket, "CLOSE id=W-0"), "CLOSED q W-0\n")
   check_has(ask(socket, "CHECK kind=pipe-opening {place} {hours(0, 2)}"), "CLEAR q\n")
   check_extensions(socket)
+
+  check_has(ask(socket, "CLOSE id=Y-1"), "CLOSED q Y-1\n")
+  check_has(ask(socket, "OUT id=P-2 {hours(0, 1)} disables={units[0]}"), "RECORDED P-2\n")
+  check_has(ask(socket, "EXTEND id=P-2 to={timestamp(4_000)}"), "ERROR q stale-extend\n")
   check_stops(server)
 }
 
