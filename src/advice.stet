@@ -71,6 +71,7 @@ pub fn advise(site: Site, open: [Permit], proposal: Work, now: Moment) -> Advice
   }
 
   for done, permit in open {
+    // Each permit so far that clashes has added one conflict, and its busy time.
     invariant obstacles.conflicts.size
       == shortages + open[..done].count(other => clashes_with(site, proposal, other.work, now))
     invariant every moment: Moment {

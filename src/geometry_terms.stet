@@ -152,6 +152,7 @@ proof fn crossing_has_opposite_sides(wall: Wall, a: Point, b: Point) {
       straddles(wall.from, wall.to, a, b) and straddles(a, b, wall.from, wall.to)
     }
   } by {
+    // Along either line, the side of the other changes steadily, and is 0 at the crossing.
     sides_differ_by_turn(wall, a, b)
     sides_at_crossing(wall, a, b, crossing)
 

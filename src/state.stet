@@ -83,6 +83,7 @@ pub fn State.open_permits(self) -> List<Permit> {
 
   var permits = List<Permit>()
   for row in @open.all() {
+    // The three claims above hold of the rows so far.
     invariant permits.size + _rest.rows_left().size() == @open.size()
     invariant every permit in permits { @has_open(permit) }
     invariant every id: Name {
