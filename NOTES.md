@@ -1,26 +1,18 @@
 # Notes
 
-## Open questions
-None.
-
 ## Rules that must always hold
 1. A clash between two jobs is found whichever one is proposed first.
-2. Overdue work counts as active until it is closed.
-3. I'm never told that a job is clear while open work would endanger it or be endangered by it, on my deck, above or below.
-4. I'm never told that a job is clear if too few fire pumps, or other safety equipment, would be available at any moment of it.
+2. Overdue work counts as active until it is closed. While the server runs, work that it has called overdue is never treated as on time again.
+3. I'm never told that a job is clear while open work would endanger it or be endangered by it, on my deck, above or below, or if too few fire pumps, or other safety equipment, would be available at any moment of it.
+4. No wall earns me a clearance when there's grating on both sides of it, underfoot or overhead, that the hazard can reach from both jobs. The two sides' gratings have to be at one elevation.
 5. The period that I'm offered is clear, and no earlier one is.
-6. A shortened reply keeps the exact number of conflicts and never looks like a clearance.
-7. Work that the server has confirmed stays on record until someone closes it, whatever crashes, and however datagrams are repeated or delayed. A CLOSE means whatever is open under its id when it first arrives.
-8. No wall earns me a clearance when there's grating on both sides of it, underfoot or overhead, that the hazard can reach from both jobs, whichever is proposed first. The two sides' gratings have to be at one elevation.
-9. While the server runs, work that it has called overdue is never treated as on time again.
-10. However many jobs are open, they never take the room that's kept for breakdowns.
-11. Paging through the board shows me each permit exactly once if it's open and matches throughout, whatever is opened or closed between pages.
-12. The board and SHOW give a permit just the conflicts that repeating its OPEN or OUT would, whatever the filters.
-13. A shortened board keeps its exact counts and never looks complete, and no board looks like a clearance.
-14. Once an extension is confirmed, the work counts until at least its new end unless someone closes it, whatever crashes, and however datagrams are repeated or delayed.
-15. An EXTEND changes nothing but the end of the one permit that it names, and never makes that earlier.
-16. A request with my token and a valid tag is never ignored because of the bytes that follow them.
-17. An EXTEND that was refused as `unknown-id` never changes a permit, whatever crashes, and however datagrams are repeated or delayed.
+6. A shortened reply keeps its exact counts, whether of conflicts or of the board, and never looks complete or like a clearance. No board looks like a clearance.
+7. Work that the server has confirmed stays on record until someone closes it, and counts until at least the latest end that was confirmed, whatever crashes, and however datagrams are repeated or delayed. A CLOSE means whatever is open under its id when it first arrives.
+8. An EXTEND changes nothing but the end of the one permit that it names, and never makes that earlier. One that was refused as `unknown-id` never changes a permit, whatever crashes, and however datagrams are repeated or delayed.
+9. However many jobs are open, they never take the room that's kept for breakdowns.
+10. Paging through the board shows me each permit exactly once if it's open and matches throughout, whatever is opened or closed between pages.
+11. The board and SHOW give a permit just the conflicts that repeating its OPEN or OUT would, whatever the filters.
+12. A request with my token and a valid tag is never ignored because of the bytes that follow them.
 
 ## Other rules
 - While a rule with no `during` is short of equipment, all work conflicts with it, even the repair.
