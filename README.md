@@ -162,6 +162,7 @@ site.example.json shows every field. Lengths are in metres, and all decks share 
 - **The server only knows what handhelds tell it,** by OPEN, OUT, EXTEND and CLOSE. Work that conflicts is still recorded, so `RECORDED` isn't a clearance.
 - **CLOSE names only an id,** and closes whatever is open under it when it first arrives. A mistyped id can close someone else's work, and so can a CLOSE that's held up until other work has taken its id. Any supervisor may close any work.
 - **Only `unknown-id` is remembered,** for a CLOSE or an EXTEND. A late copy of a request that got any other error can still take effect.
+- **An EXTEND that got `unsure` can get `overdue` when it's sent again.** That happens if it wasn't saved, and the work has been called overdue since.
 - **Pages of conflicts aren't tied together.** If work is opened, extended, closed or becomes overdue between two pages, a conflict may be on neither, even with the same count. Start again if that may have happened.
 - **Each page of the board is for its own AS-OF.** A permit that's opened, or begins to match, is missed if paging has already passed its id.
 - **LISTs take turns,** two at a time, while other requests go ahead. One gets `busy` if it has waited 4 s, or if 256 are already waiting or being answered.
@@ -169,6 +170,9 @@ site.example.json shows every field. Lengths are in metres, and all decks share 
 - **Windows leave no margin,** since work is expected to end on time. They never depend on overdue work ending.
 - **An opening counts if it's within the distance of both jobs,** whether it's a grating, a deck's edge or a wall's end. The length of the path through it isn't measured, and wind and ventilation aren't modelled.
 - **Walls have no height.** Gratings over a wall are a way past it, however tall it is, and any other wall is taken to be high enough.
+- **A register that's cut short after a crash is used as it is,** so a bad copy of the data folder can lose confirmed work. A crash alone loses none, and after a clean stop a register that's cut short is refused.
+- **A data folder that's swapped while it's in use may go unnoticed for about two seconds,** and work that's confirmed in that time can be lost. Stop the server before you move or replace the folder.
+- **TOKENS needs commas.** With a space or a semicolon in place of one, the server starts, but doesn't answer those supervisors.
 - **Nothing is encrypted or signed,** so run the server on a private network or a VPN.
 
 ## What's proved
