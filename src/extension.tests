@@ -3,26 +3,12 @@ import random
 import tasks
 import time
 import server/scenarios { kill, move_clock, power_loss, set_disk_fault, start, wait }
-import ./handover {
-  Supervisor, afternoon, ask, morning, pipe_opening, send_datagram, send_shift, set_clock, welding,
-  with_server,
+import ./scenes/harness {
+  Supervisor, afternoon, ask, at, extend, maintenance, moment, morning, period, pipe_opening, send,
+  send_datagram, send_patiently, send_shift, set_clock, welding, with_server,
 }
 
 with scenarios
-
-fn at(time_of_day: Str) -> Text { "2030-05-01T{time_of_day}:00Z" }
-
-fn period(from: Str, to: Str) -> Text { "from={at(from)} to={at(to)}" }
-
-fn extend(
-  id: Str,
-  to: Str,
-  by: Supervisor = :ann,
-  handheld: Str = "handheld",
-  tag: Str = "q",
-) -> List<Text> {
-  ask("EXTEND id={id} to={at(to)}", by, handheld, tag)
-}
 
 // At 11:00, W-1 is welding until 12:00, P-1 opens a pipe beneath it from 13:00 to 17:00, and X-1
 // has FP-A out from 08:00 to 17:00.
@@ -35,7 +21,6 @@ fn with_shift(scenario: fn()) {
 }
 
 const as_of = "AS-OF {at("11:00")}"
-const maintenance = "kind=maintenance deck=cellar at=90,50"
 
 const w1_until_13: List<Text> = [
   "CLEAR q",
@@ -201,7 +186,7 @@ test "a copy of an EXTEND isn't confirmed while the first is still on its way to
   with_shift(() => {
     set_disk_fault(:slow(1s))
     _ = tasks.all(
-      () => send_datagram("first", "{Supervisor.ann.token} q EXTEND id=W-1 to={at("13:00")}"),
+      () => send("EXTEND id=W-1 to={at("13:00")}", handheld: "first"),
       () => {
         wait(200ms)
         expect extend("W-1", "13:00")[1] == "RECORDED W-1"
@@ -221,7 +206,7 @@ test "whatever fails, a confirmed extension lasts, nothing else changes, and ask
     board = ask("LIST")[2..]
     extended = board.map(line => line.replace(w1_until("12:00"), w1_until("13:00")))
     reply = simulate(() => {
-      send_datagram("first", "{Supervisor.bo.token} q EXTEND id=W-1 to={at("13:00")}")
+      send("EXTEND id=W-1 to={at("13:00")}", :bo, handheld: "first")
     })
 
     power_loss()
@@ -360,11 +345,6 @@ test "an end that has passed holds the clock from before it's saved, and a refus
   })
 }
 
-// This waits for as long as a very slow disk could take.
-fn send_patiently(command: Str, handheld: Str) -> Text {
-  send_datagram(handheld, "{Supervisor.ann.token} q {command}", patience: 5m)
-}
-
 // The EXTEND comes at 11:59:59, and its save takes until after W-1's old end. A question that's a
 // write comes just before it, so that its advice is due in between.
 test "work isn't called overdue while its extension is being saved" {
@@ -429,7 +409,7 @@ test "if an extension can't be saved, the work is overdue, and questions are sti
 test "however extensions race with advice and the clock, overdue work is never on time again" (
   seed: u32,
 ) {
-  noon = time.parse(at("12:00")) else panic("that's a time")
+  noon = moment(at("12:00"))
   with_shift(() => {
     var rng = random.new(seed), was_overdue = false
     set_disk_fault(:slow(300ms))
@@ -540,9 +520,7 @@ fn expect_copy_is_stale() {
 
 test "whatever fails, an EXTEND that was told unknown-id is remembered" {
   with_server(() => {
-    reply = simulate(() => {
-      send_datagram("first", "{Supervisor.ann.token} q EXTEND id=W-2 to={at("13:00")}")
-    })
+    reply = simulate(() => { send("EXTEND id=W-2 to={at("13:00")}", handheld: "first") })
 
     if reply.contains("unknown-id") { expect_copy_is_stale() }
   })
@@ -553,7 +531,7 @@ test "a copy isn't told unknown-id while the first refusal is still on its way t
   with_server(() => {
     set_disk_fault(:slow(1s))
     _ = tasks.all(
-      () => send_datagram("first", "{Supervisor.ann.token} q EXTEND id=W-2 to={at("13:00")}"),
+      () => send("EXTEND id=W-2 to={at("13:00")}", handheld: "first"),
       () => {
         wait(200ms)
         expect extend("W-2", "13:00") == ["ERROR q unknown-id"]

@@ -1,79 +1,18 @@
 // These tests send LIST and SHOW to the real main, on a simulated network, disk and clock.
 import random
 import tasks
-import time
-import server/scenarios {
-  move_clock, set_disk_fault, start, udp_connect_to, wait, write_bytes, write_file,
+import server/scenarios { move_clock, set_disk_fault, start, wait, write_file }
+import ./scenes/harness {
+  Supervisor, afternoon, all_day, ask, maintenance, morning, pipe_opening, send, send_datagram,
+  send_shift, set_clock, welding, with_server,
 }
-import ./main
 import ./samples { site_file }
 
 with scenarios
 
-pub table Supervisor | full_name: Str | token: Str {
-  ann                | "ann"          | "0123456789abcdef0123456789abcdef"
-  bo                 | "bo"           | "fedcba9876543210fedcba9876543210"
-  ase                | "Åse Berg"     | "00112233445566778899aabbccddeeff"
-  lookalike          | "Åse_Berg"     | "ffeeddccbbaa99887766554433221100"
-}
-
-// The clock starts at 07:00, and later starts don't have --new.
-pub fn with_server(scenario: fn()) {
-  arguments: List<Text> = ["--listen", "127.0.0.1:8090", "--site", "site.json", "--data", "data"]
-  scenarios.run(
-    main.main,
-    autostart: false,
-    settings: ["TOKENS={Supervisor.all.map(it => "{it.full_name}:{it.token}").join(",")}"],
-    files: [("site.json", site_file)],
-    () => {
-      start(arguments + ["--new"])
-      start(arguments)
-      set_clock("07:00")
-      scenario()
-    },
-  )
-}
-
-pub fn set_clock(time_of_day: Str) {
-  wanted = time.parse("2030-05-01T{time_of_day}:00Z") else panic("that's a time")
-
-  // The clock moves by whole milliseconds, and mustn't stop just short.
-  move_clock(wanted - Clock.now().round_down(1ms))
-}
-
-// Returns the reply, which is empty if there wasn't one.
-pub fn send_datagram(handheld: Str, text: Str, patience: Duration = 10s) -> Text {
-  udp_connect_to(handheld, 8090)
-  write_bytes(handheld, text, patience).bytes().utf8_lossy()
-}
-
-// Returns the reply's lines before END.
-pub fn ask(
-  command: Str,
-  by: Supervisor = :ann,
-  handheld: Str = "handheld",
-  tag: Str = "q",
-) -> List<Text> {
-  reply = send_datagram(handheld, "{by.token} {tag} {command}")
-  expect reply.size <= 1_200 and reply.ends_with("\nEND\n")
-  reply.trim_suffix("END\n").lines().map(line => "{line}")
-}
-
-pub const morning = "from=2030-05-01T08:00:00Z to=2030-05-01T12:00:00Z"
-pub const afternoon = "from=2030-05-01T13:00:00Z to=2030-05-01T17:00:00Z"
-const all_day = "from=2030-05-01T08:00:00Z to=2030-05-01T17:00:00Z"
-pub const welding = "kind=welding deck=main at=20.00,20.00"
-pub const pipe_opening = "kind=pipe-opening deck=cellar at=25.00,20.00"
-
 const p1 = "JOB P-1 by=bo {pipe_opening} {afternoon}"
 const w1 = "JOB W-1 by=ann {welding} {morning}"
 const x1 = "OUTAGE X-1 by=bo {all_day} disables=FP-A"
-
-pub fn send_shift() {
-  expect ask("OPEN id=W-1 {welding} {morning}")[0] == "CLEAR q"
-  expect ask("OPEN id=P-1 {pipe_opening} {afternoon}", :bo)[0] == "CLEAR q"
-  expect ask("OUT id=X-1 disables=FP-A {all_day}", :bo)[0] == "CLEAR q"
-}
 
 test "SHOW finds that cleared work has come into conflict, and then that it's clear again" {
   with_server(() => {
@@ -210,7 +149,7 @@ test "LIST shows the shift in order of id, with whoever first opened each permit
 }
 
 fn open_maintenance(id: Str) {
-  expect ask("OPEN id={id} kind=maintenance deck=cellar at=90,50 {morning}")[0] == "CLEAR q"
+  expect ask("OPEN id={id} {maintenance} {morning}")[0] == "CLEAR q"
 }
 
 fn ids_on(page: [Text]) -> List<Text> {
@@ -425,7 +364,7 @@ test "LIST and SHOW write nothing, so they work on a full disk" {
 test "whatever is delayed or lost, a board that arrives is whole, and asking again works" {
   with_server(() => {
     send_shift()
-    reply = simulate(() => send_datagram("first", "{Supervisor.ann.token} q LIST"))
+    reply = simulate(() => send("LIST", handheld: "first"))
     if reply != "" and reply != "ERROR q clock-behind\nEND\n" {
       expect reply.starts_with("BOARD q 3 ") and reply.ends_with("\nEND\n")
       expect ids_on(reply.lines().map(line => "{line}")) == ["P-1", "W-1", "X-1"]

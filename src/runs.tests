@@ -6,25 +6,17 @@
 import json { Json }
 import random
 import time
-import server/scenarios {
-  kill, move_clock, power_loss, send_sigterm, start, stored_rows, udp_connect_to, write_bytes,
-}
-import ./main
+import server/scenarios { kill, move_clock, power_loss, send_sigterm, start, stored_rows }
 import ./model {
   Plan, broken_rules, decks, detectors, endangers, first_clear_start, horizon, is_active, pumps,
   random_plans,
 }
 import ./names { Name }
-import ./samples { site_file }
+import ./scenes/harness { Supervisor, ask, move_clock_to, with_server }
 
 with scenarios
 
 // ## The model
-
-table Supervisor | token: Str {
-  ann            | "0123456789abcdef0123456789abcdef"
-  bo             | "fedcba9876543210fedcba9876543210"
-}
 
 data Stamp { by: Text, hour: Int }
 data Entry { id: Text, plan: Plan, opened: Stamp, closed: Stamp? = none }
@@ -42,7 +34,7 @@ const midnight = Moment.from_seconds(1_903_824_000)
 
 fn timestamp(hour: Int) -> Text { "{time.Timestamp.of(midnight + 1h * hour)}" }
 
-fn period(start: Int, end: Int) -> Text { "from={timestamp(start)} to={timestamp(end)}" }
+fn period_of(start: Int, end: Int) -> Text { "from={timestamp(start)} to={timestamp(end)}" }
 
 fn Register.is_behind(self) -> Bool {
   @as_ofs.any(as_of => @now < as_of)
@@ -157,7 +149,7 @@ fn permit_line(entry: Entry) -> Text {
     line += " kind={kind} deck={decks[plan.level]} at={plan.x}.00,{plan.y}.00"
   }
 
-  line += " {period(plan.start, plan.end)}"
+  line += " {period_of(plan.start, plan.end)}"
   units = (pumps + detectors).filter(unit => plan.disables.has(unit))
   if units.is_empty() { line } else { "{line} disables={units.join(",")}" }
 }
@@ -183,7 +175,7 @@ fn Register.advice(edit self, plan: Plan, id: Text?) -> List<Text> {
   ]
   if id is some(recorded) { lines.push("RECORDED {recorded}") }
   window = first_clear_start(plan, @others(id).map(entry => entry.plan), @now)
-    .map(start => period(start, start + plan.end - plan.start))
+    .map(start => period_of(start, start + plan.end - plan.start))
   lines + ["AS-OF {timestamp(@now)}", "WINDOW {window else "none"}"] + conflicts
 }
 
@@ -235,13 +227,13 @@ fn clash_line(plan: Plan, entry: Entry, hours: [Int], now: Int) -> Text? {
 
   job = "kind={kinds[1]} deck={decks[other.level]} at={other.x}.00,{other.y}.00"
   mark = if other.end <= now { " overdue" } else { "" }
-  "CLASH {entry.id} rule={rule} {job} {period(other.start, other.end)}{mark}"
+  "CLASH {entry.id} rule={rule} {job} {period_of(other.start, other.end)}{mark}"
 }
 
 // ## The server
 
 fn fields(plan: Plan) -> Text {
-  var text = period(plan.start, plan.end)
+  var text = period_of(plan.start, plan.end)
   if plan.kind is some(kind) {
     text += " kind={kind} deck={decks[plan.level]} at={plan.x},{plan.y}"
   }
@@ -264,17 +256,14 @@ fn listing(filters: [(Text, Text)]) -> Text {
   text
 }
 
-// Returns the reply's lines before END, with those of any later pages.
-fn ask(by: Supervisor, command: Str, tag: Str = "q", page: Str = "") -> List<Text> {
-  udp_connect_to(by.name, 8090)
-  reply = write_bytes(by.name, "{by.token} {tag} {command} {page}", 10s).bytes().utf8_lossy()
-  expect reply.size <= 1_200 and reply.ends_with("\nEND\n")
-  var lines = reply.lines().map(line => line.words().map(word => to_the_hour(word)).join(" "))
-  _ = lines.pop()
+// Returns the reply's lines and those of any later pages, with the clock's times cut to the hour.
+fn ask_in_full(by: Supervisor, command: Str, tag: Str = "q", page: Str = "") -> List<Text> {
+  reply = ask("{command} {page}", by, by.name, tag)
+  var lines = reply.map(line => line.words().map(word => to_the_hour(word)).join(" "))
   last = copy lines[lines.size - 1]
   ["MORE", _, next] = last.words().list() else return lines
   _ = lines.pop()
-  rest = ask(by, command, tag, next)
+  rest = ask_in_full(by, command, tag, next)
   lines
     + if command.starts_with("LIST") {
       rest[2..]
@@ -289,9 +278,6 @@ fn to_the_hour(word: Str) -> Text {
   hour = ((time.parse(text) else return word) - midnight).seconds() / 3_600
   if hour % 2 == 1 { word.replace(text, timestamp(hour)) } else { word }
 }
-
-// The clock is set in the middle of the hour.
-fn set_clock(hour: Int) { move_clock(midnight + 1h * hour + 30m - Clock.now()) }
 
 data SavedStamp { by: Text, at: Int }  // The time is in microseconds.
 data SavedRow is Json { opened: SavedStamp, closed: SavedStamp? = none }
@@ -311,6 +297,8 @@ fn stamps_on_disk() -> List<(Text, Stamp, Stamp?)> {
 }
 
 // ## Runs
+
+const supervisors: List<Supervisor> = [:ann, :bo]
 
 // Outages are added, since they're rare among the model's plans.
 fn plans_for_run(edit rng: random.Rng) -> List<Plan> {
@@ -342,18 +330,18 @@ fn random_filters(edit rng: random.Rng, plan: Plan) -> List<(Text, Text)> {
 }
 
 fn take_step(edit register: Register, edit rng: random.Rng, plans: [Plan]) {
-  by = Supervisor.all[rng.below(2)]
+  by = supervisors[rng.below(2)]
   number = rng.below(plans.size)
   id = "W-{number}"
   plan = plans[if rng.below(6) == 0 { rng.below(plans.size) } else { number }]
   match rng.below(32) {
-    0..=8 => expect ask(by, opening(id, plan)) == register.open(id, plan, by)
+    0..=8 => expect ask_in_full(by, opening(id, plan)) == register.open(id, plan, by)
     9..=12 => if plan.kind is not none {
-      expect ask(by, "CHECK {fields(plan)}") == register.check(plan)
+      expect ask_in_full(by, "CHECK {fields(plan)}") == register.check(plan)
     }
     13..=16 => {
       tag = "q{rng.below(2)}"
-      expect ask(by, "CLOSE id={id}", tag) == register.close(id, by, tag)
+      expect ask_in_full(by, "CLOSE id={id}", tag) == register.close(id, by, tag)
     }
     17 | 18 => {
       // Now and then, someone sets the clock back. It moves by whole hours, so the model can tell
@@ -362,10 +350,10 @@ fn take_step(edit register: Register, edit rng: random.Rng, plans: [Plan]) {
       move_clock(1h * (hour - register.now))
       register.now = hour
     }
-    19..=21 => expect ask(by, "SHOW id={id}") == register.show(id)
+    19..=21 => expect ask_in_full(by, "SHOW id={id}") == register.show(id)
     22..=24 => {
       filters = random_filters(edit rng, plan)
-      expect ask(by, listing(filters)) == register.list(filters, by)
+      expect ask_in_full(by, listing(filters)) == register.list(filters, by)
     }
     25..=30 => {
       // This is mostly of work that has been recorded, and is often followed by a repeat.
@@ -374,11 +362,12 @@ fn take_step(edit register: Register, edit rng: random.Rng, plans: [Plan]) {
       earlier = entry?.plan else plan
       end = min(earlier.end + 2 * (rng.below(5) - 1), horizon)
       tag = "q{rng.below(2)}"
-      expect ask(by, "EXTEND id={extended_id} to={timestamp(end)}", tag)
+      expect ask_in_full(by, "EXTEND id={extended_id} to={timestamp(end)}", tag)
         == register.extend(extended_id, end, by, tag)
       if end > earlier.start and rng.below(2) == 0 {
         repeat = Plan { ..earlier, end }
-        expect ask(by, opening(extended_id, repeat)) == register.open(extended_id, repeat, by)
+        expect ask_in_full(by, opening(extended_id, repeat))
+          == register.open(extended_id, repeat, by)
       }
     }
     else => {
@@ -398,26 +387,11 @@ fn restart(edit rng: random.Rng) {
   start([])
 }
 
-fn with_server(scenario: fn()) {
-  arguments: List<Text> = ["--listen", "127.0.0.1:8090", "--site", "site.json", "--data", "data"]
-  scenarios.run(
-    main.main,
-    autostart: false,
-    settings: ["TOKENS={Supervisor.all.map(it => "{it.name}:{it.token}").join(",")}"],
-    files: [("site.json", site_file)],
-    () => {
-      start(arguments + ["--new"])
-      start(arguments)
-      scenario()
-    },
-  )
-}
-
 test "every reply in a run of requests is the model's, and so is what's on disk" (seed: u32) {
   with_server(() => {
     var rng = random.new(seed), register = Register {}
     plans = plans_for_run(edit rng)
-    set_clock(register.now)
+    move_clock_to(midnight + 1h * register.now + 30m)
     for _ in 0..80 { take_step(edit register, edit rng, plans) }
 
     power_loss()
@@ -430,6 +404,7 @@ test "whatever a request's answer was, a late copy of it changes no permit" (see
   with_server(() => {
     var rng = random.new(seed), answered = List<(Supervisor, Text, Text)>()
     plans = plans_for_run(edit rng)
+    move_clock_to(midnight - 24h)  // No work is overdue, so any of it can be extended.
     for number in 0..18 {
       id = "W-{rng.below(3)}"
       plan = plans[rng.below(3)]
@@ -439,13 +414,13 @@ test "whatever a request's answer was, a late copy of it changes no permit" (see
         else => "CLOSE id={id}"
       }
 
-      sender = Supervisor.all[rng.below(2)]
-      _ = ask(sender, command, tag: "q{number}")
+      sender = supervisors[rng.below(2)]
+      _ = ask_in_full(sender, command, tag: "q{number}")
       answered.push((sender, command, "q{number}"))
       if rng.below(6) == 0 { restart(edit rng) }
 
       before = permits_on_disk()
-      for (by, late_command, tag) in answered { _ = ask(by, late_command, tag) }
+      for (by, late_command, tag) in answered { _ = ask_in_full(by, late_command, tag) }
       expect permits_on_disk() == before
     }
   })

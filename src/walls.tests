@@ -2,8 +2,8 @@
 import json
 import server/scenarios { checkpoint, send_sigterm, start, write_file }
 import ./geometry { Area, Metres, Point, Wall }
-import ./handover { ask, morning, set_clock, with_server }
 import ./samples { example_site }
+import ./scenes/harness { ask, morning, set_clock, with_server }
 import ./site { Site }
 
 with scenarios
