@@ -4,8 +4,8 @@ import tasks
 import time
 import server/scenarios { kill, move_clock, power_loss, set_disk_fault, start, wait }
 import ./scenes/harness {
-  Supervisor, afternoon, ask, at, extend, maintenance, moment, morning, period, pipe_opening, send,
-  send_datagram, send_patiently, send_shift, set_clock, welding, with_server,
+  Supervisor, afternoon, as_of, ask, at, extend, maintenance, moment, morning, period, pipe_opening,
+  send, send_datagram, send_patiently, send_shift, set_clock, welding, with_server,
 }
 
 with scenarios
@@ -20,12 +20,10 @@ fn with_shift(scenario: fn()) {
   })
 }
 
-const as_of = "AS-OF {at("11:00")}"
-
 const w1_until_13: List<Text> = [
   "CLEAR q",
   "RECORDED W-1",
-  as_of,
+  as_of("11:00"),
   "WINDOW {period("08:00", "13:00")}",
 ]
 
@@ -43,7 +41,12 @@ test "anyone can extend a job, and after a crash it's on time until its new end"
 
 test "an extension that clashes is recorded, can be sent again, and is seen by the other job" {
   with_shift(() => {
-    head: List<Text> = ["CONFLICTS q 1", "RECORDED W-1", as_of, "WINDOW {period("17:00", "23:00")}"]
+    head: List<Text> = [
+      "CONFLICTS q 1",
+      "RECORDED W-1",
+      as_of("11:00"),
+      "WINDOW {period("17:00", "23:00")}",
+    ]
     for _ in 0..2 {
       expect extend("W-1", "14:00") == head + ["CLASH P-1 rule=sparks {pipe_opening} {afternoon}"]
     }
@@ -52,7 +55,7 @@ test "an extension that clashes is recorded, can be sent again, and is seen by t
     expect ask("SHOW id=P-1") == [
       "CONFLICTS q 1",
       "JOB P-1 by=bo {pipe_opening} {afternoon} conflicts=1",
-      as_of,
+      as_of("11:00"),
       "WINDOW {period("14:00", "18:00")}",
       "CLASH W-1 rule=sparks {welding} {period("08:00", "14:00")}",
     ]
@@ -66,12 +69,16 @@ test "an outage that's extended into another leaves too few pumps" {
     expect extend("X-1", "19:00") == [
       "CONFLICTS q 1",
       "RECORDED X-1",
-      as_of,
+      as_of("11:00"),
       "WINDOW from={at("20:00")} to=2030-05-02T07:00:00Z",
       "{shortage} with=X-2",
     ]
-    expect ask("CHECK {maintenance} {period("18:00", "19:00")}")
-      == ["CONFLICTS q 1", as_of, "WINDOW {period("19:00", "20:00")}", "{shortage} with=X-1,X-2"]
+    expect ask("CHECK {maintenance} {period("18:00", "19:00")}") == [
+      "CONFLICTS q 1",
+      as_of("11:00"),
+      "WINDOW {period("19:00", "20:00")}",
+      "{shortage} with=X-1,X-2",
+    ]
   })
 }
 
@@ -138,7 +145,7 @@ test "work can be extended when the register is full" {
     set_clock("07:30")  // Filling it took some seconds.
     for id in ["M-1", "X-1"] {
       expect extend(id, "13:00")
-        == ["CLEAR q", "RECORDED {id}", "AS-OF {at("07:30")}", "WINDOW {period("08:00", "13:00")}"]
+        == ["CLEAR q", "RECORDED {id}", as_of("07:30"), "WINDOW {period("08:00", "13:00")}"]
     }
   })
 }
@@ -325,7 +332,7 @@ test "overdue work isn't on time if the clock goes back while an end that has pa
         expect ask(pipe_check) == ["ERROR q clock-behind"]
       },
     )
-    expect reply[..3] == ["CONFLICTS q 1", "RECORDED W-1", "AS-OF {at("12:50")}"]
+    expect reply[..3] == ["CONFLICTS q 1", "RECORDED W-1", as_of("12:50")]
   })
 }
 
@@ -381,7 +388,7 @@ test "other advice doesn't wait for an extension, or see it, until it's on disk"
       () => extend("W-1", "14:00", handheld: "extender"),
       () => {
         wait(500ms)
-        expect ask(pipe_check) == ["CLEAR q", as_of, "WINDOW {afternoon}"]
+        expect ask(pipe_check) == ["CLEAR q", as_of("11:00"), "WINDOW {afternoon}"]
       },
     )
 

@@ -2,11 +2,11 @@
 import random
 import tasks
 import server/scenarios { move_clock, set_disk_fault, start, wait, write_file }
-import ./scenes/harness {
-  Supervisor, afternoon, all_day, ask, maintenance, morning, pipe_opening, send, send_datagram,
-  send_shift, set_clock, welding, with_server,
-}
 import ./samples { site_file }
+import ./scenes/harness {
+  Supervisor, afternoon, all_day, as_of, ask, maintenance, morning, pipe_opening, send,
+  send_datagram, send_shift, set_clock, welding, with_server,
+}
 
 with scenarios
 
@@ -18,21 +18,20 @@ test "SHOW finds that cleared work has come into conflict, and then that it's cl
   with_server(() => {
     send_shift()
     set_clock("12:30")
-    as_of = "AS-OF 2030-05-01T12:30:00Z"
     expect ask("SHOW id=P-1") == [
       "CONFLICTS q 1",
       "{p1} conflicts=1",
-      as_of,
+      as_of("12:30"),
       "WINDOW none",
       "CLASH W-1 rule=sparks {welding} {morning} overdue",
     ]
     expect ask("SHOW id=W-1", :bo)[..2] == ["CONFLICTS q 1", "{w1} conflicts=1 overdue"]
-    expect ask("SHOW id=X-1") == ["CLEAR q", "{x1} conflicts=0", as_of, "WINDOW {all_day}"]
+    expect ask("SHOW id=X-1") == ["CLEAR q", "{x1} conflicts=0", as_of("12:30"), "WINDOW {all_day}"]
 
     set_clock("12:40")
     expect ask("CLOSE id=W-1", :bo) == ["CLOSED q W-1"]
     expect ask("SHOW id=P-1")
-      == ["CLEAR q", "{p1} conflicts=0", "AS-OF 2030-05-01T12:40:00Z", "WINDOW {afternoon}"]
+      == ["CLEAR q", "{p1} conflicts=0", as_of("12:40"), "WINDOW {afternoon}"]
   })
 }
 
@@ -134,13 +133,12 @@ test "closed work is shown even if the site has changed, or the clock is behind"
 
 test "LIST shows the shift in order of id, with whoever first opened each permit" {
   with_server(() => {
-    as_of = "AS-OF 2030-05-01T07:00:00Z"
-    expect ask("LIST") == ["BOARD q 0 overdue=0 in-conflict=0", as_of]
+    expect ask("LIST") == ["BOARD q 0 overdue=0 in-conflict=0", as_of("07:00")]
     send_shift()
     _ = ask("OPEN id=W-1 {welding} {morning}", :bo)
     expect ask("LIST") == [
       "BOARD q 3 overdue=0 in-conflict=0",
-      as_of,
+      as_of("07:00"),
       "{p1} conflicts=0",
       "{w1} conflicts=0",
       "{x1} conflicts=0",
@@ -183,7 +181,7 @@ test "paging lists each permit once, though work is opened and closed between pa
     }
 
     expect rest == wanted
-    expect ask("LIST after=Z-2") == [counts, "AS-OF 2030-05-01T07:00:00Z"]
+    expect ask("LIST after=Z-2") == [counts, as_of("07:00")]
   })
 }
 
@@ -217,18 +215,19 @@ test "filters choose what's listed, and conflicts are still counted against all 
   with_server(() => {
     send_shift()
     set_clock("12:30")
-    as_of = "AS-OF 2030-05-01T12:30:00Z"
     pipe = "{p1} conflicts=1"
     weld = "{w1} conflicts=1 overdue"
     pump = "{x1} conflicts=0"
-    expect ask("LIST") == ["BOARD q 3 overdue=1 in-conflict=2", as_of, pipe, weld, pump]
+    expect ask("LIST") == ["BOARD q 3 overdue=1 in-conflict=2", as_of("12:30"), pipe, weld, pump]
     for filter in ["deck=cellar", "kind=pipe-opening", "only=mine,in-conflict"] {
-      expect ask("LIST {filter}", :bo) == ["BOARD q 1 overdue=0 in-conflict=1", as_of, pipe]
+      expect ask("LIST {filter}", :bo)
+        == ["BOARD q 1 overdue=0 in-conflict=1", as_of("12:30"), pipe]
     }
 
-    expect ask("LIST only=overdue") == ["BOARD q 1 overdue=1 in-conflict=1", as_of, weld]
-    expect ask("LIST unit=FP-A") == ["BOARD q 1 overdue=0 in-conflict=0", as_of, pump]
-    expect ask("LIST deck=cellar unit=FP-A") == ["BOARD q 0 overdue=0 in-conflict=0", as_of]
+    expect ask("LIST only=overdue") == ["BOARD q 1 overdue=1 in-conflict=1", as_of("12:30"), weld]
+    expect ask("LIST unit=FP-A") == ["BOARD q 1 overdue=0 in-conflict=0", as_of("12:30"), pump]
+    expect ask("LIST deck=cellar unit=FP-A")
+      == ["BOARD q 0 overdue=0 in-conflict=0", as_of("12:30")]
   })
 }
 

@@ -4,63 +4,18 @@ import tasks
 import time
 import server/scenarios {
   checkpoint, count_writes_containing, move_clock, power_loss, read_file_bytes, remove_file,
-  send_sigterm, set_disk_fault, start, stored_rows, udp_connect_to, wait, write_bytes, write_file,
+  send_sigterm, set_disk_fault, start, stored_rows, wait, write_file,
 }
 import ./samples { site_file }
+import ./scenes/harness {
+  Supervisor, afternoon, arguments, as_of, ask, maintenance, moment, morning, move_clock_to,
+  pipe_opening, send, send_datagram, send_patiently, set_clock, welding, window_at_noon,
+  with_machine, with_server,
+}
 
 with scenarios
 
-const token = "0123456789abcdef0123456789abcdef"
-
-fn arguments(data: Str = "data") -> List<Text> {
-  ["--listen", "127.0.0.1:8090", "--site", "site.json", "--data", data]
-}
-
-// The machine has no register, unless the server is started at once to create one.
-fn with_machine(autostart: Bool, scenario: fn()) {
-  settings = arguments() + ["--new", "TOKENS=ann:{token}"]
-  scenarios.run(
-    main,
-    autostart: autostart,
-    settings: settings.map(setting => setting[..]),
-    files: [("site.json", site_file)],
-    scenario,
-  )
-}
-
-// Later starts repeat the last arguments, so those mustn't have --new.
-fn with_server(scenario: fn()) {
-  with_machine(autostart: true, () => {
-    start(arguments())
-    scenario()
-  })
-}
-
-// Returns the reply, which is empty if there wasn't one.
-fn send_datagram(handheld: Str, bytes: [u8]) -> Text {
-  udp_connect_to(handheld, 8090)
-  write_bytes(handheld, bytes, 10s).bytes().utf8_lossy()
-}
-
-fn send(command: Str, handheld: Str = "ann") -> Text {
-  send_datagram(handheld, "{token} q {command}")
-}
-
-// Leaves out the line that gives the server's time.
-fn ask(command: Str) -> List<Text> {
-  send(command).lines().filter(line => not line.starts_with("AS-OF ")).map(line => "{line}")
-}
-
-fn set_clock(text: Str) {
-  // The clock moves by whole milliseconds, and mustn't stop just short.
-  move_clock((time.parse(text) else panic("that's a time")) - Clock.now().round_down(1ms))
-}
-
-const afternoon = "from=2030-05-01T13:00:00Z to=2030-05-01T17:00:00Z"
-const morning = "from=2030-05-01T08:00:00Z to=2030-05-01T12:00:00Z"
-const window_at_noon = "WINDOW from=2030-05-01T12:00:00Z to=2030-05-01T16:00:00Z"
-const welding = "kind=welding deck=main at=20,20"
-const pipe_opening = "kind=pipe-opening deck=cellar at=25,20"
+const token = Supervisor.ann.token
 
 test "confirmed work survives a power failure, and can be sent again" {
   with_server(() => {
@@ -150,7 +105,7 @@ test "a shutdown waits for a write that has begun" {
 
 test "late and repeated datagrams neither reopen work nor close the wrong work" {
   with_server(() => {
-    expect send_datagram("ann", "{token} p CLOSE id=W-1") == "ERROR p unknown-id\nEND\n"
+    expect send("CLOSE id=W-1", tag: "p") == "ERROR p unknown-id\nEND\n"
     expect send("OPEN id=W-1 {welding} {morning}").starts_with("CLEAR q\nRECORDED W-1\n")
     for _ in 0..2 { expect send("CLOSE id=W-1") == "CLOSED q W-1\nEND\n" }
 
@@ -163,13 +118,12 @@ test "late and repeated datagrams neither reopen work nor close the wrong work" 
 
 test "a copy of a CLOSE that was refused doesn't close work that's opened later" {
   with_server(() => {
-    early_close = "{token} early CLOSE id=W-1"
-    expect send_datagram("ann", early_close) == "ERROR early unknown-id\nEND\n"
+    expect send("CLOSE id=W-1", tag: "early") == "ERROR early unknown-id\nEND\n"
     power_loss()
     start([])
     expect send("OPEN id=W-1 {welding} {morning}").starts_with("CLEAR q\nRECORDED W-1\n")
 
-    reply = send_datagram("ann", early_close)
+    reply = send("CLOSE id=W-1", tag: "early")
     expect send("CHECK {pipe_opening} {morning}").starts_with("CONFLICTS q 1\n")
     expect reply == "ERROR early stale-close\nEND\n"
     expect send("CLOSE id=W-1") == "CLOSED q W-1\nEND\n"
@@ -211,15 +165,15 @@ test "the server won't start on a site that would hide open work" {
 
 test "a clash is reported, and the work can still be recorded" {
   with_server(() => {
-    set_clock("2030-05-01T07:00:00Z")
     expect send("CHECK {welding} {morning}")
       == "CLEAR q\nAS-OF 2030-05-01T07:00:00Z\nWINDOW {morning}\nEND\n"
     _ = send("OPEN id=W-1 {welding} {morning}")
 
     clash = "CLASH W-1 rule=sparks kind=welding deck=main at=20.00,20.00 {morning}"
-    expect ask("CHECK {pipe_opening} {morning}") == ["CONFLICTS q 1", window_at_noon, clash, "END"]
+    expect ask("CHECK {pipe_opening} {morning}")
+      == ["CONFLICTS q 1", as_of("07:00"), window_at_noon, clash]
     expect ask("OPEN id=P-1 {pipe_opening} {morning}")
-      == ["CONFLICTS q 1", "RECORDED P-1", window_at_noon, clash, "END"]
+      == ["CONFLICTS q 1", "RECORDED P-1", as_of("07:00"), window_at_noon, clash]
   })
 }
 
@@ -228,11 +182,12 @@ test "overdue work counts as active until it's closed, even after a restart" {
     _ = send("OPEN id=W-1 {welding} {morning}")
     expect send("CHECK {pipe_opening} {afternoon}").starts_with("CLEAR q\n")
 
-    set_clock("2030-05-01T12:00:00Z")
+    set_clock("12:00")
     power_loss()
     start([])
     clash = "CLASH W-1 rule=sparks kind=welding deck=main at=20.00,20.00 {morning} overdue"
-    expect ask("CHECK {pipe_opening} {afternoon}") == ["CONFLICTS q 1", "WINDOW none", clash, "END"]
+    expect ask("CHECK {pipe_opening} {afternoon}")
+      == ["CONFLICTS q 1", as_of("12:00"), "WINDOW none", clash]
     expect send("CHECK {pipe_opening} {morning}") == "ERROR q hours-over\nEND\n"
 
     _ = send("CLOSE id=W-1")
@@ -253,16 +208,24 @@ test "when two jobs that clash are opened at once, they aren't both told that it
   })
 }
 
-// This runs many times, with a crash, a power loss or a bad disk at each step in turn. Another
-// fault sets the clock back, so it's then moved past any time that it has shown.
+// Some faults move the clock, so it starts years before the work's hours.
+fn with_early_clock(scenario: fn()) {
+  with_server(() => {
+    move_clock_to(moment("2027-03-01T09:00:00Z"))
+    scenario()
+  })
+}
+
+// This runs many times, with a crash, a power loss or a bad disk at each step in turn. Then the
+// clock is moved past any time that it has shown.
 fn send_with_faults(command: Str) -> Text {
   reply = simulate(() => send(command))
-  set_clock("2030-05-01T07:00:00Z")
+  set_clock("07:00")
   reply
 }
 
 test "whatever fails, confirmed work is kept, and asking again is safe" {
-  with_server(() => {
+  with_early_clock(() => {
     reply = send_with_faults("OPEN id=W-1 {welding} {morning}")
     is_on_record =
       send("CHECK {pipe_opening} {morning}", handheld: "bo").starts_with("CONFLICTS q 1\n")
@@ -278,9 +241,9 @@ test "whatever fails, confirmed work is kept, and asking again is safe" {
 test "a pump that's out of service holds up work on another, until it's back" {
   with_server(() => {
     expect send("OUT id=X-1 disables=FP-A {morning}").starts_with("CLEAR q\nRECORDED X-1\n")
-    service = "CHECK kind=maintenance deck=cellar at=90,50 disables=FP-B {morning}"
+    service = "CHECK {maintenance} disables=FP-B {morning}"
     shortage = "SHORT fire-pumps available=1 required=2 from=2030-05-01T08:00:00Z with=X-1"
-    expect ask(service) == ["CONFLICTS q 1", window_at_noon, shortage, "END"]
+    expect ask(service) == ["CONFLICTS q 1", as_of("07:00"), window_at_noon, shortage]
 
     _ = send("CLOSE id=X-1")
     expect send(service).starts_with("CLEAR q\n")
@@ -292,15 +255,15 @@ test "a long reply is shortened, and the rest can be asked for" {
     for number in 10..22 { _ = send("OPEN id=W-{number} {welding} {morning}") }
 
     first = ask("CHECK {pipe_opening} {morning}")
-    expect first[0] == "CONFLICTS q 12" and first.last_items(2) == ["MORE 3 skip=9", "END"]
+    expect first[0] == "CONFLICTS q 12" and first.last() == "MORE 3 skip=9"
     rest = ask("CHECK {pipe_opening} {morning} skip=9")
-    expect rest[0] == "CONFLICTS q 12" and rest[2].starts_with("CLASH W-19 ") and rest.size == 6
+    expect rest[0] == "CONFLICTS q 12" and rest[3].starts_with("CLASH W-19 ") and rest.size == 6
   })
 }
 
 // The crash may come between saving and replying, so only `not-saved` rules the work out.
 test "whatever fails, a reply doesn't misreport whether work was saved" {
-  with_server(() => {
+  with_early_clock(() => {
     reply = send_with_faults("OPEN id=W-1 {welding} {morning}")
     power_loss()
     start([])
@@ -315,12 +278,6 @@ test "a write that may have reached the disk is answered as unsure" {
     set_disk_fault(:error)
     expect send("OPEN id=W-1 {welding} {morning}") == "ERROR q unsure\nEND\n"
   })
-}
-
-// This waits for as long as a very slow disk could take.
-fn send_patiently(command: Str, handheld: Str = "ann") -> Text {
-  udp_connect_to(handheld, 8090)
-  write_bytes(handheld, "{token} q {command}", 5m).bytes().utf8_lossy()
 }
 
 test "work that takes a long time to save is still confirmed" {
@@ -355,7 +312,7 @@ test "however slow the disk is, a write is answered, even during a shutdown" (te
 }
 
 test "whatever fails, a confirmed CLOSE lasts, and other work stays open" {
-  with_server(() => {
+  with_early_clock(() => {
     for id in ["W-1", "W-2"] { _ = send("OPEN id={id} {welding} {morning}") }
     reply = send_with_faults("CLOSE id=W-1")
     power_loss()
@@ -440,9 +397,9 @@ test "a repeated OPEN lists the rest of its conflicts" {
     for number in 10..22 { _ = send("OPEN id=W-{number} {welding} {morning}") }
 
     opening = "OPEN id=P-1 {pipe_opening} {morning}"
-    expect ask(opening).last_items(2) == ["MORE 3 skip=9", "END"]
+    expect ask(opening).last() == "MORE 3 skip=9"
     rest = ask("{opening} skip=9")
-    expect rest[0] == "CONFLICTS q 12" and rest[3].starts_with("CLASH W-19 ") and rest.size == 7
+    expect rest[0] == "CONFLICTS q 12" and rest[4].starts_with("CLASH W-19 ") and rest.size == 7
   })
 }
 
@@ -535,9 +492,9 @@ test "a CLOSE that can't be saved leaves the work open, until it's sent again" {
 
 // Restarts the server on another site, with the clock before the morning's work.
 fn change_site(site: [u8]) {
-  set_clock("2030-05-01T07:00:00Z")
   write_file("site.json", site)
   start([])
+  set_clock("07:00")
 }
 
 fn grating(west: Int, east: Int, south: F64, north: Int) -> Text {
@@ -563,9 +520,9 @@ test "a wall doesn't shield jobs that have grating within reach on both sides of
     _ = send("OPEN id=W-1 {opened}")
     expect ask("CHECK {checked}")
       == if is_clash {
-        ["CONFLICTS q 1", window_at_noon, "CLASH W-1 rule=sparks {opened}", "END"]
+        ["CONFLICTS q 1", as_of("07:00"), window_at_noon, "CLASH W-1 rule=sparks {opened}"]
       } else {
-        ["CLEAR q", "WINDOW {morning}", "END"]
+        ["CLEAR q", as_of("07:00"), "WINDOW {morning}"]
       }
   })
 }
@@ -574,22 +531,21 @@ const clock_behind = "ERROR q clock-behind\nEND\n"
 
 test "setting the clock back doesn't make overdue work on time again" {
   with_server(() => {
-    set_clock("2030-05-01T07:00:00Z")
     _ = send("OPEN id=W-1 {welding} {morning}")
-    set_clock("2030-05-01T12:30:00Z")
+    set_clock("12:30")
     question = "CHECK {pipe_opening} {afternoon}"
     first = send(question)
     expect first.starts_with("CONFLICTS q 1\nAS-OF 2030-05-01T12:30:00Z\nWINDOW none\nCLASH W-1 ")
     expect first.ends_with(" overdue\nEND\n")
 
-    set_clock("2030-05-01T11:30:00Z")
+    set_clock("11:30")
     since = checkpoint()
     expect send(question) == clock_behind
     expect send("OPEN id=P-1 {pipe_opening} {afternoon}") == clock_behind
     expect send("OUT id=X-1 disables=FP-A {afternoon}") == clock_behind
     expect since.was_logged("2030-05-01T12:30:00") and not since.was_logged("W-1")
 
-    set_clock("2030-05-01T12:30:00Z")
+    set_clock("12:30")
     expect send(question) == first
     for id in ["P-1", "X-1"] { expect send("CLOSE id={id}") == "ERROR q unknown-id\nEND\n" }
   })
@@ -597,10 +553,9 @@ test "setting the clock back doesn't make overdue work on time again" {
 
 test "after a restart, the clock is behind until it reaches the open work, or that's closed" {
   with_server(() => {
-    set_clock("2030-05-01T07:00:00Z")
     _ = send("OPEN id=W-1 {welding} {morning}")
     send_sigterm()
-    set_clock("2020-01-01T00:00:00Z")
+    move_clock_to(moment("2020-01-01T00:00:00Z"))
     start([])
     since = checkpoint()
     question = "CHECK {pipe_opening} {afternoon}"
@@ -616,10 +571,9 @@ test "after a restart, the clock is behind until it reaches the open work, or th
 // show, and the clock is also moved while requests are being saved.
 test "however the clock is moved, work that was called overdue is never on time again" (seed: u32) {
   offsets = [-2h, -30s, -1s, -400ms, -100ms, 100ms, 300ms, 1s, 30s]
-  end = time.parse("2030-05-01T12:00:00.5Z") else panic("that's a time")
+  end = moment("2030-05-01T12:00:00.5Z")
   with_server(() => {
     var rng = random.new(seed), was_overdue = false
-    set_clock("2030-05-01T07:00:00Z")
     _ = send("OPEN id=W-1 {welding} from=2030-05-01T08:00:00Z to={time.Timestamp.of(end)}")
     set_disk_fault(:slow(200ms))
     for number in 0..12 {
@@ -664,7 +618,7 @@ test "requests that arrive together aren't refused on a sound clock" {
 test "only advice and open work hold the clock, and a refusal or a CLOSE doesn't" {
   step = each(30s, 1h)
   with_server(() => {
-    set_clock("2030-05-01T12:00:00Z")
+    set_clock("12:00")
     _ = send("OPEN id=W-1 {welding} {afternoon}")
     move_clock(step)
     expect send("CHECK {welding} {morning}") == "ERROR q hours-over\nEND\n"
@@ -682,12 +636,12 @@ test "a clock that ran fast is recovered from by closing the work that the log n
   ids = List.filled_by(40, number => number.zero_pad(32))
   question = "CHECK {pipe_opening} {morning}"
   with_server(() => {
-    set_clock("2030-05-01T06:00:00Z")
+    set_clock("06:00")
     _ = send("OPEN id=W-1 {welding} {morning}")
-    set_clock("2040-01-01T00:00:00Z")
+    move_clock_to(moment("2040-01-01T00:00:00Z"))
     for id in ids { _ = send("OPEN id={id} {welding} {morning}") }
 
-    set_clock("2030-05-01T07:00:00Z")
+    set_clock("07:00")
     since = checkpoint()
     expect send(question) == clock_behind
     expect ids.all(id => since.was_logged(id)) and not since.was_logged("W-1")
@@ -702,17 +656,18 @@ test "a clock that ran fast is recovered from by closing the work that the log n
 
 test "a breakdown is recorded when the register has no room for jobs" {
   with_server(() => {
-    set_clock("2030-05-01T07:00:00Z")
     for number in 0..2_000 {
-      reply = send("OPEN id=M-{number} kind=maintenance deck=cellar at=90,50 {morning}")
+      reply = send("OPEN id=M-{number} {maintenance} {morning}")
       expect reply.starts_with("CLEAR q\nRECORDED ")
     }
 
+    set_clock("07:30")  // Filling it took some seconds.
     breakdown = "OUT id=X-1 disables=FP-A,FP-B {morning}"
     advice = ask(breakdown)
-    expect advice.first_items(3) == ["CONFLICTS q 1", "RECORDED X-1", "WINDOW none"]
+    expect advice[..4] == ["CONFLICTS q 1", "RECORDED X-1", as_of("07:30"), "WINDOW none"]
     shortage = "SHORT fire-pumps available=1 required=2 from=2030-05-01T08:00:00Z with=X-1"
-    expect ask("CHECK {welding} {morning}") == ["CONFLICTS q 1", window_at_noon, shortage, "END"]
+    expect ask("CHECK {welding} {morning}")
+      == ["CONFLICTS q 1", as_of("07:30"), window_at_noon, shortage]
     expect send("OPEN id=W-1 {welding} {morning}") == "ERROR q full\nEND\n"
 
     for number in 2..=200 {
@@ -722,7 +677,8 @@ test "a breakdown is recorded when the register has no room for jobs" {
     start([])
     expect stored_rows("open").size == 2_200
     expect send("OUT id=X-201 disables=GD-1 {morning}") == "ERROR q full\nEND\n"
-    expect ask(breakdown) == advice
+    set_clock("07:40")
+    expect ask(breakdown) == advice.map(line => line.replace(as_of("07:30"), as_of("07:40")))
   })
 }
 
@@ -779,9 +735,9 @@ test "whichever of the register's files are lost, the server never starts withou
 const old_register = embed "../test/old_register/"
 
 test "a register from before EXTENDs were remembered still opens, and can remember one" {
-  with_machine(autostart: false, () => {
+  with_machine(() => {
     for (name, bytes) in old_register { write_file("data/{name}", bytes) }
-    set_clock("2030-05-01T07:00:00Z")
+    set_clock("07:00")
     start(arguments())
     expect ask("SHOW id=W-1")[1].ends_with(" to=2030-05-01T13:00:00Z conflicts=0")
     expect ask("SHOW id=X-1")[0] == "CLOSED q X-1"
@@ -796,7 +752,7 @@ test "a register from before EXTENDs were remembered still opens, and can rememb
 }
 
 test "a register is only created with --new, which is refused once there is one" {
-  with_machine(autostart: false, () => {
+  with_machine(() => {
     if each(false, true) { write_file("data/notes.txt", "This isn't a register.") }
     first = checkpoint()
     for _ in 0..2 { start(arguments()) }
@@ -818,7 +774,7 @@ test "a register is only created with --new, which is refused once there is one"
 }
 
 test "whatever fails in the first start, the server can be started with or else without --new" {
-  with_machine(autostart: false, () => {
+  with_machine(() => {
     first = checkpoint()
     simulate(() => start(arguments() + ["--new"]))
 
@@ -867,7 +823,8 @@ test "the server won't start on a rule whose unit is misspelled" {
     change_site(site_with_hot_work_rule("FP-A"))
     _ = send("OUT id=X-1 disables=FP-A {morning}")
     shortage = "SHORT hot-work-pumps available=2 required=3 from=2030-05-01T08:00:00Z with=X-1"
-    expect ask("CHECK {welding} {morning}") == ["CONFLICTS q 1", window_at_noon, shortage, "END"]
+    expect ask("CHECK {welding} {morning}")
+      == ["CONFLICTS q 1", as_of("07:00"), window_at_noon, shortage]
   })
 }
 

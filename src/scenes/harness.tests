@@ -48,6 +48,8 @@ pub fn at(time_of_day: Str) -> Text { "2030-05-01T{time_of_day}:00Z" }
 
 pub fn period(from: Str, to: Str) -> Text { "from={at(from)} to={at(to)}" }
 
+pub fn as_of(time_of_day: Str) -> Text { "AS-OF {at(time_of_day)}" }
+
 pub fn moment(timestamp: Str) -> Moment { time.parse(timestamp) else panic("that's a time") }
 
 pub fn move_clock_to(wanted: Moment) {
@@ -108,6 +110,9 @@ pub fn extend(
 pub const morning = period("08:00", "12:00")
 pub const afternoon = period("13:00", "17:00")
 pub const all_day = period("08:00", "17:00")
+
+// What's offered in place of the morning, if that's taken.
+pub const window_at_noon = "WINDOW {period("12:00", "16:00")}"
 
 // The first two clash, through the grating on main. The last is far from both.
 pub const welding = "kind=welding deck=main at=20.00,20.00"
