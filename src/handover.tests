@@ -1,11 +1,13 @@
 // These tests send LIST and SHOW to the real main, on a simulated network, disk and clock.
 import random
 import tasks
-import server/scenarios { move_clock, set_disk_fault, start, wait, write_file }
-import ./samples { site_file }
+import server/scenarios { move_clock, set_disk_fault, start, wait }
+import ./names { Name }
+import ./samples { example_site }
+import ./site { EquipmentRule, Site }
 import ./scenes/harness {
-  Supervisor, afternoon, all_day, as_of, ask, maintenance, morning, pipe_opening, send,
-  send_datagram, send_shift, set_clock, welding, with_server,
+  Supervisor, afternoon, all_day, as_of, ask, maintenance, morning, pipe_opening, restart_on, send,
+  send_datagram, send_shift, set_clock, welding, with_server, with_site,
 }
 
 with scenarios
@@ -102,28 +104,24 @@ test "HISTORY has what the clock read, however little it had been set back" {
   })
 }
 
-fn site_with_doors() -> List<u8> {
-  doors = `"D-1", "D-2", "D-3", "D-4", "D-5", "D-6", "D-7"`
-  rule = "\{ \"name\": \"doors\", \"units\": [{doors}], \"min_available\": 0 }"
-  site_file
-    .replace(`"equipment": [`, "\"equipment\": [{doors}, ")
-    .replace(`"equipment_rules": [`, "\"equipment_rules\": [{rule}, ")
+fn site_with_doors() -> Site {
+  var site = example_site()
+  doors = List<Name>.filled_by(7, index => "D-{index + 1}")
+  site.equipment = site.equipment.map(units => doors + units)
+  site.equipment_rules.insert(0, EquipmentRule { name: "doors", units: doors, min_available: 0 })
+  site
 }
 
 const x2 = "OUTAGE X-2 by=Åse_Berg {morning} disables=D-1,D-2,D-3,D-4,D-5,+2"
 
 test "closed work is shown even if the site has changed, or the clock is behind" {
-  with_server(() => {
-    write_file("site.json", site_with_doors())
-    start([])
-    set_clock("07:00")
+  with_site(site_with_doors(), () => {
     _ = ask("OUT id=X-2 disables=D-7,D-6,D-5,D-4,D-3,D-2,D-1 {morning}", :ase)
     expect ask("LIST unit=D-7")[2..] == ["{x2} conflicts=0"]
     _ = ask("OPEN id=W-1 {welding} {morning}")
     _ = ask("CLOSE id=X-2", :ase)
 
-    write_file("site.json", site_file)
-    start([])
+    restart_on(example_site())
     set_clock("06:00")
     expect ask("SHOW id=W-1") == ["ERROR q clock-behind"]
     history = "HISTORY opened=2030-05-01T07:00:00Z closed=2030-05-01T07:00:00Z closed-by=Åse_Berg"

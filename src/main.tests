@@ -6,11 +6,14 @@ import server/scenarios {
   checkpoint, count_writes_containing, move_clock, power_loss, read_file_bytes, remove_file,
   send_sigterm, set_disk_fault, start, stored_rows, wait, write_file,
 }
-import ./samples { site_file }
+import ./geometry { Area, Metres }
+import ./names { Name }
+import ./samples { example_site, main_deck, site_file }
+import ./site { EquipmentRule, Site }
 import ./scenes/harness {
-  Supervisor, afternoon, arguments, as_of, ask, maintenance, moment, morning, move_clock_to,
-  pipe_opening, send, send_datagram, send_patiently, set_clock, welding, window_at_noon,
-  with_machine, with_server,
+  Supervisor, afternoon, arguments, as_of, ask, expect_site_is_refused, maintenance, moment,
+  morning, move_clock_to, pipe_opening, restart_on, send, send_datagram, send_patiently, set_clock,
+  welding, window_at_noon, with_machine, with_server, with_site,
 }
 
 with scenarios
@@ -152,14 +155,11 @@ test "a stranger gets no reply, and can't close work" {
 }
 
 test "the server won't start on a site that would hide open work" {
+  var site = example_site()
+  site.decks[main_deck].name = "upper"
   with_server(() => {
     _ = send("OPEN id=W-1 {welding} {morning}")
-    send_sigterm()
-    write_file("site.json", site_file.replace(`"main"`, `"upper"`))
-    since = checkpoint()
-    start([])
-    expect since.exit_codes() == [2]
-    expect since.was_logged("W-1")
+    expect_site_is_refused(site, logged: ["W-1"])
   })
 }
 
@@ -415,26 +415,22 @@ test "work is the same in whatever order its equipment is listed" {
 }
 
 test "the server checks all the open work against a new site, and none of the closed" {
+  var without_detector = example_site()
+  without_detector.equipment = ["FP-A", "FP-B", "FP-C", "GD-1", "GD-3"]
+  without_detector.equipment_rules[1].units = ["GD-1", "GD-3"]
   with_server(() => {
     _ = send("OPEN id=W-1 {welding} {morning}")
     _ = send("OUT id=X-1 disables=GD-2 {morning}")
-    send_sigterm()
-    without_detector = site_file.replace("GD-2", "GD-3")
-    write_file("site.json", without_detector)
-    since = checkpoint()
-    start([])
-    expect since.exit_codes() == [2] and since.was_logged("X-1")
+    expect_site_is_refused(without_detector, logged: ["X-1"])
 
-    write_file("site.json", site_file)
-    start([])
+    restart_on(example_site())
     _ = send("CLOSE id=X-1")
-    send_sigterm()
-    write_file("site.json", without_detector)
-    start([])
+    restart_on(without_detector)
     expect send("CHECK {pipe_opening} {morning}").starts_with("CONFLICTS q 1\n")
   })
 }
 
+// This edits the file's text, since most of these slips can't be written as a Site.
 test "the server won't start on a site file with a slip that could switch off a rule" {
   (right, wrong) = each(
     (`["welding", "pipe-opening"]`, `["welding", "pipe-openin"]`),
@@ -490,33 +486,22 @@ test "a CLOSE that can't be saved leaves the work open, until it's sent again" {
   })
 }
 
-// Restarts the server on another site, with the clock before the morning's work.
-fn change_site(site: [u8]) {
-  write_file("site.json", site)
-  start([])
-  set_clock("07:00")
-}
-
-fn grating(west: Int, east: Int, south: F64, north: Int) -> Text {
-  "\{ \"west\": {west}, \"east\": {east}, \"south\": {south}, \"north\": {north} }"
-}
-
-const main_grating = grating(18, 24, 18.0, 24)
-
 // The wall on main runs north at x = 60.
 test "a wall doesn't shield jobs that have grating within reach on both sides of it" {
-  (gratings, is_clash) = each(
-    (grating(56, 64, 20.0, 26), true),
-    ("{grating(56, 60, 20.0, 26)}, {grating(60, 64, 20.0, 26)}", true),
-    (grating(56, 60, 20.0, 26), false),
-    (grating(56, 64, 38.0, 44), true),
-    (grating(56, 64, 38.01, 44), false),
+  across = Area { west: 56, east: 64, south: 20, north: 26 }
+  (gratings, is_clash): (List<Area>, Bool) = each(
+    ([across], true),
+    ([Area { ..across, east: 60 }, Area { ..across, west: 60 }], true),
+    ([Area { ..across, east: 60 }], false),
+    ([Area { ..across, south: 38, north: 44 }], true),
+    ([Area { ..across, south: 38.01, north: 44 }], false),
   )
+  var site = example_site()
+  site.decks[main_deck].gratings += gratings
   weld = "kind=welding deck=main at=59.00,23.00 {morning}"
   pipe = "kind=pipe-opening deck=main at=61.00,23.00 {morning}"
   (opened, checked) = each((weld, pipe), (pipe, weld))
-  with_server(() => {
-    change_site(site_file.replace(main_grating, "{main_grating}, {gratings}"))
+  with_site(site, () => {
     _ = send("OPEN id=W-1 {opened}")
     expect ask("CHECK {checked}")
       == if is_clash {
@@ -789,38 +774,37 @@ test "whatever fails in the first start, the server can be started with or else 
 }
 
 test "the server won't start on a grating that's off its deck, but one may overhang" {
-  (west, east, is_on_deck) = each((180, 240, false), (100, 104, false), (98, 104, true))
+  (west, east, is_on_deck): (Metres, Metres, Bool) =
+    each((180, 240, false), (100, 104, false), (98, 104, true))
+  var site = example_site()
+  site.decks[main_deck].gratings = [Area { west, east, south: 18, north: 24 }]
   with_server(() => {
-    send_sigterm()
-    since = checkpoint()
-    change_site(site_file.replace(main_grating, grating(west, east, 18.0, 24)))
     if is_on_deck {
+      restart_on(site)
       expect send("CHECK {welding} {morning}").starts_with("CLEAR q\n")
     } else {
-      expect since.exit_codes() == [2] and since.was_logged("the deck main ")
+      expect_site_is_refused(site, logged: ["the deck main "])
     }
   })
 }
 
-fn site_with_hot_work_rule(first_unit: Str) -> List<u8> {
-  rule = """
-    \{
-      "name": "hot-work-pumps", "units": ["{first_unit}", "FP-B", "FP-C"],
-      "min_available": 3, "during": ["welding"]
-    },
-    """
-  site_file.replace(`"equipment_rules": [`, "\"equipment_rules\": [{rule}")
+fn site_with_hot_work_rule(first_unit: Name) -> Site {
+  var site = example_site()
+  site.equipment_rules.insert(0, EquipmentRule {
+    name: "hot-work-pumps",
+    units: [first_unit, "FP-B", "FP-C"],
+    min_available: 3,
+    during: ["welding"],
+  })
+
+  site
 }
 
 test "the server won't start on a rule whose unit is misspelled" {
   with_server(() => {
-    send_sigterm()
-    since = checkpoint()
-    change_site(site_with_hot_work_rule("FPA"))
-    expect since.exit_codes() == [2]
-    expect since.was_logged("hot-work-pumps") and since.was_logged("FPA")
+    expect_site_is_refused(site_with_hot_work_rule("FPA"), logged: ["hot-work-pumps", "FPA"])
 
-    change_site(site_with_hot_work_rule("FP-A"))
+    restart_on(site_with_hot_work_rule("FP-A"))
     _ = send("OUT id=X-1 disables=FP-A {morning}")
     shortage = "SHORT hot-work-pumps available=2 required=3 from=2030-05-01T08:00:00Z with=X-1"
     expect ask("CHECK {welding} {morning}")

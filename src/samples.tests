@@ -1,6 +1,6 @@
 // Values that the tests share.
 import json
-import ./geometry { Metres, Point }
+import ./geometry { Metres, Point, Wall }
 import ./hours { Hours, Time }
 import ./names { Name }
 import ./site { Site }
@@ -9,6 +9,15 @@ import ./work { Job, Permit, Work }
 pub const site_file: [u8] = embed "../site.example.json"
 
 pub fn example_site() -> Site { json.decode_strict<Site>(site_file) }
+
+// Their places in the example's list of decks.
+pub const main_deck = 0
+pub const mezzanine_deck = 1
+pub const cellar_deck = 2
+
+pub fn wall(from_x: Metres, from_y: Metres, to_x: Metres, to_y: Metres) -> Wall {
+  Wall { from: Point { x: from_x, y: from_y }, to: Point { x: to_x, y: to_y } }
+}
 
 // Times are in hours since the epoch.
 pub fn hour(number: Int) -> Time { Moment.epoch() + 1h * number }

@@ -1,30 +1,11 @@
 // These tests start the real main on sites with other walls and gratings than the example's.
-import json
-import server/scenarios { checkpoint, send_sigterm, start, write_file }
-import ./geometry { Area, Metres, Point, Wall }
-import ./samples { example_site }
-import ./scenes/harness { ask, morning, set_clock, with_server }
+import server/scenarios
+import ./geometry { Area }
+import ./samples { cellar_deck, example_site, main_deck, mezzanine_deck, wall }
 import ./site { Site }
+import ./scenes/harness { ask, expect_site_is_refused, morning, with_server, with_site }
 
 with scenarios
-
-// Their places in the example's list of decks.
-const main = 0
-const mezzanine = 1
-const cellar = 2
-
-fn wall(from_x: Metres, from_y: Metres, to_x: Metres, to_y: Metres) -> Wall {
-  Wall { from: Point { x: from_x, y: from_y }, to: Point { x: to_x, y: to_y } }
-}
-
-fn with_site(site: Site, scenario: fn()) {
-  with_server(() => {
-    write_file("site.json", json.encode(site))
-    start([])
-    set_clock("07:00")
-    scenario()
-  })
-}
 
 // Welding at one place and a pipe opening at the other are tried in both orders, and then together.
 fn expect_sparks(site: Site, deck: Str, weld_at: Str, pipe_at: Str, is_clash: Bool) {
@@ -52,7 +33,7 @@ fn expect_sparks(site: Site, deck: Str, weld_at: Str, pipe_at: Str, is_clash: Bo
 // The wall runs under the middle of main's grating, which is 8 m up.
 fn site_with_cellar_wall() -> Site {
   var site = example_site()
-  site.decks[cellar].walls.push(wall(21, 0, 21, 60))
+  site.decks[cellar_deck].walls.push(wall(21, 0, 21, 60))
   site
 }
 
@@ -70,29 +51,29 @@ test "a grating overhead only counts within the rule's height" {
 
 test "the gratings on a wall's two sides have to be at one elevation" {
   var site = site_with_cellar_wall()
-  site.decks[main].gratings[0].east = 21
-  deck_with_other_half: Int? = each(none, cellar, main)
+  site.decks[main_deck].gratings[0].east = 21
+  deck_with_other_half: Int? = each(none, cellar_deck, main_deck)
   if deck_with_other_half is some(deck) {
     site.decks[deck].gratings.push(Area { west: 21, east: 24, south: 18, north: 24 })
   }
 
-  expect_sparks(site, "cellar", "20,21", "22,21", is_clash: deck_with_other_half == main)
+  expect_sparks(site, "cellar", "20,21", "22,21", is_clash: deck_with_other_half == main_deck)
 }
 
 test "a grating overhead only counts if the hazard gets through the floors beneath it" {
   var site = example_site()
   grating = Area { west: 72, east: 78, south: 27, north: 33 }
-  site.decks[cellar].walls.push(wall(75, 0, 75, 60))
-  site.decks[main].gratings.push(grating)
+  site.decks[cellar_deck].walls.push(wall(75, 0, 75, 60))
+  site.decks[main_deck].gratings.push(grating)
   (passes_floors, is_mezzanine_open) = each((false, false), (true, false), (false, true))
   if passes_floors { site.clash_rules[0].stopped_by = [:walls] }
-  if is_mezzanine_open { site.decks[mezzanine].gratings.push(grating) }
+  if is_mezzanine_open { site.decks[mezzanine_deck].gratings.push(grating) }
   expect_sparks(site, "cellar", "74,30", "76,30", is_clash: passes_floors or is_mezzanine_open)
 }
 
 test "a grating on a lower deck isn't a way past a wall" {
   var site = example_site()
-  site.decks[mezzanine].gratings.push(Area { west: 56, east: 64, south: 20, north: 26 })
+  site.decks[mezzanine_deck].gratings.push(Area { west: 56, east: 64, south: 20, north: 26 })
   expect_sparks(site, "main", "59,23", "61,23", is_clash: false)
 }
 
@@ -100,23 +81,19 @@ test "a grating on a lower deck isn't a way past a wall" {
 
 test "the server won't start on a wall that runs off its own deck, and names the deck" {
   (deck, mistyped) = each(
-    (main, wall(60, -50, 60, 50)),
-    (main, wall(60, 0, 60, 60.01)),
-    (mezzanine, wall(40, 30, 70, 30)),
+    (main_deck, wall(60, -50, 60, 50)),
+    (main_deck, wall(60, 0, 60, 60.01)),
+    (mezzanine_deck, wall(40, 30, 70, 30)),
   )
   var site = example_site()
   site.decks[deck].walls = [mistyped]
   with_server(() => {
-    send_sigterm()
-    write_file("site.json", json.encode(site))
-    since = checkpoint()
-    start([])
-    expect since.exit_codes() == [2] and since.was_logged("the deck {site.decks[deck].name} ")
+    expect_site_is_refused(site, logged: ["the deck {site.decks[deck].name} "])
   })
 }
 
 test "a wall may end on its deck's edge, and a hazard gets around it there" {
   var site = example_site()
-  site.decks[main].walls = [wall(60, 0, 60, 60)]
+  site.decks[main_deck].walls = [wall(60, 0, 60, 60)]
   expect_sparks(site, "main", "59,1", "61,1", is_clash: true)
 }

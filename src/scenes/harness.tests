@@ -1,9 +1,13 @@
 // The tests in this folder run the real main on a simulated network, disk and clock. These are the
 // helpers that they share.
+import json
 import time
-import server/scenarios { move_clock, start, udp_connect_to, write_bytes }
+import server/scenarios {
+  checkpoint, move_clock, send_sigterm, start, udp_connect_to, write_bytes, write_file,
+}
 import ../main
 import ../samples { site_file }
+import ../site { Site }
 
 // ## The server
 
@@ -37,6 +41,29 @@ pub fn with_server(scenario: fn()) {
     // `start([])` repeats the last arguments, so those mustn't have --new.
     start(arguments())
     set_clock("07:00")
+    scenario()
+  })
+}
+
+// Starts the server again on another site, with the clock at 07:00.
+pub fn restart_on(site: Site) {
+  write_file("site.json", json.encode(site))
+  start([])
+  set_clock("07:00")
+}
+
+// Stops the server, and expects it not to start on that site, and to log each of these texts.
+pub fn expect_site_is_refused(site: Site, logged: [Str]) {
+  send_sigterm()
+  since = checkpoint()
+  restart_on(site)
+  expect since.exit_codes() == [2]
+  for text in logged { expect since.was_logged(text) }
+}
+
+pub fn with_site(site: Site, scenario: fn()) {
+  with_server(() => {
+    restart_on(site)
     scenario()
   })
 }
