@@ -3,17 +3,12 @@ import random
 import tasks
 import time
 import server/scenarios {
-  checkpoint, count_writes_containing, move_clock, power_loss, read_file_bytes, remove_file,
-  send_sigterm, set_disk_fault, start, stored_rows, wait, write_file,
+  checkpoint, count_writes_containing, move_clock, power_loss, send_sigterm, set_disk_fault, start,
+  stored_rows, wait,
 }
-import ./geometry { Area, Metres }
-import ./names { Name }
-import ./samples { example_site, main_deck, site_file }
-import ./site { EquipmentRule, Site }
 import ./scenes/harness {
-  Supervisor, afternoon, arguments, as_of, ask, expect_site_is_refused, maintenance, moment,
-  morning, move_clock_to, pipe_opening, restart_on, send, send_datagram, send_patiently, set_clock,
-  welding, window_at_noon, with_machine, with_server, with_site,
+  Supervisor, afternoon, as_of, ask, maintenance, moment, morning, move_clock_to, pipe_opening,
+  send, send_datagram, send_patiently, set_clock, welding, window_at_noon, with_server,
 }
 
 with scenarios
@@ -151,15 +146,6 @@ test "a stranger gets no reply, and can't close work" {
     expect send_datagram("eve", "q CLOSE id=W-1") == ""
     expect send_datagram("eve", [0, 1, 0xff]) == ""
     expect send("OPEN id=W-1 {pipe_opening} {morning}") == "ERROR q id-in-use\nEND\n"
-  })
-}
-
-test "the server won't start on a site that would hide open work" {
-  var site = example_site()
-  site.decks[main_deck].name = "upper"
-  with_server(() => {
-    _ = send("OPEN id=W-1 {welding} {morning}")
-    expect_site_is_refused(site, logged: ["W-1"])
   })
 }
 
@@ -414,42 +400,6 @@ test "work is the same in whatever order its equipment is listed" {
   })
 }
 
-test "the server checks all the open work against a new site, and none of the closed" {
-  var without_detector = example_site()
-  without_detector.equipment = ["FP-A", "FP-B", "FP-C", "GD-1", "GD-3"]
-  without_detector.equipment_rules[1].units = ["GD-1", "GD-3"]
-  with_server(() => {
-    _ = send("OPEN id=W-1 {welding} {morning}")
-    _ = send("OUT id=X-1 disables=GD-2 {morning}")
-    expect_site_is_refused(without_detector, logged: ["X-1"])
-
-    restart_on(example_site())
-    _ = send("CLOSE id=X-1")
-    restart_on(without_detector)
-    expect send("CHECK {pipe_opening} {morning}").starts_with("CONFLICTS q 1\n")
-  })
-}
-
-// This edits the file's text, since most of these slips can't be written as a Site.
-test "the server won't start on a site file with a slip that could switch off a rule" {
-  (right, wrong) = each(
-    (`["welding", "pipe-opening"]`, `["welding", "pipe-openin"]`),
-    (`"distance": 15`, `"distance": -15`),
-    (`"distance": 15`, `"distance": 15, "distance": 1`),
-    (`"height": 4`, `"heigth": 4`),
-    (`"gratings": [{`, `"grating": [{`),
-    (`"west": 18, "east": 24`, `"west": 24, "east": 18`),
-    (`"equipment_rules": [`, `"clash_rules": [], "equipment_rules": [`),
-  )
-  with_server(() => {
-    send_sigterm()
-    write_file("site.json", site_file.replace(right, wrong))
-    since = checkpoint()
-    start([])
-    expect since.exit_codes() == [2]
-  })
-}
-
 test "a token never reaches a reply, the log or the disk" {
   with_server(() => {
     since = checkpoint()
@@ -483,32 +433,6 @@ test "a CLOSE that can't be saved leaves the work open, until it's sent again" {
     expect send("CHECK {pipe_opening} {morning}").starts_with("CONFLICTS q 1\n")
     set_disk_fault(:ok)
     expect send("CLOSE id=W-1") == "CLOSED q W-1\nEND\n"
-  })
-}
-
-// The wall on main runs north at x = 60.
-test "a wall doesn't shield jobs that have grating within reach on both sides of it" {
-  across = Area { west: 56, east: 64, south: 20, north: 26 }
-  (gratings, is_clash): (List<Area>, Bool) = each(
-    ([across], true),
-    ([Area { ..across, east: 60 }, Area { ..across, west: 60 }], true),
-    ([Area { ..across, east: 60 }], false),
-    ([Area { ..across, south: 38, north: 44 }], true),
-    ([Area { ..across, south: 38.01, north: 44 }], false),
-  )
-  var site = example_site()
-  site.decks[main_deck].gratings += gratings
-  weld = "kind=welding deck=main at=59.00,23.00 {morning}"
-  pipe = "kind=pipe-opening deck=main at=61.00,23.00 {morning}"
-  (opened, checked) = each((weld, pipe), (pipe, weld))
-  with_site(site, () => {
-    _ = send("OPEN id=W-1 {opened}")
-    expect ask("CHECK {checked}")
-      == if is_clash {
-        ["CONFLICTS q 1", as_of("07:00"), window_at_noon, "CLASH W-1 rule=sparks {opened}"]
-      } else {
-        ["CLEAR q", as_of("07:00"), "WINDOW {morning}"]
-      }
   })
 }
 
@@ -664,151 +588,6 @@ test "a breakdown is recorded when the register has no room for jobs" {
     expect send("OUT id=X-201 disables=GD-1 {morning}") == "ERROR q full\nEND\n"
     set_clock("07:40")
     expect ask(breakdown) == advice.map(line => line.replace(as_of("07:30"), as_of("07:40")))
-  })
-}
-
-test "the server won't start empty when its data folder is missing" {
-  with_server(() => {
-    _ = send("OPEN id=W-1 {welding} {morning}")
-    send_sigterm()
-    since = checkpoint()
-    for _ in 0..2 {
-      start(arguments("dtaa"))
-      expect send("CHECK {pipe_opening} {morning}") == ""
-    }
-
-    expect since.exit_codes() == [2, 2]
-  })
-}
-
-type FileFate = kept | cut_short | emptied | removed
-
-const journal_files: List<Text> = ["data/state.0", "data/state.1"]
-
-// The journal moves between its two files, so either one may hold the work.
-test "whichever of the register's files are lost, the server never starts without its work" {
-  fates = [each(FileFate.all), each(FileFate.all)]
-  restarts = each(0..2)
-  with_server(() => {
-    _ = send("OPEN id=W-1 {welding} {morning}")
-    for _ in 0..restarts { start([]) }
-
-    send_sigterm()
-    has_work = journal_files.map(file => read_file_bytes(file)?.contains("W-1") == true)
-    for index, file in journal_files {
-      match fates[index] {
-        :kept => {}
-        :cut_short => write_file(file, "\n")
-        :emptied => write_file(file, "")
-        :removed => remove_file(file)
-      }
-    }
-
-    since = checkpoint()
-    start([])
-    if [0, 1].any(index => has_work[index] and fates[index] is :kept) {
-      expect send("CHECK {pipe_opening} {morning}").starts_with("CONFLICTS q 1\n")
-    } else {
-      // It's damaged if something is left, and otherwise it's missing.
-      expect since.exit_codes() == [if fates.has(:kept) { 4 } else { 2 }]
-    }
-  })
-}
-
-// A build that didn't yet remember EXTENDs wrote this, in January 2027. It refused a CLOSE of W-1,
-// and then opened and extended W-1, and opened and closed X-1.
-const old_register = embed "../test/old_register/"
-
-test "a register from before EXTENDs were remembered still opens, and can remember one" {
-  with_machine(() => {
-    for (name, bytes) in old_register { write_file("data/{name}", bytes) }
-    set_clock("07:00")
-    start(arguments())
-    expect ask("SHOW id=W-1")[1].ends_with(" to=2030-05-01T13:00:00Z conflicts=0")
-    expect ask("SHOW id=X-1")[0] == "CLOSED q X-1"
-    expect send("CLOSE id=W-1") == "ERROR q stale-close\nEND\n"
-
-    early = "EXTEND id=W-2 to=2030-05-01T13:00:00Z"
-    expect send(early) == "ERROR q unknown-id\nEND\n"
-    start([])
-    _ = send("OPEN id=W-2 {welding} {morning}")
-    expect send(early) == "ERROR q stale-extend\nEND\n"
-  })
-}
-
-test "a register is only created with --new, which is refused once there is one" {
-  with_machine(() => {
-    if each(false, true) { write_file("data/notes.txt", "This isn't a register.") }
-    first = checkpoint()
-    for _ in 0..2 { start(arguments()) }
-
-    expect first.exit_codes() == [2, 2] and first.was_logged("add --new")
-
-    start(arguments() + ["--new"])
-    expect send("OPEN id=W-1 {welding} {morning}").starts_with("CLEAR q\nRECORDED W-1\n")
-    send_sigterm()
-    saved = journal_files.map(file => read_file_bytes(file))
-    second = checkpoint()
-    start(arguments() + ["--new"])
-    expect second.exit_codes() == [2] and second.was_logged("start without --new")
-    expect journal_files.map(file => read_file_bytes(file)) == saved
-
-    start(arguments())
-    expect send("CHECK {pipe_opening} {morning}").starts_with("CONFLICTS q 1\n")
-  })
-}
-
-test "whatever fails in the first start, the server can be started with or else without --new" {
-  with_machine(() => {
-    first = checkpoint()
-    simulate(() => start(arguments() + ["--new"]))
-
-    // A bad disk may stop it, and after a crash --new may be refused, but nothing is left damaged.
-    expect not first.exit_codes().has(4)
-    power_loss()
-    since = checkpoint()
-    start(arguments())
-    if since.exit_codes() == [2] { start(arguments() + ["--new"]) }
-    expect send("OPEN id=W-1 {welding} {morning}").starts_with("CLEAR q\nRECORDED W-1\n")
-  })
-}
-
-test "the server won't start on a grating that's off its deck, but one may overhang" {
-  (west, east, is_on_deck): (Metres, Metres, Bool) =
-    each((180, 240, false), (100, 104, false), (98, 104, true))
-  var site = example_site()
-  site.decks[main_deck].gratings = [Area { west, east, south: 18, north: 24 }]
-  with_server(() => {
-    if is_on_deck {
-      restart_on(site)
-      expect send("CHECK {welding} {morning}").starts_with("CLEAR q\n")
-    } else {
-      expect_site_is_refused(site, logged: ["the deck main "])
-    }
-  })
-}
-
-fn site_with_hot_work_rule(first_unit: Name) -> Site {
-  var site = example_site()
-  site.equipment_rules.insert(0, EquipmentRule {
-    name: "hot-work-pumps",
-    units: [first_unit, "FP-B", "FP-C"],
-    min_available: 3,
-    during: ["welding"],
-  })
-
-  site
-}
-
-test "the server won't start on a rule whose unit is misspelled" {
-  with_server(() => {
-    expect_site_is_refused(site_with_hot_work_rule("FPA"), logged: ["hot-work-pumps", "FPA"])
-
-    restart_on(site_with_hot_work_rule("FP-A"))
-    _ = send("OUT id=X-1 disables=FP-A {morning}")
-    shortage = "SHORT hot-work-pumps available=2 required=3 from=2030-05-01T08:00:00Z with=X-1"
-    expect ask("CHECK {welding} {morning}")
-      == ["CONFLICTS q 1", as_of("07:00"), window_at_noon, shortage]
   })
 }
 

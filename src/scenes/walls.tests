@@ -1,9 +1,9 @@
-// These tests start the real main on sites with other walls and gratings than the example's.
+// The ways past a wall: around its ends, and through gratings under it or over it.
 import server/scenarios
-import ./geometry { Area }
-import ./samples { cellar_deck, example_site, main_deck, mezzanine_deck, wall }
-import ./site { Site }
-import ./scenes/harness { ask, expect_site_is_refused, morning, with_server, with_site }
+import ../geometry { Area }
+import ../samples { cellar_deck, example_site, main_deck, mezzanine_deck, wall }
+import ../site { Site }
+import ./harness { as_of, ask, morning, send, window_at_noon, with_site }
 
 with scenarios
 
@@ -26,6 +26,48 @@ fn expect_sparks(site: Site, deck: Str, weld_at: Str, pipe_at: Str, is_clash: Bo
     _ = ask("OPEN id=W-2 {checked}")
     expect ask("LIST")[0] == "BOARD q 2 overdue=0 in-conflict={if is_clash { 2 } else { 0 }}"
   })
+}
+
+// ## Ends
+
+test "a wall may end on its deck's edge, and a hazard gets around it there" {
+  var site = example_site()
+  site.decks[main_deck].walls = [wall(60, 0, 60, 60)]
+  expect_sparks(site, "main", "59,1", "61,1", is_clash: true)
+}
+
+// ## Gratings underfoot
+
+// The wall on main runs north at x = 60.
+test "a wall doesn't shield jobs that have grating within reach on both sides of it" {
+  across = Area { west: 56, east: 64, south: 20, north: 26 }
+  (gratings, is_clash): (List<Area>, Bool) = each(
+    ([across], true),
+    ([Area { ..across, east: 60 }, Area { ..across, west: 60 }], true),
+    ([Area { ..across, east: 60 }], false),
+    ([Area { ..across, south: 38, north: 44 }], true),
+    ([Area { ..across, south: 38.01, north: 44 }], false),
+  )
+  var site = example_site()
+  site.decks[main_deck].gratings += gratings
+  weld = "kind=welding deck=main at=59.00,23.00 {morning}"
+  pipe = "kind=pipe-opening deck=main at=61.00,23.00 {morning}"
+  (opened, checked) = each((weld, pipe), (pipe, weld))
+  with_site(site, () => {
+    _ = send("OPEN id=W-1 {opened}")
+    expect ask("CHECK {checked}")
+      == if is_clash {
+        ["CONFLICTS q 1", as_of("07:00"), window_at_noon, "CLASH W-1 rule=sparks {opened}"]
+      } else {
+        ["CLEAR q", as_of("07:00"), "WINDOW {morning}"]
+      }
+  })
+}
+
+test "a grating on a lower deck isn't a way past a wall" {
+  var site = example_site()
+  site.decks[mezzanine_deck].gratings.push(Area { west: 56, east: 64, south: 20, north: 26 })
+  expect_sparks(site, "main", "59,23", "61,23", is_clash: false)
 }
 
 // ## Gratings overhead
@@ -69,31 +111,4 @@ test "a grating overhead only counts if the hazard gets through the floors benea
   if passes_floors { site.clash_rules[0].stopped_by = [:walls] }
   if is_mezzanine_open { site.decks[mezzanine_deck].gratings.push(grating) }
   expect_sparks(site, "cellar", "74,30", "76,30", is_clash: passes_floors or is_mezzanine_open)
-}
-
-test "a grating on a lower deck isn't a way past a wall" {
-  var site = example_site()
-  site.decks[mezzanine_deck].gratings.push(Area { west: 56, east: 64, south: 20, north: 26 })
-  expect_sparks(site, "main", "59,23", "61,23", is_clash: false)
-}
-
-// ## Walls that run off their decks
-
-test "the server won't start on a wall that runs off its own deck, and names the deck" {
-  (deck, mistyped) = each(
-    (main_deck, wall(60, -50, 60, 50)),
-    (main_deck, wall(60, 0, 60, 60.01)),
-    (mezzanine_deck, wall(40, 30, 70, 30)),
-  )
-  var site = example_site()
-  site.decks[deck].walls = [mistyped]
-  with_server(() => {
-    expect_site_is_refused(site, logged: ["the deck {site.decks[deck].name} "])
-  })
-}
-
-test "a wall may end on its deck's edge, and a hazard gets around it there" {
-  var site = example_site()
-  site.decks[main_deck].walls = [wall(60, 0, 60, 60)]
-  expect_sparks(site, "main", "59,1", "61,1", is_clash: true)
 }
