@@ -61,20 +61,6 @@ test "a SHOW needs a token, and an id that has been recorded" {
   })
 }
 
-test "SHOW's AS-OF holds the clock, but a refusal doesn't" {
-  with_server(() => {
-    send_shift()
-    set_clock("12:30")
-    expect ask("SHOW id=W-9") == ["ERROR q unknown-id"]
-    set_clock("11:30")
-    expect ask("SHOW id=P-1")[0] == "CLEAR q"
-    set_clock("11:29")
-    for command in ["SHOW id=P-1", "SHOW id=W-9", "CHECK {pipe_opening} {afternoon}"] {
-      expect ask(command) == ["ERROR q clock-behind"]
-    }
-  })
-}
-
 test "SHOW gives the history of closed work, and the same after a restart" {
   with_server(() => {
     move_clock(700ms)

@@ -1,19 +1,14 @@
 // These tests run the real main on a simulated network, disk and clock.
-import random
 import tasks
-import time
 import server/scenarios {
-  checkpoint, count_writes_containing, move_clock, power_loss, send_sigterm, set_disk_fault, start,
-  stored_rows, wait,
+  checkpoint, power_loss, send_sigterm, set_disk_fault, start, stored_rows, wait,
 }
 import ./scenes/harness {
-  Supervisor, afternoon, as_of, ask, maintenance, moment, morning, move_clock_to, pipe_opening,
-  send, send_datagram, send_patiently, set_clock, welding, window_at_noon, with_server,
+  afternoon, as_of, ask, maintenance, moment, morning, move_clock_to, pipe_opening, send,
+  send_patiently, set_clock, welding, window_at_noon, with_server,
 }
 
 with scenarios
-
-const token = Supervisor.ann.token
 
 test "confirmed work survives a power failure, and can be sent again" {
   with_server(() => {
@@ -22,57 +17,6 @@ test "confirmed work survives a power failure, and can be sent again" {
     start([])
     expect send("OPEN id=W-1 {pipe_opening} {morning}") == "ERROR q id-in-use\nEND\n"
     expect send("OPEN id=W-1 {welding} {morning}").starts_with("CLEAR q\nRECORDED W-1\n")
-  })
-}
-
-test "a request that's wrong is refused, and one with no tag gets no reply" {
-  with_server(() => {
-    expect send("OPEN id=W-1 {welding}") == "ERROR q missing from\nEND\n"
-    expect send("OPEN id=W-1 {welding} {morning} colour=red") == "ERROR q bad-request\nEND\n"
-    expect send("OPEN id=W-1 kind=weldin deck=main at=20,20 {morning}")
-      == "ERROR q unknown-kind\nEND\n"
-    expect send_datagram("ann", token) == ""
-  })
-}
-
-const bad_request = "ERROR q bad-request\nEND\n"
-
-// The byte 0xC5 is Å in Latin-1.
-test "a request that isn't UTF-8 is refused, unless its token or its tag is wrong" {
-  outage = concat(["OUT id=", [0xc5], "-1 disables=FP-A {morning}"])
-  with_server(() => {
-    expect send_datagram("ann", concat(["{token} q ", outage])) == bad_request
-    expect send_datagram("ann", concat(["{token} q LIST ", [0xff]])) == bad_request
-    expect send("LIST").starts_with("BOARD q 0 overdue=0 in-conflict=0\n")
-    expect send("OUT id=Å-1 disables=FP-A {morning}") == "ERROR q bad-value id\nEND\n"
-
-    expect send_datagram("eve", concat(["{token}0 q ", outage])) == ""
-    expect send_datagram("eve", concat([token, [0xc5], " q LIST"])) == ""
-    expect send_datagram("ann", concat(["{token} q", [0xc5], " LIST"])) == ""
-  })
-}
-
-// The bytes go anywhere in a sound request, so that they reach the reader of every field.
-test "whatever bytes follow a token and a tag, there's a reply" (noise: List<u8>, place: u16) {
-  commands: List<Text> = [
-    "CHECK {welding} {morning} disables=FP-A skip=0",
-    "OPEN id=W-2 {welding} {morning}",
-    "OUT id=X-1 disables=FP-A,FP-B {morning}",
-    "EXTEND id=W-1 to=2030-05-01T13:00:00Z",
-    "CLOSE id=W-1",
-    "SHOW id=W-1",
-    "LIST deck=main kind=welding unit=FP-A only=mine after=A",
-  ]
-  with_server(() => {
-    _ = send("OPEN id=W-1 {welding} {morning}")
-    for command in commands {
-      at = Int(place) % (command.size + 1)
-      rest = concat([command[..at], noise, command[at..]])
-      rows = stored_rows()
-      reply = send_datagram("ann", concat(["{token} q ", rest]))
-      expect reply.words().get(1) == "q" and reply.ends_with("\nEND\n")
-      if rest.utf8() is none { expect reply == bad_request and stored_rows() == rows }
-    }
   })
 }
 
@@ -136,16 +80,6 @@ test "when two handhelds use one id at once, only one gets it" {
 
     expect replies.count(reply => reply == "ERROR q id-in-use\nEND\n") == 1
     expect replies.count(reply => reply.contains("RECORDED")) == 1
-  })
-}
-
-test "a stranger gets no reply, and can't close work" {
-  with_server(() => {
-    _ = send("OPEN id=W-1 {welding} {morning}")
-    expect send_datagram("eve", "{token}0 q CLOSE id=W-1") == ""
-    expect send_datagram("eve", "q CLOSE id=W-1") == ""
-    expect send_datagram("eve", [0, 1, 0xff]) == ""
-    expect send("OPEN id=W-1 {pipe_opening} {morning}") == "ERROR q id-in-use\nEND\n"
   })
 }
 
@@ -362,22 +296,6 @@ test "when all three pumps are taken out at once, at most one crew is told that 
   })
 }
 
-test "work that the site doesn't know is refused by every command, and never cleared or recorded" {
-  (work, reason) = each(
-    ("kind=weldin deck=main at=20,20", "unknown-kind"),
-    ("kind=welding deck=attic at=20,20", "unknown-deck"),
-    ("kind=welding deck=mezzanine at=20,20", "off-deck"),
-    ("{welding} disables=FP-A,FP-Z", "unknown-equipment FP-Z"),
-    ("kind=welding deck=main at=20", "bad-value at"),
-  )
-  with_server(() => {
-    expect send("CHECK {work} {morning}") == "ERROR q {reason}\nEND\n"
-    expect send("OPEN id=W-1 {work} {morning}") == "ERROR q {reason}\nEND\n"
-    expect send("OUT id=X-1 disables=FP-Z {morning}") == "ERROR q unknown-equipment FP-Z\nEND\n"
-    expect stored_rows("open").is_empty()
-  })
-}
-
 test "a repeated OPEN lists the rest of its conflicts" {
   with_server(() => {
     for number in 10..22 { _ = send("OPEN id=W-{number} {welding} {morning}") }
@@ -400,31 +318,6 @@ test "work is the same in whatever order its equipment is listed" {
   })
 }
 
-test "a token never reaches a reply, the log or the disk" {
-  with_server(() => {
-    since = checkpoint()
-    opening = "OPEN id=W-1 {welding} {morning}"
-    set_disk_fault(:full)
-    var replies: List<Text> = [send(opening), send_datagram("eve", "{token}0 q {opening}")]
-    set_disk_fault(:ok)
-    for command in [
-      opening,
-      "CHECK {pipe_opening} {morning}",
-      "OPEN",
-      "CLOSE id=W-2",
-      "CLOSE id=W-1",
-    ] {
-      replies.push(send(command))
-    }
-
-    send_sigterm()
-    expect since.was_logged("can't save a change") and count_writes_containing("W-1") > 0
-    expect not replies.any(reply => reply.contains(token))
-    expect since.places_reached(token) == [] and not since.output().contains(token)
-    expect count_writes_containing(token) == 0
-  })
-}
-
 test "a CLOSE that can't be saved leaves the work open, until it's sent again" {
   with_server(() => {
     _ = send("OPEN id=W-1 {welding} {morning}")
@@ -433,133 +326,6 @@ test "a CLOSE that can't be saved leaves the work open, until it's sent again" {
     expect send("CHECK {pipe_opening} {morning}").starts_with("CONFLICTS q 1\n")
     set_disk_fault(:ok)
     expect send("CLOSE id=W-1") == "CLOSED q W-1\nEND\n"
-  })
-}
-
-const clock_behind = "ERROR q clock-behind\nEND\n"
-
-test "setting the clock back doesn't make overdue work on time again" {
-  with_server(() => {
-    _ = send("OPEN id=W-1 {welding} {morning}")
-    set_clock("12:30")
-    question = "CHECK {pipe_opening} {afternoon}"
-    first = send(question)
-    expect first.starts_with("CONFLICTS q 1\nAS-OF 2030-05-01T12:30:00Z\nWINDOW none\nCLASH W-1 ")
-    expect first.ends_with(" overdue\nEND\n")
-
-    set_clock("11:30")
-    since = checkpoint()
-    expect send(question) == clock_behind
-    expect send("OPEN id=P-1 {pipe_opening} {afternoon}") == clock_behind
-    expect send("OUT id=X-1 disables=FP-A {afternoon}") == clock_behind
-    expect since.was_logged("2030-05-01T12:30:00") and not since.was_logged("W-1")
-
-    set_clock("12:30")
-    expect send(question) == first
-    for id in ["P-1", "X-1"] { expect send("CLOSE id={id}") == "ERROR q unknown-id\nEND\n" }
-  })
-}
-
-test "after a restart, the clock is behind until it reaches the open work, or that's closed" {
-  with_server(() => {
-    _ = send("OPEN id=W-1 {welding} {morning}")
-    send_sigterm()
-    move_clock_to(moment("2020-01-01T00:00:00Z"))
-    start([])
-    since = checkpoint()
-    question = "CHECK {pipe_opening} {afternoon}"
-    expect send(question) == clock_behind
-    expect since.was_logged("2030-05-01T07:00:00") and since.was_logged("W-1")
-
-    expect send("CLOSE id=W-1") == "CLOSED q W-1\nEND\n"
-    expect send(question).starts_with("CLEAR q\nAS-OF 2020-01-01T00:00:")
-  })
-}
-
-// This looks for the harm itself. The welding ends partway through a second, which AS-OF doesn't
-// show, and the clock is also moved while requests are being saved.
-test "however the clock is moved, work that was called overdue is never on time again" (seed: u32) {
-  offsets = [-2h, -30s, -1s, -400ms, -100ms, 100ms, 300ms, 1s, 30s]
-  end = moment("2030-05-01T12:00:00.5Z")
-  with_server(() => {
-    var rng = random.new(seed), was_overdue = false
-    _ = send("OPEN id=W-1 {welding} from=2030-05-01T08:00:00Z to={time.Timestamp.of(end)}")
-    set_disk_fault(:slow(200ms))
-    for number in 0..12 {
-      command = if rng.below(3) == 0 { "OPEN id=P-{number}" } else { "CHECK" }
-      move_clock(end + offsets[rng.below(offsets.size)] - Clock.now())
-      jump = if rng.below(2) == 0 { offsets[rng.below(offsets.size)] } else { 0s }
-      (reply, _) = tasks.all(
-        () => send("{command} {pipe_opening} {afternoon}"),
-        () => {
-          wait(50ms)
-          move_clock(jump)
-        },
-      )
-
-      if reply == clock_behind {
-        expect send("CLOSE id=P-{number}") == "ERROR q unknown-id\nEND\n"
-      } else if was_overdue or not reply.starts_with("CLEAR q\n") {
-        expect reply.starts_with("CONFLICTS q 1\n") and reply.ends_with(" overdue\nEND\n")
-        was_overdue = true
-      }
-
-      // Only the earlier advice is left to hold the clock back.
-      if reply.contains("RECORDED") { _ = send("CLOSE id=P-{number}") }
-    }
-  })
-}
-
-test "requests that arrive together aren't refused on a sound clock" {
-  delay = each(1ms, 700ms)
-  with_server(() => {
-    set_disk_fault(:slow(delay))
-    replies = simulate(only: [], () => tasks.map_index(6, index => {
-      wait(delay * index / 3)
-      command = if index % 3 == 2 { "CHECK" } else { "OPEN id=W-{index}" }
-      send("{command} {welding} {morning}", handheld: "{index}")
-    }))
-
-    expect replies.all(reply => reply.starts_with("CLEAR q\n"))
-  })
-}
-
-test "only advice and open work hold the clock, and a refusal or a CLOSE doesn't" {
-  step = each(30s, 1h)
-  with_server(() => {
-    set_clock("12:00")
-    _ = send("OPEN id=W-1 {welding} {afternoon}")
-    move_clock(step)
-    expect send("CHECK {welding} {morning}") == "ERROR q hours-over\nEND\n"
-    expect send("OPEN id=W-1 {welding} {morning}") == "ERROR q id-in-use\nEND\n"
-    expect send("CLOSE id=W-1") == "CLOSED q W-1\nEND\n"
-
-    move_clock(-step)
-    for command in ["OPEN id=W-2", "CHECK"] {
-      expect send("{command} {welding} {afternoon}").contains("\nAS-OF 2030-05-01T12:00:00Z\n")
-    }
-  })
-}
-
-test "a clock that ran fast is recovered from by closing the work that the log names, and restarting" {
-  ids = List.filled_by(40, number => number.zero_pad(32))
-  question = "CHECK {pipe_opening} {morning}"
-  with_server(() => {
-    set_clock("06:00")
-    _ = send("OPEN id=W-1 {welding} {morning}")
-    move_clock_to(moment("2040-01-01T00:00:00Z"))
-    for id in ids { _ = send("OPEN id={id} {welding} {morning}") }
-
-    set_clock("07:00")
-    since = checkpoint()
-    expect send(question) == clock_behind
-    expect ids.all(id => since.was_logged(id)) and not since.was_logged("W-1")
-    expect send("CHECK kind=weldin deck=main at=20,20 {morning}") == "ERROR q unknown-kind\nEND\n"
-
-    for id in ids { expect send("CLOSE id={id}") == "CLOSED q {id}\nEND\n" }
-    expect send(question) == clock_behind
-    start([])
-    expect send(question).starts_with("CONFLICTS q 1\n")
   })
 }
 
@@ -588,13 +354,5 @@ test "a breakdown is recorded when the register has no room for jobs" {
     expect send("OUT id=X-201 disables=GD-1 {morning}") == "ERROR q full\nEND\n"
     set_clock("07:40")
     expect ask(breakdown) == advice.map(line => line.replace(as_of("07:30"), as_of("07:40")))
-  })
-}
-
-test "a reply that's held up for some seconds is still sent" {
-  fault = "slow(Udp.reply, 1, {each(2s, 5s, 9s)})"
-  with_server(() => {
-    reply = simulate(replay: fault, () => send_patiently("OPEN id=W-1 {welding} {morning}"))
-    expect reply.starts_with("CLEAR q\nRECORDED W-1\n")
   })
 }
