@@ -5,7 +5,7 @@ import time
 import server/scenarios { checkpoint, move_clock, send_sigterm, set_disk_fault, start, wait }
 import ./harness {
   afternoon, ask, moment, morning, move_clock_to, pipe_opening, send, send_shift, set_clock,
-  welding, with_server,
+  welding, with_server, x1_line,
 }
 
 with scenarios
@@ -114,6 +114,22 @@ test "SHOW's AS-OF holds the clock, but a refusal doesn't" {
     for command in ["SHOW id=P-1", "SHOW id=W-9", "CHECK {pipe_opening} {afternoon}"] {
       expect ask(command) == ["ERROR q clock-behind"]
     }
+  })
+}
+
+test "a board's AS-OF holds the clock, and only closed work is shown while that's behind" {
+  with_server(() => {
+    send_shift()
+    _ = ask("CLOSE id=X-1")
+    set_clock("12:30")
+    _ = ask("LIST")
+    set_clock("11:30")
+    for command in ["LIST", "SHOW id=W-1", "SHOW id=W-9", "CHECK {pipe_opening} {afternoon}"] {
+      expect ask(command) == ["ERROR q clock-behind"]
+    }
+
+    history = "HISTORY opened=2030-05-01T07:00:00Z closed=2030-05-01T07:00:00Z closed-by=ann"
+    expect ask("SHOW id=X-1") == ["CLOSED q X-1", x1_line, history]
   })
 }
 

@@ -151,3 +151,8 @@ pub fn send_shift() {
   expect ask("OPEN id=P-1 {pipe_opening} {afternoon}", :bo)[0] == "CLEAR q"
   expect ask("OUT id=X-1 disables=FP-A {all_day}", :bo)[0] == "CLEAR q"
 }
+
+// How LIST and SHOW describe the shift's permits.
+pub const p1_line = "JOB P-1 by=bo {pipe_opening} {afternoon}"
+pub const w1_line = "JOB W-1 by=ann {welding} {morning}"
+pub const x1_line = "OUTAGE X-1 by=bo {all_day} disables=FP-A"
