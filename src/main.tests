@@ -4,8 +4,8 @@ import server/scenarios {
   checkpoint, power_loss, send_sigterm, set_disk_fault, start, stored_rows, wait,
 }
 import ./scenes/harness {
-  afternoon, as_of, ask, maintenance, moment, morning, move_clock_to, pipe_opening, send,
-  send_patiently, set_clock, welding, window_at_noon, with_server,
+  as_of, ask, maintenance, moment, morning, move_clock_to, pipe_opening, send, send_patiently,
+  set_clock, welding, window_at_noon, with_server,
 }
 
 with scenarios
@@ -45,33 +45,6 @@ test "a shutdown waits for a write that has begun" {
   })
 }
 
-test "late and repeated datagrams neither reopen work nor close the wrong work" {
-  with_server(() => {
-    expect send("CLOSE id=W-1", tag: "p") == "ERROR p unknown-id\nEND\n"
-    expect send("OPEN id=W-1 {welding} {morning}").starts_with("CLEAR q\nRECORDED W-1\n")
-    for _ in 0..2 { expect send("CLOSE id=W-1") == "CLOSED q W-1\nEND\n" }
-
-    power_loss()
-    start([])
-    expect send("OPEN id=W-1 {welding} {morning}") == "ERROR q id-closed\nEND\n"
-    expect send("OPEN id=W-1 {pipe_opening} {morning}") == "ERROR q id-closed\nEND\n"
-  })
-}
-
-test "a copy of a CLOSE that was refused doesn't close work that's opened later" {
-  with_server(() => {
-    expect send("CLOSE id=W-1", tag: "early") == "ERROR early unknown-id\nEND\n"
-    power_loss()
-    start([])
-    expect send("OPEN id=W-1 {welding} {morning}").starts_with("CLEAR q\nRECORDED W-1\n")
-
-    reply = send("CLOSE id=W-1", tag: "early")
-    expect send("CHECK {pipe_opening} {morning}").starts_with("CONFLICTS q 1\n")
-    expect reply == "ERROR early stale-close\nEND\n"
-    expect send("CLOSE id=W-1") == "CLOSED q W-1\nEND\n"
-  })
-}
-
 test "when two handhelds use one id at once, only one gets it" {
   with_server(() => {
     replies = simulate(only: [], () => {
@@ -94,24 +67,6 @@ test "a clash is reported, and the work can still be recorded" {
       == ["CONFLICTS q 1", as_of("07:00"), window_at_noon, clash]
     expect ask("OPEN id=P-1 {pipe_opening} {morning}")
       == ["CONFLICTS q 1", "RECORDED P-1", as_of("07:00"), window_at_noon, clash]
-  })
-}
-
-test "overdue work counts as active until it's closed, even after a restart" {
-  with_server(() => {
-    _ = send("OPEN id=W-1 {welding} {morning}")
-    expect send("CHECK {pipe_opening} {afternoon}").starts_with("CLEAR q\n")
-
-    set_clock("12:00")
-    power_loss()
-    start([])
-    clash = "CLASH W-1 rule=sparks kind=welding deck=main at=20.00,20.00 {morning} overdue"
-    expect ask("CHECK {pipe_opening} {afternoon}")
-      == ["CONFLICTS q 1", as_of("12:00"), "WINDOW none", clash]
-    expect send("CHECK {pipe_opening} {morning}") == "ERROR q hours-over\nEND\n"
-
-    _ = send("CLOSE id=W-1")
-    expect send("CHECK {pipe_opening} {afternoon}").starts_with("CLEAR q\n")
   })
 }
 

@@ -1,6 +1,7 @@
 // The tests in this folder run the real main on a simulated network, disk and clock. These are the
 // helpers that they share.
 import json
+import tasks
 import time
 import server/scenarios {
   checkpoint, move_clock, send_sigterm, start, udp_connect_to, write_bytes, write_file,
@@ -122,6 +123,13 @@ pub fn ask(
   reply.trim_suffix("END\n").lines().map(line => "{line}")
 }
 
+// This runs many times, with the requests taken in different orders.
+pub fn ask_at_once(commands: List<Text>) -> List<List<Text>> {
+  simulate(only: [], () => {
+    tasks.map_index(commands.size, index => ask(commands[index], handheld: "{index}"))
+  })
+}
+
 pub fn extend(
   id: Str,
   to: Str,
@@ -156,3 +164,16 @@ pub fn send_shift() {
 pub const p1_line = "JOB P-1 by=bo {pipe_opening} {afternoon}"
 pub const w1_line = "JOB W-1 by=ann {welding} {morning}"
 pub const x1_line = "OUTAGE X-1 by=bo {all_day} disables=FP-A"
+
+// At 11:00, W-1 is welding until 12:00, P-1 opens a pipe beneath it from 13:00 to 17:00, and X-1
+// has FP-A out from 08:00 to 17:00.
+pub fn with_shift(scenario: fn()) {
+  with_server(() => {
+    send_shift()
+    set_clock("11:00")
+    scenario()
+  })
+}
+
+// W-1's line once it has been extended.
+pub fn w1_until(to: Str) -> Text { "JOB W-1 by=ann {welding} {period("08:00", to)}" }
