@@ -234,7 +234,7 @@ The proofs cover the calls that return. They rely on Stet's store, and on its ch
 
 OUT, EXTEND and CLOSE have been tried by hand with the memory full, but never with a real disk that's full.
 
-src/runs.tests compares every reply with a plain model, over random runs of requests, a clock that moves both ways, and restarts on the example site. src/layouts.tests compares the clash rules with another, on random sites. Neither the proofs nor the models show that the rules match how a real hazard spreads.
+src/scenes/runs.tests compares every reply with a plain model, over random runs of requests, a clock that moves both ways, and restarts on the example site. src/layouts.tests compares the clash rules with another, on random sites. Neither the proofs nor the models show that the rules match how a real hazard spreads.
 
 With 2,000 jobs open, a check took under 1 ms. It took 0.12 s with 2,200 permits that each disabled 32 units, and an EXTEND takes about as long.
 

@@ -7,12 +7,12 @@ import json { Json }
 import random
 import time
 import server/scenarios { kill, move_clock, power_loss, send_sigterm, start, stored_rows }
-import ./model {
+import ../model {
   Plan, broken_rules, decks, detectors, endangers, first_clear_start, horizon, is_active, pumps,
   random_plans,
 }
-import ./names { Name }
-import ./scenes/harness { Supervisor, ask, move_clock_to, with_server }
+import ../names { Name }
+import ./harness { Supervisor, ask, move_clock_to, with_server }
 
 with scenarios
 
