@@ -4,7 +4,7 @@ import random
 import tasks
 import server/scenarios { kill, power_loss, set_disk_fault, start, wait }
 import ./harness {
-  Supervisor, afternoon, as_of, ask, ask_at_once, at, extend, maintenance, morning, period,
+  Supervisor, afternoon, as_of, ask, ask_at_once, at, extend, maintenance, morning, p1_line, period,
   pipe_opening, send, send_datagram, set_clock, w1_until, welding, with_server, with_shift,
 }
 
@@ -68,6 +68,28 @@ test "an outage that's extended into another leaves too few pumps" {
       as_of("11:00"),
       "WINDOW {period("19:00", "20:00")}",
       "{shortage} with=X-1,X-2",
+    ]
+  })
+}
+
+test "an extension can bring a shortage and a clash at once, and the board counts both" {
+  head: List<Text> = [
+    "CONFLICTS q 2",
+    "RECORDED W-1",
+    as_of("07:00"),
+    "WINDOW {period("17:00", "23:00")}",
+  ]
+  shortage = "SHORT fire-pumps available=1 required=2 from={at("13:00")} with=P-1"
+  clash = "CLASH P-1 rule=sparks {pipe_opening} {afternoon}"
+  with_server(() => {
+    _ = ask("OPEN id=W-1 {welding} {morning} disables=FP-A")
+    _ = ask("OPEN id=P-1 {pipe_opening} {afternoon} disables=FP-B", :bo)
+    expect extend("W-1", "14:00") == head + [shortage, clash]
+    expect ask("EXTEND id=W-1 to={at("14:00")} skip=1") == head + [clash]
+    expect ask("LIST unit=FP-B") == [
+      "BOARD q 1 overdue=0 in-conflict=1",
+      as_of("07:00"),
+      "{p1_line} disables=FP-B conflicts=2",
     ]
   })
 }

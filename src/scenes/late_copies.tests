@@ -147,3 +147,38 @@ test "when an EXTEND and its copy race with the OPEN, both are recorded or neith
       == "{w1_until(if is_refused { "12:00" } else { "13:00" })} conflicts=0"
   })
 }
+
+// ## Which refusals are remembered
+
+test "while the clock is behind, a refused CLOSE is remembered, and a refused EXTEND isn't" {
+  with_server(() => {
+    expect ask("CLOSE id=W-1", tag: "t1") == ["ERROR t1 unknown-id"]
+    _ = ask("OPEN id=W-1 {welding} {morning}")
+    set_clock("06:00")
+    expect ask("CLOSE id=W-1", tag: "t1") == ["ERROR t1 stale-close"]
+    expect ask("CLOSE id=W-2", tag: "t2") == ["ERROR t2 unknown-id"]
+    expect extend("W-2", "13:00", tag: "t3") == ["ERROR t3 clock-behind"]
+
+    set_clock("07:30")
+    _ = ask("OPEN id=W-2 {welding} {morning}")
+    expect ask("CLOSE id=W-2", tag: "t2") == ["ERROR t2 stale-close"]
+    expect extend("W-2", "13:00", tag: "t3")[..2] == ["CLEAR t3", "RECORDED W-2"]
+  })
+}
+
+test "on a full disk, a refusal that's remembered is given again, and a new one isn't saved" {
+  with_server(() => {
+    for id in ["W-1", "W-2"] {
+      expect ask("CLOSE id={id}", tag: "t1") == ["ERROR t1 unknown-id"]
+      expect extend(id, "13:00", tag: "t1") == ["ERROR t1 unknown-id"]
+    }
+
+    _ = ask("OPEN id=W-1 {welding} {morning}")
+    set_disk_fault(:full)
+    expect ask("CLOSE id=W-1", tag: "t1") == ["ERROR t1 stale-close"]
+    expect extend("W-1", "13:00", tag: "t1") == ["ERROR t1 stale-extend"]
+    expect ask("CLOSE id=W-2", tag: "t1") == ["ERROR t1 unknown-id"]
+    expect extend("W-2", "13:00", tag: "t1") == ["ERROR t1 unknown-id"]
+    expect ask("CLOSE id=W-2", tag: "t2") == ["ERROR t2 not-saved"]
+  })
+}

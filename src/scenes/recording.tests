@@ -31,6 +31,17 @@ test "work is the same in whatever order its equipment is listed" {
   })
 }
 
+test "work is the same however its times and its place are written" {
+  hours = "from=2030-05-01T10:00:00+02:00 to=2030-05-01T14:00:00+02:00"
+  advice: List<Text> = ["CLEAR q", "RECORDED W-1", as_of("07:00"), "WINDOW {morning}"]
+  with_server(() => {
+    expect ask("OPEN id=W-1 kind=welding deck=main at=20,20 {hours}") == advice
+    expect ask("OPEN id=W-1 kind=welding deck=main at=20.0,20.00 {morning}") == advice
+    expect ask("EXTEND id=W-1 to=2030-05-01T07:00:00-05:00") == advice
+    expect ask("EXTEND id=W-1 to=2030-05-01T13:00:00+02:00") == ["ERROR q would-shorten"]
+  })
+}
+
 // ## Races
 
 test "when two handhelds use one id at once, only one gets it" {

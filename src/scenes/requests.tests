@@ -3,7 +3,7 @@ import server/scenarios {
   checkpoint, count_writes_containing, send_sigterm, set_disk_fault, stored_rows,
 }
 import ./harness {
-  Supervisor, morning, pipe_opening, send, send_datagram, send_patiently, welding, with_server,
+  Supervisor, ask, morning, pipe_opening, send, send_datagram, send_patiently, welding, with_server,
 }
 
 with scenarios
@@ -49,6 +49,18 @@ test "a token never reaches a reply, the log or the disk" {
   })
 }
 
+// ## Spaces
+
+test "any run of ASCII spaces divides two words, but a no-break space doesn't" {
+  with_server(() => {
+    expect send_datagram("ann", "  {token}\tq  LIST\nonly=mine\r\n")
+      .starts_with("BOARD q 0 overdue=0 in-conflict=0\n")
+    expect send_datagram("ann", "{token} q") == bad_request
+    expect send("LIST\u{a0}only=mine") == bad_request
+    expect send_datagram("ann", "{token} q\u{a0}LIST") == ""
+  })
+}
+
 // ## Requests that are wrong
 
 test "a request that's wrong is refused, and one with no tag gets no reply" {
@@ -74,6 +86,24 @@ test "work that the site doesn't know is refused by every command, and never cle
     expect send("OPEN id=W-1 {work} {morning}") == "ERROR q {reason}\nEND\n"
     expect send("OUT id=X-1 disables=FP-Z {morning}") == "ERROR q unknown-equipment FP-Z\nEND\n"
     expect stored_rows("open").is_empty()
+  })
+}
+
+test "a request with several slips gets one error" {
+  lost = "kind=weldin deck=attic at=20,20 {morning}"
+  in_2020 = "from=2020-05-01T08:00:00Z to=2020-05-01T12:00:00Z"
+  with_server(() => {
+    for (command, reason) in [
+      ("OPEN", "missing id"),
+      ("CHECK colour=red", "missing kind"),
+      ("CHECK disables=", "bad-value disables"),
+      ("OUT id=X-1", "missing from"),
+      ("CHECK {lost} disables=FP-Z", "unknown-equipment FP-Z"),
+      ("CHECK {lost}", "unknown-kind"),
+      ("CHECK kind=welding deck=main at=101,20 {in_2020}", "off-deck"),
+    ] {
+      expect ask(command) == ["ERROR q {reason}"]
+    }
   })
 }
 

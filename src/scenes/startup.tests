@@ -1,6 +1,7 @@
 // Which data folders the server starts on.
 import server/scenarios {
-  checkpoint, power_loss, read_file_bytes, remove_file, send_sigterm, start, write_file,
+  checkpoint, power_loss, read_file_bytes, remove_file, run_command, send_sigterm, start,
+  write_file,
 }
 import ./harness {
   arguments, ask, morning, pipe_opening, send, set_clock, welding, with_machine, with_server,
@@ -94,6 +95,16 @@ test "whichever of the register's files are lost, the server never starts withou
       // It's damaged if something is left, and otherwise it's missing.
       expect since.exit_codes() == [if fates.has(:kept) { 4 } else { 2 }]
     }
+  })
+}
+
+// ## A register that's in use
+
+test "a second server won't start on the same data folder, and the first goes on" {
+  with_server(() => {
+    _ = ask("OPEN id=W-1 {welding} {morning}")
+    expect run_command("--listen 127.0.0.1:8091 --site site.json --data data").exit_code == 3
+    expect ask("CLOSE id=W-1") == ["CLOSED q W-1"]
   })
 }
 

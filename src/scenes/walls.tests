@@ -8,9 +8,9 @@ import ./harness { as_of, ask, morning, send, window_at_noon, with_site }
 with scenarios
 
 // Welding at one place and a pipe opening at the other are tried in both orders, and then together.
-fn expect_sparks(site: Site, deck: Str, weld_at: Str, pipe_at: Str, is_clash: Bool) {
-  weld = "kind=welding deck={deck} at={weld_at} {morning}"
-  pipe = "kind=pipe-opening deck={deck} at={pipe_at} {morning}"
+fn expect_sparks(site: Site, weld_at: Str, pipe_at: Str, is_clash: Bool) {
+  weld = "kind=welding {weld_at} {morning}"
+  pipe = "kind=pipe-opening {pipe_at} {morning}"
   (opened, checked) = each((weld, pipe), (pipe, weld))
   with_site(site, () => {
     expect ask("OPEN id=W-1 {opened}")[0] == "CLEAR q"
@@ -33,7 +33,7 @@ fn expect_sparks(site: Site, deck: Str, weld_at: Str, pipe_at: Str, is_clash: Bo
 test "a wall may end on its deck's edge, and a hazard gets around it there" {
   var site = example_site()
   site.decks[main_deck].walls = [wall(60, 0, 60, 60)]
-  expect_sparks(site, "main", "59,1", "61,1", is_clash: true)
+  expect_sparks(site, "deck=main at=59,1", "deck=main at=61,1", is_clash: true)
 }
 
 // ## Gratings underfoot
@@ -67,7 +67,7 @@ test "a wall doesn't shield jobs that have grating within reach on both sides of
 test "a grating on a lower deck isn't a way past a wall" {
   var site = example_site()
   site.decks[mezzanine_deck].gratings.push(Area { west: 56, east: 64, south: 20, north: 26 })
-  expect_sparks(site, "main", "59,23", "61,23", is_clash: false)
+  expect_sparks(site, "deck=main at=59,23", "deck=main at=61,23", is_clash: false)
 }
 
 // ## Gratings overhead
@@ -81,14 +81,14 @@ fn site_with_cellar_wall() -> Site {
 
 test "a wall doesn't shield jobs that have grating within reach over both sides of it" {
   (y, is_clash) = each(("21", true), ("39", true), ("39.01", false))
-  expect_sparks(site_with_cellar_wall(), "cellar", "20,{y}", "22,{y}", is_clash)
+  expect_sparks(site_with_cellar_wall(), "deck=cellar at=20,{y}", "deck=cellar at=22,{y}", is_clash)
 }
 
 test "a grating overhead only counts within the rule's height" {
   var site = site_with_cellar_wall()
   is_in_reach = each(true, false)
   site.clash_rules[0].height = if is_in_reach { 8 } else { 7.99 }
-  expect_sparks(site, "cellar", "20,21", "22,21", is_clash: is_in_reach)
+  expect_sparks(site, "deck=cellar at=20,21", "deck=cellar at=22,21", is_clash: is_in_reach)
 }
 
 test "the gratings on a wall's two sides have to be at one elevation" {
@@ -99,7 +99,12 @@ test "the gratings on a wall's two sides have to be at one elevation" {
     site.decks[deck].gratings.push(Area { west: 21, east: 24, south: 18, north: 24 })
   }
 
-  expect_sparks(site, "cellar", "20,21", "22,21", is_clash: deck_with_other_half == main_deck)
+  expect_sparks(
+    site,
+    "deck=cellar at=20,21",
+    "deck=cellar at=22,21",
+    is_clash: deck_with_other_half == main_deck,
+  )
 }
 
 test "a grating overhead only counts if the hazard gets through the floors beneath it" {
@@ -110,5 +115,28 @@ test "a grating overhead only counts if the hazard gets through the floors benea
   (passes_floors, is_mezzanine_open) = each((false, false), (true, false), (false, true))
   if passes_floors { site.clash_rules[0].stopped_by = [:walls] }
   if is_mezzanine_open { site.decks[mezzanine_deck].gratings.push(grating) }
-  expect_sparks(site, "cellar", "74,30", "76,30", is_clash: passes_floors or is_mezzanine_open)
+  expect_sparks(
+    site,
+    "deck=cellar at=74,30",
+    "deck=cellar at=76,30",
+    is_clash: passes_floors or is_mezzanine_open,
+  )
+}
+
+// ## Several walls, and several decks
+
+test "each wall in the way needs a way past it" {
+  var site = site_with_cellar_wall()
+  site.decks[cellar_deck].walls.push(wall(26, 0, 26, 60))
+
+  // The second wall has grating over only one side.
+  (x, is_clash) = each((25, true), (27, false))
+  expect_sparks(site, "deck=cellar at=20,21", "deck=cellar at={x},21", is_clash)
+}
+
+test "a wall only shields jobs on its own deck, even from another at its elevation" {
+  var site = example_site()
+  site.decks[mezzanine_deck].elevation = 30
+  (deck, is_clash) = each(("main", false), ("mezzanine", true))
+  expect_sparks(site, "deck=main at=59,23", "deck={deck} at=61,23", is_clash)
 }
