@@ -1,6 +1,4 @@
-// Runs the built server over a real socket, with the register full of the costliest work: every job
-// clashes with the proposal, and every permit has its own hours and disables all that it may.
-// Then it does the same for the board on the example site.
+// Runs the built server over a real socket, on the largest registers and requests.
 import exec
 import io
 import json
@@ -16,26 +14,14 @@ const units = List.filled_by(32, number => "pump-{number.zero_pad(27)}")
 const place = "deck=main at=5,5"
 const example_site: [u8] = embed "../site.example.json"
 
-fn site() -> Text {
-  """
-    \{
-      "kinds": ["welding", "pipe-opening"],
-      "decks": [\{
-        "name": "main", "elevation": 0, "gratings": [],
-        "area": \{ "west": 0, "east": 10, "south": 0, "north": 10 }
-      }],
-      "clash_rules": [\{ "name": "sparks", "between": ["welding", "pipe-opening"], "distance": 15 }],
-      "equipment_rules": [\{ "name": "pumps", "units": {json.encode(units)}, "min_available": 2 }]
-    }
-    """
-}
-
 // The times are in hours from the start of the year 2100.
 fn timestamp(hour: Int) -> Text {
   "{time.Timestamp.of(Moment.from_seconds(4_102_444_800) + 1h * hour)}"
 }
 
 fn hours(start: Int, end: Int) -> Text { "from={timestamp(start)} to={timestamp(end)}" }
+
+// ## The server
 
 fn launch(port: net.Port, flags: List<Text>) -> exec.Child {
   program = Env.get("PROGRAM") else panic("PROGRAM isn't set")
@@ -70,6 +56,11 @@ fn check_refuses_to_start(port: net.Port, flags: List<Text> = []) {
   }
 }
 
+fn connect(port: net.Port) -> net.Socket {
+  :ok(socket) = Udp.connect("127.0.0.1", port) else panic("can't open a socket")
+  socket
+}
+
 fn send(socket: net.Socket, command: [u8]) {
   if Udp.write(socket, concat(["{token} q ", command])) is not :sent {
     panic("can't send a request")
@@ -98,9 +89,78 @@ fn check_stops(take server: exec.Child) {
   if exec.stop(server, :term, 10s) is not :exited(0) { panic("the server didn't stop cleanly") }
 }
 
+// ## Refused starts
+
+fn check_no_start_without_register(port: net.Port) {
+  check_refuses_to_start(port)
+  if io.exists("data") { panic("a refused start made the data folder") }
+  io.make_folders("data")
+  check_refuses_to_start(port)
+  if not io.list_names("data").is_empty() { panic("a refused start made a file") }
+}
+
+// ## The costliest register
+// Every job clashes with the proposal, and every permit has its own hours and disables all that it
+// may.
+
+fn costliest_site() -> Text {
+  """
+    \{
+      "kinds": ["welding", "pipe-opening"],
+      "decks": [\{
+        "name": "main", "elevation": 0, "gratings": [],
+        "area": \{ "west": 0, "east": 10, "south": 0, "north": 10 }
+      }],
+      "clash_rules": [\{ "name": "sparks", "between": ["welding", "pipe-opening"], "distance": 15 }],
+      "equipment_rules": [\{ "name": "pumps", "units": {json.encode(units)}, "min_available": 2 }]
+    }
+    """
+}
+
+// The server is then killed, so the checks that follow are on a register that has been recovered.
+fn create_costliest_register(port: net.Port) {
+  server = start_server(port, ["--new"])
+  socket = connect(port)
+  for number in 0..=max_jobs {
+    work = "kind=welding {place} {hours(2 * number, 2 * number + 1)} disables={units.join(",")}"
+    reply = ask(socket, "OPEN id=W-{number} {work}")
+    check_has(reply, if number < max_jobs { "RECORDED W-{number}\n" } else { "ERROR q full\n" })
+  }
+
+  for number in 0..=max_outages {
+    work = "{hours(-2 * number - 2, -2 * number - 1)} disables={units.join(",")}"
+    reply = ask(socket, "OUT id=X-{number} {work}")
+    check_has(reply, if number < max_outages { "RECORDED X-{number}\n" } else { "ERROR q full\n" })
+  }
+
+  _ = exec.stop(server, :kill, 10s)
+}
+
+fn check_costliest_questions(socket: net.Socket) {
+  began = Clock.monotonic()
+  reply = ask(socket, "CHECK kind=pipe-opening {place} {hours(0, 4_000)}")
+  Console.print("the costliest check took {Clock.monotonic() - began}")
+  check_has(reply, "CONFLICTS q 2001\n")
+  check_has(reply, "WINDOW {hours(3_999, 7_999)}\n")
+  check_has(reply, "\nMORE ")
+
+  board_began = Clock.monotonic()
+  board = ask(socket, "LIST")
+  Console.print("the costliest board took {Clock.monotonic() - board_began}")
+  check_has(board, "BOARD q 2200 overdue=0 in-conflict=2200\n")
+  check_has(ask(socket, "SHOW id=X-0"), ",+27 conflicts=1\n")
+}
+
+fn check_longest_requests(socket: net.Socket) {
+  check_has(ask(socket, "CHECK kind={"x".repeat(65_000)}"), "ERROR q bad-value kind\n")
+  check_has(ask(socket, concat(["LIST", " x".repeat(32_500), [0xff]])), "ERROR q bad-request\n")
+}
+
 // A pipe opening takes W-0's place, and is extended over all the welding once the register is full
 // again. Then an outage gets the last end that there is.
-fn check_extensions(socket: net.Socket) {
+fn check_costliest_extensions(socket: net.Socket) {
+  check_has(ask(socket, "CLOSE id=W-0"), "CLOSED q W-0\n")
+  check_has(ask(socket, "CHECK kind=pipe-opening {place} {hours(0, 2)}"), "CLEAR q\n")
   for number in 0..max_outages { check_has(ask(socket, "CLOSE id=X-{number}"), "CLOSED") }
   check_has(ask(socket, "OPEN id=P-1 kind=pipe-opening {place} {hours(0, 2)}"), "CLEAR q\n")
   for number in 0..max_outages {
@@ -119,58 +179,33 @@ fn check_extensions(socket: net.Socket) {
   check_has(ask(socket, "SHOW id=Y-0"), " {last_end} ")
 }
 
-fn check_costliest_register(port: net.Port) {
-  io.save("site.json", site())
-  check_refuses_to_start(port)
-  if io.exists("data") { panic("a refused start made the data folder") }
-  io.make_folders("data")
-  check_refuses_to_start(port)
-  if not io.list_names("data").is_empty() { panic("a refused start made a file") }
-
-  first_server = start_server(port, ["--new"])
-  :ok(socket) = Udp.connect("127.0.0.1", port) else panic("can't open a socket")
-
-  for number in 0..=max_jobs {
-    work = "kind=welding {place} {hours(2 * number, 2 * number + 1)} disables={units.join(",")}"
-    reply = ask(socket, "OPEN id=W-{number} {work}")
-    check_has(reply, if number < max_jobs { "RECORDED W-{number}\n" } else { "ERROR q full\n" })
-  }
-
-  for number in 0..=max_outages {
-    work = "{hours(-2 * number - 2, -2 * number - 1)} disables={units.join(",")}"
-    reply = ask(socket, "OUT id=X-{number} {work}")
-    check_has(reply, if number < max_outages { "RECORDED X-{number}\n" } else { "ERROR q full\n" })
-  }
-
-  check_has(ask(socket, "EXTEND id=P-2 to={timestamp(4_000)}"), "ERROR q unknown-id\n")
-  _ = exec.stop(first_server, :kill, 10s)
-  check_refuses_to_start(port, ["--new"])
+fn check_on_costliest_register(port: net.Port) {
   server = start_server(port)
-
-  began = Clock.monotonic()
-  reply = ask(socket, "CHECK kind=pipe-opening {place} {hours(0, 4_000)}")
-  Console.print("the costliest check took {Clock.monotonic() - began}")
-  check_has(reply, "CONFLICTS q 2001\n")
-  check_has(reply, "WINDOW {hours(3_999, 7_999)}\n")
-  check_has(reply, "\nMORE ")
-
-  board_began = Clock.monotonic()
-  board = ask(socket, "LIST")
-  Console.print("the costliest board took {Clock.monotonic() - board_began}")
-  check_has(board, "BOARD q 2200 overdue=0 in-conflict=2200\n")
-  check_has(ask(socket, "SHOW id=X-0"), ",+27 conflicts=1\n")
-
-  check_has(ask(socket, "CHECK kind={"x".repeat(65_000)}"), "ERROR q bad-value kind\n")
-  check_has(ask(socket, concat(["LIST", " x".repeat(32_500), [0xff]])), "ERROR q bad-request\n")
-  check_has(ask(socket, "CLOSE id=W-0"), "CLOSED q W-0\n")
-  check_has(ask(socket, "CHECK kind=pipe-opening {place} {hours(0, 2)}"), "CLEAR q\n")
-  check_extensions(socket)
-
-  check_has(ask(socket, "CLOSE id=Y-1"), "CLOSED q Y-1\n")
-  check_has(ask(socket, "OUT id=P-2 {hours(0, 1)} disables={units[0]}"), "RECORDED P-2\n")
-  check_has(ask(socket, "EXTEND id=P-2 to={timestamp(4_000)}"), "ERROR q stale-extend\n")
+  socket = connect(port)
+  check_costliest_questions(socket)
+  check_longest_requests(socket)
+  check_costliest_extensions(socket)
   check_stops(server)
 }
+
+// ## Late copies
+
+// The register is full, so the outage Y-1 has to make room for P-2.
+fn check_refusal_outlasts_a_crash(port: net.Port) {
+  early = "EXTEND id=P-2 to={timestamp(4_000)}"
+  first_server = start_server(port)
+  socket = connect(port)
+  check_has(ask(socket, early), "ERROR q unknown-id\n")
+  _ = exec.stop(first_server, :kill, 10s)
+
+  server = start_server(port)
+  check_has(ask(socket, "CLOSE id=Y-1"), "CLOSED q Y-1\n")
+  check_has(ask(socket, "OUT id=P-2 {hours(0, 1)} disables={units[0]}"), "RECORDED P-2\n")
+  check_has(ask(socket, early), "ERROR q stale-extend\n")
+  check_stops(server)
+}
+
+// ## A full board on the example site
 
 // All the jobs are close and overlap in time, so each pair across the wall has to be worked out.
 fn fill_example_site(socket: net.Socket) {
@@ -191,7 +226,7 @@ fn check_full_board(port: net.Port) {
   io.save("site.json", example_site)
   for name in io.list_names("data") { io.remove("data/{name}") }
   server = start_server(port, ["--new"])
-  :ok(socket) = Udp.connect("127.0.0.1", port) else panic("can't open a socket")
+  socket = connect(port)
   fill_example_site(socket)
 
   counts = "BOARD q 2200 overdue=0 in-conflict=2200\n"
@@ -217,8 +252,14 @@ fn check_full_board(port: net.Port) {
   check_stops(server)
 }
 
+// Each step uses the data folder as the one before left it.
 fn main() {
   port = settings.port("PORT") else panic("PORT isn't set")
-  check_costliest_register(port)
+  io.save("site.json", costliest_site())
+  check_no_start_without_register(port)
+  create_costliest_register(port)
+  check_refuses_to_start(port, ["--new"])
+  check_on_costliest_register(port)
+  check_refusal_outlasts_a_crash(port)
   check_full_board(port)
 }
