@@ -25,7 +25,7 @@ fn Open.extends(self, earlier: Open) -> Bool {
 fn Closed.came_from(self, open: Open) -> Bool { @work == open.work and @opened == open.opened }
 
 // Each question has a new tag, so two CLOSEs or two EXTENDs that agree on all of these are copies.
-data Request is Ordered { id: Name, by: Text, tag: Name }
+data RefusalKey is Ordered { id: Name, by: Text, tag: Name }
 
 // Closed work is kept, so that a late copy of its OPEN can't bring it back, and a late copy of its
 // CLOSE can't close newer work. A CLOSE or an EXTEND that came before its id was used is kept too,
@@ -33,8 +33,8 @@ data Request is Ordered { id: Name, by: Text, tag: Name }
 pub type State {
   open: store.Table<Name, Open> = store.Table(),
   closed: store.Table<Name, Closed> = store.Table(),
-  refused_closes: store.Table<Request, Moment> = store.Table(),
-  refused_extensions: store.Table<Request, Moment> = store.Table(),
+  refused_closes: store.Table<RefusalKey, Moment> = store.Table(),
+  refused_extensions: store.Table<RefusalKey, Moment> = store.Table(),
 }
 
 pub State is store.Tables
@@ -170,7 +170,7 @@ pub fn State.record(edit self, id: Name, work: Work, stamp: Stamp) fails Refusal
 }
 
 pub fn State.has_refused_extension(self, id: Name, tag: Name, by: Str) -> Bool {
-  @refused_extensions.has(Request { id, by, tag })
+  @refused_extensions.has(RefusalKey { id, by, tag })
 }
 
 // Returns the work as it now is. Giving it the end that it has succeeds, and changes nothing. An
@@ -179,7 +179,7 @@ pub fn State.extend(edit self, id: Name, end: Time, tag: Name, stamp: Stamp) -> 
     fails Refusal {
   // **Extending.** Any open work takes any end that isn't earlier, however full the register is,
   // except from a copy of a request that was refused.
-  spec asked = Request { id, by: stamp.by, tag }
+  spec asked = RefusalKey { id, by: stamp.by, tag }
   claim (succeeds and result is not none)
     == (@closed.row(id) is none
       and (old @refused_extensions).row(asked) is none
@@ -210,7 +210,7 @@ pub fn State.extend(edit self, id: Name, end: Time, tag: Name, stamp: Stamp) -> 
   is_copy = @has_refused_extension(id, tag, stamp.by)
   Open { work, opened } = @open.get(id) else {
     if not is_copy {
-      @refused_extensions.insert(Request { id, by: stamp.by, tag }, stamp.at)
+      @refused_extensions.insert(RefusalKey { id, by: stamp.by, tag }, stamp.at)
     }
 
     return none
@@ -228,7 +228,7 @@ pub fn State.extend(edit self, id: Name, end: Time, tag: Name, stamp: Stamp) -> 
 pub fn State.close(edit self, id: Name, tag: Name, stamp: Stamp) -> Refusal? {
   // **Closing.** Any work that was ever recorded can be closed, except by a copy of a request that
   // was refused. No other work changes.
-  spec asked = Request { id, by: stamp.by, tag }
+  spec asked = RefusalKey { id, by: stamp.by, tag }
   claim (result is none)
     == ((old @closed).row(id) is not none
       or ((old @open).row(id) is not none and (old @refused_closes).row(asked) is none))
@@ -241,7 +241,7 @@ pub fn State.close(edit self, id: Name, tag: Name, stamp: Stamp) -> Refusal? {
       and @refused_closes.row(asked) is not none
   }
 
-  claim every other: Request {
+  claim every other: RefusalKey {
     (old @refused_closes).row(other) is none or @refused_closes.row(other) is not none
   }
 
@@ -254,7 +254,7 @@ pub fn State.close(edit self, id: Name, tag: Name, stamp: Stamp) -> Refusal? {
   }
 
   if @closed.has(id) { return none }
-  request = Request { id, by: stamp.by, tag }
+  request = RefusalKey { id, by: stamp.by, tag }
   if @refused_closes.has(request) {
     return if @open.has(id) { :stale_close } else { :unknown_id }
   }

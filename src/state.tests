@@ -61,7 +61,7 @@ fn is_allowed(make_edit: fn(edit State)) -> Bool {
 
 const open_row = Open { work: welding(8, 12), opened: stamp }
 const closed_row = Closed { work: welding(8, 12), opened: stamp, closed: stamp }
-const refused = Request { id: "W-9", by: "ann", tag: "q" }
+const refused = RefusalKey { id: "W-9", by: "ann", tag: "q" }
 const other_stamp = Stamp { by: "bo", at: hour(0) }
 
 fn is_closing_allowed(id: Name, row: Closed) -> Bool {
@@ -113,7 +113,9 @@ test "closed work can't be edited, removed or opened again" {
 }
 
 test "a refusal can be noted, but not forgotten" {
-  expect is_allowed(state => state.refused_extensions.put(Request { ..refused, tag: "p" }, hour(0)))
+  expect is_allowed(
+    state => state.refused_extensions.put(RefusalKey { ..refused, tag: "p" }, hour(0))
+  )
   expect not is_allowed(state => state.refused_extensions.remove(refused))
   expect not is_allowed(state => state.refused_closes.remove(refused))
 }

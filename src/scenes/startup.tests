@@ -130,3 +130,18 @@ test "a register from before EXTENDs were remembered still opens, and can rememb
     expect send(early) == "ERROR q stale-extend\nEND\n"
   })
 }
+
+// A build that gave the refusals' keys another type name wrote this, in January 2027. It refused a
+// CLOSE and an EXTEND of W-1, and then opened W-1.
+const old_refusals = embed "../../test/old_refusals/"
+
+test "the refusals that an earlier build noted are still remembered" {
+  with_machine(() => {
+    for (name, bytes) in old_refusals { write_file("data/{name}", bytes) }
+    set_clock("07:00")
+    start(arguments())
+    expect ask("CLOSE id=W-1") == ["ERROR q stale-close"]
+    expect ask("EXTEND id=W-1 to=2030-05-01T13:00:00Z") == ["ERROR q stale-extend"]
+    expect ask("CLOSE id=W-1", tag: "p") == ["CLOSED p W-1"]
+  })
+}
