@@ -95,7 +95,7 @@ fn run(site: Site, supervisor: Str, tag: Name, command: Command) -> Text {
 
   claim before advise(_, _, work, _) {
     command is not :extend(_, _, _)
-      or any State.extend(_, _, _, _, _) returned extended { extended == work }
+      or any State.extend(_, _, _, _, _) returned :done(extended) { extended == work }
   }
 
   claim before advise(_, open, _, _) {
@@ -137,7 +137,7 @@ fn run(site: Site, supervisor: Str, tag: Name, command: Command) -> Text {
   claim before reply.advised(_, _, recorded, _) {
     recorded is none
       or (Database<State>.change returned _
-        and (State.record returned _ or State.extend returned some(_)))
+        and (State.record returned _ or State.extend returned :done(_)))
   }
 
   claim before reply.shown(used_tag, permit, advice, _) {
@@ -152,7 +152,7 @@ fn run(site: Site, supervisor: Str, tag: Name, command: Command) -> Text {
     used_tag == tag
       and command == :close(id)
       and Database<State>.change returned _
-      and State.close returned none
+      and State.close returned :done(_)
   }
 
   claim before reply.history(used_tag, record) {
@@ -198,7 +198,7 @@ fn run(site: Site, supervisor: Str, tag: Name, command: Command) -> Text {
     recorded is none
       or command.work()?.job is not none
       or Tx.allow_when_full called
-      or any State.extend(_, _, _, _, _) returned extended { extended?.job is not none }
+      or any State.extend(_, _, _, _, _) returned :done(extended) { extended.job is not none }
   }
 
   claim if succeeds {
@@ -257,12 +257,12 @@ fn run(site: Site, supervisor: Str, tag: Name, command: Command) -> Text {
     :close(id) => {
       outcome = database.change(rules.no_caller(), (state, tx) => {
         // As above, `tx.now` won't do.
-        refusal = state.close(id, tag, Stamp { by: supervisor, at: Clock.now().round_down(1ms) })
-        if refusal is none { tx.allow_when_full() }
-        refusal
+        closing = state.close(id, tag, Stamp { by: supervisor, at: Clock.now().round_down(1ms) })
+        if closing is :done(_) { tx.allow_when_full() }
+        closing
       })
 
-      if outcome is some(refusal) { fail refusal }
+      if outcome is :unknown_id { fail Refusal.unknown_id }
       reply.closed(tag, id)
     }
     :show(id, skip) => show(site, tag, id, skip)
@@ -280,16 +280,16 @@ fn extend(site: Site, supervisor: Str, tag: Name, id: Name, end: Time, skip: Siz
   (extended, checked_at) = database.change(rules.no_caller(), (state, tx) => {
     // Neither a job nor a refusal uses the store's reserve.
     claim before Tx.allow_when_full(_) {
-      last State.extend returned some(saved) and saved.job is none
+      last State.extend returned :done(saved) and saved.job is none
     }
 
     // A failure would undo the note of an unknown id.
-    claim if State.extend returned none { succeeds }
+    claim if State.extend returned :unknown_id { succeeds }
 
     reading = Clock.now()
     state.check_clock(reading, last_advice)
     outcome = state.extend(id, end, tag, Stamp { by: supervisor, at: reading.round_down(1ms) })
-    if outcome is some(work) {
+    if outcome is :done(work) {
       if site.refusal(work) is some(refusal) { fail refusal }
       if work.job is none { tx.allow_when_full() }
     }
@@ -298,7 +298,8 @@ fn extend(site: Site, supervisor: Str, tag: Name, id: Name, end: Time, skip: Siz
   })
 
   _ = take ticket
-  confirm(site, tag, id, extended else fail Refusal.unknown_id, checked_at, skip)
+  :done(work) = extended else fail Refusal.unknown_id
+  confirm(site, tag, id, work, checked_at, skip)
 }
 
 // Work that was overdue at the last advice has to stay so, and can only take an end that has

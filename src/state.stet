@@ -173,21 +173,24 @@ pub fn State.has_refused_extension(self, id: Name, tag: Name, by: Str) -> Bool {
   @refused_extensions.has(RefusalKey { id, by, tag })
 }
 
-// Returns the work as it now is. Giving it the end that it has succeeds, and changes nothing. An
-// unknown id returns none and isn't a failure, since that would undo the note of it.
-pub fn State.extend(edit self, id: Name, end: Time, tag: Name, stamp: Stamp) -> Work?
+// How an EXTEND or a CLOSE ends, unless it fails. An unknown id has to be remembered, and the store
+// undoes a change that fails, so that refusal alone is a result.
+pub type Outcome<T> = done(T) | unknown_id
+
+// Returns the work as it now is. Giving it the end that it has succeeds, and changes nothing.
+pub fn State.extend(edit self, id: Name, end: Time, tag: Name, stamp: Stamp) -> Outcome<Work>
     fails Refusal {
   // **Extending.** Any open work takes any end that isn't earlier, however full the register is,
   // except from a copy of a request that was refused.
   spec asked = RefusalKey { id, by: stamp.by, tag }
-  claim (succeeds and result is not none)
+  claim (succeeds and result is :done(_))
     == (@closed.row(id) is none
       and (old @refused_extensions).row(asked) is none
       and (old @open).row(id) is some(was)
       and was.work.hours.end <= end)
 
   // The work then has that end, and nothing else has changed.
-  claim if succeeds and result is some(extended) {
+  claim if succeeds and result is :done(extended) {
     (old @open).row(id) is some(was)
       and extended == Work { ..was.work, hours: Hours { start: was.work.hours.start, end } }
       and @open.row(id) == Open { work: extended, opened: was.opened }
@@ -199,72 +202,68 @@ pub fn State.extend(edit self, id: Name, end: Time, tag: Name, stamp: Stamp) -> 
   claim identical(@closed, old @closed) and identical(@refused_closes, old @refused_closes)
 
   // **Late copies.** A request for an unknown id changes no work, and it alone is noted.
-  claim (succeeds and result is none) == (@closed.row(id) is none and (old @open).row(id) is none)
-  claim if succeeds and result is none {
+  claim (succeeds and result is :unknown_id)
+    == (@closed.row(id) is none and (old @open).row(id) is none)
+  claim if succeeds and result is :unknown_id {
     identical(@open, old @open)
       and @refused_extensions.row(asked) is not none
       and @refused_extensions.differs_only_at(old @refused_extensions, asked)
   }
 
   if @closed.has(id) { fail :id_closed }
-  is_copy = @has_refused_extension(id, tag, stamp.by)
+  key = RefusalKey { id, by: stamp.by, tag }
+  is_copy = @refused_extensions.has(key)
   Open { work, opened } = @open.get(id) else {
-    if not is_copy {
-      @refused_extensions.insert(RefusalKey { id, by: stamp.by, tag }, stamp.at)
-    }
-
-    return none
+    if not is_copy { @refused_extensions.insert(key, stamp.at) }
+    return :unknown_id
   }
 
   if is_copy { fail :stale_extend }
   if end < work.hours.end { fail :would_shorten }
   extended = Work { ..work, hours: Hours { start: work.hours.start, end } }
   if end > work.hours.end { @open.put(id, Open { work: extended, opened }) }
-  extended
+  :done(extended)
 }
 
-// Closing the same work again succeeds too. A refusal is returned and isn't a failure, since that
-// would undo the note of it.
-pub fn State.close(edit self, id: Name, tag: Name, stamp: Stamp) -> Refusal? {
+// Closing the same work again succeeds, and changes nothing.
+pub fn State.close(edit self, id: Name, tag: Name, stamp: Stamp) -> Outcome<()> fails Refusal {
   // **Closing.** Any work that was ever recorded can be closed, except by a copy of a request that
   // was refused. No other work changes.
   spec asked = RefusalKey { id, by: stamp.by, tag }
-  claim (result is none)
+  claim (succeeds and result is :done(_))
     == ((old @closed).row(id) is not none
       or ((old @open).row(id) is not none and (old @refused_closes).row(asked) is none))
   claim @open.differs_only_at(old @open, id) and @closed.differs_only_at(old @closed, id)
-
-  // **Late copies.** A refusal changes no work, and is remembered. None is ever forgotten.
-  claim if result is not none {
-    identical(@open, old @open)
-      and identical(@closed, old @closed)
-      and @refused_closes.row(asked) is not none
-  }
-
-  claim every other: RefusalKey {
-    (old @refused_closes).row(other) is none or @refused_closes.row(other) is not none
-  }
+  claim if fails { identical(self, old self) }
 
   // The record keeps the work, who opened it, and who closed it first.
   claim if (old @closed).row(id) is not none {
     identical(self, old self)
-  } else if result is none and (old @open).row(id) is some(was) {
+  } else if succeeds and result is :done(_) and (old @open).row(id) is some(was) {
     @open.row(id) is none
       and @closed.row(id) == Closed { work: was.work, opened: was.opened, closed: stamp }
   }
 
-  if @closed.has(id) { return none }
-  request = RefusalKey { id, by: stamp.by, tag }
-  if @refused_closes.has(request) {
-    return if @open.has(id) { :stale_close } else { :unknown_id }
+  // **Late copies.** A request for an unknown id changes no work, and it alone is noted.
+  claim (succeeds and result is :unknown_id)
+    == ((old @closed).row(id) is none and (old @open).row(id) is none)
+  claim if succeeds and result is :unknown_id {
+    identical(@open, old @open)
+      and identical(@closed, old @closed)
+      and @refused_closes.row(asked) is not none
+      and @refused_closes.differs_only_at(old @refused_closes, asked)
   }
 
+  if @closed.has(id) { return :done(()) }
+  key = RefusalKey { id, by: stamp.by, tag }
+  is_copy = @refused_closes.has(key)
   Open { work, opened } = @open.get(id) else {
-    @refused_closes.insert(request, stamp.at)
+    if not is_copy { @refused_closes.insert(key, stamp.at) }
     return :unknown_id
   }
 
+  if is_copy { fail :stale_close }
   @open.remove(id)
   @closed.insert(id, Closed { work, opened, closed: stamp })
-  none
+  :done(())
 }

@@ -8,7 +8,7 @@ test "a full register refuses new work, until some is closed" {
 
   expect state.record("extra", welding(8, 12), stamp) fails :full
   state.record("W-0", welding(8, 12), stamp)
-  expect state.close("W-0", "q", stamp) is none
+  expect state.close("W-0", "q", stamp) is :done(_)
   state.record("extra", welding(8, 12), stamp)
 }
 
@@ -24,8 +24,8 @@ test "the register keeps who first opened work and who first closed it" {
   closing = Stamp { by: "bo", at: hour(2) }
   state.record("W-1", welding(8, 12), stamp)
   state.record("W-1", welding(8, 12), Stamp { by: "cy", at: hour(1) })
-  expect state.close("W-1", "q", closing) is none
-  expect state.close("W-1", "q", Stamp { by: "cy", at: hour(3) }) is none
+  expect state.close("W-1", "q", closing) is :done(_)
+  expect state.close("W-1", "q", Stamp { by: "cy", at: hour(3) }) is :done(_)
   expect state.closed.get("W-1") == Closed { work: welding(8, 12), opened: stamp, closed: closing }
 }
 
@@ -33,16 +33,28 @@ test "open work takes a later end, or the one that it has, and keeps all the res
   var state = State {}
   for id in ["W-1", "W-2"] { state.record(id, welding(8, 12), stamp) }
   for _ in 0..2 {
-    expect state.extend("W-1", hour(13), "q", stamp) == welding(8, 13)
+    expect state.extend("W-1", hour(13), "q", stamp) == :done(welding(8, 13))
   }
 
   expect state.extend("W-1", hour(each(12, 8, 7)), "q", stamp) fails :would_shorten
   expect state.open.get("W-1") == Open { work: welding(8, 13), opened: stamp }
   expect state.open.get("W-2") == Open { work: welding(8, 12), opened: stamp }
 
-  expect state.close("W-1", "q", stamp) is none
+  expect state.close("W-1", "q", stamp) is :done(_)
   expect state.extend("W-1", hour(14), "q", stamp) fails :id_closed
-  expect state.extend("W-3", hour(14), "q", stamp) is none
+  expect state.extend("W-3", hour(14), "q", stamp) is :unknown_id
+}
+
+test "an unknown id is a result and a stale copy is a failure, for a CLOSE as for an EXTEND" {
+  var state = State {}
+  for _ in 0..2 {
+    expect state.close("W-1", "q", stamp) is :unknown_id
+    expect state.extend("W-1", hour(13), "q", stamp) is :unknown_id
+  }
+
+  state.record("W-1", welding(8, 12), stamp)
+  expect state.close("W-1", "q", stamp) fails :stale_close
+  expect state.extend("W-1", hour(13), "q", stamp) fails :stale_extend
 }
 
 // No command breaks the rules, so only the tests below would notice if one were weakened.
