@@ -123,7 +123,7 @@ fn run(site: Site, supervisor: Str, tag: Name, command: Command) -> Text {
   // An extension is only saved if it has passed the test for overdue work, and has been made
   // pending.
   claim before State.extend(_, id, end, _, _) {
-    keep_overdue(id, end, _, _) returned _ and Pending.add(Extension { id, end }) called
+    refuse_or_hold_clock(id, end, _, _) returned _ and Pending.add(Extension { id, end }) called
   }
 
   // Work can be closed whatever the clock reads.
@@ -274,7 +274,7 @@ fn run(site: Site, supervisor: Str, tag: Name, command: Command) -> Text {
 }
 
 fn extend(site: Site, supervisor: Str, tag: Name, id: Name, end: Time, skip: Size) -> Text {
-  keep_overdue(id, end, tag, supervisor)
+  refuse_or_hold_clock(id, end, tag, supervisor)
   ticket = Pending.add(Extension { id, end })
   last_advice = AdviceTime.latest()
   (extended, checked_at) = database.change(rules.no_caller(), (state, tx) => {
@@ -302,9 +302,9 @@ fn extend(site: Site, supervisor: Str, tag: Name, id: Name, end: Time, skip: Siz
   confirm(site, tag, id, work, checked_at, skip)
 }
 
-// Work that was overdue at the last advice has to stay so, and can only take an end that has
-// passed.
-fn keep_overdue(id: Name, end: Time, tag: Name, supervisor: Str) {
+// Work that was overdue at the last advice has to stay so. An end that's still to come is refused,
+// and one that has passed holds the clock, by moving AdviceTime up to it.
+fn refuse_or_hold_clock(id: Name, end: Time, tag: Name, supervisor: Str) {
   claim if succeeds {
     last Database<State>.state returned on_disk
       and last AdviceTime.latest returned time
@@ -320,6 +320,9 @@ fn keep_overdue(id: Name, end: Time, tag: Name, supervisor: Str) {
 
   reading = Clock.now()
   register.check_clock(reading, last_advice)
+
+  // The change would refuse a stale copy too, but by then it would have been told `overdue`, or
+  // have held the clock.
   if register.has_refused_extension(id, tag, supervisor) { fail Refusal.stale_extend }
   if reading < end { fail Refusal.overdue }
 
@@ -339,7 +342,7 @@ fn confirm(site: Site, tag: Name, id: Name, work: Work, checked_at: Moment, skip
 
 // Returns what's on disk and what the clock reads, for advice or a board. If that would call work
 // overdue which a pending extension may put on time, it waits to see. The caller has to advance
-// AdviceTime before its next wait, so that `keep_overdue` refuses any later extension.
+// AdviceTime before its next wait, so that `refuse_or_hold_clock` refuses any later extension.
 fn read_register(not_before: Moment = Moment.epoch()) -> (Frozen<State>, Moment) {
   claim last Database<State>.state returned on_disk and identical(result.0, on_disk)
   claim last Pending.list returned extensions

@@ -8,7 +8,8 @@ import ./timekeeping { ClockBehind }
 import ./work { ClosedPermit, Permit, Work }
 
 // New work is refused once this many permits of either sort are open. A busy platform has a few
-// hundred.
+// hundred. `State.rules` and the claim on `State.record` repeat these as bare numbers on purpose,
+// so that a slip here fails their proofs. A check that read these constants would follow the slip.
 const max_open_for_jobs = 2_000
 const max_open_for_outages = 2_200
 
@@ -57,6 +58,7 @@ pub State is saved_state.Stored {
     kept_closed = tx.keeps_rule("closed work stays closed", stays_closed)
     proved require kept_closed
 
+    // This doesn't use `max_open_for_jobs`, since it's the check on that.
     leaves_room = after.open.size() <= 2_000
       or after.open.all_changes(before.open, (_, was, is_now) => {
         was is not none or is_now?.work.job is none
@@ -142,7 +144,7 @@ pub fn State.check_clock(self, reading: Moment, last_advice: Moment) fails Clock
 // A datagram may arrive twice, so recording the same work again succeeds, and changes nothing.
 pub fn State.record(edit self, id: Name, work: Work, stamp: Stamp) fails Refusal {
   // **Recording.** It takes a repeat, and any new id while there's room, of which outages have
-  // more.
+  // more. The limits are spelled out, so that this checks the constants too.
   claim succeeds
     == (@closed.row(id) is none and match (old @open).row(id) {
       some(earlier) => earlier.work.is_same_as(work)
