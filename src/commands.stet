@@ -17,6 +17,7 @@ import ./refusal { Refusal }
 import ./reply
 import ./request { Command }
 import ./site { Site }
+import ./snapshot { Snapshot }
 import ./state { Stamp, State, database }
 import ./timekeeping { AdviceTime, ClockBehind }
 import ./work { Work }
@@ -104,11 +105,11 @@ fn run(site: Site, supervisor: Str, tag: Name, command: Command) -> Text {
   }
 
   claim before State.open_permits(listed) {
-    last read_register returned (register, _) and identical(listed, register.value)
+    last Snapshot.read returned snapshot and identical(listed, snapshot.register.value)
   }
 
   // Work is saved before the register is read, so of two jobs opened at once, one sees the other.
-  claim before read_register(_) {
+  claim before Snapshot.read(_) {
     command.records() is none or Database<State>.change returned _
   }
 
@@ -229,10 +230,10 @@ fn run(site: Site, supervisor: Str, tag: Name, command: Command) -> Text {
   match command {
     :check(work, skip) => {
       if site.refusal(work) is some(refusal) { fail refusal }
-      (register, reading) = read_register()
-      register.check_clock(reading, AdviceTime.latest())
-      if work.hours.have_ended(reading) { fail Refusal.hours_over }
-      advice = advise(site, register.open_permits(), work, AdviceTime.advance(reading))
+      snapshot = Snapshot.read()
+      if work.hours.have_ended(snapshot.reading) { fail snapshot.refusal(:hours_over) }
+      (open, now) = snapshot.open_work()
+      advice = advise(site, open, work, now)
       reply.advised(tag, advice, recorded: none, skip: skip)
     }
     :open(id, work, skip) => {
@@ -242,11 +243,9 @@ fn run(site: Site, supervisor: Str, tag: Name, command: Command) -> Text {
         // A job never uses the store's reserve.
         claim if work.job is not none { Tx.allow_when_full never called }
 
-        // A reading from before this change's turn could be earlier than work that went ahead of
-        // it. Nor will `tx.now` do, since it hides a step back of up to a minute.
-        reading = Clock.now()
+        (stamp, reading) = stamp_now(supervisor)
         state.check_clock(reading, last_advice)
-        state.record(id, work, Stamp { by: supervisor, at: reading.round_down(1ms) })
+        state.record(id, work, stamp)
         if work.job is none { tx.allow_when_full() }
         reading
       })
@@ -256,8 +255,8 @@ fn run(site: Site, supervisor: Str, tag: Name, command: Command) -> Text {
     :extend(id, end, skip) => extend(site, supervisor, tag, id, end, skip)
     :close(id) => {
       outcome = database.change(rules.no_caller(), (state, tx) => {
-        // As above, `tx.now` won't do.
-        closing = state.close(id, tag, Stamp { by: supervisor, at: Clock.now().round_down(1ms) })
+        (stamp, _) = stamp_now(supervisor)
+        closing = state.close(id, tag, stamp)
         if closing is :done(_) { tx.allow_when_full() }
         closing
       })
@@ -286,9 +285,9 @@ fn extend(site: Site, supervisor: Str, tag: Name, id: Name, end: Time, skip: Siz
     // A failure would undo the note of an unknown id.
     claim if State.extend returned :unknown_id { succeeds }
 
-    reading = Clock.now()
+    (stamp, reading) = stamp_now(supervisor)
     state.check_clock(reading, last_advice)
-    outcome = state.extend(id, end, tag, Stamp { by: supervisor, at: reading.round_down(1ms) })
+    outcome = state.extend(id, end, tag, stamp)
     if outcome is :done(work) {
       if site.refusal(work) is some(refusal) { fail refusal }
       if work.job is none { tx.allow_when_full() }
@@ -334,44 +333,31 @@ fn refuse_or_hold_clock(id: Name, end: Time, tag: Name, supervisor: Str) {
 fn confirm(site: Site, tag: Name, id: Name, work: Work, checked_at: Moment, skip: Size) -> Text {
   // This reads after the write, so that if two jobs are saved at once, the later sees the other.
   // If the clock was set back during the save, it's too late to refuse.
-  (register, reading) = read_register(not_before: checked_at)
+  Snapshot { register, reading } = Snapshot.read(not_before: checked_at)
   others = register.open_permits().filter(permit => permit.id != id)
   now = AdviceTime.advance(reading)
   reply.advised(tag, advise(site, others, work, now), recorded: id, skip: skip)
 }
 
-// Returns what's on disk and what the clock reads, for advice or a board. If that would call work
-// overdue which a pending extension may put on time, it waits to see. The caller has to advance
-// AdviceTime before its next wait, so that `refuse_or_hold_clock` refuses any later extension.
-fn read_register(not_before: Moment = Moment.epoch()) -> (Frozen<State>, Moment) {
-  claim last Database<State>.state returned on_disk and identical(result.0, on_disk)
-  claim last Pending.list returned extensions
-    and last AdviceTime.latest returned time
-    and every it in extensions {
-      not result.0.would_put_on_time(it.id, it.end, max(result.1, time))
-    }
-
-  loop {
-    register = database.state()
-    reading = max(Clock.now(), not_before)
-    now = max(reading, AdviceTime.latest())
-    in_doubt = Pending.list().first_where(it => register.would_put_on_time(it.id, it.end, now))
-    pending.wait_for(in_doubt else return (register, reading))
-  }
+// Returns the stamp for an entry, and the clock's exact reading. Call it inside the change, since a
+// reading from before its turn could be earlier than work that went ahead of it. Nor will `tx.now`
+// do, since it hides a step back of up to a minute.
+fn stamp_now(supervisor: Str) -> (Stamp, Moment) {
+  reading = Clock.now()
+  (Stamp { by: supervisor, at: reading.round_down(1ms) }, reading)
 }
 
 fn show(site: Site, tag: Name, id: Name, skip: Size) -> Text {
   // Closed work is shown whatever the clock reads.
   claim before State.check_clock(_, _, _) { State.closed_permit returned none }
 
-  (register, reading) = read_register()
-  if register.closed_permit(id) is some(record) { return reply.history(tag, record) }
-  register.check_clock(reading, AdviceTime.latest())
-  open = register.open_permits()
-  shown = open.first_where(permit => permit.id == id) else fail Refusal.unknown_id
-  if site.refusal(shown.work) is some(refusal) { fail refusal }
+  snapshot = Snapshot.read()
+  if snapshot.register.closed_permit(id) is some(record) { return reply.history(tag, record) }
+  shown = snapshot.register.open_permit(id) else fail snapshot.refusal(:unknown_id)
+  if site.refusal(shown.work) is some(refusal) { fail snapshot.refusal(refusal) }
+  (open, now) = snapshot.open_work()
   others = open.filter(permit => permit.id != id)
-  reply.shown(tag, shown, advise(site, others, shown.work, AdviceTime.advance(reading)), skip)
+  reply.shown(tag, shown, advise(site, others, shown.work, now), skip)
 }
 
 // The wait for a turn ends at the request's deadline.
@@ -385,10 +371,7 @@ fn in_turn<E>(draw: fn() -> Board fails E) -> Board {
 fn current_board(site: Site, filter: Filter, supervisor: Str) -> Board {
   claim if succeeds { board.draw returned result }
 
-  (register, reading) = read_register()
-  register.check_clock(reading, AdviceTime.latest())
-  open = register.open_permits()
-  now = AdviceTime.advance(reading)
+  (open, now) = Snapshot.read().open_work()
 
   // Other requests are answered meanwhile. It has no deadline, or a site whose board takes longer
   // than that could never be shown.

@@ -103,6 +103,13 @@ spec fn State.has_open(self, permit: Permit) -> Bool {
   @open.row(permit.id) is some(row) and row.work == permit.work and row.opened.by == permit.by
 }
 
+pub fn State.open_permit(self, id: Name) -> Permit? {
+  claim result == @open.row(id).map(row => Permit { id, by: row.opened.by, work: row.work })
+
+  Open { work, opened } = try @open.get(id)
+  Permit { id, by: opened.by, work }
+}
+
 pub fn State.closed_permit(self, id: Name) -> ClosedPermit? {
   claim result == @closed.row(id).map(row => ClosedPermit {
     permit: Permit { id, by: row.opened.by, work: row.work },
