@@ -156,10 +156,10 @@ fn run(site: Site, supervisor: Str, tag: Name, command: Command) -> Text {
       and State.close returned :done(_)
   }
 
-  claim before reply.history(used_tag, record) {
+  claim before reply.history(used_tag, closed) {
     used_tag == tag
       and command is :show(id, _)
-      and last State.closed_permit(_, sought) returned some(record)
+      and last State.closed_permit(_, sought) returned some(closed)
       and sought == id
   }
 
@@ -228,49 +228,45 @@ fn run(site: Site, supervisor: Str, tag: Name, command: Command) -> Text {
   }
 
   match command {
-    :check(work, skip) => {
-      if site.refusal(work) is some(refusal) { fail refusal }
-      snapshot = Snapshot.read()
-      if work.hours.have_ended(snapshot.reading) { fail snapshot.refusal(:hours_over) }
-      (open, now) = snapshot.open_work()
-      advice = advise(site, open, work, now)
-      reply.advised(tag, advice, recorded: none, skip: skip)
-    }
-    :open(id, work, skip) => {
-      if site.refusal(work) is some(refusal) { fail refusal }
-      last_advice = AdviceTime.latest()
-      checked_at = database.change(rules.no_caller(), (state, tx) => {
-        // A job never uses the store's reserve.
-        claim if work.job is not none { Tx.allow_when_full never called }
-
-        (stamp, reading) = stamp_now(supervisor)
-        state.check_clock(reading, last_advice)
-        state.record(id, work, stamp)
-        if work.job is none { tx.allow_when_full() }
-        reading
-      })
-
-      confirm(site, tag, id, work, checked_at, skip)
-    }
+    :check(work, skip) => check(site, tag, work, skip)
+    :open(id, work, skip) => record(site, supervisor, tag, id, work, skip)
     :extend(id, end, skip) => extend(site, supervisor, tag, id, end, skip)
-    :close(id) => {
-      outcome = database.change(rules.no_caller(), (state, tx) => {
-        (stamp, _) = stamp_now(supervisor)
-        closing = state.close(id, tag, stamp)
-        if closing is :done(_) { tx.allow_when_full() }
-        closing
-      })
-
-      if outcome is :unknown_id { fail Refusal.unknown_id }
-      reply.closed(tag, id)
-    }
+    :close(id) => close(supervisor, tag, id)
     :show(id, skip) => show(site, tag, id, skip)
-    :list(filter, after) => {
-      if filter.refusal(site) is some(refusal) { fail refusal }
-      reply.board_page(tag, in_turn(() => current_board(site, filter, supervisor)), after)
-    }
+    :list(filter, after) => list(site, supervisor, tag, filter, after)
   }
 }
+
+// ## CHECK
+
+fn check(site: Site, tag: Name, work: Work, skip: Size) -> Text {
+  if site.refusal(work) is some(refusal) { fail refusal }
+  snapshot = Snapshot.read()
+  if work.hours.have_ended(snapshot.reading) { fail snapshot.refusal(:hours_over) }
+  (open, now) = snapshot.open_work()
+  reply.advised(tag, advise(site, open, work, now), recorded: none, skip: skip)
+}
+
+// ## OPEN and OUT
+
+fn record(site: Site, supervisor: Str, tag: Name, id: Name, work: Work, skip: Size) -> Text {
+  if site.refusal(work) is some(refusal) { fail refusal }
+  last_advice = AdviceTime.latest()
+  checked_at = database.change(rules.no_caller(), (state, tx) => {
+    // A job never uses the store's reserve.
+    claim if work.job is not none { Tx.allow_when_full never called }
+
+    (stamp, reading) = stamp_now(supervisor)
+    state.check_clock(reading, last_advice)
+    state.record(id, work, stamp)
+    if work.job is none { tx.allow_when_full() }
+    reading
+  })
+
+  confirm(site, tag, id, work, checked_at, skip)
+}
+
+// ## EXTEND
 
 fn extend(site: Site, supervisor: Str, tag: Name, id: Name, end: Time, skip: Size) -> Text {
   refuse_or_hold_clock(id, end, tag, supervisor)
@@ -329,35 +325,40 @@ fn refuse_or_hold_clock(id: Name, end: Time, tag: Name, supervisor: Str) {
   _ = AdviceTime.advance(end)
 }
 
-// Advises on work that has just been saved. The clock passed its check at `checked_at`.
-fn confirm(site: Site, tag: Name, id: Name, work: Work, checked_at: Moment, skip: Size) -> Text {
-  // This reads after the write, so that if two jobs are saved at once, the later sees the other.
-  // If the clock was set back during the save, it's too late to refuse.
-  Snapshot { register, reading } = Snapshot.read(not_before: checked_at)
-  others = register.open_permits().filter(permit => permit.id != id)
-  now = AdviceTime.advance(reading)
-  reply.advised(tag, advise(site, others, work, now), recorded: id, skip: skip)
+// ## CLOSE
+
+fn close(supervisor: Str, tag: Name, id: Name) -> Text {
+  outcome = database.change(rules.no_caller(), (state, tx) => {
+    (stamp, _) = stamp_now(supervisor)
+    closing = state.close(id, tag, stamp)
+    if closing is :done(_) { tx.allow_when_full() }
+    closing
+  })
+
+  if outcome is :unknown_id { fail Refusal.unknown_id }
+  reply.closed(tag, id)
 }
 
-// Returns the stamp for an entry, and the clock's exact reading. Call it inside the change, since a
-// reading from before its turn could be earlier than work that went ahead of it. Nor will `tx.now`
-// do, since it hides a step back of up to a minute.
-fn stamp_now(supervisor: Str) -> (Stamp, Moment) {
-  reading = Clock.now()
-  (Stamp { by: supervisor, at: reading.round_down(1ms) }, reading)
-}
+// ## SHOW
 
 fn show(site: Site, tag: Name, id: Name, skip: Size) -> Text {
   // Closed work is shown whatever the clock reads.
   claim before State.check_clock(_, _, _) { State.closed_permit returned none }
 
   snapshot = Snapshot.read()
-  if snapshot.register.closed_permit(id) is some(record) { return reply.history(tag, record) }
+  if snapshot.register.closed_permit(id) is some(closed) { return reply.history(tag, closed) }
   shown = snapshot.register.open_permit(id) else fail snapshot.refusal(:unknown_id)
   if site.refusal(shown.work) is some(refusal) { fail snapshot.refusal(refusal) }
   (open, now) = snapshot.open_work()
   others = open.filter(permit => permit.id != id)
   reply.shown(tag, shown, advise(site, others, shown.work, now), skip)
+}
+
+// ## LIST
+
+fn list(site: Site, supervisor: Str, tag: Name, filter: Filter, after: Name?) -> Text {
+  if filter.refusal(site) is some(refusal) { fail refusal }
+  reply.board_page(tag, in_turn(() => current_board(site, filter, supervisor)), after)
 }
 
 // The wait for a turn ends at the request's deadline.
@@ -379,4 +380,24 @@ fn current_board(site: Site, filter: Filter, supervisor: Str) -> Board {
     forever,
     () => cores.compute(() => board.draw(site, open, filter, supervisor, now)),
   ) else panic("with no deadline, the work is never dropped")
+}
+
+// ## What the changes share
+
+// Advises on work that has just been saved. The clock passed its check at `checked_at`.
+fn confirm(site: Site, tag: Name, id: Name, work: Work, checked_at: Moment, skip: Size) -> Text {
+  // This reads after the write, so that if two jobs are saved at once, the later sees the other.
+  // If the clock was set back during the save, it's too late to refuse.
+  Snapshot { register, reading } = Snapshot.read(not_before: checked_at)
+  others = register.open_permits().filter(permit => permit.id != id)
+  now = AdviceTime.advance(reading)
+  reply.advised(tag, advise(site, others, work, now), recorded: id, skip: skip)
+}
+
+// Returns the stamp for an entry, and the clock's exact reading. Call it inside the change, since a
+// reading from before its turn could be earlier than work that went ahead of it. Nor will `tx.now`
+// do, since it hides a step back of up to a minute.
+fn stamp_now(supervisor: Str) -> (Stamp, Moment) {
+  reading = Clock.now()
+  (Stamp { by: supervisor, at: reading.round_down(1ms) }, reading)
 }
