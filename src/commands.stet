@@ -1,5 +1,6 @@
 // Answers one datagram, which holds a supervisor's token, a tag for the reply to repeat, and then a
-// command.
+// command. Each command has a function, which begins with what's claimed of it, and `run` has the
+// claims that bind them all.
 import cores
 import error
 import tasks
@@ -29,16 +30,19 @@ const list_limit = slots.Limit { name: "lists", max_per_key: max_lists_at_once }
 
 pub data Setup { site: Site, tokens: config.Tokens }
 
+// What a command is run with, besides its own fields.
+data Context { site: read Site, supervisor: Str, tag: Name }
+
 // A stranger gets no reply at all. A sender's address can be forged, so replies could otherwise be
 // used to flood someone else.
 pub fn answer(setup: Setup, datagram: [u8]) -> Text? {
   // **Strangers.** Nothing is done, and nothing is said, unless the token was recognized.
   claim if result is not none { auth.verify_token_text returned some(_) }
   claim before auth.verify_token_text(_, tokens) { identical(tokens, setup.tokens) }
-  claim before run(site, supervisor, _, command) {
+  claim before run(context, command) {
     last auth.verify_token_text returned some(proof)
-      and proof.id == supervisor
-      and site == setup.site
+      and proof.id == context.supervisor
+      and context.site == setup.site
       and last request.parse returned command
   }
 
@@ -63,7 +67,8 @@ pub fn answer(setup: Setup, datagram: [u8]) -> Text? {
   proof = try auth.verify_token_text(try words.get(0)?.utf8(), setup.tokens)
   tag = try Name.of(try words.get(1)?.utf8())
   text = datagram.utf8() else return reply.refused(tag, :bad_request)
-  run(setup.site, proof.id, tag, request.parse(text.words().list()[2..])) catch e {
+  context = Context { site: setup.site, supervisor: proof.id, tag }
+  run(context, request.parse(text.words().list()[2..])) catch e {
     refusal = match e {
       Refusal(refusal) => refusal
       ClockBehind(behind) => {
@@ -80,221 +85,177 @@ pub fn answer(setup: Setup, datagram: [u8]) -> Text? {
   }
 }
 
-fn run(site: Site, supervisor: Str, tag: Name, command: Command) -> Text {
-  // **All the open work.** Advice is on the work that was asked about, against everything else
-  // that's on disk.
-  claim before advise(used_site, _, work, _) {
-    used_site == site
-      and site.refusal(work) is none
-      and if command is :show(id, _) {
-        last State.open_permits returned all
-          and all.any(permit => permit.id == id and permit.work == work)
-      } else {
-        command is :extend(_, _, _) or command.work() == work
-      }
+fn run(context: Context, command: Command) -> Text {
+  // **The right command.** It's run as it was read, and its reply is returned as it is.
+  claim before check(used, work, skip) { used == context and command == :check(work, skip) }
+  claim before record(used, id, work, skip) { used == context and command == :open(id, work, skip) }
+  claim before extend(used, id, end, skip) { used == context and command == :extend(id, end, skip) }
+  claim before close(used, id) { used == context and command == :close(id) }
+  claim before show(used, id, skip) { used == context and command == :show(id, skip) }
+  claim before list(used, filter, after) { used == context and command == :list(filter, after) }
+  claim if succeeds {
+    last check returned result
+      or last record returned result
+      or last extend returned result
+      or last close returned result
+      or last show returned result
+      or last list returned result
   }
 
-  claim before advise(_, _, work, _) {
-    command is not :extend(_, _, _)
-      or any State.extend(_, _, _, _, _) returned :done(extended) { extended == work }
+  // **Changes.** Each sort has one command that makes it, and none is discarded, since the store
+  // would still report success.
+  claim never uses Database.change except [record, extend, close]
+  claim never uses State.record except [record]
+  claim never uses State.extend except [extend]
+  claim never uses State.close except [close]
+  claim Tx.rollback never called and Tx.dry_run never called
+
+  // **The reserve.** A closing or an outage may use the room that the store keeps in reserve, so a
+  // full server can still take it. A job or a refusal never does.
+  claim never uses Tx.allow_when_full except [use_reserve, Database.change]
+  claim before use_reserve(_) {
+    State.close returned :done(_)
+      or (any State.record(_, _, work, _) returned _ { work.job is none })
+      or any State.extend(_, _, _, _, _) returned :done(work) { work.job is none }
   }
 
-  claim before advise(_, open, _, _) {
-    last State.open_permits returned all
-      and open == all.filter(permit => command.subject() != permit.id)
-  }
+  claim before reply.closed(_, _) { Tx.allow_when_full called }
+  claim before confirm(_, _, work, _, _) { work.job is not none or Tx.allow_when_full called }
 
+  // **What's advised on.** The site knows the work, and the open work is what's on disk.
+  claim before advise(site, _, work, _) { site == context.site and site.refusal(work) is none }
   claim before State.open_permits(listed) {
     last Snapshot.read returned snapshot and identical(listed, snapshot.register.value)
   }
 
-  // Work is saved before the register is read, so of two jobs opened at once, one sees the other.
-  claim before Snapshot.read(_) {
-    command.records() is none or Database<State>.change returned _
-  }
-
-  // **The time.** Nothing is advised on or recorded while the clock is behind, and no advice is for
-  // an earlier time than the last.
+  // **The time.** No advice is given while the clock is behind, or for an earlier time than the
+  // last.
   claim before advise(_, _, _, _) { State.check_clock returned _ }
-  claim before State.record(_, _, _, _) { State.check_clock returned _ }
-  claim before State.extend(_, _, _, _, _) { State.check_clock returned _ }
   claim before advise(_, _, _, now) { last AdviceTime.advance returned now }
   claim before State.check_clock(_, _, last_advice) { AdviceTime.latest returned last_advice }
 
-  // An extension is only saved if it has passed the test for overdue work, and has been made
-  // pending.
-  claim before State.extend(_, id, end, _, _) {
-    refuse_or_hold_clock(id, end, _, _) returned _ and Pending.add(Extension { id, end }) called
-  }
-
-  // Work can be closed whatever the clock reads.
-  claim if command is :close(_) { State.check_clock never called }
-
-  // **Confirmation.** The reply is that advice, and only confirms a change that has been saved.
-  claim before reply.advised(used_tag, advice, recorded, _) {
-    used_tag == tag and last advise returned advice and recorded == command.records()
-  }
-
-  claim before reply.advised(_, _, recorded, _) {
-    recorded is none
-      or (Database<State>.change returned _
-        and (State.record returned _ or State.extend returned :done(_)))
-  }
-
-  claim before reply.shown(used_tag, permit, advice, _) {
-    used_tag == tag
-      and command.subject() == permit.id
-      and last State.open_permits returned all
-      and all.has(permit)
-      and last advise returned advice
-  }
-
-  claim before reply.closed(used_tag, id) {
-    used_tag == tag
-      and command == :close(id)
-      and Database<State>.change returned _
-      and State.close returned :done(_)
-  }
-
-  claim before reply.history(used_tag, closed) {
-    used_tag == tag
-      and command is :show(id, _)
-      and last State.closed_permit(_, sought) returned some(closed)
-      and sought == id
-  }
-
-  claim before State.closed_permit(searched, _) {
-    last Database<State>.state returned register and identical(searched, register.value)
-  }
-
-  // **The board.** It's drawn as was asked, from all that's on disk, and under the same rules for
-  // the time as advice.
-  claim before board.draw(used_site, open, filter, sender, now) {
-    used_site == site
-      and command is :list(asked, _)
-      and filter == asked
-      and filter.refusal(site) is none
-      and sender == supervisor
-      and last State.open_permits returned open
-      and State.check_clock returned _
-      and last AdviceTime.advance returned now
-  }
-
-  claim before reply.board_page(used_tag, drawn, after) {
-    used_tag == tag
-      and last current_board returned drawn
-      and command is :list(_, asked)
-      and after == asked
-  }
-
-  claim if command is :list(_, _) | :show(_, _) { Database<State>.change never called }
-
-  // The store also reports success for a change that it was told to discard.
-  claim Tx.rollback never called and Tx.dry_run never called
-
-  // A closing or an outage may use the room that the store keeps in reserve, so a full server can
-  // still take it.
-  claim before reply.closed(_, _) { Tx.allow_when_full called }
-  claim before reply.advised(_, _, recorded, _) {
-    recorded is none
-      or command.work()?.job is not none
-      or Tx.allow_when_full called
-      or any State.extend(_, _, _, _, _) returned :done(extended) { extended.job is not none }
-  }
-
-  claim if succeeds {
-    last reply.advised returned result
-      or last reply.closed returned result
-      or last reply.shown returned result
-      or last reply.history returned result
-      or last reply.board_page returned result
-  }
-
-  // **Entries.** Only what was asked for is entered, under the name of the supervisor who asked.
-  claim before State.record(_, id, work, stamp) {
-    command.opens() == id and command.work() == work and stamp.by == supervisor
-  }
-
-  claim before State.extend(_, id, end, used_tag, stamp) {
-    command is :extend(named, asked, _)
-      and id == named
-      and end == asked
-      and used_tag == tag
-      and stamp.by == supervisor
-  }
-
-  claim before State.close(_, id, used_tag, stamp) {
-    command == :close(id) and used_tag == tag and stamp.by == supervisor
-  }
-
   match command {
-    :check(work, skip) => check(site, tag, work, skip)
-    :open(id, work, skip) => record(site, supervisor, tag, id, work, skip)
-    :extend(id, end, skip) => extend(site, supervisor, tag, id, end, skip)
-    :close(id) => close(supervisor, tag, id)
-    :show(id, skip) => show(site, tag, id, skip)
-    :list(filter, after) => list(site, supervisor, tag, filter, after)
+    :check(work, skip) => check(context, work, skip)
+    :open(id, work, skip) => record(context, id, work, skip)
+    :extend(id, end, skip) => extend(context, id, end, skip)
+    :close(id) => close(context, id)
+    :show(id, skip) => show(context, id, skip)
+    :list(filter, after) => list(context, filter, after)
   }
 }
 
 // ## CHECK
 
-fn check(site: Site, tag: Name, work: Work, skip: Size) -> Text {
-  if site.refusal(work) is some(refusal) { fail refusal }
+fn check(context: Context, work: Work, skip: Size) -> Text {
+  // The reply is the advice on that work, against all that's open, and confirms nothing.
+  claim before advise(_, open, proposal, _) {
+    proposal == work and last State.open_permits returned open
+  }
+
+  claim before reply.advised(tag, advice, recorded, _) {
+    tag == context.tag and last advise returned advice and recorded is none
+  }
+
+  claim if succeeds { last reply.advised returned result }
+
+  if context.site.refusal(work) is some(refusal) { fail refusal }
   snapshot = Snapshot.read()
   if work.hours.have_ended(snapshot.reading) { fail snapshot.refusal(:hours_over) }
   (open, now) = snapshot.open_work()
-  reply.advised(tag, advise(site, open, work, now), recorded: none, skip: skip)
+  reply.advised(context.tag, advise(context.site, open, work, now), recorded: none, skip: skip)
 }
 
 // ## OPEN and OUT
 
-fn record(site: Site, supervisor: Str, tag: Name, id: Name, work: Work, skip: Size) -> Text {
-  if site.refusal(work) is some(refusal) { fail refusal }
+fn record(context: Context, id: Name, work: Work, skip: Size) -> Text {
+  // Only what was asked for is entered, under the name of the supervisor who asked, and not while
+  // the clock is behind.
+  claim before State.record(_, entered_id, entered, stamp) {
+    entered_id == id
+      and entered == work
+      and stamp.by == context.supervisor
+      and State.check_clock returned _
+  }
+
+  // It's saved before the register is read, so of two jobs opened at once, one sees the other.
+  claim before Snapshot.read(_) { Database<State>.change returned _ }
+
+  // The reply confirms that work, once it has been saved.
+  claim before confirm(used, saved_id, saved, _, _) {
+    used == context
+      and saved_id == id
+      and saved == work
+      and State.record returned _
+      and Database<State>.change returned _
+  }
+
+  claim if succeeds { last confirm returned result }
+
+  if context.site.refusal(work) is some(refusal) { fail refusal }
   last_advice = AdviceTime.latest()
   checked_at = database.change(rules.no_caller(), (state, tx) => {
-    // A job never uses the store's reserve.
-    claim if work.job is not none { Tx.allow_when_full never called }
-
-    (stamp, reading) = stamp_now(supervisor)
+    (stamp, reading) = stamp_now(context.supervisor)
     state.check_clock(reading, last_advice)
     state.record(id, work, stamp)
-    if work.job is none { tx.allow_when_full() }
+    if work.job is none { use_reserve(edit tx) }
     reading
   })
 
-  confirm(site, tag, id, work, checked_at, skip)
+  confirm(context, id, work, checked_at, skip)
 }
 
 // ## EXTEND
 
-fn extend(site: Site, supervisor: Str, tag: Name, id: Name, end: Time, skip: Size) -> Text {
-  refuse_or_hold_clock(id, end, tag, supervisor)
+fn extend(context: Context, id: Name, end: Time, skip: Size) -> Text {
+  // Only what was asked for is entered, under the tag and the name of the supervisor who asked.
+  claim before State.extend(_, entered_id, entered_end, tag, stamp) {
+    entered_id == id
+      and entered_end == end
+      and tag == context.tag
+      and stamp.by == context.supervisor
+  }
+
+  // By then it has passed the tests of the clock and for overdue work, and has been made pending.
+  claim before State.extend(_, _, _, _, _) {
+    State.check_clock returned _
+      and refuse_or_hold_clock(id, end, _, _) returned _
+      and Pending.add(Extension { id, end }) called
+  }
+
+  // It's saved before the register is read, so that it sees work that's opened at the same time.
+  claim before Snapshot.read(_) { Database<State>.change returned _ }
+
+  // The reply confirms the work as it now is, once that has been saved.
+  claim before confirm(used, saved_id, saved, _, _) {
+    used == context
+      and saved_id == id
+      and State.extend returned :done(saved)
+      and Database<State>.change returned _
+  }
+
+  claim if succeeds { last confirm returned result }
+
+  refuse_or_hold_clock(id, end, context.tag, context.supervisor)
   ticket = Pending.add(Extension { id, end })
   last_advice = AdviceTime.latest()
-  (extended, checked_at) = database.change(rules.no_caller(), (state, tx) => {
-    // Neither a job nor a refusal uses the store's reserve.
-    claim before Tx.allow_when_full(_) {
-      last State.extend returned :done(saved) and saved.job is none
-    }
-
+  (outcome, checked_at) = database.change(rules.no_caller(), (state, tx) => {
     // A failure would undo the note of an unknown id.
     claim if State.extend returned :unknown_id { succeeds }
 
-    (stamp, reading) = stamp_now(supervisor)
+    (stamp, reading) = stamp_now(context.supervisor)
     state.check_clock(reading, last_advice)
-    outcome = state.extend(id, end, tag, stamp)
-    if outcome is :done(work) {
-      if site.refusal(work) is some(refusal) { fail refusal }
-      if work.job is none { tx.allow_when_full() }
+    extending = state.extend(id, end, context.tag, stamp)
+    if extending is :done(work) {
+      if context.site.refusal(work) is some(refusal) { fail refusal }
+      if work.job is none { use_reserve(edit tx) }
     }
 
-    (outcome, reading)
+    (extending, reading)
   })
 
   _ = take ticket
-  :done(work) = extended else fail Refusal.unknown_id
-  confirm(site, tag, id, work, checked_at, skip)
+  :done(extended) = outcome else fail Refusal.unknown_id
+  confirm(context, id, extended, checked_at, skip)
 }
 
 // Work that was overdue at the last advice has to stay so. An end that's still to come is refused,
@@ -327,38 +288,110 @@ fn refuse_or_hold_clock(id: Name, end: Time, tag: Name, supervisor: Str) {
 
 // ## CLOSE
 
-fn close(supervisor: Str, tag: Name, id: Name) -> Text {
+fn close(context: Context, id: Name) -> Text {
+  // Only that id is closed, under the tag and the name of the supervisor who asked.
+  claim before State.close(_, entered_id, tag, stamp) {
+    entered_id == id and tag == context.tag and stamp.by == context.supervisor
+  }
+
+  // Work can be closed whatever the clock reads.
+  claim State.check_clock never called
+
+  // The reply confirms the closing, once it has been saved.
+  claim before reply.closed(tag, closed_id) {
+    tag == context.tag
+      and closed_id == id
+      and State.close returned :done(_)
+      and Database<State>.change returned _
+  }
+
+  claim if succeeds { last reply.closed returned result }
+
   outcome = database.change(rules.no_caller(), (state, tx) => {
-    (stamp, _) = stamp_now(supervisor)
-    closing = state.close(id, tag, stamp)
-    if closing is :done(_) { tx.allow_when_full() }
+    // A failure would undo the note of an unknown id.
+    claim if State.close returned :unknown_id { succeeds }
+
+    (stamp, _) = stamp_now(context.supervisor)
+    closing = state.close(id, context.tag, stamp)
+    if closing is :done(_) { use_reserve(edit tx) }
     closing
   })
 
   if outcome is :unknown_id { fail Refusal.unknown_id }
-  reply.closed(tag, id)
+  reply.closed(context.tag, id)
 }
 
 // ## SHOW
 
-fn show(site: Site, tag: Name, id: Name, skip: Size) -> Text {
-  // Closed work is shown whatever the clock reads.
+fn show(context: Context, id: Name, skip: Size) -> Text {
+  // Open work gets the advice on what's open under that id, against all the rest.
+  claim before advise(_, others, work, _) {
+    last State.open_permits returned all
+      and all.any(permit => permit.id == id and permit.work == work)
+      and others == all.filter(permit => permit.id != id)
+  }
+
+  claim before reply.shown(tag, permit, advice, _) {
+    tag == context.tag
+      and permit.id == id
+      and last State.open_permits returned all
+      and all.has(permit)
+      and last advise returned advice
+  }
+
+  // Closed work gets the record that's on disk under that id, whatever the clock reads.
+  claim before State.closed_permit(searched, _) {
+    last Database<State>.state returned register and identical(searched, register.value)
+  }
+
+  claim before reply.history(tag, closed) {
+    tag == context.tag
+      and last State.closed_permit(_, sought) returned some(closed)
+      and sought == id
+  }
+
   claim before State.check_clock(_, _, _) { State.closed_permit returned none }
+  claim if succeeds {
+    last reply.shown returned result or last reply.history returned result
+  }
 
   snapshot = Snapshot.read()
-  if snapshot.register.closed_permit(id) is some(closed) { return reply.history(tag, closed) }
+  if snapshot.register.closed_permit(id) is some(closed) {
+    return reply.history(context.tag, closed)
+  }
+
   shown = snapshot.register.open_permit(id) else fail snapshot.refusal(:unknown_id)
-  if site.refusal(shown.work) is some(refusal) { fail snapshot.refusal(refusal) }
+  if context.site.refusal(shown.work) is some(refusal) { fail snapshot.refusal(refusal) }
   (open, now) = snapshot.open_work()
   others = open.filter(permit => permit.id != id)
-  reply.shown(tag, shown, advise(site, others, shown.work, now), skip)
+  reply.shown(context.tag, shown, advise(context.site, others, shown.work, now), skip)
 }
 
 // ## LIST
 
-fn list(site: Site, supervisor: Str, tag: Name, filter: Filter, after: Name?) -> Text {
-  if filter.refusal(site) is some(refusal) { fail refusal }
-  reply.board_page(tag, in_turn(() => current_board(site, filter, supervisor)), after)
+fn list(context: Context, filter: Filter, after: Name?) -> Text {
+  // The board is drawn as was asked, from all the open work, and only if the site knows the names.
+  // Its time is under the same rules as advice's.
+  claim before board.draw(site, open, used_filter, sender, now) {
+    site == context.site
+      and used_filter == filter
+      and filter.refusal(site) is none
+      and sender == context.supervisor
+      and last State.open_permits returned open
+      and State.check_clock returned _
+      and last AdviceTime.advance returned now
+  }
+
+  // The reply is the page of it that was asked for.
+  claim before reply.board_page(tag, drawn, start) {
+    tag == context.tag and last current_board returned drawn and start == after
+  }
+
+  claim if succeeds { last reply.board_page returned result }
+
+  if filter.refusal(context.site) is some(refusal) { fail refusal }
+  drawn = in_turn(() => current_board(context.site, filter, context.supervisor))
+  reply.board_page(context.tag, drawn, after)
 }
 
 // The wait for a turn ends at the request's deadline.
@@ -385,13 +418,25 @@ fn current_board(site: Site, filter: Filter, supervisor: Str) -> Board {
 // ## What the changes share
 
 // Advises on work that has just been saved. The clock passed its check at `checked_at`.
-fn confirm(site: Site, tag: Name, id: Name, work: Work, checked_at: Moment, skip: Size) -> Text {
-  // This reads after the write, so that if two jobs are saved at once, the later sees the other.
-  // If the clock was set back during the save, it's too late to refuse.
+fn confirm(context: Context, id: Name, work: Work, checked_at: Moment, skip: Size) -> Text {
+  // The reply is the advice on that work, against all the rest that's open, and confirms its id.
+  claim before advise(_, others, proposal, _) {
+    proposal == work
+      and last State.open_permits returned all
+      and others == all.filter(permit => permit.id != id)
+  }
+
+  claim before reply.advised(tag, advice, recorded, _) {
+    tag == context.tag and last advise returned advice and recorded == id
+  }
+
+  claim last reply.advised returned result
+
+  // If the clock was set back during the save, it's too late to refuse, so it isn't checked again.
   Snapshot { register, reading } = Snapshot.read(not_before: checked_at)
   others = register.open_permits().filter(permit => permit.id != id)
-  now = AdviceTime.advance(reading)
-  reply.advised(tag, advise(site, others, work, now), recorded: id, skip: skip)
+  advice = advise(context.site, others, work, AdviceTime.advance(reading))
+  reply.advised(context.tag, advice, recorded: id, skip: skip)
 }
 
 // Returns the stamp for an entry, and the clock's exact reading. Call it inside the change, since a
@@ -401,3 +446,6 @@ fn stamp_now(supervisor: Str) -> (Stamp, Moment) {
   reading = Clock.now()
   (Stamp { by: supervisor, at: reading.round_down(1ms) }, reading)
 }
+
+// The store also makes this call itself, so the claims on `run` tell ours apart by this function.
+fn use_reserve(edit tx: Tx) { tx.allow_when_full() }

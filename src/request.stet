@@ -17,25 +17,6 @@ pub type Command =
   | show(id: Name, skip: Size)
   | list(filter: Filter, after: Name?)
 
-pub spec fn Command.work(self) -> Work? {
-  if self is :check(work, _) | :open(_, work, _) { work } else { none }
-}
-
-// The id that it records work under.
-pub spec fn Command.opens(self) -> Name? {
-  if self is :open(id, _, _) { id } else { none }
-}
-
-// The id that its reply gives as RECORDED.
-pub spec fn Command.records(self) -> Name? {
-  if self is :open(id, _, _) | :extend(id, _, _) { id } else { none }
-}
-
-// The permit that its advice is about, which can't conflict with itself.
-pub spec fn Command.subject(self) -> Name? {
-  if self is :open(id, _, _) | :extend(id, _, _) | :show(id, _) { id } else { none }
-}
-
 pub fn parse(words: [Str]) -> Command fails Refusal {
   verb = words.first() else fail :bad_request
   var fields = Fields.parse(words[1..])
