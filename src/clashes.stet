@@ -35,103 +35,107 @@ fn can_reach(site: Site, rule: ClashRule, a: Job, b: Job) -> Bool {
   // that both jobs can reach.
   claim if has_way_past_walls(site, rule, a, b) { result }
 
+  hazard = Hazard { rule, a: a.at, b: b.at }
   if a.deck == b.deck {
     if not rule.stopped_by.has(:walls) { return true }
     deck = site.deck_of(a)
-    return not deck.walls.any(wall => wall_shields(site, rule, deck, wall, a.at, b.at))
+    return deck.walls.all(wall => hazard.passes_wall(site, deck, wall))
   }
 
   // Walls don't count from one deck to another, since the hazard could pass over or under them.
-  passes_between(site, rule, site.deck_of(a), site.deck_of(b), a.at, b.at)
+  hazard.passes_between(site, site.deck_of(a), site.deck_of(b))
 }
 
-// Whether the hazard gets from one deck's elevation to the other's.
-fn passes_between(
-  site: Site,
-  rule: ClashRule,
-  deck_a: Deck,
-  deck_b: Deck,
-  a: Point,
-  b: Point,
-) -> Bool {
-  claim result == not is_stopped_between(site, rule, deck_a, deck_b, a, b)
-  claim if has_way_between(site, rule, deck_a, deck_b, a, b) { result }
+// ## Openings
+
+// What a rule guards against, between two jobs at these places on the plan. An opening is *in
+// reach* if it's within the rule's distance of both jobs, and only then is it a way past a barrier.
+data Hazard { rule: read ClashRule, a: Point, b: Point }
+
+fn Hazard.is_in_reach(self, is_close: fn(Point, Distance) -> Bool) -> Bool {
+  is_close(@a, @rule.distance) and is_close(@b, @rule.distance)
+}
+
+fn Hazard.reaches_end_of(self, wall: Wall) -> Bool {
+  @is_in_reach((job, distance) => is_within(job, wall.from, distance))
+    or @is_in_reach((job, distance) => is_within(job, wall.to, distance))
+}
+
+fn Hazard.reaches_edge_of(self, deck: Deck) -> Bool {
+  @is_in_reach((job, distance) => deck.area.is_outside_within(job, distance))
+}
+
+fn Hazard.reaches_grating(self, grating: Area) -> Bool {
+  @is_in_reach((job, distance) => grating.is_within(job, distance))
+}
+
+fn Hazard.reaches_grating_in(self, deck: Deck) -> Bool {
+  deck.gratings.any(grating => @reaches_grating(grating))
+}
+
+// ## Floors
+
+// Whether it gets from one deck's elevation to the other's.
+fn Hazard.passes_between(self, site: Site, deck_a: Deck, deck_b: Deck) -> Bool {
+  claim result == not is_stopped_between(site, @rule, deck_a, deck_b, @a, @b)
+  claim if has_way_between(site, @rule, deck_a, deck_b, @a, @b) { result }
 
   low = min(deck_a.elevation, deck_b.elevation)
   high = max(deck_a.elevation, deck_b.elevation)
-  if rule.height is some(height) and high - low > height { return false }
-  not rule.stopped_by.has(:floors) or not site.decks.any(deck => {
-    low < deck.elevation <= high and floor_shields(site, deck, a, b, rule.distance)
-  })
+  if @rule.height is some(height) and high - low > height { return false }
+  not @rule.stopped_by.has(:floors)
+    or not site.decks.any(deck => low < deck.elevation <= high and not @passes_floor(site, deck))
 }
 
-// A hazard gets around an end that's within reach of both jobs. It gets under or over a wall that
-// has such a grating on each side, at the wall's own elevation or a higher one that it can rise to.
-fn wall_shields(site: Site, rule: ClashRule, deck: Deck, wall: Wall, a: Point, b: Point) -> Bool {
-  claim result == is_stopped_by_wall(site, rule, deck, wall, a, b)
+// It gets past a floor's edge, or through a grating. Decks at one elevation may overlap, so a
+// grating in any of them is a hole in this one.
+fn Hazard.passes_floor(self, site: Site, deck: Deck) -> Bool {
+  spec reach = @rule.distance
+  claim result == not is_stopped_by_floor(site, deck, @a, @b, reach)
 
-  reach = rule.distance
-  is_start_in_reach = is_within(a, wall.from, reach) and is_within(b, wall.from, reach)
-  is_end_in_reach = is_within(a, wall.to, reach) and is_within(b, wall.to, reach)
-  if not wall.separates(a, b) or is_start_in_reach or is_end_in_reach { return false }
-
-  // Most decks have no grating nearby, so that's tested before the search of their whole level.
-  proof way_past_has_a_deck(site, rule, deck, wall, a, b)
-  not site.decks.any(level => {
-    level.elevation >= deck.elevation
-      and level.gratings.any(grating => grating.is_within(a, reach) and grating.is_within(b, reach))
-      and has_gratings_across(site, level, wall, a, b, reach)
-      and passes_between(site, rule, deck, level, a, b)
-  })
-}
-
-fn has_gratings_across(
-  site: Site,
-  level: Deck,
-  wall: Wall,
-  a: Point,
-  b: Point,
-  reach: Distance,
-) -> Bool {
-  claim result == is_grated_on_both_sides(site, level, wall, a, b, reach)
-  claim if is_bridged(site, level, wall, a, b, reach) { result }
-
-  proof geometry.crossing_changes_sides(wall)
-  Side.all.all(side => {
-    has_grating_in_reach(site, level, a, b, reach, grating => grating.has_part_on(side, wall))
-  })
-}
-
-// A hazard gets through a grating, or past the deck's edge, if that's within reach of both jobs.
-fn floor_shields(site: Site, deck: Deck, a: Point, b: Point, reach: Distance) -> Bool {
-  claim result == is_stopped_by_floor(site, deck, a, b, reach)
-
-  // It never shields them if there's a hole, or open air, at any spot that both can reach.
+  // It always passes if there's a hole, or open air, at any spot that both jobs can reach.
   claim every spot: Point {
-    if is_near(a, spot, reach) and is_near(b, spot, reach) and is_open_at(site, deck, spot) {
-      not result
+    if is_near(@a, spot, reach) and is_near(@b, spot, reach) and is_open_at(site, deck, spot) {
+      result
     }
   }
 
   // Sparks from a job that stands on a grating always reach the crew below.
-  claim if is_grating_at(site, deck.elevation, a) and is_within(a, b, reach) { not result }
+  claim if is_grating_at(site, deck.elevation, @a) and is_within(@a, @b, reach) { result }
 
-  is_edge_in_reach = deck.area.is_outside_within(a, reach) and deck.area.is_outside_within(b, reach)
-  not is_edge_in_reach and not has_grating_in_reach(site, deck, a, b, reach, _ => true)
+  @reaches_edge_of(deck)
+    or site.decks.any(other => other.elevation == deck.elevation and @reaches_grating_in(other))
 }
 
-// Decks at one level may overlap, so a grating in any of them is a hole in this one.
-fn has_grating_in_reach(
-  site: Site,
-  deck: Deck,
-  a: Point,
-  b: Point,
-  reach: Distance,
-  is_wanted: fn(Area) -> Bool,
-) -> Bool {
+// ## Walls
+
+// It gets around a wall's end. It gets under or over a wall that has a grating on each side, at the
+// wall's own elevation or a higher one that it can rise to.
+fn Hazard.passes_wall(self, site: Site, deck: Deck, wall: Wall) -> Bool {
+  claim result == not is_stopped_by_wall(site, @rule, deck, wall, @a, @b)
+
+  if not wall.separates(@a, @b) or @reaches_end_of(wall) { return true }
+
+  // Most decks have no grating nearby, so that's tested before the search of their whole elevation.
+  proof way_past_has_a_deck(site, @rule, deck, wall, @a, @b)
   site.decks.any(other => {
-    other.elevation == deck.elevation and other.gratings.any(grating => {
-      grating.is_within(a, reach) and grating.is_within(b, reach) and is_wanted(grating)
-    })
+    other.elevation >= deck.elevation
+      and @reaches_grating_in(other)
+      and @has_gratings_across(site, other.elevation, wall)
+      and @passes_between(site, deck, other)
   })
+}
+
+// Whether each side of the wall has a grating in reach, in any deck at that elevation.
+fn Hazard.has_gratings_across(self, site: Site, elevation: Metres, wall: Wall) -> Bool {
+  claim result == is_grated_on_both_sides(site, elevation, wall, @a, @b, @rule.distance)
+  claim if is_bridged(site, elevation, wall, @a, @b, @rule.distance) { result }
+
+  proof geometry.crossing_changes_sides(wall)
+  Side.all.all(side => site.decks.any(deck => {
+    deck.elevation == elevation
+      and deck.gratings.any(
+        grating => @reaches_grating(grating) and grating.has_part_on(side, wall)
+      )
+  }))
 }

@@ -54,16 +54,16 @@ spec fn is_stopped_by_wall(
   wall.is_crossed(a, b)
     and not (is_near(a, wall.from, reach) and is_near(b, wall.from, reach))
     and not (is_near(a, wall.to, reach) and is_near(b, wall.to, reach))
-    and every level in site.decks {
-      is_under(level, deck)
-        or is_stopped_between(site, rule, deck, level, a, b)
-        or not is_grated_on_both_sides(site, level, wall, a, b, reach)
+    and every other in site.decks {
+      is_under(other, deck)
+        or is_stopped_between(site, rule, deck, other, a, b)
+        or not is_grated_on_both_sides(site, other.elevation, wall, a, b, reach)
     }
 }
 
 spec fn is_grated_on_both_sides(
   site: Site,
-  level: Deck,
+  elevation: Metres,
   wall: Wall,
   a: Point,
   b: Point,
@@ -71,7 +71,7 @@ spec fn is_grated_on_both_sides(
 ) -> Bool {
   every side: Side {
     any other in site.decks {
-      other.elevation == level.elevation and any grating in other.gratings {
+      other.elevation == elevation and any grating in other.gratings {
         grating.extends_to(side, wall)
           and grating.comes_near(a, reach)
           and grating.comes_near(b, reach)
@@ -93,9 +93,9 @@ spec fn is_open_at(site: Site, deck: Deck, spot: Point) -> Bool {
   not deck.area.surrounds(spot) or is_grating_at(site, deck.elevation, spot)
 }
 
-spec fn is_grating_at(site: Site, level: Metres, spot: Point) -> Bool {
+spec fn is_grating_at(site: Site, elevation: Metres, spot: Point) -> Bool {
   any deck in site.decks {
-    deck.elevation == level and any grating in deck.gratings { grating.includes(spot) }
+    deck.elevation == elevation and any grating in deck.gratings { grating.includes(spot) }
   }
 }
 
@@ -124,27 +124,27 @@ spec fn has_way_between(
     })
 }
 
-spec fn is_level_open_at(site: Site, level: Metres, spot: Point) -> Bool {
-  (every deck in site.decks { deck.elevation != level or not deck.area.surrounds(spot) })
-    or is_grating_at(site, level, spot)
+spec fn is_level_open_at(site: Site, elevation: Metres, spot: Point) -> Bool {
+  (every deck in site.decks { deck.elevation != elevation or not deck.area.surrounds(spot) })
+    or is_grating_at(site, elevation, spot)
 }
 
 spec fn has_way_past_walls(site: Site, rule: ClashRule, a: Job, b: Job) -> Bool {
   deck = site.decks.first_where(deck => deck.name == a.deck) else return false
   a.deck == b.deck and every wall in deck.walls {
-    not wall.is_crossed(a.at, b.at) or any level in site.decks {
-      not is_under(level, deck)
-        and has_way_between(site, rule, deck, level, a.at, b.at)
-        and is_bridged(site, level, wall, a.at, b.at, rule.distance)
+    not wall.is_crossed(a.at, b.at) or any other in site.decks {
+      not is_under(other, deck)
+        and has_way_between(site, rule, deck, other, a.at, b.at)
+        and is_bridged(site, other.elevation, wall, a.at, b.at, rule.distance)
     }
   }
 }
 
-// At that deck's elevation, two spots of grating that both jobs can reach face each other across
+// At that elevation, two spots of grating that both jobs can reach face each other across
 // the wall.
 spec fn is_bridged(
   site: Site,
-  level: Deck,
+  elevation: Metres,
   wall: Wall,
   a: Point,
   b: Point,
@@ -153,8 +153,8 @@ spec fn is_bridged(
   any way_in: Point {
     any way_out: Point {
       wall.is_crossed(way_in, way_out)
-        and is_grating_at(site, level.elevation, way_in)
-        and is_grating_at(site, level.elevation, way_out)
+        and is_grating_at(site, elevation, way_in)
+        and is_grating_at(site, elevation, way_out)
         and is_near(a, way_in, reach)
         and is_near(b, way_in, reach)
         and is_near(a, way_out, reach)
@@ -172,14 +172,14 @@ proof fn way_past_has_a_deck(
   a: Point,
   b: Point,
 ) {
-  claim every level in site.decks {
-    if is_grated_on_both_sides(site, level, wall, a, b, rule.distance) {
-      any other in site.decks {
-        other.elevation == level.elevation
-          and is_grated_on_both_sides(site, other, wall, a, b, rule.distance)
-          and is_stopped_between(site, rule, deck, other, a, b)
-            == is_stopped_between(site, rule, deck, level, a, b)
-          and any grating in other.gratings {
+  claim every other in site.decks {
+    if is_grated_on_both_sides(site, other.elevation, wall, a, b, rule.distance) {
+      any grated in site.decks {
+        grated.elevation == other.elevation
+          and is_grated_on_both_sides(site, grated.elevation, wall, a, b, rule.distance)
+          and is_stopped_between(site, rule, deck, grated, a, b)
+            == is_stopped_between(site, rule, deck, other, a, b)
+          and any grating in grated.gratings {
             grating.comes_near(a, rule.distance) and grating.comes_near(b, rule.distance)
           }
       }
