@@ -28,7 +28,7 @@ fn can_reach(site: Site, rule: ClashRule, a: Job, b: Job) -> Bool {
 
   // **Open floors.** However the decks overlap, a hazard gets from one to another if each level
   // between them has a grating, or no floor at all, at some spot that both jobs can reach.
-  claim if has_way_through(site, rule, a, b) { result }
+  claim if has_way_past_floors(site, rule, a, b) { result }
 
   // **Walls by gratings.** A hazard gets across a deck if, for each wall in its way, it can leave
   // through a grating underfoot or overhead and come back through one beyond the wall, at spots
@@ -78,7 +78,7 @@ fn Hazard.reaches_grating_in(self, deck: Deck) -> Bool {
 // Whether it gets from one deck's elevation to the other's.
 fn Hazard.passes_between(self, site: Site, deck_a: Deck, deck_b: Deck) -> Bool {
   claim result == not is_stopped_between(site, @rule, deck_a, deck_b, @a, @b)
-  claim if has_way_between(site, @rule, deck_a, deck_b, @a, @b) { result }
+  claim if is_open_between(site, @rule, deck_a, deck_b, @a, @b) { result }
 
   low = min(deck_a.elevation, deck_b.elevation)
   high = max(deck_a.elevation, deck_b.elevation)
@@ -95,7 +95,7 @@ fn Hazard.passes_floor(self, site: Site, deck: Deck) -> Bool {
 
   // It always passes if there's a hole, or open air, at any spot that both jobs can reach.
   claim every spot: Point {
-    if is_near(@a, spot, reach) and is_near(@b, spot, reach) and is_open_at(site, deck, spot) {
+    if is_near(@a, spot, reach) and is_near(@b, spot, reach) and is_deck_open_at(site, deck, spot) {
       result
     }
   }

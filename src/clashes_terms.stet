@@ -1,5 +1,9 @@
-// The clash rules as README.md gives them, for the claims to use. They call none of the code.
+// The terms that the claims in clashes.stet use. They call none of the code, and mustn't, or one
+// slip would change both.
 part of clashes
+
+// ## The exact rule
+// These give the clash rules as README.md does, and the code has to agree with them both ways.
 
 // The name of the first rule that these two would break by running at the same time.
 pub spec fn broken_rule(site: Site, a: Job, b: Job) -> Name? {
@@ -23,6 +27,7 @@ spec fn is_sheltered(site: Site, rule: ClashRule, a: Job, b: Job) -> Bool {
   is_stopped_between(site, rule, deck_a, deck_b, a.at, b.at)
 }
 
+// Whether the rule's height, or some floor, stops the hazard between these two decks' elevations.
 spec fn is_stopped_between(
   site: Site,
   rule: ClashRule,
@@ -89,7 +94,12 @@ spec fn is_stopped_by_floor(site: Site, deck: Deck, a: Point, b: Point, reach: D
     }
 }
 
-spec fn is_open_at(site: Site, deck: Deck, spot: Point) -> Bool {
+// ## The harm
+// These look for actual spots through which a hazard could travel, without using the rule above.
+// Where they find a way, the code mustn't shield the jobs. They say nothing where they find none.
+
+// Whether that deck has no floor at the spot.
+spec fn is_deck_open_at(site: Site, deck: Deck, spot: Point) -> Bool {
   not deck.area.surrounds(spot) or is_grating_at(site, deck.elevation, spot)
 }
 
@@ -99,13 +109,16 @@ spec fn is_grating_at(site: Site, elevation: Metres, spot: Point) -> Bool {
   }
 }
 
-spec fn has_way_through(site: Site, rule: ClashRule, a: Job, b: Job) -> Bool {
+// Two jobs are on different decks, and nothing seals off one from the other.
+spec fn has_way_past_floors(site: Site, rule: ClashRule, a: Job, b: Job) -> Bool {
   deck_a = site.decks.first_where(deck => deck.name == a.deck) else return false
   deck_b = site.decks.first_where(deck => deck.name == b.deck) else return false
-  a.deck != b.deck and has_way_between(site, rule, deck_a, deck_b, a.at, b.at)
+  a.deck != b.deck and is_open_between(site, rule, deck_a, deck_b, a.at, b.at)
 }
 
-spec fn has_way_between(
+// The two decks are within the rule's height, and each floor between them that could stop the
+// hazard is open at a spot that both jobs can reach. This also serves for rising over a wall.
+spec fn is_open_between(
   site: Site,
   rule: ClashRule,
   deck_a: Deck,
@@ -119,22 +132,24 @@ spec fn has_way_between(
       is_under(deck_a, floor) == is_under(deck_b, floor) or any spot: Point {
         is_near(a, spot, rule.distance)
           and is_near(b, spot, rule.distance)
-          and is_level_open_at(site, floor.elevation, spot)
+          and is_elevation_open_at(site, floor.elevation, spot)
       }
     })
 }
 
-spec fn is_level_open_at(site: Site, elevation: Metres, spot: Point) -> Bool {
+// Whether no deck at that elevation has floor at the spot.
+spec fn is_elevation_open_at(site: Site, elevation: Metres, spot: Point) -> Bool {
   (every deck in site.decks { deck.elevation != elevation or not deck.area.surrounds(spot) })
     or is_grating_at(site, elevation, spot)
 }
 
+// Two jobs are on one deck, and each wall between them is bridged, underfoot or overhead.
 spec fn has_way_past_walls(site: Site, rule: ClashRule, a: Job, b: Job) -> Bool {
   deck = site.decks.first_where(deck => deck.name == a.deck) else return false
   a.deck == b.deck and every wall in deck.walls {
     not wall.is_crossed(a.at, b.at) or any other in site.decks {
       not is_under(other, deck)
-        and has_way_between(site, rule, deck, other, a.at, b.at)
+        and is_open_between(site, rule, deck, other, a.at, b.at)
         and is_bridged(site, other.elevation, wall, a.at, b.at, rule.distance)
     }
   }
@@ -162,6 +177,8 @@ spec fn is_bridged(
     }
   }
 }
+
+// ## Proofs
 
 // Decks at one elevation are alike as a way past a wall, so take one that has a grating in reach.
 proof fn way_past_has_a_deck(
