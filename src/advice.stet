@@ -2,7 +2,7 @@
 part advice_terms, advice_order, advice_counts
 
 import ./clashes { broken_rule, rule_against }
-import ./equipment { Shortfall, Supply, breaks_rule, in_service }
+import ./equipment { Timeline, Supply, breaks_rule, in_service }
 import ./hours { Hours, Span, always, first_gap }
 import ./names { Name }
 import ./site { EquipmentRule, Site }
@@ -146,7 +146,7 @@ fn Obstacles.add_shortage(
     }
   }
 
-  supply = Supply(rule, open, proposal, now)
+  supply = Supply.for_proposal(rule, open, proposal, now)
   short_spans = supply.short_spans()
   @busy.extend(short_spans)
 

@@ -9,33 +9,33 @@ pub fn count_conflicts(site: Site, open: [Permit], chosen: [Permit], now: Moment
   claim result.size == chosen.size
   claim every i in 0..chosen.size { result[i] == conflict_count(site, open, chosen[i], now) }
 
-  shortfalls = site.equipment_rules.map(rule => Shortfall(rule, open, now))
+  timelines = site.equipment_rules.map(rule => Timeline(rule, open, now))
   chosen.map(permit => {
-    count_shortages(site, open, shortfalls, permit, now) + count_clashes(site, open, permit, now)
+    count_shortages(site, open, timelines, permit, now) + count_clashes(site, open, permit, now)
   })
 }
 
 fn count_shortages(
   site: Site,
   open: [Permit],
-  shortfalls: [Shortfall],
+  timelines: [Timeline],
   permit: Permit,
   now: Moment,
 ) -> Int {
   spec rules = site.equipment_rules
-  proved require has_distinct_ids(open), open.has(permit), shortfalls.size == rules.size
-  proved require every i in 0..rules.size { shortfalls[i].describes(rules[i], open, now) }
+  proved require has_distinct_ids(open), open.has(permit), timelines.size == rules.size
+  proved require every i in 0..rules.size { timelines[i].describes(rules[i], open, now) }
 
   spec others = others_of(permit, open)
   claim result == rules.count(rule => runs_short(rule, others, permit.work, now))
 
   prove every i in 0..rules.size {
-    shortfalls[i].holds_up(permit.work, now) == runs_short(rules[i], others, permit.work, now)
+    timelines[i].is_short_for(permit.work, now) == runs_short(rules[i], others, permit.work, now)
   } by {
-    equipment.shortfall_serves(shortfalls[i], rules[i], open, others, permit, now)
+    equipment.timeline_serves(timelines[i], rules[i], open, others, permit, now)
   }
 
-  shortfalls.count(shortfall => shortfall.holds_up(permit.work, now))
+  timelines.count(timeline => timeline.is_short_for(permit.work, now))
 }
 
 fn count_clashes(site: Site, open: [Permit], permit: Permit, now: Moment) -> Int {

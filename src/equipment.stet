@@ -4,12 +4,7 @@ import ./names { Name }
 import ./site { EquipmentRule }
 import ./work { Permit, Work }
 
-// One rule's equipment over time, as it would be whenever the proposal was carried out.
-pub type Supply {
-  required: Int,
-  outages: List<List<Span>>,  // for each unit, when it's out of service
-  demand: List<Span>,         // when the proposal has to meet the rule
-}
+// ## The terms that the claims use
 
 // Whether the rule would be broken at that moment, if the proposal were under way then.
 pub spec fn breaks_rule(
@@ -20,9 +15,7 @@ pub spec fn breaks_rule(
   moment: Moment,
 ) -> Bool {
   is_needed = rule.protects(proposal)
-    or (rule.is_affected_by(proposal) and any permit in open {
-      permit.work.hours.span(now).covers(moment) and rule.protects(permit.work)
-    })
+    or (rule.is_affected_by(proposal) and is_in_use(rule, open, now, moment))
 
   is_needed and in_service(rule, open, proposal, now, moment) < rule.min_available
 }
@@ -35,16 +28,46 @@ pub spec fn in_service(
   now: Moment,
   moment: Moment,
 ) -> Int {
-  rule.units.count(unit => not is_out(unit, open, proposal, now, moment))
+  rule.units.count(
+    unit => not (proposal.disables.has(unit) or is_disabled(unit, open, now, moment))
+  )
 }
 
-spec fn is_out(unit: Name, open: [Permit], proposal: Work, now: Moment, moment: Moment) -> Bool {
-  proposal.disables.has(unit) or any permit in open {
+// Whether the open work leaves too few units then, with nothing proposed.
+spec fn is_too_few(rule: EquipmentRule, open: [Permit], now: Moment, moment: Moment) -> Bool {
+  rule.units.count(unit => not is_disabled(unit, open, now, moment)) < rule.min_available
+}
+
+// Whether some open work has the unit out of service then.
+spec fn is_disabled(unit: Name, open: [Permit], now: Moment, moment: Moment) -> Bool {
+  any permit in open {
     permit.work.hours.span(now).covers(moment) and permit.work.disables.has(unit)
   }
 }
 
-pub fn Supply.new(rule: EquipmentRule, open: [Permit], proposal: Work, now: Moment) -> Supply {
+// Whether some open work needs the rule's equipment then.
+spec fn is_in_use(rule: EquipmentRule, open: [Permit], now: Moment, moment: Moment) -> Bool {
+  any permit in open {
+    permit.work.hours.span(now).covers(moment) and rule.protects(permit.work)
+  }
+}
+
+// ## One rule's supply
+
+// One rule's equipment over time. It's short when there's demand, and too few units are available.
+pub type Supply {
+  required: Int,
+  outages: List<List<Span>>,  // for each unit, when it's out of service
+  demand: List<Span>,         // when the rule has to be met
+}
+
+// The supply as it would be whenever the proposal was carried out.
+pub fn Supply.for_proposal(
+  rule: EquipmentRule,
+  open: [Permit],
+  proposal: Work,
+  now: Moment,
+) -> Supply {
   claim every moment: Moment {
     if always.covers(moment) {
       result.is_short(moment) == breaks_rule(rule, open, proposal, now, moment)
@@ -62,11 +85,20 @@ pub fn Supply.new(rule: EquipmentRule, open: [Permit], proposal: Work, now: Mome
 fn outages_of(unit: Name, open: [Permit], proposal: Work, now: Moment) -> List<Span> {
   claim every moment: Moment {
     if always.covers(moment) {
-      result.any(span => span.covers(moment)) == is_out(unit, open, proposal, now, moment)
+      result.any(span => span.covers(moment))
+        == (proposal.disables.has(unit) or is_disabled(unit, open, now, moment))
     }
   }
 
   if proposal.disables.has(unit) { [always] } else { recorded_outages(unit, open, now) }
+}
+
+fn recorded_outages(unit: Name, open: [Permit], now: Moment) -> List<Span> {
+  claim every moment: Moment {
+    result.any(span => span.covers(moment)) == is_disabled(unit, open, now, moment)
+  }
+
+  spans_where(open, now, work => work.disables.has(unit))
 }
 
 // A proposal that doesn't need the equipment itself still mustn't take it from work that does.
@@ -165,25 +197,28 @@ proof fn stays_the_same(supply: Supply, changes: [Moment], from: Moment, to: Mom
   claim supply.is_short(from) == supply.is_short(to)
 }
 
+// ## For the board
+
 // When the open work leaves one rule short. During a permit's own hours, it makes no difference
 // whether it's counted as the proposal or as open work, so one of these serves for every permit.
-pub type Shortfall {
+pub type Timeline {
   rule: EquipmentRule,
   spans: List<Span>,
   spans_in_use: List<Span>,  // the parts of those when some open work needs the equipment
 }
 
-pub fn Shortfall.new(rule: EquipmentRule, open: [Permit], now: Moment) -> Shortfall {
+pub fn Timeline.new(rule: EquipmentRule, open: [Permit], now: Moment) -> Timeline {
   claim result.describes(rule, open, now)
 
   in_use = spans_where(open, now, work => rule.protects(work))
-  Shortfall {
+  Timeline {
     rule,
     spans: short_during([always], rule, open, now),
     spans_in_use: short_during(in_use, rule, open, now),
   }
 }
 
+// The parts of `demand` for which the open work leaves too few units.
 fn short_during(demand: [Span], rule: EquipmentRule, open: [Permit], now: Moment) -> List<Span> {
   claim every moment: Moment {
     result.any(span => span.covers(moment))
@@ -194,15 +229,7 @@ fn short_during(demand: [Span], rule: EquipmentRule, open: [Permit], now: Moment
   Supply { required: rule.min_available, outages, demand }.short_spans()
 }
 
-fn recorded_outages(unit: Name, open: [Permit], now: Moment) -> List<Span> {
-  claim every moment: Moment {
-    result.any(span => span.covers(moment)) == is_disabled(unit, open, now, moment)
-  }
-
-  spans_where(open, now, work => work.disables.has(unit))
-}
-
-pub spec fn Shortfall.describes(self, rule: EquipmentRule, open: [Permit], now: Moment) -> Bool {
+pub spec fn Timeline.describes(self, rule: EquipmentRule, open: [Permit], now: Moment) -> Bool {
   @rule == rule and every moment: Moment {
     if always.covers(moment) {
       @spans.any(span => span.covers(moment)) == is_too_few(rule, open, now, moment)
@@ -212,42 +239,27 @@ pub spec fn Shortfall.describes(self, rule: EquipmentRule, open: [Permit], now: 
   }
 }
 
-spec fn is_too_few(rule: EquipmentRule, open: [Permit], now: Moment, moment: Moment) -> Bool {
-  rule.units.count(unit => not is_disabled(unit, open, now, moment)) < rule.min_available
-}
-
-spec fn is_disabled(unit: Name, open: [Permit], now: Moment, moment: Moment) -> Bool {
-  any permit in open {
-    permit.work.hours.span(now).covers(moment) and permit.work.disables.has(unit)
-  }
-}
-
-spec fn is_in_use(rule: EquipmentRule, open: [Permit], now: Moment, moment: Moment) -> Bool {
-  any permit in open {
-    permit.work.hours.span(now).covers(moment) and rule.protects(permit.work)
-  }
-}
-
-// The work has to be some of the open work that this was made from.
-pub fn Shortfall.holds_up(self, work: Work, now: Moment) -> Bool {
+// Whether advice on the work would have a shortage under this rule. It has to be some of the open
+// work that this was made from.
+pub fn Timeline.is_short_for(self, work: Work, now: Moment) -> Bool {
   active = work.hours.span(now)
   if @rule.protects(work) { return @spans.any(span => span.overlaps(active)) }
   @rule.is_affected_by(work) and @spans_in_use.any(span => span.overlaps(active))
 }
 
-pub proof fn shortfall_serves(
-  shortfall: Shortfall,
+pub proof fn timeline_serves(
+  timeline: Timeline,
   rule: EquipmentRule,
   open: [Permit],
   others: [Permit],
   permit: Permit,
   now: Moment,
 ) {
-  require shortfall.describes(rule, open, now), open.has(permit)
+  require timeline.describes(rule, open, now), open.has(permit)
   require every other in others { open.has(other) }
   require every other in open { other == permit or others.has(other) }
 
-  claim shortfall.holds_up(permit.work, now) == any moment: Moment {
+  claim timeline.is_short_for(permit.work, now) == any moment: Moment {
     permit.work.hours.span(now).covers(moment)
       and breaks_rule(rule, others, permit.work, now, moment)
   }
