@@ -75,8 +75,9 @@ fn Hazard.reaches_grating_in(self, deck: Deck) -> Bool {
 
 // ## Floors
 
-// Whether it gets from one deck's elevation to the other's.
-fn Hazard.passes_between(self, site: Site, deck_a: Deck, deck_b: Deck) -> Bool {
+// Whether it gets from one deck's elevation to the other's. A board may ask this millions of times,
+// so it's inline.
+inline fn Hazard.passes_between(self, site: Site, deck_a: Deck, deck_b: Deck) -> Bool {
   claim result == not is_stopped_between(site, @rule, deck_a, deck_b, @a, @b)
   claim if is_open_between(site, @rule, deck_a, deck_b, @a, @b) { result }
 
