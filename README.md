@@ -1,13 +1,15 @@
 # Can These Jobs Run Together
 
-A UDP server that checks a proposed offshore job against open work nearby, above and below, and against safety equipment that's out of service. It returns the conflicts and the first clear period. That's advice for the person who signs the permit, and the server never refuses to record work because it conflicts.
+On an offshore platform, welding on one deck can endanger a crew that's opening a pipe on the deck beneath. This program is a UDP server that finds such conflicts before a permit is signed.
+
+A supervisor's handheld sends it a job's kind, place and hours, and any equipment that the job disables. The server checks that against the open work nearby, above and below, and against the safety equipment that's out of service. It replies with the conflicts and the first clear period. That's advice for the person who signs the permit, and the server never refuses to record work because it conflicts.
 
 ## Running it
-In bash, this builds the server, starts it, records some welding, and asks about opening a pipe on the deck beneath:
+Run this in bash, from the project's folder. It builds the server, starts it on an empty register of work, records some welding, and asks about opening a pipe on the deck beneath:
 
     stet build
     token=$(od -An -N16 -tx1 /dev/urandom | tr -d ' ')
-    TOKENS=ann:$token tmp/main --listen 127.0.0.1:7400 --site site.example.json --data data --new &
+    TOKENS=ann:$token tmp/main --listen 127.0.0.1:7400 --site site.example.json --data "$(mktemp -d)" --new &
     sleep 1
     exec 3<> /dev/udp/127.0.0.1/7400
     ask() { echo "$token $*" >&3; timeout 2 dd bs=1200 count=1 status=none <&3; }
@@ -16,20 +18,43 @@ In bash, this builds the server, starts it, records some welding, and asks about
     ask q2 CHECK kind=pipe-opening deck=cellar at=25,20 $morning
     kill $!
 
-The second reply is this, with the server's own time:
+You get these two replies, except that AS-OF has the time at which you asked:
 
+    CLEAR q1
+    RECORDED W-1
+    AS-OF 2030-05-01T07:00:00Z
+    WINDOW from=2030-05-01T08:00:00Z to=2030-05-01T12:00:00Z
+    END
     CONFLICTS q2 1
     AS-OF 2030-05-01T07:00:00Z
     WINDOW from=2030-05-01T12:00:00Z to=2030-05-01T16:00:00Z
     CLASH W-1 rule=sparks kind=welding deck=main at=20.00,20.00 from=2030-05-01T08:00:00Z to=2030-05-01T12:00:00Z
     END
 
-TOKENS has a `name:token` pair for each supervisor, with commas between. Make each token from 16 random bytes, since guesses aren't slowed down.
+The welding is clear, and is now on record. The pipe opening clashes with it, since sparks can fall through a grating, but it would be clear from 12:00 to 16:00.
 
-`--new` creates the register, so give it at the first start only. The server refuses to start without it where there's no register, as with a mistyped `--data` or a disk that isn't mounted, and with it where there is one. Both refusals exit with 2, and create or change nothing. There's no need to set the DATA_THERE that the first start's log mentions.
+To run it for a real platform, change these settings:
+- `--site` names the file that describes your decks and rules. See [The site file](#the-site-file).
+- `--data` names the folder that holds the register, so choose one that will last.
+- `--new` creates the register, so give it at the first start only. The server refuses to start without it where there's no register, as with a mistyped `--data` or a disk that isn't mounted, and with it where there is one. Neither refusal creates or changes anything. There's no need to set the DATA_THERE that the first start's log mentions.
+- TOKENS has a `name:token` pair for each supervisor, with commas between. Make each token from 16 random bytes, since guesses aren't slowed down.
+
+The server exits with 2 if a setting is wrong or a start is refused as above, 3 if another server is using the data folder, and 4 if the register is damaged.
+
+## How far to trust it
+Stet's prover has checked these statements for every input. They start from a site and a request that have been read, and they rely on Stet's store and its check of tokens.
+- Advice has exactly the conflicts that the site's rules give, and the period that it offers is the first clear one.
+- A clash between two jobs is found whichever one is proposed first.
+- Overdue work counts as active until it's closed.
+- Advice only begins with `CLEAR` if there are no conflicts, and otherwise it begins with their exact number, however much it's shortened.
+- Work is only confirmed once the store has said that it's saved. After that, it can only be extended or closed.
+
+The rest is only tested. That includes reading requests and the site file, the text of a reply after its first line, which error is given, requests that race, and surviving a crash or a power failure. Nothing here shows that your site's rules match how a real hazard spreads.
+
+Read the [Limits](#limits) before you rely on the server. [What's proved](#whats-proved) and [What's only tested](#whats-only-tested) have the full lists.
 
 ## Requests
-A request is one datagram of UTF-8 text: a token, a tag, a command, and fields in any order.
+A request is one datagram of UTF-8 text. It has a token, a tag, a command, and `name=value` fields in any order, with spaces between them. The tag is a word of your choosing, which the reply repeats. A job is work at a place, an outage is equipment that's out of service, and a permit is either of those once it has been recorded.
 
 | Command | Fields | What it does |
 |-|-|-|
@@ -58,9 +83,9 @@ A reply is one datagram of at most 1,200 bytes. Its first line is one of these, 
 | `CONFLICTS tag N` | There are exactly N, however many are listed |
 | `BOARD tag T overdue=A in-conflict=B` | Exactly T open permits match, of which A are overdue and B have a conflict, whichever page this is |
 | `CLOSED tag id` | The work is closed, and that's on disk |
-| `ERROR tag reason` | It was refused. src/refusal.stet explains each reason. After `unsure`, `not-saved` or `busy`, send it again |
+| `ERROR tag reason` | The request was refused, for one of the reasons under [Errors](#errors) |
 
-Advice has these lines in between:
+Advice has these lines in between. Shortages are listed first, and then clashes in order of id.
 
 | Line | Meaning |
 |-|-|
@@ -69,8 +94,34 @@ Advice has these lines in between:
 | `WINDOW from=… to=…` | The first clear period of the same length, from the proposed start on |
 | `WINDOW none` | Waiting won't help. Usually overdue work has to be closed, or the job disables too much by itself |
 | `SHORT rule available=… required=… from=… with=ids` | An equipment rule that's broken, as at the first moment that it is. Up to five permits that have a part are named, and the rest counted, as in `+2` |
-| `CLASH id rule=… kind=… deck=… at=… from=… to=…` | An open job that clashes. The line ends with `overdue` if it is |
+| `CLASH id rule=… kind=… deck=… at=… from=… to=…` | An open job that clashes, under the first rule in the site file that it breaks. The line ends with `overdue` if it is |
 | `MORE n skip=k` | n more conflicts didn't fit. Repeat the request with `skip=k` to list them |
+
+## Errors
+An error is never a clearance. A request that gets one hasn't opened, extended or closed any work, except that after `unsure` it may have.
+
+| Reason | What happened | What to do |
+|-|-|-|
+| `bad-request` | The request isn't UTF-8, its command is missing or unknown, or a field is unknown, repeated or has no `=`. | Correct the request. |
+| `missing field` | The command needs that field. | Add it. |
+| `bad-value field` | That field's value can't be read or is out of range. You also get `bad-value to` if the work doesn't end after it starts. | Correct the value. |
+| `unknown-kind` | The site has no such kind of job. | Check the spelling and the case. |
+| `unknown-deck` | The site has no such deck. | Check the spelling and the case. |
+| `unknown-equipment unit` | None of the site's equipment rules counts that unit. | Correct it, and send the whole request again. |
+| `off-deck` | The place isn't on that deck. | Check `at` and `deck`. |
+| `hours-over` | A CHECK asked about hours that have already ended. | Ask about later hours. |
+| `clock-behind` | The server's clock has gone back. | Tell whoever runs the server. [The clock](#the-clock) says how to recover. |
+| `id-in-use` | Different work is open under that id. | Use a new id. To move or shorten work, open it under a new id, and then close the old one. |
+| `id-closed` | That id's work has been closed, and an id is never used again. | Open the work under a new id. |
+| `unknown-id` | No work has been recorded under that id. | Check the id. If the work is opened later, close or extend it with a new tag. |
+| `stale-close` | Your CLOSE with this tag and id got `unknown-id` before the work was opened, so this is taken for a late copy. | If you mean to close the work, use a new tag. |
+| `stale-extend` | Your EXTEND with this tag and id got `unknown-id` before the work was opened, so this is taken for a late copy. | If you mean to extend the work, use a new tag. |
+| `would-shorten` | The permit already ends later than the `to` of this EXTEND. | SHOW it to see its end. |
+| `overdue` | The work has been called overdue, so an EXTEND can't put it back on time. | Open it under a new id, and then close the old one. |
+| `full` | Too many permits are open. | Close work that has finished, and send it again. |
+| `busy` | Too many LISTs are waiting for their turn. | Send it again. |
+| `not-saved` | This request's change couldn't be saved, as when the disk or memory is full. An earlier copy of it may be on record. | Send it again with the same tag, and tell whoever runs the server if it goes on. |
+| `unsure` | The change may or may not have been saved. | Send it again with the same tag. |
 
 ## Extending a permit
 Any supervisor may move the end of open work to a later `to`. Everything else stays, including who opened it and when. The reply is the advice that its OPEN or OUT would get with the new end, and the extension is recorded even if it conflicts.
@@ -155,7 +206,7 @@ site.example.json shows every field. Lengths are in metres, and all decks share 
 - A **clash rule** keeps two kinds of job more than `distance` apart on the plan, whichever is on top. With `height`, it doesn't apply to decks further apart than that. It passes through everything but what's in `stopped_by`:
   - `walls`: a wall between two jobs on one deck shields them, unless one of its ends is within the distance of both, or each side of its line has a grating that is. One that spans the line serves for both sides, and one that only touches it serves for its own. The gratings may be in any decks, but have to be at one elevation: the wall's own, or a higher one that the hazard reaches. It reaches one just if the two jobs would clash under that rule with one of them lifted to it, so `height` and `floors` apply.
   - `floors`: any floor between two jobs shields them, unless a grating at its level, or the open air past its edge, is within the distance of both.
-- An **equipment rule** keeps `min_available` of its `units` in service. It binds all work, or with `during`, the jobs of those kinds and any work that disables a unit while one is active.
+- An **equipment rule** keeps `min_available` of its `units` in service. It binds all work, even the repair, or with `during`, the jobs of those kinds and any work that disables a unit while one is active.
 - The optional list **`equipment`** names the site's units. With it, a rule that names any other is a mistake, and without it a misspelled unit goes unnoticed. It changes nothing else, so a request can still only name units that some rule counts.
 
 ## Limits
@@ -205,13 +256,13 @@ The proofs cover the calls that return. They rely on Stet's store, and on its ch
 - CHECK, OPEN and OUT advise on the work that was sent, against all the other work that's open on disk. OPEN and OUT read that after their own work is saved.
 - EXTEND changes the permit that it names to the end that was sent, and advises on the result against all the other work that's open on disk after the save.
 - SHOW advises on the work that's open under its id, against all the rest. For closed work, it takes the history from that id's record, and doesn't check the clock.
-- LIST draws its board from all the work that's open on disk at one moment, with the filters that were sent, and only if the site knows their names. Neither it nor SHOW changes the register.
+- LIST draws its board from all the work that's open on disk at one moment, with the filters that were sent, and only if the site knows their names. CHECK, LIST and SHOW never change the register.
 - A reply with advice begins with `CLEAR` exactly when there are no conflicts, and otherwise with `CONFLICTS` and their exact number, whatever is left out. No other reply begins with `CLEAR`. It's sent unaltered, and only to whoever asked.
 - No work is recorded or extended, and no advice or board is given, until the clock has been checked. It fails that check just if it reads earlier than the last AS-OF, or than the time at which some open work was recorded. CLOSE doesn't make that check.
 - The time that's used for advice and boards only moves forward, so setting the clock back can't put overdue work back on time. That the server remembers this time for as long as it runs is only tested.
 - Once that time has reached a permit's end, EXTEND can only give it an end that has passed too, so it stays overdue. That this holds when requests race is only tested.
 - Work is only confirmed as recorded, extended or closed once the store has said that the change is saved.
-- Closing work, and recording or extending an outage, may use the memory and disk that the store keeps in reserve. Recording or extending a job may not, and nor may noting a refused EXTEND.
+- Closing work, and recording or extending an outage, may use the memory and disk that the store keeps in reserve. Recording or extending a job may not, and nor may noting a refused CLOSE or EXTEND.
 
 **The register,** for a change that the checks above haven't refused:
 - It's only opened in a folder where one was found, or with `--new` in a folder where none was. Finding it is only tested.
@@ -223,6 +274,7 @@ The proofs cover the calls that return. They rely on Stet's store, and on its ch
 - It names the supervisor who first opened each permit, and the one who first closed it.
 
 ## What's only tested
+Tests cover each of these, and no proof does:
 - Reading requests and the site file, accepting a sound site, and refusing to start on one that fails its check or doesn't fit the open work. Advice that needed a deck that's missing from the site would panic.
 - That the time that's checked, used for advice and saved in the register is the server's clock, and what the log says when it's behind.
 - That clashes are listed by id.

@@ -1,5 +1,5 @@
 // Why a request was refused. None of these opens, extends or closes work, except that `unsure` may
-// have.
+// have. README.md explains each one to a handheld's user.
 import ./names { Name }
 
 pub type Refusal =
