@@ -15,30 +15,23 @@
 12. A request with my token and a valid tag is never ignored because of the bytes that follow them.
 
 ## Other rules
-- While a rule with no `during` is short of equipment, all work conflicts with it, even the repair.
 - A unit that several jobs disable is missing once. An outage is overdue, and goes on, just as a job does.
-- A job exactly at a rule's distance or height clashes. A job that stands on a wall's line isn't shielded by it.
-- Each wall counts alone, so the corner of a room is an end that a hazard can get around. Walls don't shield from one deck to another.
-- An open job that breaks several clash rules is one conflict, under the first of them in the site file.
-- Shortages are listed first, and then clashes by id.
-- A CHECK of hours that have ended is refused. An OPEN or an OUT of them is recorded as overdue, and its window is sought from now.
+- A job that stands on a wall's line isn't shielded by it.
+- Each wall counts alone, so the corner of a room is an end that a hazard can get around.
+- An OPEN or an OUT of hours that have ended is recorded, as overdue work.
 - A CHECK has no id, so it counts the job itself if that's already open. To ask again about open work, SHOW it, or repeat its OPEN with its units in any order.
-- An id is never used again, and all that can change in open work is its end, by EXTEND. To move or shorten a job, open it under a new id, and then close the old one.
 - Work has been called overdue once any AS-OF since the server started has reached its end, whichever permits that reply named. Until then, it can be extended even though its end has passed.
 - Work that has been called overdue can still be given a later end that has passed too, since it stays overdue. That holds the clock at the new end, even if the change can't be saved. A `stale-extend` doesn't hold it.
 - If a permit's end has passed while an EXTEND that would put it on time is being saved, advice and boards wait for that save.
 - An EXTEND's advice is for the end that it gave, even if another has since given a later one.
-- A CLOSE that was refused as `unknown-id` is remembered by its supervisor, tag and id. If work is opened under that id later, a copy gets `stale-close`, and closing takes a new tag.
-- A job that disables equipment is still a job, so only OUT can use the room that's kept for breakdowns. Extending an outage may use the memory and disk that are kept in reserve, and extending a job may not.
-- Closed jobs and outages are kept, with who opened and closed them. If a request is repeated, that's whoever sent it first.
+- A job that disables equipment is still a job, so only OUT can use the room that's kept for breakdowns.
 - A folder that only has other files, or whose register files have been emptied, has no register. One that's partly damaged still has one, so `--new` never replaces it.
 - The server won't start if the site file no longer has the kind, place or equipment of some open work. Close that work under the old file first.
 - A request that's malformed, or that the site doesn't know, gets its own error even while the clock is behind. Otherwise `clock-behind` comes first, even for a repeat, for hours that have ended, or for a SHOW of an unknown id.
 - AS-OF shows whole seconds, so a clock that goes back within that second isn't behind it. Advice is then for the later time.
 - If the clock is set back while an OPEN, an OUT or an EXTEND is being saved, the work is still confirmed, with advice for the latest time that the server has used.
-- `not-saved` is about that one request. An earlier copy of it may be on record.
 - A permit has to be all that `only` names, so `only=mine,overdue` is my overdue work. A word may be repeated.
-- LIST knows a unit just if CHECK does, which is when some rule counts it. With several unknown names, the error is for the unit, then the kind, then the deck.
+- If a request has several unknown names, the error is for the unit, then the kind, then the deck.
 - Ids and units are sorted by their bytes, so `W-10` comes before `W-2`, and `Z` before `a`.
 - In a supervisor's name, the spaces and control characters are Unicode's, and include the marks that change the direction of text. They're replaced before the name is cut. Two supervisors may be shown alike, but `mine` tells them apart.
 - A SHOW of closed work or of an unknown id has no AS-OF, so it doesn't hold the clock. Closed work ignores `skip`.
