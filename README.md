@@ -18,7 +18,7 @@ Run this in bash, from the project's folder. It builds the server, starts it on 
     ask q2 CHECK kind=pipe-opening deck=cellar at=25,20 $morning
     kill $!
 
-You get these two replies, except that AS-OF has the time at which you asked:
+The server logs a few lines as it starts. Then you get these two replies, except that AS-OF has the time at which you asked:
 
     CLEAR q1
     RECORDED W-1
@@ -49,7 +49,7 @@ Stet's prover has checked these statements for every input. They start from a si
 - Advice only begins with `CLEAR` if there are no conflicts, and otherwise it begins with their exact number, however much it's shortened.
 - Work is only confirmed once the store has said that it's saved. After that, it can only be extended or closed.
 
-The rest is only tested. That includes reading requests and the site file, the text of a reply after its first line, which error is given, requests that race, and surviving a crash or a power failure. Nothing here shows that your site's rules match how a real hazard spreads.
+The rest is only tested. That includes reading requests and the site file, accepting and answering a valid request, the text of a reply after its first line, which error is given, requests that race, and surviving a crash or a power failure. Nothing here shows that your site's rules match how a real hazard spreads.
 
 Read the [Limits](#limits) before you rely on the server. [What's proved](#whats-proved) and [What's only tested](#whats-only-tested) have the full lists.
 
